@@ -1,0 +1,45 @@
+# Notes
+
+## Open questions
+
+1. **Is a phrase gone if only some of its words are?** Deleting "a" from "you are a fool" breaks the
+   phrase and keeps the insult. We take "gets rid of" to mean the whole phrase, so a repair that
+   keeps part of one goes to a moderator.
+2. **What happens to a repair that only deletes, but leaves a whole marked phrase?** The brief
+   doesn't say. It's refused, and the author is told which phrase is left.
+3. **Is "the moderator" the one who hid the post?** We let any moderator but the post's author
+   decide, so that a repair doesn't wait for someone who's away. The queue says who hid each post.
+4. **What is "the original" of a post that's hidden a second time?** We use the post as it stood
+   when it was last hidden, and only the phrases that were marked then.
+
+## Rules that must always hold
+
+Who may see and do what:
+
+- A **visitor** can only join or sign in.
+- A **member** reads the forum, starts topics, replies and reports posts. They edit, delete and
+  repair only their own posts.
+- A **moderator** also hides posts, reads hidden ones, decides on repairs and reads reports. They
+  can invite members and disable them.
+- An **admin** is a moderator who also gives out roles.
+
+Hiding:
+
+- While a post is hidden, only its author and the moderators can read it. That includes a topic's
+  title, the marked phrases, the reasons and every repair that hasn't been accepted.
+- What was removed from a post stays that private after the post returns.
+- Only a moderator hides a post. They mark at least one phrase that's in it, with a reason for each.
+- Nobody moderates their own post.
+
+Repairing:
+
+- A post returns without review only when its remaining words are all from the original, in their
+  original order, and no marked phrase survives.
+- A repair that only deletes words, and gets rid of every marked phrase, returns at once.
+- A repair that adds or rearranges words stays hidden until a moderator approves it.
+- A moderator never hides or approves words that they weren't shown.
+- A post returns to the place that it had, under the same name and date.
+- Nobody puts words in someone else's post, not even a moderator.
+- A post that has been repaired can't be edited, so the phrases can't be slipped back in.
+
+## Other rules
