@@ -1,0 +1,3 @@
+.brand { font-family: var(--font-heading); font-size: 1.15rem }
+.account { display: flex; align-items: center; gap: 0.5rem; color: inherit; text-decoration: none }
+.account > .wide-only { max-width: 12rem; overflow: hidden; text-overflow: ellipsis; white-space: nowrap }

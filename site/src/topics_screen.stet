@@ -1,0 +1,35 @@
+// The first screen, which lists the topics.
+import avatar { Avatar }
+import icons { Icon }
+import widgets/relative_time { RelativeTime }
+import ../../src/topics { ListedTopic }
+import ./shell { Shell }
+
+view TopicsScreen(before: Text? = none) at "/" in Shell {
+  live page = await Server.topics.list(before)
+
+  <header>
+    <h1>"Topics"</h1>
+    <a class="button primary" href="/new"><Icon name={icons.plus}/>"New topic"</a>
+  </header>
+  if @page.topics.is_empty() {
+    <p class="empty">"Nobody has posted yet. Start the first topic."</p>
+  }
+  <ul class="list">
+    for topic in @page.topics { <TopicRow topic={topic}/> }
+  </ul>
+  <nav class="row" aria-label="More topics">
+    if before is not none { <a href="/">"Latest topics"</a> }
+    if @page.next is some(next) { <a href="/?before={next}" class="end">"Older topics"</a> }
+  </nav>
+}
+
+view TopicRow(topic: ListedTopic) {
+  <li class="topic">
+    <Avatar name={topic.author}/>
+    <div>
+      <h2>{topic.title}</h2>
+      <small>"{topic.author} · " <RelativeTime at={topic.active} is_past={true}/></small>
+    </div>
+  </li>
+}
