@@ -12,3 +12,6 @@ pub data Content { title: Title? = none, body: Body }
 pub fn is_filled(text: Str, max_chars: Int) -> Bool {
   not unicode.trim(text).is_empty() and text.char_count() <= max_chars
 }
+
+// The start of a text, on one line, for a list.
+pub fn excerpt(text: Str) -> Text { unicode.truncate(unicode.words(text).join(" "), 140) }

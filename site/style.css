@@ -21,3 +21,8 @@ fieldset[name=code] { display: contents }
 .prose { font-family: var(--font-prose); font-size: 1.075rem; line-height: 1.6; overflow-wrap: anywhere }
 p.prose { white-space: pre-wrap }
 textarea.tall { min-height: 11rem }
+.excerpt { overflow: hidden; text-overflow: ellipsis; white-space: nowrap; color: var(--muted-foreground) }
+h1, h2 { overflow-wrap: anywhere }
+
+/* A screen that's mostly reading keeps its lines short. */
+main:has(> .reading) { max-width: 52rem }

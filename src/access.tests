@@ -13,6 +13,8 @@ test "each route keeps users apart" with scenarios {
     :shared("/_calls/account/join"),
     :shared("/_calls/reset/*"),
     :shared("/_calls/topics/list"),
+    :shared("/_calls/topics/thread"),
+    :shared("/_calls/posts/reply"),
   ])
 }
 

@@ -10,12 +10,31 @@ import ./roles { Role }
 pub type UserName = Text
   where not it.is_blank() and it.char_count() <= 100, "Enter a name of up to 100 characters."
 
-pub data Post { author_id: Text, written: Moment, content: Content }
+// A topic has the id of the post that opens it. `active` is when its latest post was written.
+pub data Topic { active: Moment }
+
+pub data TopicIndexes { active: store.Index<Moment> }
+
+pub TopicIndexes is store.Indexes<Text, Topic> {
+  fn add_keys(edit self, _id: Text, topic: Topic) { @active.add(topic.active) }
+}
+
+// Where a post stands in the forum. Each topic's posts are numbered from 1.
+pub data Place { topic_id: Text, number: Int, written: Moment }
+
+pub data Post { author_id: Text, place: Place, content: Content }
+
+pub data PostIndexes { topic: store.Index<Text> }
+
+pub PostIndexes is store.Indexes<Text, Post> {
+  fn add_keys(edit self, _id: Text, post: Post) { @topic.add(post.place.topic_id) }
+}
 
 pub type State {
   // By user id. Show these to others, and not email addresses.
   pub names: store.Table<Text, UserName> = store.Table(),
-  pub posts: store.Table<Text, Post> = store.Table(),  // by id
+  pub topics: store.Table<Text, Topic, store.InMemory, TopicIndexes> = store.Table(),
+  pub posts: store.Table<Text, Post, store.InMemory, PostIndexes> = store.Table(),
 }
 
 pub State is store.Tables
@@ -41,7 +60,7 @@ pub State is saved_state.Stored {
   // This runs after every change, whichever mutation, job or sign-up made it. If a rule is broken,
   // nothing is saved.
   fn rules(before: State, after: State, edit tx: saved_state.Tx) {
-    State { names, posts } = after
+    State { names, topics: _, posts } = after
 
     only_own_name = names.all_changes(before.names, (member_id, _, _) => member_id == tx.user_id)
     tx.guard_rule(
@@ -52,5 +71,13 @@ pub State is saved_state.Stored {
     is_author = posts.all_new_values(before.posts, post => post.author_id, id => id == tx.user_id)
     kept_authors = tx.keeps_rule("nobody posts in someone else's name", is_author)
     proved require kept_authors
+
+    stays_in_place = posts.all_changes(before.posts, (_, old_post, new_post) => {
+      was = old_post else return true
+      new_post is some(post) and post.author_id == was.author_id and post.place == was.place
+    })
+
+    kept_places = tx.keeps_rule("a post keeps its place, its date and its author", stays_in_place)
+    proved require kept_places
   }
 }

@@ -23,6 +23,15 @@ test "nobody posts in someone else's name" {
   expect not is_allowed("bo", current => current.posts.put("2", post_by("ann")))
 }
 
+test "a post keeps its place, its date and its author" {
+  var moved = post_by("ann")
+  moved.place.number = 2
+  expect not is_allowed("ann", current => current.posts.put("1", moved))
+  expect not is_allowed("ann", current => current.posts.remove("1"))
+  expect not is_allowed("bo", current => current.posts.put("1", post_by("bo")))
+}
+
 fn post_by(author_id: Str) -> Post {
-  Post { author_id, written: Moment.epoch(), content: Content { body: "Hello" } }
+  place = Place { topic_id: "1", number: 1, written: Moment.epoch() }
+  Post { author_id, place, content: Content { body: "Hello" } }
 }

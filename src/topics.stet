@@ -1,35 +1,70 @@
-// The forum's topics.
-import server/backend { Tx, User }
-import ../share/content { Body, Content, Title }
-import ./account
-import ./state { Post, State }
+// Reading the forum.
+import calls
+import server/backend { User }
+import ../share/content { excerpt }
+import ../share/paging { page_of }
+import ./account { name_of }
+import ./state { Post, State, Topic }
 
-pub data ListedTopic { key id: Text, title: Text, author: Text, active: Moment }
+pub data ListedTopic {
+  key id: Text,
+  title: Text,
+  excerpt: Text,
+  author: Text,
+  reply_count: Int,
+  active: Moment,
+}
 
 // `next` is what to pass as `before` for the following page, if there is one.
 pub data TopicList { topics: List<ListedTopic>, next: Text? }
 
 const topics_per_page = 25
 
+// The topic with the latest post comes first.
 export query list(_user: User, db: State, before: Text?) -> TopicList {
-  page = db.posts.all().reversed().page(before else "", topics_per_page, (id, post) => ListedTopic {
-    id,
-    title: post.content.title else "",
-    author: account.name_of(db, post.author_id),
-    active: post.written,
-  })
-
+  latest_first = db.topics.all_by(it => it.active).reversed()
+  page = latest_first.page(before else "", topics_per_page, (id, topic) => listed(db, id, topic))
   TopicList { topics: page.items, next: page.next }
 }
 
-// Returns the new topic's id.
-export mutation start(edit db: State, edit tx: Tx, title: Title, body: Body) -> Text {
-  id = tx.new_id()
-  db.posts.insert(id, Post {
-    author_id: tx.user_id,
-    written: tx.now,
-    content: Content { title, body },
-  })
+fn listed(db: State, id: Str, topic: Topic) -> ListedTopic? {
+  opening = try db.posts.get(id)
+  ListedTopic {
+    id,
+    title: title_of(db, id),
+    excerpt: excerpt(opening.content.body),
+    author: name_of(db, opening.author_id),
+    reply_count: db.posts.count_by(it => it.topic, id) - 1,
+    active: topic.active,
+  }
+}
 
-  id
+pub fn title_of(db: State, topic_id: Str) -> Text { db.posts.get(topic_id)?.content.title else "" }
+
+pub data ThreadPost { key id: Text, number: Int, author: Text, written: Moment, body: Text }
+
+// One page of a topic.
+pub data Thread { title: Text, posts: List<ThreadPost>, page: Size, page_count: Size }
+
+// If there's no such page, this gives the nearest one.
+export query thread(_user: User, db: State, id: Text, page: Int) -> Thread {
+  post_ids = db.posts.all_with_key(it => it.topic, id).keys()
+  if post_ids.is_empty() { fail calls.not_found("There's no such topic.") }
+
+  page_count = page_of(post_ids.size)
+  nearest = page.clamp(1, page_count)
+  first = (nearest - 1) * paging.posts_per_page
+  on_page = post_ids[first..min(first + paging.posts_per_page, post_ids.size)]
+  posts = db.posts.get_all(on_page).map(((post_id, post)) => in_thread(db, post_id, post))
+  Thread { title: title_of(db, id), posts, page: nearest, page_count }
+}
+
+fn in_thread(db: State, id: Str, post: Post) -> ThreadPost {
+  ThreadPost {
+    id,
+    number: post.place.number,
+    author: name_of(db, post.author_id),
+    written: post.place.written,
+    body: post.content.body,
+  }
 }

@@ -1,7 +1,8 @@
 import test_tabs { css, open_tab }
-import server/scenarios { anonymous }
+import server/scenarios { anonymous, becomes_true, wait }
 import ./account { join_by_form, joined }
 import ./main { play }
+import ./posts
 
 with scenarios
 
@@ -25,18 +26,72 @@ test "a newcomer joins and starts the first topic" with test_tabs {
 test "a visitor can't read or post" {
   play(() => {
     expect anonymous().send(Server.topics.list(none)) fails e and e.kind is :signed_out
-    expect anonymous().send(Server.topics.start("Hi", "Hello")) fails e and e.kind is :signed_out
+    expect anonymous().send(Server.posts.start_topic("Hi", "Hello")) fails e
+      and e.kind is :signed_out
   })
 }
 
 test "the second page of topics starts where the first one ends" with test_tabs {
   play(() => {
     ann = joined("ann")
-    for number in 1..=27 { _ = ann.send(Server.topics.start("Topic {number}", "Hello")) }
+    for number in 1..=27 {
+      _ = ann.send(Server.posts.start_topic("Topic {number}", "Hello"))
+    }
+
     tab = ann.open_tab("/")
     titles = tab.texts(css(".topic h2"))
     expect titles.size == 25 and titles[0] == "Topic 27" and titles[24] == "Topic 3"
     tab.click("Older topics")
     expect tab.texts(css(".topic h2")) == ["Topic 2", "Topic 1"]
+  })
+}
+
+test "a reply is numbered and counted, and brings its topic to the top" with test_tabs {
+  play(() => {
+    ann = joined("ann")
+    lanes = ann.send(Server.posts.start_topic("Bike lanes", "Are they\nworking?"))
+    _ = ann.send(Server.posts.start_topic("Lost cat", "She's gray."))
+    watching = ann.open_tab("/topics/{lanes}")
+    wait(1m)
+
+    tab = joined("bo").open_tab("/")
+    expect tab.texts(css(".topic h2")) == ["Lost cat", "Bike lanes"]
+    tab.click("Bike lanes")
+    tab.type("Your reply", "They are for me.")
+    tab.click("Post reply")
+    expect tab.texts(css(".post .prose")) == ["Are they working?", "They are for me."]
+    expect tab.texts(css(".post .author")) == ["ann", "bo"]
+    expect tab.texts(css(".post .permalink")) == ["#1", "#2"] and tab.value("Your reply") == ""
+    expect becomes_true(15s, () => watching.is_visible("They are for me."))
+
+    tab.click("Topics")
+    expect tab.texts(css(".topic h2")) == ["Bike lanes", "Lost cat"]
+    expect tab.texts(css(".topic .excerpt")) == ["Are they working?", "She's gray."]
+    expect tab.texts(css(".topic .replies")) == ["1 reply", "0 replies"]
+  })
+}
+
+test "a long topic has pages, and a reply takes its author to the last one" with test_tabs {
+  play(() => {
+    ann = joined("ann")
+    id = ann.send(Server.posts.start_topic("Counting", "Post 1"))
+    for number in 2..=30 { _ = ann.send(Server.posts.reply(id, "Post {number}")) }
+    tab = ann.open_tab("/topics/{id}?page={each(-1, 1, 9)}")
+    expect tab.count(css(".post")) == 30
+    tab.type("Your reply", "Post 31")
+    tab.click("Post reply")
+    expect tab.address() == "/topics/{id}?page=2#post-31"
+    expect tab.texts(css(".post .prose")) == ["Post 31"] and tab.texts(css("h1")) == ["Counting"]
+  })
+}
+
+test "only a topic can be replied to" {
+  play(() => {
+    ann = joined("ann")
+    id = ann.send(Server.posts.start_topic("Bike lanes", "Are they working?"))
+    _ = ann.send(Server.posts.reply(id, "Anyone?"))
+    reply_id = ann.send(Server.topics.thread(id, 1)).posts[1].id
+    expect ann.send(Server.posts.reply(reply_id, "Hello")) fails e
+      and e.message == "There's no such topic."
   })
 }

@@ -5,6 +5,7 @@ import site
 import ./layout { Doorstep }
 import ./account_screen
 import ./new_topic_screen
+import ./thread_screen
 import ./topics_screen
 import ./people_screen
 import ./reset_screens

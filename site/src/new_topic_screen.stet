@@ -1,6 +1,6 @@
 // The form that starts a topic.
 import router
-import ../../src/topics
+import ../../src/posts
 import ./layout { Field }
 import ./shell { Shell }
 
@@ -8,9 +8,10 @@ view NewTopicScreen() at "/new" in Shell {
   <title>"New topic"</title>
   <h1>"New topic"</h1>
   <form
+    class="reading"
     on.submit={
-      _ = await Server.topics.start(form)
-      router.replace("/")
+      id = await Server.posts.start_topic(form)
+      router.replace("/topics/{id}")
     }
   >
     <Field label="Title" name="title" class="prose" required autofocus autocomplete="off"/>

@@ -28,8 +28,12 @@ view TopicRow(topic: ListedTopic) {
   <li class="topic">
     <Avatar name={topic.author}/>
     <div>
-      <h2>{topic.title}</h2>
-      <small>"{topic.author} · " <RelativeTime at={topic.active} is_past={true}/></small>
+      <h2><a href="/topics/{topic.id}">{topic.title}</a></h2>
+      <p class="excerpt">{topic.excerpt}</p>
+      <small>
+        "Started by {topic.author} · active " <RelativeTime at={topic.active} is_past={true}/>
+      </small>
     </div>
+    <span class="replies muted">{topic.reply_count.with_noun("reply", "replies")}</span>
   </li>
 }

@@ -1,0 +1,13 @@
+.post {
+  display: grid;
+  grid-template-columns: auto minmax(0, 1fr);
+  gap: 0.875rem;
+  padding-block: 1.125rem;
+  border-top: 1px solid var(--border);
+  scroll-margin-top: 5rem;
+  outline: none;
+}
+.post > .stack { --gap: 0.375rem }
+header { display: flex; flex-wrap: wrap; align-items: center; gap: 0 0.625rem; min-height: 2rem }
+.author { overflow-wrap: anywhere }
+.permalink { margin-inline-start: auto; font-size: 0.85em; color: var(--muted-foreground); text-decoration: none }
