@@ -43,3 +43,11 @@ Repairing:
 - A post that has been repaired can't be edited, so the phrases can't be slipped back in.
 
 ## Other rules
+
+- A word is a run of letters and digits. "Can't" and "1.5" are one word each, and so is an emoji, or
+  a character of a script without spaces, such as Chinese.
+- A marked phrase is matched by whole words, everywhere in the post, in any case and across any
+  punctuation. A phrase of nothing but punctuation is matched sign by sign.
+- A repair still counts as only deleting if it changes spacing or the case of a word's first letter,
+  or puts one period or comma after a word. Any other new sign or capital needs a review.
+- A repair that adds words goes to review even if it keeps a marked phrase.

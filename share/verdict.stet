@@ -1,0 +1,93 @@
+// Decides what becomes of a repair. The server acts on this, and the page shows it as the author
+// types.
+import ./marks { Mark }
+import ./words { Token }
+
+pub type Verdict =
+  | clean       // It only deletes, and every marked phrase is gone, so the post returns at once.
+  | rewritten   // It adds or rearranges words, so it needs a review.
+  | trimmed     // It only deletes, but keeps part of a marked phrase, so it needs a review.
+  | unrepaired  // It only deletes, and a whole marked phrase survives, so it's refused.
+
+pub fn judge(original: Str, marks: [Mark], repair: Str) -> Verdict {
+  spec before = words.split(original)
+  spec after = words.split(repair)
+  spec only_deletes = is_left_by_deleting(used(after), spellings(before))
+  spec is_rid_of_phrases = every mark in marks { not mark.appears_in(after) }
+  spec keeps_no_part = is_left_by_deleting(used(after), spellings(unmarked(before, marks)))
+  claim (result == :clean) == (only_deletes and is_rid_of_phrases and keeps_no_part)
+  claim (result == :rewritten) == not only_deletes
+  claim (result == :unrepaired) == (only_deletes and not is_rid_of_phrases)
+
+  // Nobody gets a new word past the moderators, or one more of a word that they had used.
+  claim if result == :clean {
+    every word: Text { times(word, used(after)) <= times(word, spellings(before)) }
+  }
+
+  (old_tokens, new_tokens) = (words.split(original), words.split(repair))
+  kept = used(new_tokens)
+  if not is_subsequence(kept, spellings(old_tokens)) { return :rewritten }
+  proof deleting_adds_nothing(kept, spellings(old_tokens))
+  if marks.any(mark => mark.is_in(new_tokens)) { return :unrepaired }
+  if not is_subsequence(kept, spellings(unmarked(old_tokens, marks))) { return :trimmed }
+  :clean
+}
+
+fn spellings(tokens: [Token]) -> List<Text> { tokens.map(token => token.spelling()) }
+
+// What a repair has to take from the original. It may put a period or a comma after any word, to
+// mend a sentence that it has cut.
+fn used(repair: [Token]) -> List<Text> { spellings(repair.filter(token => token.kind != :pause)) }
+
+fn unmarked(tokens: [Token], marks: [Mark]) -> List<Token> {
+  spans = marks.flat_map(mark => mark.find(tokens))
+  tokens.filter(token => not spans.any(span => span.has(token.start)))
+}
+
+// Each word of the original is either kept or deleted.
+spec fn is_left_by_deleting(kept: [Text], original: [Text]) -> Bool {
+  if kept.is_empty() { return true }
+  if original.is_empty() { return false }
+  (kept[0] == original[0] and is_left_by_deleting(kept[1..], original[1..]))
+    or is_left_by_deleting(kept, original[1..])
+}
+
+fn is_subsequence(kept: [Text], original: [Text]) -> Bool {
+  claim result == is_left_by_deleting(kept, original)
+
+  var matched = 0
+  for at, word in original {
+    invariant 0 <= matched <= kept.size
+    invariant is_left_by_deleting(kept, original)
+      == is_left_by_deleting(kept[matched..], original[at..])
+
+    if matched < kept.size and kept[matched] == word {
+      proof first_word_can_go(kept[matched..], original[at + 1..])
+      matched += 1
+    }
+  }
+
+  matched == kept.size
+}
+
+// This is why it's safe to match each word as early as possible.
+proof fn first_word_can_go(kept: [Text], original: [Text]) {
+  require kept.size > 0
+  claim if is_left_by_deleting(kept, original) { is_left_by_deleting(kept[1..], original) }
+
+  if original.size > 0 { first_word_can_go(kept, original[1..]) }
+}
+
+spec fn times(word: Text, text: [Text]) -> Int { text.count(other => other == word) }
+
+proof fn deleting_adds_nothing(kept: [Text], original: [Text]) {
+  require is_left_by_deleting(kept, original)
+  claim every word: Text { times(word, kept) <= times(word, original) }
+
+  if kept.is_empty() { return }
+  if is_left_by_deleting(kept, original[1..]) {
+    deleting_adds_nothing(kept, original[1..])
+  } else {
+    deleting_adds_nothing(kept[1..], original[1..])
+  }
+}

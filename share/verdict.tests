@@ -1,0 +1,93 @@
+import ./marks { marks_of }
+
+const post = "You utter fool, the bus can't stop there. Get lost! It costs 1.5 million."
+
+fn verdict_on(repair: Str) -> Verdict { judge(post, marks_of(["utter fool", "get lost"]), repair) }
+
+test "a repair that only deletes, and takes out every phrase, is clean" {
+  expect verdict_on(
+    each(
+      "You , the bus can't stop there. ! It costs 1.5 million.",
+      "The bus can’t stop there!\n\nIt costs 1.5 million.",
+      "The bus can't stop, it costs.",
+    )
+  ) == :clean
+}
+
+test "a repair that adds, changes, repeats or moves anything is rewritten" {
+  expect verdict_on(
+    each(
+      "Sorry, the bus can't stop there.",
+      "It costs 1.5 million. The bus can't stop there.",
+      "The bus bus can't stop there.",
+      "The bus can stop there.",
+      "It costs 5 million.",
+      "THE BUS CAN'T STOP THERE.",
+      "The bus can't stop there 🖕",
+      "The (((bus))) can't stop there.",
+      "The bus can't stop there.....",
+      "You utterfool.",
+      "You utter f\u{200b}ool.",
+      "You utter fool, I'm sorry.",
+    )
+  ) == :rewritten
+}
+
+test "a repair that keeps a whole phrase is unrepaired, however it's punctuated" {
+  expect verdict_on(each(post, "The bus can't stop. Get lost", "You utter. Fool.")) == :unrepaired
+}
+
+test "a repair that keeps part of a phrase is trimmed" {
+  expect verdict_on("You fool, the bus can't stop there.") == :trimmed
+}
+
+test "a marked word may stay where it isn't part of the phrase" {
+  expect judge("You fool, you can't fool me.", marks_of(["you fool"]), "You can't fool me.")
+    == :clean
+}
+
+test "a phrase survives if it's there twice, or if a deletion brings it together" {
+  marks = marks_of(["shut up"])
+  expect judge("Shut up. I said shut up.", marks, "I said shut up.") == :unrepaired
+  expect judge("Shut the gate up there, and shut up.", marks, "Shut up there.") == :unrepaired
+}
+
+type Word = ant | bee | cat
+
+fn sentence(said: [Word]) -> Text { said.map(word => word.name).join(" ") }
+
+// This tries every way of deleting words.
+fn slow_verdict(original: [Word], phrase: [Word], repair: [Word]) -> Verdict {
+  var marked = 0
+  for at in 0..=original.size - phrase.size {
+    if original[at..at + phrase.size] == phrase { marked |= ((1 << phrase.size) - 1) << at }
+  }
+
+  var ways = List<Int>()
+  for choice in 0..(1 << original.size) {
+    var left = List<Word>()
+    for at, word in original {
+      if (choice >> at) & 1 == 1 { left.push(word) }
+    }
+
+    if left == repair { ways.push(choice) }
+  }
+
+  if ways.is_empty() { return :rewritten }
+  if sentence(repair).contains(sentence(phrase)) { return :unrepaired }
+  if ways.any(choice => choice & marked == 0) { :clean } else { :trimmed }
+}
+
+test "the verdict agrees with trying every deletion" (
+  start: [Word; 3],
+  phrase: [Word; 2],
+  end: [Word; 3],
+  typed: [Word; 5],
+) {
+  original = start[..] + phrase + end
+  for size in 0..=5 {
+    repair = typed[..size]
+    expect judge(sentence(original), marks_of([sentence(phrase)]), sentence(repair))
+      == slow_verdict(original, phrase, repair)
+  }
+}
