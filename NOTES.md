@@ -51,3 +51,5 @@ Repairing:
 - A repair still counts as only deleting if it changes spacing or the case of a word's first letter,
   or puts one period or comma after a word. Any other new sign or capital needs a review.
 - A repair that adds words goes to review even if it keeps a marked phrase.
+- A hidden post leaves a gap with its author's name. If it opens a topic, the title is hidden too,
+  and the replies can still be read and added to.

@@ -9,6 +9,11 @@ pub type Body = Text where is_filled(it, 5_000), "Write something, in up to 5,00
 // Only the post that opens a topic has a title. It's hidden and repaired along with the body.
 pub data Content { title: Title? = none, body: Body }
 
+// The whole post as one text, which is what's marked and judged.
+pub fn Content.text(self) -> Text {
+  if @title is some(title) { "{title}\n{@body}" } else { @body }
+}
+
 pub fn is_filled(text: Str, max_chars: Int) -> Bool {
   not unicode.trim(text).is_empty() and text.char_count() <= max_chars
 }

@@ -32,6 +32,16 @@ pub fn Mark.is_in(self, text: [Token]) -> Bool {
   not @find(text).is_empty()
 }
 
+// Returns a mark whose phrase isn't in the text, if there is one.
+pub fn first_missing(marks: [Mark], text: Str) -> Mark? {
+  tokens = words.split(text)
+  marks.first_where(mark => not mark.is_in(tokens))
+}
+
+pub fn Mark.not_found(self) -> Text {
+  "“{@phrase}” isn't in the post. Copy out whole words, just as they're written."
+}
+
 pub spec fn Mark.appears_in(self, text: [Token]) -> Bool {
   phrase = words.split(@phrase)
   has_run(keys_of(compared(text, phrase)), keys_of(compared(phrase, phrase)))

@@ -3,11 +3,12 @@ import server/backend
 import server/http
 import ./account
 import ./account_mail
-import ./posts
-import ./topics
+import ./hiding
 import ./people
+import ./posts
 import ./reset
 import ./state { database }
+import ./topics
 
 pub fn config() -> http.Config {
   http.Config {
@@ -18,10 +19,11 @@ pub fn config() -> http.Config {
 // A file's add_routes serves its queries and mutations.
 pub fn add(edit router: backend.Router) {
   account.add_routes(edit router)
-  posts.add_routes(edit router)
-  topics.add_routes(edit router)
+  hiding.add_routes(edit router)
   people.add_routes(edit router)
+  posts.add_routes(edit router)
   reset.add_routes(edit router)
+  topics.add_routes(edit router)
   backend.add_sign_out(edit router, database)
   router.background(() => account_mail.send_codes(database))
   router.background(() => account_mail.send_links(database))

@@ -1,9 +1,14 @@
 // What the server saves, and the rules that it follows. Rows are held in memory, and each change is
 // synced to a log on disk before the reply is sent.
+part rules
+
 import server/members
-import server/saved_state
+import server/private_rows
+import server/saved_state { Tx }
 import server/store
 import ../share/content { Content }
+import ../share/marks { first_missing }
+import ./case { Case, PrivateCase }
 import ./roles { Role }
 
 // A form shows the message that follows each `where`.
@@ -22,7 +27,14 @@ pub TopicIndexes is store.Indexes<Text, Topic> {
 // Where a post stands in the forum. Each topic's posts are numbered from 1.
 pub data Place { topic_id: Text, number: Int, written: Moment }
 
-pub data Post { author_id: Text, place: Place, content: Content }
+pub type Status = shown(Content) | hidden(case_id: Text)
+
+pub data Post { author_id: Text, place: Place, status: Status }
+
+// What every member may read of the post.
+pub fn Post.content(self) -> Content? {
+  if @status is :shown(content) { content } else { none }
+}
 
 pub data PostIndexes { topic: store.Index<Text> }
 
@@ -35,6 +47,7 @@ pub type State {
   pub names: store.Table<Text, UserName> = store.Table(),
   pub topics: store.Table<Text, Topic, store.InMemory, TopicIndexes> = store.Table(),
   pub posts: store.Table<Text, Post, store.InMemory, PostIndexes> = store.Table(),
+  pub cases: store.Table<Text, PrivateCase> = store.Table(),
 }
 
 pub State is store.Tables
@@ -59,8 +72,8 @@ pub State is saved_state.Stored {
 
   // This runs after every change, whichever mutation, job or sign-up made it. If a rule is broken,
   // nothing is saved.
-  fn rules(before: State, after: State, edit tx: saved_state.Tx) {
-    State { names, topics: _, posts } = after
+  fn rules(before: State, after: State, edit tx: Tx) {
+    State { names, topics: _, posts, cases } = after
 
     only_own_name = names.all_changes(before.names, (member_id, _, _) => member_id == tx.user_id)
     tx.guard_rule(
@@ -79,5 +92,28 @@ pub State is saved_state.Stored {
 
     kept_places = tx.keeps_rule("a post keeps its place, its date and its author", stays_in_place)
     proved require kept_places
+
+    hidden_properly = posts.all_changes(before.posts, (_, was, now) => {
+      now is not some(post) or is_hidden_properly(after, tx, was, post)
+    })
+
+    kept_hiding =
+      tx.keeps_rule("only a moderator hides a post, and never their own", hidden_properly)
+    proved require kept_hiding
+
+    marked_properly = cases.all_changes(before.cases, (_, was, now) => {
+      now is not some(case) or is_marked_properly(tx, was, case)
+    })
+
+    kept_marks =
+      tx.keeps_rule("only a moderator marks phrases, which are in the post", marked_properly)
+    proved require kept_marks
+
+    originals_stay = cases.all_changes(before.cases, (_, was, now) => {
+      was is not some(earlier) or (now is some(case) and keeps_original(earlier, case))
+    })
+
+    kept_originals = tx.keeps_rule("a hidden post's original never changes", originals_stay)
+    proved require kept_originals
   }
 }

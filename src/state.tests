@@ -1,37 +1,99 @@
 // These tests break each rule in `State.rules` on purpose. The mutations never do, so nothing else
 // would notice if a rule were weakened or removed.
+import server/private_rows { Private }
+import ../share/marks { marks_of }
 
-// Returns whether the rules let `user_id` make this edit, starting from a State in which Ann has
-// one post.
-fn is_allowed(user_id: Str, role: Int = 0, make_edit: fn(edit State)) -> Bool {
+const rude = Content { body: "You fool, it's late" }
+
+// Ann wrote the posts, and may be a moderator herself. Bo is a member, and Mo is a moderator.
+table Actor        | id: Str | role: Role {
+  ann              | "ann"   | :member
+  ann_as_moderator | "ann"   | :moderator
+  bo               | "bo"    | :member
+  mo               | "mo"    | :moderator
+}
+
+// Returns whether the rules allow this edit, when Ann has one post that's shown and one that's
+// hidden.
+fn is_allowed(actor: Actor, make_edit: fn(edit State)) -> Bool {
   var before = State {}
-  before.posts.insert("1", post_by("ann"))
-  var after = copy before, tx = saved_state.fake_tx(user_id, Moment.epoch(), role)
+  before.posts.insert("shown", anns_post(:shown(rude)))
+  before.posts.insert("hidden", anns_post(:hidden("case")))
+  before.cases.insert("case", Private("ann", rude_case()))
+  var after = copy before, tx = saved_state.fake_tx(actor.id, Moment.epoch(), actor.role.rank())
   make_edit(edit after)
   saved_state.run_rules(before, after, edit tx)
-  tx.broken_rule is none  // It's an Error, whose text() is the rule's message, or else its name.
+  tx.broken_rule is none
+}
+
+fn anns_post(status: Status) -> Post {
+  Post {
+    author_id: "ann",
+    place: Place { topic_id: "1", number: 2, written: Moment.epoch() },
+    status,
+  }
+}
+
+fn rude_case() -> Case {
+  Case {
+    post_id: "hidden",
+    moderator_id: "mo",
+    opened: Moment.epoch(),
+    original: rude,
+    marks: marks_of(["fool"]),
+  }
+}
+
+fn hide(edit db: State, owner: Str, case: Case) {
+  db.cases.put("new", Private(owner, case))
+  db.posts.put("shown", anns_post(:hidden("new")))
 }
 
 test "only staff can set someone else's name" {
-  expect is_allowed("ann", current => current.names.put("ann", "Ann"))
-  expect not is_allowed("bo", current => current.names.put("ann", "Ann"))
-  expect is_allowed("bo", Role.moderator.rank(), current => current.names.put("ann", "Ann"))
+  expect is_allowed(each(:ann, :mo), db => db.names.put("ann", "Ann"))
+  expect not is_allowed(:bo, db => db.names.put("ann", "Ann"))
 }
 
 test "nobody posts in someone else's name" {
-  expect is_allowed("ann", current => current.posts.put("2", post_by("ann")))
-  expect not is_allowed("bo", current => current.posts.put("2", post_by("ann")))
+  expect is_allowed(:ann, db => db.posts.put("new", anns_post(:shown(rude))))
+  expect not is_allowed(each(:bo, :mo), db => db.posts.put("new", anns_post(:shown(rude))))
 }
 
 test "a post keeps its place, its date and its author" {
-  var moved = post_by("ann")
-  moved.place.number = 2
-  expect not is_allowed("ann", current => current.posts.put("1", moved))
-  expect not is_allowed("ann", current => current.posts.remove("1"))
-  expect not is_allowed("bo", current => current.posts.put("1", post_by("bo")))
+  var moved = anns_post(:shown(rude))
+  moved.place.number = 3
+  expect not is_allowed(:ann, db => db.posts.put("shown", moved))
+  expect not is_allowed(:ann, db => db.posts.remove("shown"))
+  expect not is_allowed(:bo, db => db.posts.put("shown", Post {
+    ..anns_post(:shown(rude)),
+    author_id: "bo",
+  }))
 }
 
-fn post_by(author_id: Str) -> Post {
-  place = Place { topic_id: "1", number: 1, written: Moment.epoch() }
-  Post { author_id, place, content: Content { body: "Hello" } }
+test "only a moderator hides a post, and its case has its author and its words" {
+  expect is_allowed(:mo, db => hide(edit db, "ann", rude_case()))
+  expect not is_allowed(
+    each(:bo, :ann_as_moderator),
+    db => db.posts.put("shown", anns_post(:hidden("case"))),
+  )
+  expect not is_allowed(:mo, db => hide(edit db, "bo", rude_case()))
+  expect not is_allowed(:mo, db => hide(edit db, "ann", Case {
+    ..rude_case(),
+    original: Content { body: "fool" },
+  }))
+}
+
+test "only a moderator marks phrases, which are in the post" {
+  present = Private("ann", Case { ..rude_case(), marks: marks_of(["late"]) })
+  absent = Private("ann", Case { ..rude_case(), marks: marks_of(["late", "early"]) })
+  expect is_allowed(:mo, db => db.cases.put("case", present))
+  expect not is_allowed(each(:bo, :ann_as_moderator), db => db.cases.put("case", present))
+  expect not is_allowed(:mo, db => db.cases.put("case", absent))
+}
+
+test "a hidden post's original never changes" {
+  forged = Case { ..rude_case(), original: Content { body: "A fool" } }
+  expect not is_allowed(each(:ann, :mo), db => db.cases.put("case", Private("ann", forged)))
+  expect not is_allowed(:mo, db => db.cases.put("case", Private("bo", rude_case())))
+  expect not is_allowed(:mo, db => db.cases.remove("case"))
 }

@@ -1,8 +1,10 @@
 // Reading the forum.
 import calls
 import server/backend { User }
-import ../share/content { excerpt }
+import ../share/content { Content, excerpt }
+import ../share/marks { Mark }
 import ../share/paging { page_of }
+import ./access
 import ./account { name_of }
 import ./state { Post, State, Topic }
 
@@ -32,22 +34,37 @@ fn listed(db: State, id: Str, topic: Topic) -> ListedTopic? {
   ListedTopic {
     id,
     title: title_of(db, id),
-    excerpt: excerpt(opening.content.body),
+    excerpt: excerpt(opening.content()?.body else ""),
     author: name_of(db, opening.author_id),
     reply_count: db.posts.count_by(it => it.topic, id) - 1,
     active: topic.active,
   }
 }
 
-pub fn title_of(db: State, topic_id: Str) -> Text { db.posts.get(topic_id)?.content.title else "" }
+// A topic's title is hidden along with the post that opens it.
+pub fn title_of(db: State, topic_id: Str) -> Text {
+  db.posts.get(topic_id)?.content()?.title else "Hidden for repair"
+}
 
-pub data ThreadPost { key id: Text, number: Int, author: Text, written: Moment, body: Text }
+// What only a hidden post's author and the moderators are sent.
+pub data HiddenWords { case_id: Text, original: Content, marks: List<Mark> }
+
+pub type Showing = shown(Content) | hidden(HiddenWords?)
+
+pub data ThreadPost {
+  key id: Text,
+  number: Int,
+  author: Text,
+  written: Moment,
+  showing: Showing,
+  may_moderate: Bool,
+}
 
 // One page of a topic.
 pub data Thread { title: Text, posts: List<ThreadPost>, page: Size, page_count: Size }
 
 // If there's no such page, this gives the nearest one.
-export query thread(_user: User, db: State, id: Text, page: Int) -> Thread {
+export query thread(user: User, db: State, id: Text, page: Int) -> Thread {
   post_ids = db.posts.all_with_key(it => it.topic, id).keys()
   if post_ids.is_empty() { fail calls.not_found("There's no such topic.") }
 
@@ -55,16 +72,25 @@ export query thread(_user: User, db: State, id: Text, page: Int) -> Thread {
   nearest = page.clamp(1, page_count)
   first = (nearest - 1) * paging.posts_per_page
   on_page = post_ids[first..min(first + paging.posts_per_page, post_ids.size)]
-  posts = db.posts.get_all(on_page).map(((post_id, post)) => in_thread(db, post_id, post))
+  posts = db.posts.get_all(on_page).map(((post_id, post)) => in_thread(db, user, post_id, post))
   Thread { title: title_of(db, id), posts, page: nearest, page_count }
 }
 
-fn in_thread(db: State, id: Str, post: Post) -> ThreadPost {
+fn in_thread(db: State, user: User, id: Str, post: Post) -> ThreadPost {
   ThreadPost {
     id,
     number: post.place.number,
     author: name_of(db, post.author_id),
     written: post.place.written,
-    body: post.content.body,
+    showing: match post.status {
+      :shown(content) => :shown(content)
+      :hidden(case_id) => :hidden(hidden_words(db, user, case_id))
+    },
+    may_moderate: access.may_moderate(user, post.author_id),
   }
+}
+
+fn hidden_words(db: State, user: User, case_id: Str) -> HiddenWords? {
+  case = try access.find_case(db, user, case_id)
+  HiddenWords { case_id, original: case.original, marks: case.marks }
 }

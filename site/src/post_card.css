@@ -11,3 +11,12 @@
 header { display: flex; flex-wrap: wrap; align-items: center; gap: 0 0.625rem; min-height: 2rem }
 .author { overflow-wrap: anywhere }
 .permalink { margin-inline-start: auto; font-size: 0.85em; color: var(--muted-foreground); text-decoration: none }
+.gap {
+  display: flex;
+  align-items: center;
+  gap: 0.5rem;
+  padding: 0.75rem 1rem;
+  border: 1px dashed var(--border);
+  border-radius: var(--radius);
+  color: var(--muted-foreground);
+}

@@ -1,5 +1,6 @@
 // One post in a topic.
 import avatar { Avatar }
+import icons { Icon }
 import widgets/relative_time { RelativeTime }
 import ../../src/topics { ThreadPost }
 
@@ -12,7 +13,12 @@ pub view PostCard(post: ThreadPost) {
         <small class="muted"><RelativeTime at={post.written} is_past={true}/></small>
         <a class="permalink" href="#post-{post.number}">"#{post.number}"</a>
       </header>
-      <p class="prose" dir="auto">{post.body}</p>
+      match post.showing {
+        :shown(content) => <p class="prose" dir="auto">{content.body}</p>
+        :hidden(_) => <p class="gap">
+          <Icon name={icons.eye_off}/>"This post is hidden while its author repairs it."
+        </p>
+      }
     </div>
   </article>
 }

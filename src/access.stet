@@ -1,0 +1,50 @@
+// Who may see and do what. Queries and mutations ask here, and don't test the user themselves.
+import calls
+import server/backend { User }
+import server/private_rows
+import ./case { Case, PrivateCase }
+import ./roles { Role }
+import ./state { Post, State }
+
+pub fn is_moderator(user: User) -> Bool { user.role >= Role.moderator.rank() }
+
+pub fn may_moderate(user: User, author_id: Str) -> Bool {
+  is_moderator(user) and user.id != author_id
+}
+
+pub fn check_moderator(user: User) {
+  if not is_moderator(user) { fail calls.forbidden("Only moderators can do that.") }
+}
+
+fn check_may_moderate(user: User, author_id: Str) {
+  if not may_moderate(user, author_id) {
+    fail calls.forbidden("You can't moderate your own post. Another moderator has to.")
+  }
+}
+
+// ## Posts
+// Every member may read every row of these, since a hidden post's words aren't in its row.
+
+pub fn post(db: State, id: Str) -> Post {
+  db.posts.get(id) else fail calls.not_found("There's no such post.")
+}
+
+pub fn post_to_moderate(db: State, user: User, id: Str) -> Post {
+  check_moderator(user)
+  found = post(db, id)
+  check_may_moderate(user, found.author_id)
+  found
+}
+
+// ## Cases
+
+// This is the only way for a query or a mutation to look inside a case, as main.stet claims.
+pub fn read_case(user: User, stored: PrivateCase) -> Case? {
+  claim (result is not none) == (user.id == stored.owner or user.role >= Role.moderator.rank())
+
+  if user.id != stored.owner and not is_moderator(user) { return none }
+  stored.read(private_rows.read_as(stored.owner))
+}
+
+// Returns none if the user may not read it.
+pub fn find_case(db: State, user: User, id: Str) -> Case? { read_case(user, try db.cases.get(id)) }

@@ -1,0 +1,48 @@
+// How a moderator hides a post.
+import calls { Seen }
+import server/backend { Tx, User }
+import server/private_rows { Private }
+import ../share/content { Content }
+import ../share/marks { Mark, Marks, first_missing }
+import ./access
+import ./account { name_of }
+import ./case { Case }
+import ./posts { ShownPost }
+import ./state { Post, State }
+
+pub data PostToHide { post: ShownPost, author: Text, topic_id: Text, number: Int }
+
+export query post(user: User, db: State, id: Text) -> PostToHide {
+  saved = access.post_to_moderate(db, user, id)
+  PostToHide {
+    post: ShownPost(id, saved),
+    author: name_of(db, saved.author_id),
+    topic_id: saved.place.topic_id,
+    number: saved.place.number,
+  }
+}
+
+// Moves the post's words into a new case, and returns the case's id.
+export mutation hide(
+  user: User,
+  edit db: State,
+  edit tx: Tx,
+  seen: Seen<ShownPost>,
+  marks: Marks,
+) -> Text {
+  post_id = seen.value.id
+  saved = access.post_to_moderate(db, user, post_id)
+  shown = ShownPost(post_id, saved)
+  seen.check_unchanged(shown)
+  check_marks(marks, shown.content)
+
+  id = tx.new_id()
+  case = Case { post_id, moderator_id: user.id, opened: tx.now, original: shown.content, marks }
+  db.cases.insert(id, Private(saved.author_id, case))
+  db.posts.put(post_id, Post { ..saved, status: :hidden(id) })
+  id
+}
+
+fn check_marks(marks: [Mark], content: Content) {
+  if first_missing(marks, content.text()) is some(mark) { fail calls.invalid(mark.not_found()) }
+}

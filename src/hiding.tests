@@ -1,0 +1,71 @@
+import test_tabs { css }
+import server/scenarios
+import ../share/marks { marks_of }
+import ./main { play }
+import ./scene { Forum, rude_marks, rude_reply }
+import ./topics
+
+with scenarios
+
+test "a hidden post keeps its place, and only its author and the moderators are sent it"
+    with test_tabs {
+  play(() => {
+    forum = Forum()
+    _ = forum.hide_reply()
+    for reader in [copy forum.ann, copy forum.mo] {
+      thread = reader.send(Server.topics.thread(forum.topic_id, 1))
+      expect thread.posts[1].showing is :hidden(some(hidden))
+        and hidden.original.body == rude_reply
+        and hidden.marks == rude_marks
+    }
+
+    tab = forum.bo.open_tab(forum.address())
+    expect tab.texts(css(".post p")) == [
+      "Are they working?",
+      "This post is hidden while its author repairs it.",
+      "I ride all year.",
+    ]
+    expect not tab.received_text().contains(each("fool", "winter", "Personal attack"))
+  })
+}
+
+test "a topic's title is hidden with its first post" with test_tabs {
+  play(() => {
+    forum = Forum()
+    _ = forum.mo.send(Server.hiding.hide(forum.seen_post(1), marks_of(["bike"])))
+    tab = forum.ann.open_tab("/")
+    tab.click("Hidden for repair")
+    expect tab.is_visible("I ride all year.") and tab.title() == "Hidden for repair"
+    expect not tab.received_text().contains(each("Bike lanes", "Are they working"))
+  })
+}
+
+test "a member can't hide a post, and a moderator can't hide their own" {
+  play(() => {
+    forum = Forum()
+    expect forum.bo.send(Server.hiding.hide(forum.seen_post(2), rude_marks)) fails e
+      and e.message == "Only moderators can do that."
+    _ = forum.mo.send(Server.posts.reply(forum.topic_id, rude_reply))
+    expect forum.mo.send(Server.hiding.hide(forum.seen_post(4), rude_marks)) fails e
+      and e.message == "You can't moderate your own post. Another moderator has to."
+  })
+}
+
+test "each marked phrase has to be in the post" {
+  play(() => {
+    forum = Forum()
+    expect forum.mo.send(Server.hiding.hide(forum.seen_post(2), marks_of(["fool", "win"]))) fails e
+      and e.message.starts_with("“win” isn't in the post.")
+    expect forum.anns_words() == rude_reply
+  })
+}
+
+test "a post isn't hidden twice" {
+  play(() => {
+    forum = Forum()
+    seen = forum.seen_post(2)
+    _ = forum.hide_reply()
+    expect forum.mo.send(Server.hiding.hide(seen, rude_marks)) fails e
+      and e.message == "A moderator has already hidden that post."
+  })
+}

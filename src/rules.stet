@@ -1,0 +1,31 @@
+// What `State.rules` asks of each row that a change touches. The mutations don't call any of this,
+// so a slip in one of them isn't repeated here.
+part of state
+
+fn is_other_moderator(tx: Tx, author_id: Str) -> Bool {
+  tx.role >= Role.moderator.rank() and tx.user_id != author_id
+}
+
+fn unsealed(stored: PrivateCase) -> Case? { stored.read(private_rows.read_as(stored.owner)) }
+
+// A post that has just been hidden has a case that belongs to its author, with its words as they
+// were.
+fn is_hidden_properly(after: State, tx: Tx, was: Post?, post: Post) -> Bool {
+  :hidden(case_id) = post.status else return true
+  if was?.status == post.status { return true }
+  stored = after.cases.get(case_id) else return false
+  case = unsealed(stored) else return false
+  is_other_moderator(tx, post.author_id)
+    and stored.owner == post.author_id
+    and was?.status == some(:shown(case.original))
+}
+
+fn is_marked_properly(tx: Tx, was: PrivateCase?, stored: PrivateCase) -> Bool {
+  case = unsealed(stored) else return false
+  if was is some(earlier) and unsealed(earlier)?.marks == case.marks { return true }
+  is_other_moderator(tx, stored.owner) and first_missing(case.marks, case.original.text()) is none
+}
+
+fn keeps_original(was: PrivateCase, stored: PrivateCase) -> Bool {
+  was.owner == stored.owner and unsealed(was)?.original == unsealed(stored)?.original
+}

@@ -1,0 +1,48 @@
+// The forum that most scenes start from.
+import calls { Seen }
+import server/scenarios { TestClient }
+import ../share/marks { Mark }
+import ./account { joined }
+import ./hiding
+import ./people { invited }
+import ./posts { ShownPost }
+import ./topics { ThreadPost }
+
+pub const rude_reply = "You utter fool, the lanes are empty all winter. Get lost."
+
+pub const rude_marks: List<Mark> = [
+  Mark { phrase: "You utter fool", reason: "Personal attack" },
+  Mark { phrase: "Get lost", reason: "Telling someone to leave" },
+]
+
+// Bo has started a topic, Ann has given `rude_reply`, and Bo has answered. Mo is a moderator.
+pub data Forum { ann: TestClient, bo: TestClient, mo: TestClient, topic_id: Text }
+
+pub fn Forum.new() -> Forum {
+  (ann, bo, (mo, _)) = (joined("ann"), joined("bo"), invited("mo", :moderator))
+  topic_id = bo.send(Server.posts.start_topic("Bike lanes", "Are they working?"))
+  _ = ann.send(Server.posts.reply(topic_id, rude_reply))
+  _ = bo.send(Server.posts.reply(topic_id, "I ride all year."))
+  Forum { ann, bo, mo, topic_id }
+}
+
+pub fn Forum.address(self) -> Text { "/topics/{@topic_id}" }
+
+// The post with this number, as Bo is sent it.
+pub fn Forum.post(self, number: Int) -> ThreadPost {
+  copy @bo.send(Server.topics.thread(@topic_id, 1)).posts[number - 1]
+}
+
+// What Bo can read of Ann's reply.
+pub fn Forum.anns_words(self) -> Text? {
+  if @post(2).showing is :shown(content) { content.body } else { none }
+}
+
+pub fn Forum.seen_post(self, number: Int) -> Seen<ShownPost> {
+  post = @post(number)
+  :shown(content) = post.showing else panic("that post isn't shown")
+  Seen.of(ShownPost { id: post.id, content })
+}
+
+// Has Mo hide Ann's reply, and returns the case's id.
+pub fn Forum.hide_reply(self) -> Text { @mo.send(Server.hiding.hide(@seen_post(2), rude_marks)) }
