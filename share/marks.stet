@@ -7,7 +7,9 @@ pub type Reason = Text where is_filled(it, 300), "Give a reason, in up to 300 ch
 
 pub data Mark { phrase: Phrase, reason: Reason }
 
-pub type Marks = List<Mark> where 1 <= it.size <= 20, "Mark from 1 to 20 phrases."
+pub const max_marks = 20
+
+pub type Marks = List<Mark> where 1 <= it.size <= max_marks, "Mark from 1 to 20 phrases."
 
 // A range of a text's bytes.
 pub data Span { start: Size, end: Size }

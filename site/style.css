@@ -6,6 +6,7 @@
 /* The forum looks like an editor's desk, with a blue pencil, a highlighter and words set in serif. */
 :root {
   --font-prose: Charter, "Bitstream Charter", "Iowan Old Style", Georgia, serif;
+  --highlighter: light-dark(#ffe27a, #6e5400);
   --font-heading: var(--font-prose);
 }
 
@@ -26,3 +27,8 @@ h1, h2 { overflow-wrap: anywhere }
 
 /* A screen that's mostly reading keeps its lines short. */
 main:has(> .reading) { max-width: 52rem }
+
+/* A post beside the tools for working on it. */
+.desk { display: grid; grid-template-columns: repeat(auto-fit, minmax(min(22rem, 100%), 1fr)); gap: 2rem; align-items: start }
+.desk h2 { font: 600 0.75rem/1.5 var(--font-sans); letter-spacing: 0.06em; text-transform: uppercase; color: var(--muted-foreground) }
+.marks { display: grid; gap: 0.875rem; margin: 0; padding: 1rem 0 0; border-top: 1px solid var(--border); list-style: none }

@@ -1,4 +1,4 @@
-import test_tabs { css }
+import test_tabs { BrowserTab, css }
 import server/scenarios
 import ../share/marks { marks_of }
 import ./main { play }
@@ -67,5 +67,60 @@ test "a post isn't hidden twice" {
     _ = forum.hide_reply()
     expect forum.mo.send(Server.hiding.hide(seen, rude_marks)) fails e
       and e.message == "A moderator has already hidden that post."
+  })
+}
+
+// ## The marking screen
+
+fn open_desk(forum: Forum) -> BrowserTab {
+  tab = forum.mo.open_tab(forum.address())
+  tab.click("Actions for post 2")
+  tab.click("Mark and hide")
+  tab
+}
+
+fn mark(tab: BrowserTab, phrase: Str, reason: Str) {
+  tab.type("Phrase", phrase)
+  tab.type("Reason", reason)
+  tab.click("Mark phrase")
+}
+
+test "a moderator marks phrases, changes their mind about one, and hides the post" with test_tabs {
+  play(() => {
+    forum = Forum()
+    tab = open_desk(forum)
+    mark(tab, "utter FOOL", "Rude")
+    mark(tab, "empty", "Untrue")
+    expect tab.texts(css("mark")) == ["utter fool", "empty"]
+    tab.click("Unmark empty")
+
+    // This one is never added to the list, and still counts.
+    tab.type("Phrase", "get lost")
+    tab.click("Name-calling")
+    tab.click("Hide post")
+    expect tab.texts(css("#post-2 mark")) == ["utter fool", "Get lost"]
+    expect forum.anns_words() is none
+  })
+}
+
+test "a moderator's mistakes are explained" with test_tabs {
+  play(() => {
+    tab = open_desk(Forum())
+    tab.click("Hide post")
+    expect tab.is_visible("Mark at least one phrase first.")
+    mark(tab, "fool", " ")
+    expect tab.is_visible("Give a reason, in up to 300 characters.")
+    mark(tab, "foo", "Rude")
+    expect tab.is_visible("“foo” isn't in the post. Copy out whole words, just as they're written.")
+    expect tab.count(css("mark")) == 0 and tab.value("Reason") == "Rude"
+  })
+}
+
+test "selecting words in the post copies them out" with test_tabs {
+  play(() => {
+    tab = open_desk(Forum())
+    tab.point_at(css(".marked-text p"), 45.0, 12.0)
+    tab.double_click(css(".marked-text p"))
+    expect tab.value("Phrase") == "utter"
   })
 }

@@ -20,3 +20,11 @@ header { display: flex; flex-wrap: wrap; align-items: center; gap: 0 0.625rem; m
   border-radius: var(--radius);
   color: var(--muted-foreground);
 }
+.private {
+  --gap: 0.625rem;
+  padding: 0.875rem 1rem;
+  border: 1px dashed color-mix(in srgb, var(--highlighter), var(--foreground) 30%);
+  border-radius: var(--radius);
+  background: color-mix(in srgb, var(--highlighter) 12%, transparent);
+}
+.private small { display: flex; align-items: center; gap: 0.5rem; color: var(--muted-foreground) }

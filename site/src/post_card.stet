@@ -1,8 +1,10 @@
 // One post in a topic.
 import avatar { Avatar }
 import icons { Icon }
+import widgets/menus
 import widgets/relative_time { RelativeTime }
-import ../../src/topics { ThreadPost }
+import ../../src/topics { HiddenWords, ThreadPost }
+import ./marked_text { MarkedText }
 
 pub view PostCard(post: ThreadPost) {
   <article class="post" id="post-{post.number}" aria-label="Post {post.number}" tabindex="-1">
@@ -12,13 +14,33 @@ pub view PostCard(post: ThreadPost) {
         <strong class="author">{post.author}</strong>
         <small class="muted"><RelativeTime at={post.written} is_past={true}/></small>
         <a class="permalink" href="#post-{post.number}">"#{post.number}"</a>
+        if post.may_moderate and post.showing is :shown(_) { <PostMenu post={post}/> }
       </header>
       match post.showing {
         :shown(content) => <p class="prose" dir="auto">{content.body}</p>
-        :hidden(_) => <p class="gap">
+        :hidden(some(hidden)) => <HiddenPost hidden={hidden}/>
+        :hidden(none) => <p class="gap">
           <Icon name={icons.eye_off}/>"This post is hidden while its author repairs it."
         </p>
       }
     </div>
   </article>
+}
+
+view HiddenPost(hidden: HiddenWords) {
+  <div class="private stack">
+    <small>
+      <Icon name={icons.eye_off}/>"Hidden. Only its author and the moderators can read this."
+    </small>
+    <MarkedText content={hidden.original} marks={hidden.marks}/>
+  </div>
+}
+
+view PostMenu(post: ThreadPost) {
+  <menus.Menu class="ghost icon small" aria-label="Actions for post {post.number}">
+    view label() { <Icon name={icons.ellipsis}/> }
+    <menus.MenuLink href="/posts/{post.id}/hide">
+      <Icon name={icons.highlighter}/>"Mark and hide"
+    </menus.MenuLink>
+  </menus.Menu>
 }

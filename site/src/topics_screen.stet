@@ -3,6 +3,7 @@ import avatar { Avatar }
 import icons { Icon }
 import widgets/relative_time { RelativeTime }
 import ../../src/topics { ListedTopic }
+import ./house_rules { HouseRules }
 import ./shell { Shell }
 
 view TopicsScreen(before: Text? = none) at "/" in Shell {
@@ -12,16 +13,21 @@ view TopicsScreen(before: Text? = none) at "/" in Shell {
     <h1>"Topics"</h1>
     <a class="button primary" href="/new"><Icon name={icons.plus}/>"New topic"</a>
   </header>
-  if @page.topics.is_empty() {
-    <p class="empty">"Nobody has posted yet. Start the first topic."</p>
-  }
-  <ul class="list">
-    for topic in @page.topics { <TopicRow topic={topic}/> }
-  </ul>
-  <nav class="row" aria-label="More topics">
-    if before is not none { <a href="/">"Latest topics"</a> }
-    if @page.next is some(next) { <a href="/?before={next}" class="end">"Older topics"</a> }
-  </nav>
+  <div class="with-aside">
+    <div class="stack">
+      if @page.topics.is_empty() {
+        <p class="empty">"Nobody has posted yet. Start the first topic."</p>
+      }
+      <ul class="list">
+        for topic in @page.topics { <TopicRow topic={topic}/> }
+      </ul>
+      <nav class="row" aria-label="More topics">
+        if before is not none { <a href="/">"Latest topics"</a> }
+        if @page.next is some(next) { <a href="/?before={next}" class="end">"Older topics"</a> }
+      </nav>
+    </div>
+    <HouseRules/>
+  </div>
 }
 
 view TopicRow(topic: ListedTopic) {

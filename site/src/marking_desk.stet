@@ -1,0 +1,129 @@
+// Where a moderator copies phrases out of a post, and gives a reason for each.
+import browser
+import calls
+import icons { Icon }
+import ../../share/content { Content }
+import ../../share/marks { Mark, Marks, Phrase, Reason, first_missing, max_marks }
+import ./house_rules { HouseRule }
+import ./layout { Field }
+import ./marked_text { MarkRow, MarkedText }
+
+pub view MarkingDesk(
+  content: Content,
+  first_marks: [Mark],
+  save_label: Str,
+  on.save: Marks,
+  on.cancel,
+) {
+  var marked: List<Mark> = first_marks
+  var phrase = ""
+  var reason = ""
+
+  // Moves what's in the two fields to the list. Marking a phrase again replaces its reason.
+  fn add_typed() {
+    mark = read_mark(@phrase, @reason, content)
+    @marked.retain(other => other.phrase != mark.phrase)
+    if @marked.size == max_marks {
+      fail calls.invalid("You can mark up to {max_marks} phrases.")
+    }
+
+    @marked.push(mark)
+    (@phrase, @reason) = ("", "")
+  }
+
+  fn save() {
+    // A phrase that was typed but not added would otherwise be left in the post.
+    if not @phrase.is_blank() { add_typed() }
+    await on.save(Marks.of(@marked) else fail calls.invalid("Mark at least one phrase first."))
+  }
+
+  fn copy_selections(post: HTMLElement) {
+    document.on_selectionchange(_ => {
+      if selected_in(post) is some(selected) { @phrase = selected }
+    })
+  }
+
+  <div class="desk">
+    <div class="card stack">
+      <h2>"The post"</h2>
+      <div on.mount={copy_selections(element)}><MarkedText content={content} marks={@marked}/></div>
+    </div>
+    <div class="stack">
+      <form on.submit={add_typed()}>
+        <Field
+          label="Phrase"
+          name="phrase"
+          value={edit @phrase}
+          placeholder="Select it in the post, or type it"
+          autocomplete="off"
+        />
+        <Field
+          label="Reason"
+          name="reason"
+          value={edit @reason}
+          placeholder="Pick a house rule, or write your own"
+          autocomplete="off"
+        />
+        <div class="row" role="group" aria-label="House rules">
+          for rule in HouseRule.all {
+            <button
+              type="button"
+              class="small chip"
+              aria-pressed={@reason == rule.reason()}
+              on.click={@reason = rule.reason()}
+            >
+              {rule.label}
+            </button>
+          }
+        </div>
+        <footer><button><Icon name={icons.highlighter}/>"Mark phrase"</button></footer>
+      </form>
+      <MarkList marked={edit @marked}/>
+      <form on.submit={await save()}>
+        <footer>
+          <button class="primary">{save_label}</button>
+          <button type="button" class="ghost" on.click={on.cancel()}>"Cancel"</button>
+        </footer>
+      </form>
+    </div>
+  </div>
+}
+
+view MarkList(edit marked: List<Mark>) {
+  <ol class="marks" tabindex="-1" aria-label="Marked phrases">
+    for index, mark in @marked key mark.phrase {
+      <MarkRow number={index + 1} mark={mark}>
+        <button
+          class="ghost small"
+          aria-label="Unmark {mark.phrase}"
+          on.click={@marked.retain(other => other != mark)}
+        >
+          "Unmark"
+        </button>
+      </MarkRow>
+    }
+  </ol>
+}
+
+fn read_mark(phrase: Str, reason: Str, content: Content) -> Mark {
+  mark = Mark {
+    phrase: Phrase.of(Text(phrase.trim()))
+      else fail calls.invalid("Copy out a phrase of up to 300 characters.", field: "phrase"),
+    reason: Reason.of(Text(reason.trim()))
+      else fail calls.invalid("Give a reason, in up to 300 characters.", field: "reason"),
+  }
+
+  if first_missing([mark], content.text()) is not none {
+    fail calls.invalid(mark.not_found(), field: "phrase")
+  }
+
+  mark
+}
+
+// A field of one line would drop a line break, and so run two words together.
+fn selected_in(post: HTMLElement) -> Text? {
+  selection = try document.get_selection()
+  text = selection.to_string()
+  is_inside = post.contains(selection.anchor_node) and post.contains(selection.focus_node)
+  if is_inside and not text.is_blank() { text.trim().replace("\n", " ") } else { none }
+}
