@@ -53,3 +53,5 @@ Repairing:
 - A repair that adds words goes to review even if it keeps a marked phrase.
 - A hidden post leaves a gap with its author's name. If it opens a topic, the title is hidden too,
   and the replies can still be read and added to.
+- An author can replace a repair that's waiting for review. Each is compared with the original.
+- Everyone sees that a post was repaired. Its return doesn't move its topic up the list.

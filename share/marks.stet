@@ -40,6 +40,12 @@ pub fn first_missing(marks: [Mark], text: Str) -> Mark? {
   marks.first_where(mark => not mark.is_in(tokens))
 }
 
+// The marks whose phrases are in the text.
+pub fn surviving(marks: [Mark], text: Str) -> List<Mark> {
+  tokens = words.split(text)
+  marks.filter(mark => mark.is_in(tokens))
+}
+
 pub fn Mark.not_found(self) -> Text {
   "“{@phrase}” isn't in the post. Copy out whole words, just as they're written."
 }

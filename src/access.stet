@@ -3,6 +3,7 @@ import calls
 import server/backend { User }
 import server/private_rows
 import ./case { Case, PrivateCase }
+import ./open_case { OpenCase }
 import ./roles { Role }
 import ./state { Post, State }
 
@@ -29,6 +30,8 @@ pub fn post(db: State, id: Str) -> Post {
   db.posts.get(id) else fail calls.not_found("There's no such post.")
 }
 
+pub fn is_author(user: User, saved: Post) -> Bool { saved.author_id == user.id }
+
 pub fn post_to_moderate(db: State, user: User, id: Str) -> Post {
   check_moderator(user)
   found = post(db, id)
@@ -48,3 +51,26 @@ pub fn read_case(user: User, stored: PrivateCase) -> Case? {
 
 // Returns none if the user may not read it.
 pub fn find_case(db: State, user: User, id: Str) -> Case? { read_case(user, try db.cases.get(id)) }
+
+// Returns the case with its post. Anyone who may not read it is told that it doesn't exist.
+pub fn case_and_post(db: State, user: User, id: Str) -> (Case, Post) {
+  if db.cases.get(id) is some(stored) and read_case(user, stored) is some(case) {
+    its_post = post(db, case.post_id)
+    if its_post.author_id != stored.owner { panic("a case belongs to its post's author") }
+    return (case, its_post)
+  }
+
+  fail calls.not_found("There's nothing here that you can see.")
+}
+
+fn open_case(db: State, user: User, id: Str) -> OpenCase {
+  (case, its_post) = case_and_post(db, user, id)
+  if its_post.status != :hidden(id) { fail calls.invalid("That has already been settled.") }
+  OpenCase { id, case, post: its_post }
+}
+
+pub fn case_to_repair(db: State, user: User, id: Str) -> OpenCase {
+  open = open_case(db, user, id)
+  if not is_author(user, open.post) { fail calls.forbidden("Only its author can repair a post.") }
+  open
+}

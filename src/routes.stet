@@ -6,6 +6,7 @@ import ./account_mail
 import ./hiding
 import ./people
 import ./posts
+import ./repairs
 import ./reset
 import ./state { database }
 import ./topics
@@ -22,6 +23,7 @@ pub fn add(edit router: backend.Router) {
   hiding.add_routes(edit router)
   people.add_routes(edit router)
   posts.add_routes(edit router)
+  repairs.add_routes(edit router)
   reset.add_routes(edit router)
   topics.add_routes(edit router)
   backend.add_sign_out(edit router, database)

@@ -29,3 +29,18 @@ fn is_marked_properly(tx: Tx, was: PrivateCase?, stored: PrivateCase) -> Bool {
 fn keeps_original(was: PrivateCase, stored: PrivateCase) -> Bool {
   was.owner == stored.owner and unsealed(was)?.original == unsealed(stored)?.original
 }
+
+fn is_repaired_by_author(tx: Tx, was: PrivateCase?, stored: PrivateCase) -> Bool {
+  stage = unsealed(stored)?.stage
+  if stage is not some(:in_review(_)) { return true }
+  tx.user_id == stored.owner or (was is some(earlier) and unsealed(earlier)?.stage == stage)
+}
+
+// The case is read as it was before the change, so that no change can loosen it and use it at once.
+fn may_return(before: State, tx: Tx, was: Post, post: Post) -> Bool {
+  :hidden(case_id) = was.status else return true
+  :shown(content) = post.status else return true
+  stored = before.cases.get(case_id) else return false
+  case = unsealed(stored) else return false
+  tx.user_id == was.author_id and judge(case.original.text(), case.marks, content.text()) == :clean
+}

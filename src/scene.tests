@@ -1,14 +1,18 @@
 // The forum that most scenes start from.
 import calls { Seen }
 import server/scenarios { TestClient }
+import ../share/content { Content }
 import ../share/marks { Mark }
 import ./account { joined }
 import ./hiding
 import ./people { invited }
 import ./posts { ShownPost }
+import ./repairs
 import ./topics { ThreadPost }
 
 pub const rude_reply = "You utter fool, the lanes are empty all winter. Get lost."
+pub const clean_repair = "The lanes are empty all winter."
+pub const reworded_repair = "I think the lanes are quiet all winter."
 
 pub const rude_marks: List<Mark> = [
   Mark { phrase: "You utter fool", reason: "Personal attack" },
@@ -46,3 +50,8 @@ pub fn Forum.seen_post(self, number: Int) -> Seen<ShownPost> {
 
 // Has Mo hide Ann's reply, and returns the case's id.
 pub fn Forum.hide_reply(self) -> Text { @mo.send(Server.hiding.hide(@seen_post(2), rude_marks)) }
+
+// Has Ann submit a repair, and returns whether her post is back.
+pub fn Forum.repair(self, case_id: Str, body: Str) -> Bool {
+  @ann.send(Server.repairs.submit(case_id, Content { body }))
+}

@@ -8,6 +8,7 @@ import server/saved_state { Tx }
 import server/store
 import ../share/content { Content }
 import ../share/marks { first_missing }
+import ../share/verdict { judge }
 import ./case { Case, PrivateCase }
 import ./roles { Role }
 
@@ -29,7 +30,9 @@ pub data Place { topic_id: Text, number: Int, written: Moment }
 
 pub type Status = shown(Content) | hidden(case_id: Text)
 
-pub data Post { author_id: Text, place: Place, status: Status }
+pub type Revision = as_written | repaired
+
+pub data Post { author_id: Text, place: Place, status: Status, revision: Revision = :as_written }
 
 // What every member may read of the post.
 pub fn Post.content(self) -> Content? {
@@ -115,5 +118,20 @@ pub State is saved_state.Stored {
 
     kept_originals = tx.keeps_rule("a hidden post's original never changes", originals_stay)
     proved require kept_originals
+
+    own_repairs = cases.all_changes(before.cases, (_, was, now) => {
+      now is not some(case) or is_repaired_by_author(tx, was, case)
+    })
+
+    kept_repairs = tx.keeps_rule("only its author writes a post's repair", own_repairs)
+    proved require kept_repairs
+
+    returned_properly = posts.all_changes(before.posts, (_, was, now) => {
+      was is not some(earlier) or now is not some(post) or may_return(before, tx, earlier, post)
+    })
+
+    kept_returns =
+      tx.keeps_rule("a post returns only by a clean repair or a review", returned_properly)
+    proved require kept_returns
   }
 }

@@ -97,3 +97,24 @@ test "a hidden post's original never changes" {
   expect not is_allowed(:mo, db => db.cases.put("case", Private("bo", rude_case())))
   expect not is_allowed(:mo, db => db.cases.remove("case"))
 }
+
+test "only its author writes a post's repair" {
+  repaired =
+    Private("ann", Case { ..rude_case(), stage: :in_review(Content { body: "I confess" }) })
+  expect is_allowed(:ann, db => db.cases.put("case", repaired))
+  expect not is_allowed(each(:bo, :mo), db => db.cases.put("case", repaired))
+}
+
+fn may_bring_back(actor: Actor, body: Str) -> Bool {
+  returned = Post { ..anns_post(:shown(Content { body })), revision: :repaired }
+  is_allowed(actor, db => db.posts.put("hidden", returned))
+}
+
+test "an author brings a post back only by a clean repair" {
+  expect may_bring_back(:ann, "It's late")
+  expect not may_bring_back(each(:bo, :mo), "It's late")
+  expect not may_bring_back(
+    each(:ann, :ann_as_moderator),
+    each("Sorry, it's late", "Late it's", "You fool, it's late"),
+  )
+}

@@ -6,7 +6,7 @@ import ../share/marks { Mark }
 import ../share/paging { page_of }
 import ./access
 import ./account { name_of }
-import ./state { Post, State, Topic }
+import ./state { Post, Revision, State, Topic }
 
 pub data ListedTopic {
   key id: Text,
@@ -57,6 +57,7 @@ pub data ThreadPost {
   author: Text,
   written: Moment,
   showing: Showing,
+  revision: Revision,
   may_moderate: Bool,
 }
 
@@ -86,6 +87,7 @@ fn in_thread(db: State, user: User, id: Str, post: Post) -> ThreadPost {
       :shown(content) => :shown(content)
       :hidden(case_id) => :hidden(hidden_words(db, user, case_id))
     },
+    revision: post.revision,
     may_moderate: access.may_moderate(user, post.author_id),
   }
 }

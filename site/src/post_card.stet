@@ -13,6 +13,14 @@ pub view PostCard(post: ThreadPost) {
       <header>
         <strong class="author">{post.author}</strong>
         <small class="muted"><RelativeTime at={post.written} is_past={true}/></small>
+        if post.showing is :shown(_) and post.revision == :repaired {
+          <span
+            class="badge success"
+            data-tip="A moderator hid this post, and its author repaired it."
+          >
+            "Repaired"
+          </span>
+        }
         <a class="permalink" href="#post-{post.number}">"#{post.number}"</a>
         if post.may_moderate and post.showing is :shown(_) { <PostMenu post={post}/> }
       </header>

@@ -1,0 +1,19 @@
+// A hidden post and its case, which a mutation changes together.
+import server/backend { Tx }
+import server/private_rows { Private }
+import ../share/content { Content }
+import ./case { Case, Outcome }
+import ./state { Post, State }
+
+pub data OpenCase { id: Text, case: Case, post: Post }
+
+pub fn OpenCase.bring_back(edit self, tx: Tx, content: Content, outcome: Outcome) {
+  @case.record(tx, :closed(outcome))
+  @post.status = :shown(content)
+  if content != @case.original { @post.revision = :repaired }
+}
+
+pub fn OpenCase.save(self, edit db: State) {
+  db.cases.put(@id, Private(@post.author_id, @case))
+  db.posts.put(@case.post_id, @post)
+}
