@@ -32,3 +32,4 @@ main:has(> .reading) { max-width: 52rem }
 .desk { display: grid; grid-template-columns: repeat(auto-fit, minmax(min(22rem, 100%), 1fr)); gap: 2rem; align-items: start }
 .desk h2 { font: 600 0.75rem/1.5 var(--font-sans); letter-spacing: 0.06em; text-transform: uppercase; color: var(--muted-foreground) }
 .marks { display: grid; gap: 0.875rem; margin: 0; padding: 1rem 0 0; border-top: 1px solid var(--border); list-style: none }
+.hint { display: flex; align-items: center; gap: 0.5rem }

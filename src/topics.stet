@@ -47,7 +47,7 @@ pub fn title_of(db: State, topic_id: Str) -> Text {
 }
 
 // What only a hidden post's author and the moderators are sent.
-pub data HiddenWords { case_id: Text, original: Content, marks: List<Mark> }
+pub data HiddenWords { case_id: Text, original: Content, marks: List<Mark>, is_in_review: Bool }
 
 pub type Showing = shown(Content) | hidden(HiddenWords?)
 
@@ -58,6 +58,7 @@ pub data ThreadPost {
   written: Moment,
   showing: Showing,
   revision: Revision,
+  is_mine: Bool,
   may_moderate: Bool,
 }
 
@@ -88,11 +89,17 @@ fn in_thread(db: State, user: User, id: Str, post: Post) -> ThreadPost {
       :hidden(case_id) => :hidden(hidden_words(db, user, case_id))
     },
     revision: post.revision,
+    is_mine: access.is_author(user, post),
     may_moderate: access.may_moderate(user, post.author_id),
   }
 }
 
 fn hidden_words(db: State, user: User, case_id: Str) -> HiddenWords? {
   case = try access.find_case(db, user, case_id)
-  HiddenWords { case_id, original: case.original, marks: case.marks }
+  HiddenWords {
+    case_id,
+    original: case.original,
+    marks: case.marks,
+    is_in_review: case.stage is :in_review(_),
+  }
 }

@@ -4,6 +4,7 @@ import calls { CallError }
 import site
 import ./layout { Doorstep }
 import ./account_screen
+import ./case_screen
 import ./hide_screen
 import ./new_topic_screen
 import ./thread_screen

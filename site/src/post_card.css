@@ -27,4 +27,3 @@ header { display: flex; flex-wrap: wrap; align-items: center; gap: 0 0.625rem; m
   border-radius: var(--radius);
   background: color-mix(in srgb, var(--highlighter) 12%, transparent);
 }
-.private small { display: flex; align-items: center; gap: 0.5rem; color: var(--muted-foreground) }

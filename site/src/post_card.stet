@@ -26,7 +26,7 @@ pub view PostCard(post: ThreadPost) {
       </header>
       match post.showing {
         :shown(content) => <p class="prose" dir="auto">{content.body}</p>
-        :hidden(some(hidden)) => <HiddenPost hidden={hidden}/>
+        :hidden(some(hidden)) => <HiddenPost hidden={hidden} is_mine={post.is_mine}/>
         :hidden(none) => <p class="gap">
           <Icon name={icons.eye_off}/>"This post is hidden while its author repairs it."
         </p>
@@ -35,13 +35,25 @@ pub view PostCard(post: ThreadPost) {
   </article>
 }
 
-view HiddenPost(hidden: HiddenWords) {
+view HiddenPost(hidden: HiddenWords, is_mine: Bool) {
   <div class="private stack">
-    <small>
+    <small class="muted hint">
       <Icon name={icons.eye_off}/>"Hidden. Only its author and the moderators can read this."
     </small>
     <MarkedText content={hidden.original} marks={hidden.marks}/>
+    <div class="row">
+      <a class="button small" href="/cases/{hidden.case_id}">
+        {next_step(is_mine, hidden.is_in_review)}
+      </a>
+    </div>
   </div>
+}
+
+table next_step(is_mine: Bool, is_in_review: Bool) -> Str {
+  true  | false => "Fix it and repost"
+  true  | true  => "See your repair"
+  false | false => "See the reasons"
+  false | true  => "Review the repair"
 }
 
 view PostMenu(post: ThreadPost) {

@@ -1,0 +1,81 @@
+// Where an author repairs their post, and sees as they type what will become of it.
+import icons { Icon }
+import router
+import widgets/toasts
+import ../../share/content { Body, Content, Title }
+import ../../share/marks { Mark, surviving }
+import ../../share/paging { post_address }
+import ../../share/verdict { Verdict, judge }
+import ../../src/cases { CaseFile }
+import ../../src/repairs
+import ./changes { Changes }
+import ./layout { Field }
+
+pub view RepairForm(file: CaseFile, start: Content, on.sent) {
+  var title: Text = start.title else ""
+  var body: Text = start.body
+  live marked = file.standing.marks
+  live typed = "{@title}\n{@body}"
+  live forecast = judge(file.original.text(), @marked, @typed)
+  live left = surviving(@marked, @typed)
+
+  fn start_over() {
+    (@title, @body) = (file.original.title else "", file.original.body)
+  }
+
+  fn finish(is_back: Bool) {
+    if is_back {
+      toasts.show("Your post is back.", kind: :success)
+      router.push(post_address(file.topic_id, file.number))
+    } else {
+      await on.sent()
+    }
+  }
+
+  <form on.submit={await finish(await Server.repairs.submit(file.standing.id, form))}>
+    if file.original.title is not none {
+      <Field label="Title" name="title" class="prose" value={edit @title} autocomplete="off"/>
+    }
+    <div>
+      <label>
+        "Your repair" <textarea name="body" class="prose tall" value={edit @body}></textarea>
+      </label>
+    </div>
+    <Checklist marked={@marked} left={@left}/>
+    <p class="forecast alert {tone(@forecast)}" role="status">{explain(@forecast)}</p>
+    <footer>
+      <button class="primary" disabled={@forecast == :unrepaired}>
+        if @forecast is :clean | :unrepaired { "Repost now" } else { "Send for review" }
+      </button>
+      <button type="button" class="ghost" on.click={start_over()}>"Start over"</button>
+    </footer>
+  </form>
+  if @forecast == :rewritten and Body.of(@body) is some(valid_body) {
+    <Changes before={file.original} after={Content { title: Title.of(@title), body: valid_body }}/>
+  }
+}
+
+view Checklist(marked: [Mark], left: [Mark]) {
+  <div class="checklist row">
+    for index, mark in marked key index {
+      if left.has(mark) {
+        <span class="badge warning">"Phrase {index + 1} is still there"</span>
+      } else {
+        <span class="badge success"><Icon name={icons.check}/>"Phrase {index + 1} is out"</span>
+      }
+    }
+  </div>
+}
+
+table explain(forecast: Verdict) -> Str {
+  :clean      => "You've only deleted words, so your post will be back at once."
+  :rewritten  => "You've added or rearranged something, so a moderator will read it first."
+  :trimmed    => "Some highlighted words are left. Delete them too, or a moderator will read it first."
+  :unrepaired => "Delete the highlighted phrases, and your post will be back at once."
+}
+
+table tone(forecast: Verdict) -> Literal {
+  :clean                 => "success"
+  :rewritten or :trimmed => "warning"
+  :unrepaired            => ""
+}

@@ -1,0 +1,30 @@
+// What has happened to a hidden post so far.
+import widgets/relative_time { RelativeTime }
+import ../../src/case { Step }
+import ../../src/cases { CaseFile }
+
+pub view Timeline(file: CaseFile) {
+  <section>
+    <h2>"History"</h2>
+    <ol class="timeline">
+      <Entry text="{file.moderator} hid the post." at={file.opened}/>
+      for index, event in file.history key index {
+        <Entry text={describe(event.by, event.step)} at={event.at}/>
+      }
+    </ol>
+  </section>
+}
+
+view Entry(text: Str, at: Moment) {
+  <li>
+    <p>{text}</p>
+    <small class="muted"><RelativeTime at={at} is_past={true}/></small>
+  </li>
+}
+
+fn describe(name: Str, step: Step) -> Text {
+  match step {
+    :repaired(_) => "{name} sent a repair."
+    :closed(:returned) => "It only deleted words, so the post returned at once."
+  }
+}

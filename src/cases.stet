@@ -1,0 +1,51 @@
+// Reading cases, which only a post's author and the moderators can.
+import server/backend { User }
+import ../share/content { Content }
+import ../share/marks { Mark }
+import ./access
+import ./account { name_of }
+import ./case { Case, Stage, Step }
+import ./state { State }
+import ./topics
+
+// The parts of a case that can change.
+pub data Standing { id: Text, marks: List<Mark>, stage: Stage }
+
+pub fn Standing.new(id: Str, case: Case) -> Standing {
+  Standing { id, marks: case.marks, stage: case.stage }
+}
+
+pub data NamedEvent { by: Text, at: Moment, step: Step }
+
+pub data CaseFile {
+  standing: Standing,
+  original: Content,
+  history: List<NamedEvent>,
+  author: Text,
+  is_mine: Bool,
+  moderator: Text,
+  opened: Moment,
+  topic_id: Text,
+  topic_title: Text,
+  number: Int,
+}
+
+export query file(user: User, db: State, id: Text) -> CaseFile {
+  (case, post) = access.case_and_post(db, user, id)
+  CaseFile {
+    standing: Standing(id, case),
+    original: case.original,
+    history: case.history.map(it => NamedEvent {
+      by: name_of(db, it.by_id),
+      at: it.at,
+      step: it.step,
+    }),
+    author: name_of(db, post.author_id),
+    is_mine: access.is_author(user, post),
+    moderator: name_of(db, case.moderator_id),
+    opened: case.opened,
+    topic_id: post.place.topic_id,
+    topic_title: case.original.title else topics.title_of(db, post.place.topic_id),
+    number: post.place.number,
+  }
+}

@@ -1,0 +1,86 @@
+import test_tabs { css }
+import server/scenarios
+import ../share/marks { marks_of }
+import ./hiding
+import ./main { play }
+import ./scene { Forum, clean_repair, reworded_repair, rude_reply }
+
+with scenarios, test_tabs
+
+test "an author sees each phrase and its reason, deletes them, and is back in the topic" {
+  play(() => {
+    forum = Forum()
+    id = forum.hide_reply()
+    tab = forum.ann.open_tab(forum.address())
+    tab.click("Fix it and repost")
+    expect tab.texts(css("mark")) == ["You utter fool", "Get lost"]
+    expect tab.texts(css(".marks .reason")) == ["Personal attack", "Telling someone to leave"]
+    expect tab.value("Your repair") == rude_reply and tab.is_disabled("Repost now")
+
+    tab.type("Your repair", "The lanes are empty. Get lost.")
+    expect tab.texts(css(".checklist .badge")) == ["Phrase 1 is out", "Phrase 2 is still there"]
+    tab.type("Your repair", clean_repair)
+    expect tab.has_text(css(".forecast"), "You've only deleted words")
+    tab.click("Repost now")
+    expect tab.is_visible("Your post is back.")
+      and tab.texts(css("#post-2 .prose")) == [clean_repair]
+
+    tab.visit("/cases/{id}")
+    expect tab.texts(css(".timeline p")) == [
+      "mo hid the post.",
+      "ann sent a repair.",
+      "It only deleted words, so the post returned at once.",
+    ]
+  })
+}
+
+test "an author is warned that a repair needs a review, and can change it while it waits" {
+  play(() => {
+    forum = Forum()
+    tab = forum.ann.open_tab("/cases/{forum.hide_reply()}")
+    tab.type("Your repair", "You fool, the lanes are empty.")
+    expect tab.has_text(css(".forecast"), "Some highlighted words are left.")
+    tab.click("Start over")
+    expect tab.value("Your repair") == rude_reply
+
+    tab.type("Your repair", reworded_repair)
+    expect tab.has_text(css(".forecast"), "You've added or rearranged something")
+    tab.click("Send for review")
+    expect tab.texts(css("h1")) == ["Your repair is with the moderators"]
+    tab.click("Change my repair")
+    expect tab.value("Your repair") == reworded_repair and forum.anns_words() is none
+    tab.type("Your repair", clean_repair)
+    tab.click("Repost now")
+    expect forum.anns_words() == clean_repair
+  })
+}
+
+test "an author repairs a title, but can't leave it or the post blank" {
+  play(() => {
+    forum = Forum()
+    id = forum.mo.send(Server.hiding.hide(forum.seen_post(1), marks_of(["bike"])))
+    tab = forum.bo.open_tab("/cases/{id}")
+    expect tab.texts(css(".title mark")) == ["Bike"]
+    tab.type("Title", "")
+    tab.click("Repost now")
+    expect tab.has_text(css("form"), "A topic needs a title")
+    tab.type("Title", "Lanes")
+    tab.type("Your repair", "")
+    tab.click("Repost now")
+    expect tab.is_visible("Write something, in up to 5,000 characters.")
+    tab.type("Your repair", "Working?")
+    tab.click("Repost now")
+    expect tab.texts(css("h1")) == ["Lanes"]
+  })
+}
+
+test "another member who has a case's address is shown nothing, even once it's settled" {
+  play(() => {
+    forum = Forum()
+    id = forum.hide_reply()
+    if each(false, true) { expect forum.repair(id, clean_repair) }
+    tab = forum.bo.open_tab("/cases/{id}")
+    expect tab.is_visible("There's nothing here that you can see.")
+    expect not tab.received_text().contains("fool")
+  })
+}
