@@ -19,7 +19,9 @@ test "an author sees each phrase and its reason, deletes them, and is back in th
 
     tab.type("Your repair", "The lanes are empty. Get lost.")
     expect tab.texts(css(".checklist .badge")) == ["Phrase 1 is out", "Phrase 2 is still there"]
-    tab.type("Your repair", clean_repair)
+    tab.click("Start over")
+    tab.click("Delete them for me")
+    expect tab.value("Your repair") == clean_repair
     expect tab.has_text(css(".forecast"), "You've only deleted words")
     tab.click("Repost now")
     expect tab.is_visible("Your post is back.")

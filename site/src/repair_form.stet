@@ -10,6 +10,7 @@ import ../../src/cases { CaseFile }
 import ../../src/repairs
 import ./changes { Changes }
 import ./layout { Field }
+import ./strike { without_phrases }
 
 pub view RepairForm(file: CaseFile, start: Content, on.sent) {
   var title: Text = start.title else ""
@@ -21,6 +22,10 @@ pub view RepairForm(file: CaseFile, start: Content, on.sent) {
 
   fn start_over() {
     (@title, @body) = (file.original.title else "", file.original.body)
+  }
+
+  fn delete_phrases() {
+    (@title, @body) = (without_phrases(@title, @marked), without_phrases(@body, @marked))
   }
 
   fn finish(is_back: Bool) {
@@ -46,6 +51,9 @@ pub view RepairForm(file: CaseFile, start: Content, on.sent) {
     <footer>
       <button class="primary" disabled={@forecast == :unrepaired}>
         if @forecast is :clean | :unrepaired { "Repost now" } else { "Send for review" }
+      </button>
+      <button type="button" disabled={@left.is_empty()} on.click={delete_phrases()}>
+        <Icon name={icons.eraser}/>"Delete them for me"
       </button>
       <button type="button" class="ghost" on.click={start_over()}>"Start over"</button>
     </footer>
