@@ -55,3 +55,4 @@ Repairing:
   and the replies can still be read and added to.
 - An author can replace a repair that's waiting for review. Each is compared with the original.
 - Everyone sees that a post was repaired. Its return doesn't move its topic up the list.
+- Declining a repair takes a note to the author, who can then try again, any number of times.

@@ -46,6 +46,8 @@ pub fn surviving(marks: [Mark], text: Str) -> List<Mark> {
   marks.filter(mark => mark.is_in(tokens))
 }
 
+pub fn quoted(marks: [Mark]) -> Text { marks.map(mark => "“{mark.phrase}”").join(" and ") }
+
 pub fn Mark.not_found(self) -> Text {
   "“{@phrase}” isn't in the post. Copy out whole words, just as they're written."
 }

@@ -74,3 +74,10 @@ pub fn case_to_repair(db: State, user: User, id: Str) -> OpenCase {
   if not is_author(user, open.post) { fail calls.forbidden("Only its author can repair a post.") }
   open
 }
+
+pub fn case_to_moderate(db: State, user: User, id: Str) -> OpenCase {
+  check_moderator(user)
+  open = open_case(db, user, id)
+  check_may_moderate(user, open.post.author_id)
+  open
+}

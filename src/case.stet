@@ -1,14 +1,16 @@
 // The record of one hiding of a post. A hidden post's words are saved here and nowhere else.
 import server/private_rows { Private }
 import server/saved_state { Tx }
-import ../share/content { Content }
+import ../share/content { Content, is_filled }
 import ../share/marks { Marks }
 
-pub type Outcome = returned
+pub type Note = Text where is_filled(it, 500), "Tell the author why, in up to 500 characters."
+
+pub type Outcome = returned | approved
 
 pub type Stage = with_author | in_review(repair: Content) | closed(Outcome)
 
-pub type Step = repaired(Content) | closed(Outcome)
+pub type Step = repaired(Content) | declined(Note) | closed(Outcome)
 
 pub data Event { by_id: Text, at: Moment, step: Step }
 
@@ -33,6 +35,7 @@ pub fn Case.record(edit self, tx: Tx, step: Step) {
   @history.push(Event { by_id: tx.user_id, at: tx.now, step })
   match step {
     :repaired(content) => @stage = :in_review(content)
+    :declined(_) => @stage = :with_author
     :closed(outcome) => @stage = :closed(outcome)
   }
 }

@@ -2,7 +2,7 @@
 import calls
 import server/backend { Tx, User }
 import ../share/content { Content }
-import ../share/marks { surviving }
+import ../share/marks { quoted, surviving }
 import ../share/verdict { judge }
 import ./access
 import ./state { State }
@@ -21,8 +21,8 @@ export mutation submit(user: User, edit db: State, edit tx: Tx, id: Text, repair
 
   verdict = judge(open.case.original.text(), open.case.marks, repair.text())
   if verdict == :unrepaired {
-    left = surviving(open.case.marks, repair.text()).map(mark => "“{mark.phrase}”")
-    fail calls.invalid("Your repair still says {left.join(" and ")}.")
+    left = surviving(open.case.marks, repair.text())
+    fail calls.invalid("Your repair still says {quoted(left)}.")
   }
 
   open.case.record(tx, :repaired(repair))

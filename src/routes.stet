@@ -9,6 +9,7 @@ import ./people
 import ./posts
 import ./repairs
 import ./reset
+import ./reviews
 import ./state { database }
 import ./topics
 
@@ -27,6 +28,7 @@ pub fn add(edit router: backend.Router) {
   posts.add_routes(edit router)
   repairs.add_routes(edit router)
   reset.add_routes(edit router)
+  reviews.add_routes(edit router)
   topics.add_routes(edit router)
   backend.add_sign_out(edit router, database)
   router.background(() => account_mail.send_codes(database))

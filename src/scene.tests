@@ -4,6 +4,7 @@ import server/scenarios { TestClient }
 import ../share/content { Content }
 import ../share/marks { Mark }
 import ./account { joined }
+import ./cases { Standing }
 import ./hiding
 import ./people { invited }
 import ./posts { ShownPost }
@@ -54,4 +55,8 @@ pub fn Forum.hide_reply(self) -> Text { @mo.send(Server.hiding.hide(@seen_post(2
 // Has Ann submit a repair, and returns whether her post is back.
 pub fn Forum.repair(self, case_id: Str, body: Str) -> Bool {
   @ann.send(Server.repairs.submit(case_id, Content { body }))
+}
+
+pub fn Forum.seen_case(self, id: Str) -> Seen<Standing> {
+  Seen.of(@mo.send(Server.cases.file(id)).standing)
 }

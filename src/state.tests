@@ -4,6 +4,7 @@ import server/private_rows { Private }
 import ../share/marks { marks_of }
 
 const rude = Content { body: "You fool, it's late" }
+const polite = Content { body: "Sorry, it's late" }
 
 // Ann wrote the posts, and may be a moderator herself. Bo is a member, and Mo is a moderator.
 table Actor        | id: Str | role: Role {
@@ -13,13 +14,15 @@ table Actor        | id: Str | role: Role {
   mo               | "mo"    | :moderator
 }
 
-// Returns whether the rules allow this edit, when Ann has one post that's shown and one that's
-// hidden.
+// Returns whether the rules allow this edit, when Ann has one post that's shown, one that's
+// hidden and one whose repair is in review.
 fn is_allowed(actor: Actor, make_edit: fn(edit State)) -> Bool {
   var before = State {}
   before.posts.insert("shown", anns_post(:shown(rude)))
   before.posts.insert("hidden", anns_post(:hidden("case")))
   before.cases.insert("case", Private("ann", rude_case()))
+  before.posts.insert("in review", anns_post(:hidden("review")))
+  before.cases.insert("review", Private("ann", Case { ..rude_case(), stage: :in_review(polite) }))
   var after = copy before, tx = saved_state.fake_tx(actor.id, Moment.epoch(), actor.role.rank())
   make_edit(edit after)
   saved_state.run_rules(before, after, edit tx)
@@ -117,4 +120,14 @@ test "an author brings a post back only by a clean repair" {
     each(:ann, :ann_as_moderator),
     each("Sorry, it's late", "Late it's", "You fool, it's late"),
   )
+}
+
+test "a moderator can publish only the repair that's waiting, and not their own" {
+  approved = Post { ..anns_post(:shown(polite)), revision: :repaired }
+  expect is_allowed(:mo, db => db.posts.put("in review", approved))
+  expect not is_allowed(
+    each(:bo, :ann, :ann_as_moderator),
+    db => db.posts.put("in review", approved),
+  )
+  expect not is_allowed(:mo, db => db.posts.put("hidden", approved))
 }

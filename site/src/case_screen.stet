@@ -2,11 +2,12 @@
 import icons { Icon }
 import ../../share/content { Content }
 import ../../share/paging { post_address }
-import ../../src/case { Stage }
+import ../../src/case { Outcome, Stage }
 import ../../src/cases { CaseFile }
 import ./changes { Changes }
 import ./marked_text { MarkRow, MarkedText }
 import ./repair_form { RepairForm }
+import ./review_panel { ReviewPanel }
 import ./shell { Shell }
 import ./timeline { Timeline }
 
@@ -51,18 +52,17 @@ view Original(file: CaseFile) {
 }
 
 view NextStep(file: CaseFile) {
-  match file.standing.stage {
-    :with_author => if file.is_mine {
-      <RepairForm file={file} start={latest_repair(file) else file.original}/>
-    } else {
-      <p class="alert">"The post stays hidden until {file.author} repairs it."</p>
+  if file.standing.stage is :closed(outcome) {
+    <Settled file={file} outcome={outcome}/>
+  } else if not file.is_mine {
+    <ReviewPanel file={file}/>
+  } else if file.standing.stage is :in_review(repair) {
+    <SentRepair file={file} repair={repair}/>
+  } else {
+    if file.history.last() is some(event) and event.step is :declined(note) {
+      <p class="alert danger">"{event.by} declined your last repair: {note}"</p>
     }
-    :in_review(repair) => if file.is_mine {
-      <SentRepair file={file} repair={repair}/>
-    } else {
-      <Changes before={file.original} after={repair}/>
-    }
-    :closed(_) => <Settled file={file}/>
+    <RepairForm file={file} start={latest_repair(file) else file.original}/>
   }
 }
 
@@ -78,9 +78,14 @@ view SentRepair(file: CaseFile, repair: Content) {
   }
 }
 
-view Settled(file: CaseFile) {
-  <p class="alert success">"The post returned without a review."</p>
+view Settled(file: CaseFile, outcome: Outcome) {
+  <p class="alert success">{ending(outcome)}</p>
   if latest_repair(file) is some(repair) { <Changes before={file.original} after={repair}/> }
+}
+
+table ending(outcome: Outcome) -> Str {
+  :returned => "The post returned without a review."
+  :approved => "The repair was approved."
 }
 
 fn latest_repair(file: CaseFile) -> Content? {

@@ -1,0 +1,60 @@
+// What a moderator can do about someone else's hidden post.
+import calls
+import icons { Icon }
+import ../../share/content { Content }
+import ../../share/marks { Mark, surviving }
+import ../../share/verdict { judge }
+import ../../src/cases { CaseFile }
+import ../../src/reviews
+import ./changes { Changes }
+
+pub view ReviewPanel(file: CaseFile) {
+  live decision = calls.deciding_on(file.standing)
+  var is_declining = false
+
+  if file.standing.stage is :in_review(repair) {
+    <Changes before={file.original} after={repair}/>
+    <Findings original={file.original} marked={file.standing.marks} repair={repair}/>
+    if @is_declining {
+      <form
+        on.submit={
+          await Server.reviews.decline(@decision.seen, form)
+          @is_declining = false
+        }
+      >
+        <div>
+          <label>"What still has to change?" <textarea name="note" autofocus></textarea></label>
+        </div>
+        <footer>
+          <button class="danger">"Decline repair"</button>
+          <button type="button" class="ghost" on.click={@is_declining = false}>"Cancel"</button>
+        </footer>
+      </form>
+    } else {
+      <div class="row">
+        <button class="primary" on.click={await Server.reviews.approve(@decision.seen)}>
+          <Icon name={icons.check}/>"Approve"
+        </button>
+        <button on.click={@is_declining = true}>"Decline"</button>
+      </div>
+    }
+  } else {
+    <p class="alert">"The post stays hidden until {file.author} repairs it."</p>
+  }
+}
+
+view Findings(original: Content, marked: [Mark], repair: Content) {
+  live left = surviving(marked, repair.text())
+
+  if not @left.is_empty() {
+    <p class="findings alert danger">"The repair still says {marks.quoted(@left)}."</p>
+  } else if judge(original.text(), marked, repair.text()) == :trimmed {
+    <p class="findings alert warning">
+      "The repair only deletes, but it keeps part of a marked phrase."
+    </p>
+  } else {
+    <p class="findings alert">
+      "No marked phrase is left whole, but something was added or rearranged."
+    </p>
+  }
+}

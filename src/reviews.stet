@@ -1,0 +1,40 @@
+// What a moderator decides about a hidden post. Each decision takes the case as they saw it, and is
+// refused if it has changed since.
+import calls { Seen }
+import server/backend { Tx, User }
+import ./access
+import ./case { Note }
+import ./cases { Standing }
+import ./open_case { OpenCase }
+import ./state { State }
+
+export mutation approve(user: User, edit db: State, edit tx: Tx, seen: Seen<Standing>) {
+  // What's published is the very repair that the moderator was shown.
+  claim if succeeds {
+    seen.value.stage is :in_review(shown)
+      and (old db).cases.row(seen.value.id) is some(stored)
+      and access.read_case(user, stored) is some(case)
+      and db.posts.row(case.post_id)?.status == some(:shown(shown))
+  }
+
+  var open = case_as_seen(db, user, seen)
+  :in_review(repair) = copy open.case.stage else fail calls.invalid(no_repair)
+  open.bring_back(tx, repair, :approved)
+  open.save(edit db)
+}
+
+// The post stays hidden, and its author can try again.
+export mutation decline(user: User, edit db: State, edit tx: Tx, seen: Seen<Standing>, note: Note) {
+  var open = case_as_seen(db, user, seen)
+  if open.case.stage is not :in_review(_) { fail calls.invalid(no_repair) }
+  open.case.record(tx, :declined(note))
+  open.save(edit db)
+}
+
+const no_repair = "There's no repair waiting for a review."
+
+fn case_as_seen(db: State, user: User, seen: Seen<Standing>) -> OpenCase {
+  open = access.case_to_moderate(db, user, seen.value.id)
+  seen.check_unchanged(Standing(open.id, open.case))
+  open
+}

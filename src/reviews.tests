@@ -1,0 +1,104 @@
+import test_tabs { css }
+import server/scenarios { becomes_true }
+import ../share/content { Content }
+import ./account { signed_in }
+import ./hiding
+import ./main { play }
+import ./people { invited }
+import ./posts
+import ./repairs
+import ./scene { Forum, clean_repair, reworded_repair, rude_marks, rude_reply }
+
+with scenarios
+
+test "a moderator sees the differences, and approves" with test_tabs {
+  play(() => {
+    forum = Forum()
+    repair = "Sadly, the lanes are quiet all winter."
+    _ = forum.repair(forum.hide_reply(), repair)
+    tab = forum.mo.open_tab(forum.address())
+    tab.click("Review the repair")
+    expect tab.texts(css(".changes del")) == ["You utter fool", "empty", "Get lost."]
+    expect tab.texts(css(".changes ins")) == ["Sadly", "quiet"]
+    tab.click("Approve")
+    expect tab.is_visible("mo approved it, and the post returned.") and forum.anns_words() == repair
+  })
+}
+
+test "a moderator is told what a repair keeps of the marked phrases" with test_tabs {
+  play(() => {
+    (repair, finding) = each(
+      ("Please get lost.", "The repair still says “Get lost”."),
+      ("You fool.", "The repair only deletes, but it keeps part of a marked phrase."),
+      (reworded_repair, "No marked phrase is left whole, but something was added or rearranged."),
+    )
+    forum = Forum()
+    id = forum.hide_reply()
+    _ = forum.repair(id, repair)
+    expect forum.mo.open_tab("/cases/{id}").texts(css(".findings")) == [finding]
+  })
+}
+
+test "a moderator declines with a note, and the author tries again" with test_tabs {
+  play(() => {
+    forum = Forum()
+    id = forum.hide_reply()
+    _ = forum.repair(id, reworded_repair)
+    (ann, mo) = (forum.ann.open_tab("/cases/{id}"), forum.mo.open_tab("/cases/{id}"))
+    mo.click("Decline")
+    mo.click("Decline repair")
+    expect mo.is_visible("Tell the author why, in up to 500 characters.")
+    mo.type("What still has to change?", "It's still a dig.")
+    mo.click("Decline repair")
+    expect becomes_true(
+      15s,
+      () => ann.is_visible("mo declined your last repair: It's still a dig."),
+    )
+    expect ann.value("Your repair") == reworded_repair and forum.anns_words() is none
+    ann.type("Your repair", clean_repair)
+    ann.click("Repost now")
+    expect forum.anns_words() == clean_repair
+  })
+}
+
+test "a repair that was swapped after the moderator read it isn't approved" with test_tabs {
+  play(() => {
+    forum = Forum()
+    id = forum.hide_reply()
+    _ = forum.repair(id, reworded_repair)
+    (tab, seen) = (forum.mo.open_tab("/cases/{id}"), forum.seen_case(id))
+    tab.hide()
+    _ = forum.repair(id, "What a clown.")
+    expect forum.mo.send(Server.reviews.approve(seen)) fails e and e.code == "changed_elsewhere"
+    expect forum.mo.send(Server.reviews.decline(seen, "No.")) fails e
+      and e.code == "changed_elsewhere"
+    tab.show()
+    tab.click("Approve")
+    expect tab.has_text(css("body"), "has changed since") and forum.anns_words() is none
+  })
+}
+
+test "there has to be a repair to approve or decline" {
+  play(() => {
+    forum = Forum()
+    seen = forum.seen_case(forum.hide_reply())
+    expect forum.mo.send(Server.reviews.approve(seen)) fails e and e.message == no_repair
+    expect forum.mo.send(Server.reviews.decline(seen, "No.")) fails e and e.message == no_repair
+  })
+}
+
+test "a member can't approve a repair, and a moderator can't approve their own" with test_tabs {
+  play(() => {
+    (forum, (kim, _)) = (Forum(), invited("kim", :moderator))
+    _ = kim.send(Server.posts.reply(forum.topic_id, rude_reply))
+    id = forum.mo.send(Server.hiding.hide(forum.seen_post(4), rude_marks))
+    expect not kim.send(Server.repairs.submit(id, Content { body: reworded_repair }))
+    approving = Server.reviews.approve(forum.seen_case(id))
+    expect forum.bo.send(approving) fails e and e.message == "Only moderators can do that."
+    expect kim.send(approving) fails e and e.message.contains("your own post")
+    expect not kim.open_tab("/cases/{id}").is_visible("Approve")
+
+    // It needn't be the moderator who hid the post.
+    signed_in("admin").send(approving)
+  })
+}
