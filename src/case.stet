@@ -6,11 +6,11 @@ import ../share/marks { Marks }
 
 pub type Note = Text where is_filled(it, 500), "Tell the author why, in up to 500 characters."
 
-pub type Outcome = returned | approved
+pub type Outcome = returned | approved | lifted
 
 pub type Stage = with_author | in_review(repair: Content) | closed(Outcome)
 
-pub type Step = repaired(Content) | declined(Note) | closed(Outcome)
+pub type Step = changed_marks | repaired(Content) | declined(Note) | closed(Outcome)
 
 pub data Event { by_id: Text, at: Moment, step: Step }
 
@@ -34,6 +34,7 @@ pub fn Case.record(edit self, tx: Tx, step: Step) {
   if step is :repaired(_) and @history.last()?.step is some(:repaired(_)) { _ = @history.pop() }
   @history.push(Event { by_id: tx.user_id, at: tx.now, step })
   match step {
+    :changed_marks => {}
     :repaired(content) => @stage = :in_review(content)
     :declined(_) => @stage = :with_author
     :closed(outcome) => @stage = :closed(outcome)

@@ -43,6 +43,6 @@ export mutation hide(
   id
 }
 
-fn check_marks(marks: [Mark], content: Content) {
+pub fn check_marks(marks: [Mark], content: Content) {
   if first_missing(marks, content.text()) is some(mark) { fail calls.invalid(mark.not_found()) }
 }

@@ -2,9 +2,12 @@
 // refused if it has changed since.
 import calls { Seen }
 import server/backend { Tx, User }
+import ../share/content { Content }
+import ../share/marks { Marks }
 import ./access
 import ./case { Note }
 import ./cases { Standing }
+import ./hiding
 import ./open_case { OpenCase }
 import ./state { State }
 
@@ -28,6 +31,34 @@ export mutation decline(user: User, edit db: State, edit tx: Tx, seen: Seen<Stan
   var open = case_as_seen(db, user, seen)
   if open.case.stage is not :in_review(_) { fail calls.invalid(no_repair) }
   open.case.record(tx, :declined(note))
+  open.save(edit db)
+}
+
+// For a post that shouldn't have been hidden. It returns just as it was.
+export mutation lift(user: User, edit db: State, edit tx: Tx, seen: Seen<Standing>) {
+  var open = case_as_seen(db, user, seen)
+  open.bring_back(tx, copy open.case.original, :lifted)
+  open.save(edit db)
+}
+
+pub data MarkedPost { standing: Standing, original: Content }
+
+export query marked_post(user: User, db: State, id: Text) -> MarkedPost {
+  open = access.case_to_moderate(db, user, id)
+  MarkedPost { standing: Standing(id, open.case), original: open.case.original }
+}
+
+export mutation change_marks(
+  user: User,
+  edit db: State,
+  edit tx: Tx,
+  seen: Seen<Standing>,
+  marks: Marks,
+) {
+  var open = case_as_seen(db, user, seen)
+  hiding.check_marks(marks, open.case.original)
+  open.case.marks = marks
+  open.case.record(tx, :changed_marks)
   open.save(edit db)
 }
 

@@ -96,9 +96,39 @@ test "a member can't approve a repair, and a moderator can't approve their own" 
     approving = Server.reviews.approve(forum.seen_case(id))
     expect forum.bo.send(approving) fails e and e.message == "Only moderators can do that."
     expect kim.send(approving) fails e and e.message.contains("your own post")
+    expect kim.send(Server.reviews.lift(forum.seen_case(id))) fails e and e.kind is :forbidden
+    expect kim.send(Server.reviews.change_marks(forum.seen_case(id), rude_marks)) fails e
+      and e.kind is :forbidden
     expect not kim.open_tab("/cases/{id}").is_visible("Approve")
 
     // It needn't be the moderator who hid the post.
     signed_in("admin").send(approving)
+  })
+}
+
+test "a post that's unhidden returns as it was, and isn't called repaired" with test_tabs {
+  play(() => {
+    forum = Forum()
+    tab = forum.mo.open_tab("/cases/{forum.hide_reply()}")
+    tab.click("Unhide the original")
+    tab.click("Put it back")
+    expect tab.is_visible("mo put the post back as it was.")
+    expect forum.anns_words() == rude_reply and forum.post(2).revision == :as_written
+  })
+}
+
+test "a phrase that's marked later has to go too" with test_tabs {
+  play(() => {
+    forum = Forum()
+    id = forum.hide_reply()
+    tab = forum.mo.open_tab("/cases/{id}")
+    tab.click("Change the marks")
+    tab.type("Phrase", "all winter")
+    tab.type("Reason", "Untrue")
+    tab.click("Save marks")
+    expect tab.texts(css("mark")) == ["You utter fool", "all winter", "Get lost"]
+    expect forum.repair(id, clean_repair) fails e
+      and e.message == "Your repair still says “all winter”."
+    expect forum.repair(id, "The lanes are empty.")
   })
 }

@@ -42,6 +42,9 @@ fn may_return(before: State, tx: Tx, was: Post, post: Post) -> Bool {
   :shown(content) = post.status else return true
   stored = before.cases.get(case_id) else return false
   case = unsealed(stored) else return false
-  if is_other_moderator(tx, was.author_id) { return case.stage == :in_review(content) }
+  if is_other_moderator(tx, was.author_id) {
+    return case.stage == :in_review(content) or content == case.original
+  }
+
   tx.user_id == was.author_id and judge(case.original.text(), case.marks, content.text()) == :clean
 }

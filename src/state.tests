@@ -122,7 +122,7 @@ test "an author brings a post back only by a clean repair" {
   )
 }
 
-test "a moderator can publish only the repair that's waiting, and not their own" {
+test "a moderator can publish only the original or the waiting repair, and not their own" {
   approved = Post { ..anns_post(:shown(polite)), revision: :repaired }
   expect is_allowed(:mo, db => db.posts.put("in review", approved))
   expect not is_allowed(
@@ -130,4 +130,5 @@ test "a moderator can publish only the repair that's waiting, and not their own"
     db => db.posts.put("in review", approved),
   )
   expect not is_allowed(:mo, db => db.posts.put("hidden", approved))
+  expect is_allowed(:mo, db => db.posts.put("hidden", anns_post(:shown(rude))))
 }

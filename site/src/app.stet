@@ -6,6 +6,7 @@ import ./layout { Doorstep }
 import ./account_screen
 import ./case_screen
 import ./hide_screen
+import ./marks_screen
 import ./new_topic_screen
 import ./thread_screen
 import ./topics_screen

@@ -80,12 +80,15 @@ view SentRepair(file: CaseFile, repair: Content) {
 
 view Settled(file: CaseFile, outcome: Outcome) {
   <p class="alert success">{ending(outcome)}</p>
-  if latest_repair(file) is some(repair) { <Changes before={file.original} after={repair}/> }
+  if outcome is :returned | :approved and latest_repair(file) is some(repair) {
+    <Changes before={file.original} after={repair}/>
+  }
 }
 
 table ending(outcome: Outcome) -> Str {
   :returned => "The post returned without a review."
   :approved => "The repair was approved."
+  :lifted   => "The post needed no repair after all."
 }
 
 fn latest_repair(file: CaseFile) -> Content? {

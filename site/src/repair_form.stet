@@ -37,6 +37,7 @@ pub view RepairForm(file: CaseFile, start: Content, on.sent) {
     }
   }
 
+  // allow(unchecked-edit): Only the author sends a repair, and their latest is meant to win.
   <form on.submit={await finish(await Server.repairs.submit(file.standing.id, form))}>
     if file.original.title is not none {
       <Field label="Title" name="title" class="prose" value={edit @title} autocomplete="off"/>

@@ -1,45 +1,59 @@
 // What a moderator can do about someone else's hidden post.
 import calls
 import icons { Icon }
+import widgets/dialog
 import ../../share/content { Content }
 import ../../share/marks { Mark, surviving }
 import ../../share/verdict { judge }
-import ../../src/cases { CaseFile }
+import ../../src/cases { CaseFile, Standing }
 import ../../src/reviews
 import ./changes { Changes }
 
 pub view ReviewPanel(file: CaseFile) {
   live decision = calls.deciding_on(file.standing)
-  var is_declining = false
+
+  fn lift() {
+    detail = "Everyone will be able to read it again, with the marked phrases."
+    if await dialog.confirm("Put the post back as it was?", detail, accept: "Put it back") {
+      await Server.reviews.lift(@decision.seen)
+    }
+  }
 
   if file.standing.stage is :in_review(repair) {
     <Changes before={file.original} after={repair}/>
     <Findings original={file.original} marked={file.standing.marks} repair={repair}/>
-    if @is_declining {
-      <form
-        on.submit={
-          await Server.reviews.decline(@decision.seen, form)
-          @is_declining = false
-        }
-      >
-        <div>
-          <label>"What still has to change?" <textarea name="note" autofocus></textarea></label>
-        </div>
-        <footer>
-          <button class="danger">"Decline repair"</button>
-          <button type="button" class="ghost" on.click={@is_declining = false}>"Cancel"</button>
-        </footer>
-      </form>
-    } else {
-      <div class="row">
-        <button class="primary" on.click={await Server.reviews.approve(@decision.seen)}>
-          <Icon name={icons.check}/>"Approve"
-        </button>
-        <button on.click={@is_declining = true}>"Decline"</button>
-      </div>
-    }
+    <Decision standing={file.standing}/>
   } else {
     <p class="alert">"The post stays hidden until {file.author} repairs it."</p>
+  }
+  <div class="second-thoughts row">
+    <small class="muted">"Second thoughts?"</small>
+    <a class="button ghost small" href="/cases/{file.standing.id}/marks">"Change the marks"</a>
+    <button class="ghost small" on.click={await lift()}>"Unhide the original"</button>
+  </div>
+}
+
+view Decision(standing: Standing) {
+  live decision = calls.deciding_on(standing)
+  var is_declining = false
+
+  if @is_declining {
+    <form on.submit={await Server.reviews.decline(@decision.seen, form)}>
+      <div>
+        <label>"What still has to change?" <textarea name="note" autofocus></textarea></label>
+      </div>
+      <footer>
+        <button class="danger">"Decline repair"</button>
+        <button type="button" class="ghost" on.click={@is_declining = false}>"Cancel"</button>
+      </footer>
+    </form>
+  } else {
+    <div class="row">
+      <button class="primary" on.click={await Server.reviews.approve(@decision.seen)}>
+        <Icon name={icons.check}/>"Approve"
+      </button>
+      <button on.click={@is_declining = true}>"Decline"</button>
+    </div>
   }
 }
 

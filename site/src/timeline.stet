@@ -24,9 +24,11 @@ view Entry(text: Str, at: Moment) {
 
 fn describe(name: Str, step: Step) -> Text {
   match step {
+    :changed_marks => "{name} changed the marks."
     :repaired(_) => "{name} sent a repair."
     :declined(note) => "{name} declined it: {note}"
     :closed(:returned) => "It only deleted words, so the post returned at once."
     :closed(:approved) => "{name} approved it, and the post returned."
+    :closed(:lifted) => "{name} put the post back as it was."
   }
 }
