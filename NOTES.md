@@ -57,3 +57,4 @@ Repairing:
 - Everyone sees that a post was repaired. Its return doesn't move its topic up the list.
 - Declining a repair takes a note to the author, who can then try again, any number of times.
 - A moderator can change a hidden post's marks, or unhide the original, which counts as a review.
+- The moderators' list of settled cases has the latest 500.

@@ -33,3 +33,10 @@ main:has(> .reading) { max-width: 52rem }
 .desk h2 { font: 600 0.75rem/1.5 var(--font-sans); letter-spacing: 0.06em; text-transform: uppercase; color: var(--muted-foreground) }
 .marks { display: grid; gap: 0.875rem; margin: 0; padding: 1rem 0 0; border-top: 1px solid var(--border); list-style: none }
 .hint { display: flex; align-items: center; gap: 0.5rem }
+
+/* A row of a list that has a heading, an excerpt and a byline. */
+.entry { align-items: start; flex-wrap: nowrap; padding-block: 1rem }
+.entry > div { min-width: 0; flex: 1 }
+.entry :is(h2, h3) { font-size: 1.2rem; overflow-wrap: anywhere }
+.entry :is(h2, h3) a { color: inherit; text-decoration: none }
+.entry :is(h2, h3) a:hover { color: var(--primary-text); text-decoration: underline }

@@ -49,7 +49,9 @@ fn set_up_users(name: Str) -> Customer {
   Customer {
     people: [user],
     staff: [copy admin, copy clerk],  // They may see every user's data.
-    staff_only: ["/_calls/people/*", "/_calls/hiding/*", "/_calls/reviews/*"],
+    staff_only: [
+      "/_calls/people/*", "/_calls/hiding/*", "/_calls/reviews/*", "/_calls/queues/list",
+    ],
     refused: [(signed_out, "/_calls/account/my_name"), (clerk, only_for_admins)],
     leavers: [(leaver, admin.new_call(Server.people.set_disabled(leaver_id, true)))],
   }

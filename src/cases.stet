@@ -5,7 +5,7 @@ import ../share/marks { Mark }
 import ./access
 import ./account { name_of }
 import ./case { Case, Stage, Step }
-import ./state { State }
+import ./state { Post, State }
 import ./topics
 
 // The parts of a case that can change.
@@ -45,7 +45,12 @@ export query file(user: User, db: State, id: Text) -> CaseFile {
     moderator: name_of(db, case.moderator_id),
     opened: case.opened,
     topic_id: post.place.topic_id,
-    topic_title: case.original.title else topics.title_of(db, post.place.topic_id),
+    topic_title: topic_title(db, case, post),
     number: post.place.number,
   }
+}
+
+// Whoever reads a case may read the title that was hidden with it.
+pub fn topic_title(db: State, case: Case, post: Post) -> Text {
+  case.original.title else topics.title_of(db, post.place.topic_id)
 }

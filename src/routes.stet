@@ -7,6 +7,7 @@ import ./cases
 import ./hiding
 import ./people
 import ./posts
+import ./queues
 import ./repairs
 import ./reset
 import ./reviews
@@ -26,6 +27,7 @@ pub fn add(edit router: backend.Router) {
   hiding.add_routes(edit router)
   people.add_routes(edit router)
   posts.add_routes(edit router)
+  queues.add_routes(edit router)
   repairs.add_routes(edit router)
   reset.add_routes(edit router)
   reviews.add_routes(edit router)

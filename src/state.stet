@@ -9,7 +9,7 @@ import server/store
 import ../share/content { Content }
 import ../share/marks { first_missing }
 import ../share/verdict { judge }
-import ./case { Case, PrivateCase }
+import ./case { Case, CaseIndexes, PrivateCase }
 import ./roles { Role }
 
 // A form shows the message that follows each `where`.
@@ -50,7 +50,7 @@ pub type State {
   pub names: store.Table<Text, UserName> = store.Table(),
   pub topics: store.Table<Text, Topic, store.InMemory, TopicIndexes> = store.Table(),
   pub posts: store.Table<Text, Post, store.InMemory, PostIndexes> = store.Table(),
-  pub cases: store.Table<Text, PrivateCase> = store.Table(),
+  pub cases: store.Table<Text, PrivateCase, store.InMemory, CaseIndexes> = store.Table(),
 }
 
 pub State is store.Tables

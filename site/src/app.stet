@@ -7,6 +7,8 @@ import ./account_screen
 import ./case_screen
 import ./hide_screen
 import ./marks_screen
+import ./moderation_screen
+import ./my_repairs_screen
 import ./new_topic_screen
 import ./thread_screen
 import ./topics_screen

@@ -6,11 +6,13 @@ import widgets/dialog
 import widgets/toasts
 import widgets/tooltips
 import ../../src/account
+import ../../src/queues
 import ./layout { Layout }
 
 pub view Shell(children: view()) in Layout {
   live name = await Server.account.my_name()
   live is_moderator = await Server.account.is_moderator()
+  live workload = await Server.queues.workload()
 
   task live { await Server.follow_changes() }
 
@@ -19,7 +21,13 @@ pub view Shell(children: view()) in Layout {
       <a class="brand" href="/"><Icon name={icons.highlighter}/>"Fix It and Repost"</a>
       <nav>
         <a href="/" aria-current={current("")}><Icon name={icons.messages_square}/>"Topics"</a>
+        <a href="/repairs" aria-current={current("repairs")}>
+          <Icon name={icons.wrench}/>"My repairs" <Count count={@workload.to_fix}/>
+        </a>
         if @is_moderator {
+          <a href="/moderation" aria-current={current("moderation")}>
+            <Icon name={icons.shield}/>"Moderation" <Count count={@workload.to_review}/>
+          </a>
           <a href="/people" aria-current={current("people")}><Icon name={icons.users}/>"People"</a>
         }
       </nav>
@@ -43,6 +51,10 @@ pub view Shell(children: view()) in Layout {
   <dialog.ConfirmDialog/>
   <toasts.ToastList/>
   <tooltips.Tooltips/>
+}
+
+view Count(count: Int) {
+  if count > 0 { <span class="count">"{count}"</span> }
 }
 
 // The `aria-current` of the link to a section, which is the first segment of its address.

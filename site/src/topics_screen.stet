@@ -2,13 +2,23 @@
 import avatar { Avatar }
 import icons { Icon }
 import widgets/relative_time { RelativeTime }
+import ../../src/queues
 import ../../src/topics { ListedTopic }
 import ./house_rules { HouseRules }
 import ./shell { Shell }
 
 view TopicsScreen(before: Text? = none) at "/" in Shell {
   live page = await Server.topics.list(before)
+  live workload = await Server.queues.workload()
 
+  if @workload.to_fix > 0 {
+    <p class="alert warning">
+      <span>
+        "You have {@workload.to_fix.with_noun("hidden post", "hidden posts")} to repair. "
+        <a href="/repairs">"See what has to go"</a>
+      </span>
+    </p>
+  }
   <header>
     <h1>"Topics"</h1>
     <a class="button primary" href="/new"><Icon name={icons.plus}/>"New topic"</a>
@@ -31,7 +41,7 @@ view TopicsScreen(before: Text? = none) at "/" in Shell {
 }
 
 view TopicRow(topic: ListedTopic) {
-  <li class="topic">
+  <li class="topic entry">
     <Avatar name={topic.author}/>
     <div>
       <h2><a href="/topics/{topic.id}">{topic.title}</a></h2>

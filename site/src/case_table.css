@@ -1,0 +1,1 @@
+.subject { max-width: min(30rem, 75vw) }
