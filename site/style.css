@@ -27,6 +27,12 @@ h1, h2 { overflow-wrap: anywhere }
 
 /* A screen that's mostly reading keeps its lines short. */
 main:has(> .reading) { max-width: 52rem }
+main:has(> .reading) form { max-width: none }
+main:has(> .welcome) { max-width: 60rem }
+main > hgroup { margin-bottom: 1.5rem }
+form > footer { justify-content: start; padding-top: 0; border-top: 0 }
+.alert { max-width: none; margin-block: 0; overflow-wrap: anywhere }
+main > .alert { margin-bottom: 1.5rem }
 
 /* A post beside the tools for working on it. */
 .desk { display: grid; grid-template-columns: repeat(auto-fit, minmax(min(22rem, 100%), 1fr)); gap: 2rem; align-items: start }
@@ -37,6 +43,6 @@ main:has(> .reading) { max-width: 52rem }
 /* A row of a list that has a heading, an excerpt and a byline. */
 .entry { align-items: start; flex-wrap: nowrap; padding-block: 1rem }
 .entry > div { min-width: 0; flex: 1 }
-.entry :is(h2, h3) { font-size: 1.2rem; overflow-wrap: anywhere }
+.entry :is(h2, h3) { margin: 0 0 0.125rem; font: 700 1.25rem/1.3 var(--font-prose); letter-spacing: 0; overflow-wrap: anywhere }
 .entry :is(h2, h3) a { color: inherit; text-decoration: none }
 .entry :is(h2, h3) a:hover { color: var(--primary-text); text-decoration: underline }

@@ -18,6 +18,7 @@ test "an author sees each phrase and its reason, deletes them, and is back in th
     expect tab.value("Your repair") == rude_reply and tab.is_disabled("Repost now")
 
     tab.type("Your repair", "The lanes are empty. Get lost.")
+    expect tab.texts(css(".overlay .marked")) == ["Get lost"]
     expect tab.texts(css(".checklist .badge")) == ["Phrase 1 is out", "Phrase 2 is still there"]
     tab.click("Start over")
     tab.click("Delete them for me")

@@ -10,11 +10,11 @@ import ./marks_screen
 import ./moderation_screen
 import ./my_repairs_screen
 import ./new_topic_screen
-import ./thread_screen
-import ./topics_screen
 import ./people_screen
 import ./reset_screens
-import ./sign_in { SignInForm }
+import ./thread_screen
+import ./topics_screen
+import ./welcome { Welcome }
 
 // The page's settings, which an ordinary app leaves as they are.
 const config = site.Config {}
@@ -24,7 +24,7 @@ const config = site.Config {}
 view ErrorPage(error: CallError) at else in Doorstep {
   // If a session has just ended, the layout is already offering a sign-in.
   if error.kind is :signed_out and not Server.session_ended {
-    <SignInForm/>
+    <Welcome/>
   } else {
     <h1>{error.message}</h1>
     <a href="/">"Back to the forum"</a>

@@ -40,7 +40,7 @@ table heading(stage: Stage, is_mine: Bool) -> Str {
 
 view Original(file: CaseFile) {
   <div class="card stack">
-    <h2>"As {file.moderator} hid it"</h2>
+    <h2>"The original, hidden by {file.moderator}"</h2>
     <MarkedText content={file.original} marks={file.standing.marks}/>
     <ol class="marks" aria-label="Marked phrases">
       for index, mark in file.standing.marks key index { <MarkRow number={index + 1} mark={mark}/> }

@@ -14,6 +14,13 @@ mark:not([data-label=""])::after {
   vertical-align: super;
 }
 
+.overlay { display: grid; grid-template-columns: minmax(0, 1fr); margin-top: 0.375rem }
+.overlay > .prose { grid-area: 1 / 1; padding: 0.625rem 0.875rem; white-space: pre-wrap; text-wrap: wrap }
+.overlay > div { border: 1px solid transparent; border-radius: var(--radius); background: var(--card); color: transparent }
+.overlay > div::after { content: "\200b" }
+.overlay > textarea { max-height: none; overflow: hidden; background: none; resize: none }
+.marked { background: var(--highlighter) }
+
 li { display: flex; align-items: start; gap: 0.75rem }
 li > div { flex: 1; min-width: 0 }
 q { line-height: 1.4 }

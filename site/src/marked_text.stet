@@ -1,5 +1,5 @@
 // A post with its marked phrases highlighted, and the list of those phrases.
-import ../../share/content { Content }
+import ../../share/content { Body, Content }
 import ../../share/marks { Mark }
 import ./highlight { Piece, highlight }
 
@@ -19,6 +19,29 @@ view Pieces(pieces: [Piece]) {
   for index, piece in pieces key index {
     if piece.is_marked { <mark data-label={piece.label}>{piece.text}</mark> } else { {piece.text} }
   }
+}
+
+// A field for a post's body. A textarea can't be highlighted, so it lies over a copy that is.
+pub view MarkedField(label: Str, edit body: Text, marks: [Mark]) {
+  live pieces = Body.of(@body).map(valid => highlight(Content { body: valid }, marks).body) else []
+
+  <div>
+    <label for="marked-field">{label}</label>
+    <div class="overlay">
+      <div class="prose" aria-hidden="true" dir="auto">
+        for index, piece in @pieces key index {
+          <span class.marked={piece.is_marked}>{piece.text}</span>
+        }
+      </div>
+      <textarea
+        id="marked-field"
+        name="body"
+        class="prose tall"
+        dir="auto"
+        value={edit @body}
+      ></textarea>
+    </div>
+  </div>
 }
 
 // A row of an `<ol class="marks">`. Its children go at its end.

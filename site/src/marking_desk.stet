@@ -68,7 +68,7 @@ pub view MarkingDesk(
           for rule in HouseRule.all {
             <button
               type="button"
-              class="small chip"
+              class="small"
               aria-pressed={@reason == rule.reason()}
               on.click={@reason = rule.reason()}
             >

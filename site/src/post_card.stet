@@ -42,7 +42,11 @@ view HiddenPost(hidden: HiddenWords, is_mine: Bool) {
     </small>
     <MarkedText content={hidden.original} marks={hidden.marks}/>
     <div class="row">
-      <a class="button small" href="/cases/{hidden.case_id}">
+      <a
+        class="button small"
+        class.primary={is_mine != hidden.is_in_review}
+        href="/cases/{hidden.case_id}"
+      >
         {next_step(is_mine, hidden.is_in_review)}
       </a>
     </div>

@@ -10,6 +10,7 @@ import ../../src/cases { CaseFile }
 import ../../src/repairs
 import ./changes { Changes }
 import ./layout { Field }
+import ./marked_text { MarkedField }
 import ./strike { without_phrases }
 
 pub view RepairForm(file: CaseFile, start: Content, on.sent) {
@@ -42,11 +43,7 @@ pub view RepairForm(file: CaseFile, start: Content, on.sent) {
     if file.original.title is not none {
       <Field label="Title" name="title" class="prose" value={edit @title} autocomplete="off"/>
     }
-    <div>
-      <label>
-        "Your repair" <textarea name="body" class="prose tall" value={edit @body}></textarea>
-      </label>
-    </div>
+    <MarkedField label="Your repair" body={edit @body} marks={@marked}/>
     <Checklist marked={@marked} left={@left}/>
     <p class="forecast alert {tone(@forecast)}" role="status">{explain(@forecast)}</p>
     <footer>
