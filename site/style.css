@@ -38,6 +38,7 @@ main > .alert { margin-bottom: 1.5rem }
 .desk { display: grid; grid-template-columns: repeat(auto-fit, minmax(min(22rem, 100%), 1fr)); gap: 2rem; align-items: start }
 .desk h2 { font: 600 0.75rem/1.5 var(--font-sans); letter-spacing: 0.06em; text-transform: uppercase; color: var(--muted-foreground) }
 .marks { display: grid; gap: 0.875rem; margin: 0; padding: 1rem 0 0; border-top: 1px solid var(--border); list-style: none }
+.second-thoughts { margin-top: 0.5rem; padding-top: 0.75rem; border-top: 1px solid var(--border) }
 .hint { display: flex; align-items: center; gap: 0.5rem }
 
 /* A row of a list that has a heading, an excerpt and a byline. */

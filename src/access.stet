@@ -32,6 +32,25 @@ pub fn post(db: State, id: Str) -> Post {
 
 pub fn is_author(user: User, saved: Post) -> Bool { saved.author_id == user.id }
 
+pub fn own_post(db: State, user: User, id: Str) -> Post {
+  found = post(db, id)
+  if not is_author(user, found) { fail calls.forbidden("That isn't your post.") }
+  found
+}
+
+pub fn may_edit(user: User, saved: Post) -> Bool {
+  is_author(user, saved) and saved.revision != :repaired
+}
+
+pub fn post_to_edit(db: State, user: User, id: Str) -> Post {
+  found = own_post(db, user, id)
+  if not may_edit(user, found) {
+    fail calls.forbidden("A post that has been repaired can't be edited.")
+  }
+
+  found
+}
+
 pub fn post_to_moderate(db: State, user: User, id: Str) -> Post {
   check_moderator(user)
   found = post(db, id)

@@ -7,7 +7,7 @@ import ../share/marks { Marks }
 
 pub type Note = Text where is_filled(it, 500), "Tell the author why, in up to 500 characters."
 
-pub type Outcome = returned | approved | lifted
+pub type Outcome = returned | approved | lifted | deleted
 
 pub type Stage = with_author | in_review(repair: Content) | closed(Outcome)
 

@@ -1,7 +1,8 @@
 // Writing posts.
-import calls
-import server/backend { Tx }
+import calls { Edit, Seen }
+import server/backend { Tx, User }
 import ../share/content { Body, Content, Title }
+import ./access
 import ./state { Place, Post, State, Topic }
 
 // A post as someone saw it when they chose to act on it.
@@ -11,6 +12,7 @@ pub fn ShownPost.new(id: Str, post: Post) -> ShownPost {
   match post.status {
     :shown(content) => ShownPost { id, content }
     :hidden(_) => fail calls.invalid("A moderator has already hidden that post.")
+    :deleted => fail calls.invalid("That post has been deleted.")
   }
 }
 
@@ -34,4 +36,30 @@ fn add_post(edit db: State, tx: Tx, id: Str, topic_id: Str, content: Content) ->
   db.posts.insert(id, Post { author_id: tx.user_id, place, status: :shown(content) })
   db.topics.put(topic_id, Topic { active: tx.now })
   number
+}
+
+export mutation update(user: User, edit db: State, id: Text, change: Edit<Content>) -> Content {
+  saved = access.post_to_edit(db, user, id)
+  shown = ShownPost(id, saved)
+  content = change.over(shown.content)
+  check_title(shown.content, content)
+  if content != shown.content {
+    db.posts.put(id, Post { ..saved, status: :shown(content), revision: :edited })
+  }
+
+  content
+}
+
+pub fn check_title(was: Content, now: Content) {
+  if (was.title is none) != (now.title is none) {
+    fail calls.invalid("A topic needs a title, and a reply can't have one.")
+  }
+}
+
+// The post's row stays, so that the others keep their numbers.
+export mutation delete(user: User, edit db: State, seen: Seen<ShownPost>) {
+  id = seen.value.id
+  saved = access.own_post(db, user, id)
+  seen.check_unchanged(ShownPost(id, saved))
+  db.posts.put(id, Post { ..saved, status: :deleted })
 }

@@ -1,10 +1,12 @@
 // How an author repairs a hidden post.
-import calls
+import calls { Seen }
 import server/backend { Tx, User }
 import ../share/content { Content }
 import ../share/marks { quoted, surviving }
 import ../share/verdict { judge }
 import ./access
+import ./cases { Standing }
+import ./posts
 import ./state { State }
 
 // Returns whether the post is back. If it isn't, the repair is waiting for a moderator.
@@ -15,10 +17,7 @@ export mutation submit(user: User, edit db: State, edit tx: Tx, id: Text, repair
   }
 
   var open = access.case_to_repair(db, user, id)
-  if (repair.title is none) != (open.case.original.title is none) {
-    fail calls.invalid("A topic needs a title, and a reply can't have one.")
-  }
-
+  posts.check_title(open.case.original, repair)
   verdict = judge(open.case.original.text(), open.case.marks, repair.text())
   if verdict == :unrepaired {
     left = surviving(open.case.marks, repair.text())
@@ -40,4 +39,13 @@ spec fn post_to_return(db: State, user: User, id: Text, repair: Content) -> Text
     and (repair.title is none) == (case.original.title is none)
     and judge(case.original.text(), case.marks, repair.text()) == :clean
   if is_due { case.post_id } else { none }
+}
+
+// Deletes a hidden post. Its case is kept, as the moderators' record.
+export mutation give_up(user: User, edit db: State, edit tx: Tx, seen: Seen<Standing>) {
+  var open = access.case_to_repair(db, user, seen.value.id)
+  seen.check_unchanged(Standing(open.id, open.case))
+  open.case.record(tx, :closed(:deleted))
+  open.post.status = :deleted
+  open.save(edit db)
 }

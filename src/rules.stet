@@ -42,9 +42,21 @@ fn may_return(before: State, tx: Tx, was: Post, post: Post) -> Bool {
   :shown(content) = post.status else return true
   stored = before.cases.get(case_id) else return false
   case = unsealed(stored) else return false
+  if content != case.original and post.revision != :repaired { return false }
   if is_other_moderator(tx, was.author_id) {
     return case.stage == :in_review(content) or content == case.original
   }
 
   tx.user_id == was.author_id and judge(case.original.text(), case.marks, content.text()) == :clean
+}
+
+fn is_edited_properly(tx: Tx, was: Post, post: Post) -> Bool {
+  if was.revision == :repaired and post.revision != :repaired { return false }
+  if was.status == post.status { return true }
+  match (was.status, post.status) {
+    (:shown(_), :shown(_)) => tx.user_id == was.author_id and was.revision != :repaired
+    (_, :deleted) => tx.user_id == was.author_id
+    (:deleted, _) => false
+    else => true  // Hiding and returning have rules of their own.
+  }
 }

@@ -28,9 +28,9 @@ pub TopicIndexes is store.Indexes<Text, Topic> {
 // Where a post stands in the forum. Each topic's posts are numbered from 1.
 pub data Place { topic_id: Text, number: Int, written: Moment }
 
-pub type Status = shown(Content) | hidden(case_id: Text)
+pub type Status = shown(Content) | hidden(case_id: Text) | deleted
 
-pub type Revision = as_written | repaired
+pub type Revision = as_written | edited | repaired
 
 pub data Post { author_id: Text, place: Place, status: Status, revision: Revision = :as_written }
 
@@ -133,5 +133,13 @@ pub State is saved_state.Stored {
     kept_returns =
       tx.keeps_rule("a post returns only by a clean repair or a review", returned_properly)
     proved require kept_returns
+
+    edited_properly = posts.all_changes(before.posts, (_, was, now) => {
+      was is not some(earlier) or now is not some(post) or is_edited_properly(tx, earlier, post)
+    })
+
+    kept_edits =
+      tx.keeps_rule("only its author edits a post, and not once it's repaired", edited_properly)
+    proved require kept_edits
   }
 }

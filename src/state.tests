@@ -14,8 +14,7 @@ table Actor        | id: Str | role: Role {
   mo               | "mo"    | :moderator
 }
 
-// Returns whether the rules allow this edit, when Ann has one post that's shown, one that's
-// hidden and one whose repair is in review.
+// Returns whether the rules allow this edit, when Ann has a post in each condition.
 fn is_allowed(actor: Actor, make_edit: fn(edit State)) -> Bool {
   var before = State {}
   before.posts.insert("shown", anns_post(:shown(rude)))
@@ -23,6 +22,8 @@ fn is_allowed(actor: Actor, make_edit: fn(edit State)) -> Bool {
   before.cases.insert("case", Private("ann", rude_case()))
   before.posts.insert("in review", anns_post(:hidden("review")))
   before.cases.insert("review", Private("ann", Case { ..rude_case(), stage: :in_review(polite) }))
+  before.posts.insert("repaired", Post { ..anns_post(:shown(polite)), revision: :repaired })
+  before.posts.insert("deleted", anns_post(:deleted))
   var after = copy before, tx = saved_state.fake_tx(actor.id, Moment.epoch(), actor.role.rank())
   make_edit(edit after)
   saved_state.run_rules(before, after, edit tx)
@@ -131,4 +132,18 @@ test "a moderator can publish only the original or the waiting repair, and not t
   )
   expect not is_allowed(:mo, db => db.posts.put("hidden", approved))
   expect is_allowed(:mo, db => db.posts.put("hidden", anns_post(:shown(rude))))
+}
+
+test "only its author edits or deletes a post, and one that's deleted stays so" {
+  changed = anns_post(each(:shown(polite), :deleted))
+  expect is_allowed(:ann, db => db.posts.put("shown", changed))
+  expect not is_allowed(each(:bo, :mo), db => db.posts.put("shown", changed))
+  expect not is_allowed(:ann, db => db.posts.put("deleted", anns_post(:shown(rude))))
+}
+
+test "a post that has been repaired says so for good, and can't be edited" {
+  expect not is_allowed(:mo, db => db.posts.put("in review", anns_post(:shown(polite))))
+  expect not is_allowed(:ann, db => db.posts.put("repaired", anns_post(:shown(polite))))
+  relapsed = Post { ..anns_post(:shown(rude)), revision: :repaired }
+  expect not is_allowed(:ann, db => db.posts.put("repaired", relapsed))
 }

@@ -31,25 +31,31 @@ export query list(_user: User, db: State, before: Text?) -> TopicList {
 
 fn listed(db: State, id: Str, topic: Topic) -> ListedTopic? {
   opening = try db.posts.get(id)
+  reply_count = db.posts.count_by(it => it.topic, id) - 1
+  if opening.status == :deleted and reply_count == 0 { return none }
   ListedTopic {
     id,
     title: title_of(db, id),
     excerpt: excerpt(opening.content()?.body else ""),
     author: name_of(db, opening.author_id),
-    reply_count: db.posts.count_by(it => it.topic, id) - 1,
+    reply_count,
     active: topic.active,
   }
 }
 
 // A topic's title is hidden along with the post that opens it.
 pub fn title_of(db: State, topic_id: Str) -> Text {
-  db.posts.get(topic_id)?.content()?.title else "Hidden for repair"
+  match db.posts.get(topic_id)?.status {
+    some(:shown(content)) => content.title else ""
+    some(:hidden(_)) => "Hidden for repair"
+    else => "Deleted topic"
+  }
 }
 
 // What only a hidden post's author and the moderators are sent.
 pub data HiddenWords { case_id: Text, original: Content, marks: List<Mark>, is_in_review: Bool }
 
-pub type Showing = shown(Content) | hidden(HiddenWords?)
+pub type Showing = shown(Content) | hidden(HiddenWords?) | deleted
 
 pub data ThreadPost {
   key id: Text,
@@ -59,6 +65,7 @@ pub data ThreadPost {
   showing: Showing,
   revision: Revision,
   is_mine: Bool,
+  may_edit: Bool,
   may_moderate: Bool,
 }
 
@@ -87,9 +94,11 @@ fn in_thread(db: State, user: User, id: Str, post: Post) -> ThreadPost {
     showing: match post.status {
       :shown(content) => :shown(content)
       :hidden(case_id) => :hidden(hidden_words(db, user, case_id))
+      :deleted => :deleted
     },
     revision: post.revision,
     is_mine: access.is_author(user, post),
+    may_edit: access.may_edit(user, post),
     may_moderate: access.may_moderate(user, post.author_id),
   }
 }

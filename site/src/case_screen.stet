@@ -6,7 +6,7 @@ import ../../src/case { Outcome, Stage }
 import ../../src/cases { CaseFile }
 import ./changes { Changes }
 import ./marked_text { MarkRow, MarkedText }
-import ./repair_form { RepairForm }
+import ./repair_form { GiveUp, RepairForm }
 import ./review_panel { ReviewPanel }
 import ./shell { Shell }
 import ./timeline { Timeline }
@@ -58,11 +58,13 @@ view NextStep(file: CaseFile) {
     <ReviewPanel file={file}/>
   } else if file.standing.stage is :in_review(repair) {
     <SentRepair file={file} repair={repair}/>
+    <GiveUp standing={file.standing}/>
   } else {
     if file.history.last() is some(event) and event.step is :declined(note) {
       <p class="alert danger">"{event.by} declined your last repair: {note}"</p>
     }
     <RepairForm file={file} start={latest_repair(file) else file.original}/>
+    <GiveUp standing={file.standing}/>
   }
 }
 
@@ -79,7 +81,7 @@ view SentRepair(file: CaseFile, repair: Content) {
 }
 
 view Settled(file: CaseFile, outcome: Outcome) {
-  <p class="alert success">{ending(outcome)}</p>
+  <p class="alert" class.success={outcome != :deleted}>{ending(outcome)}</p>
   if outcome is :returned | :approved and latest_repair(file) is some(repair) {
     <Changes before={file.original} after={repair}/>
   }
@@ -89,6 +91,7 @@ table ending(outcome: Outcome) -> Str {
   :returned => "The post returned without a review."
   :approved => "The repair was approved."
   :lifted   => "The post needed no repair after all."
+  :deleted  => "The post was deleted."
 }
 
 fn latest_repair(file: CaseFile) -> Content? {

@@ -10,6 +10,7 @@ pub table status_label(queue: Queue, outcome: Outcome?) -> Str {
   _          | some(:returned) => "Back without review"
   _          | some(:approved) => "Approved"
   _          | some(:lifted)   => "Unhidden"
+  _          | some(:deleted)  => "Deleted"
   :in_review | none            => "In review"
   _          | none            => "Needs repair"
 }

@@ -1,38 +1,56 @@
 // One post in a topic.
 import avatar { Avatar }
 import icons { Icon }
-import widgets/menus
 import widgets/relative_time { RelativeTime }
+import ../../src/posts { ShownPost }
+import ../../src/state { Revision }
 import ../../src/topics { HiddenWords, ThreadPost }
 import ./marked_text { MarkedText }
+import ./post_editor { PostEditor }
+import ./post_menu { PostMenu }
 
 pub view PostCard(post: ThreadPost) {
+  var is_editing = false
+
   <article class="post" id="post-{post.number}" aria-label="Post {post.number}" tabindex="-1">
     <Avatar name={post.author}/>
     <div class="stack">
       <header>
         <strong class="author">{post.author}</strong>
         <small class="muted"><RelativeTime at={post.written} is_past={true}/></small>
-        if post.showing is :shown(_) and post.revision == :repaired {
-          <span
-            class="badge success"
-            data-tip="A moderator hid this post, and its author repaired it."
-          >
-            "Repaired"
-          </span>
-        }
+        if post.showing is :shown(_) { <RevisionBadge revision={post.revision}/> }
         <a class="permalink" href="#post-{post.number}">"#{post.number}"</a>
-        if post.may_moderate and post.showing is :shown(_) { <PostMenu post={post}/> }
+        if post.showing is :shown(content) and (post.is_mine or post.may_moderate) {
+          <PostMenu
+            post={post}
+            shown={ShownPost { id: post.id, content }}
+            on.revise={@is_editing = true}
+          />
+        }
       </header>
       match post.showing {
-        :shown(content) => <p class="prose" dir="auto">{content.body}</p>
+        :shown(content) => if @is_editing and post.may_edit {
+          <PostEditor post={ShownPost { id: post.id, content }} on.close={@is_editing = false}/>
+        } else {
+          <p class="prose" dir="auto">{content.body}</p>
+        }
         :hidden(some(hidden)) => <HiddenPost hidden={hidden} is_mine={post.is_mine}/>
         :hidden(none) => <p class="gap">
           <Icon name={icons.eye_off}/>"This post is hidden while its author repairs it."
         </p>
+        :deleted => <p class="gap"><Icon name={icons.trash}/>"Its author deleted this post."</p>
       }
     </div>
   </article>
+}
+
+view RevisionBadge(revision: Revision) {
+  if revision == :edited { <span class="badge">"Edited"</span> }
+  if revision == :repaired {
+    <span class="badge success" data-tip="A moderator hid this post, and its author repaired it.">
+      "Repaired"
+    </span>
+  }
 }
 
 view HiddenPost(hidden: HiddenWords, is_mine: Bool) {
@@ -58,13 +76,4 @@ table next_step(is_mine: Bool, is_in_review: Bool) -> Str {
   true  | true  => "See your repair"
   false | false => "See the reasons"
   false | true  => "Review the repair"
-}
-
-view PostMenu(post: ThreadPost) {
-  <menus.Menu class="ghost icon small" aria-label="Actions for post {post.number}">
-    view label() { <Icon name={icons.ellipsis}/> }
-    <menus.MenuLink href="/posts/{post.id}/hide">
-      <Icon name={icons.highlighter}/>"Mark and hide"
-    </menus.MenuLink>
-  </menus.Menu>
 }

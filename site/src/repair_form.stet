@@ -1,12 +1,14 @@
 // Where an author repairs their post, and sees as they type what will become of it.
+import calls
 import icons { Icon }
 import router
+import widgets/dialog
 import widgets/toasts
 import ../../share/content { Body, Content, Title }
 import ../../share/marks { Mark, surviving }
 import ../../share/paging { post_address }
 import ../../share/verdict { Verdict, judge }
-import ../../src/cases { CaseFile }
+import ../../src/cases { CaseFile, Standing }
 import ../../src/repairs
 import ./changes { Changes }
 import ./layout { Field }
@@ -84,4 +86,25 @@ table tone(forecast: Verdict) -> Literal {
   :clean                 => "success"
   :rewritten or :trimmed => "warning"
   :unrepaired            => ""
+}
+
+pub view GiveUp(standing: Standing) {
+  live decision = calls.deciding_on(standing)
+
+  fn delete() {
+    detail = "This can't be undone. You and the moderators will still be able to read it here."
+    if await dialog.confirm(
+      "Delete your post?",
+      detail,
+      accept: "Delete post",
+      is_destructive: true,
+    ) {
+      await Server.repairs.give_up(@decision.seen)
+    }
+  }
+
+  <div class="second-thoughts row">
+    <small class="muted">"Not worth repairing?"</small>
+    <button class="ghost small" on.click={await delete()}>"Delete the post instead"</button>
+  </div>
 }

@@ -30,5 +30,6 @@ fn describe(name: Str, step: Step) -> Text {
     :closed(:returned) => "It only deleted words, so the post returned at once."
     :closed(:approved) => "{name} approved it, and the post returned."
     :closed(:lifted) => "{name} put the post back as it was."
+    :closed(:deleted) => "{name} deleted the post."
   }
 }

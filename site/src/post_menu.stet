@@ -1,0 +1,37 @@
+// What someone can do to a post that's shown.
+import calls
+import icons { Icon }
+import widgets/dialog
+import widgets/menus { Menu, MenuItem, MenuLink }
+import ../../src/posts { ShownPost }
+import ../../src/topics { ThreadPost }
+
+pub view PostMenu(post: ThreadPost, shown: ShownPost, on.revise) {
+  live decision = calls.deciding_on(shown)
+
+  fn delete() {
+    if await dialog.confirm(
+      "Delete your post?",
+      "This can't be undone.",
+      accept: "Delete post",
+      is_destructive: true,
+    ) {
+      await Server.posts.delete(@decision.seen)
+    }
+  }
+
+  <Menu class="ghost icon small" aria-label="Actions for post {post.number}">
+    view label() { <Icon name={icons.ellipsis}/> }
+    if post.may_edit {
+      <MenuItem on.click={on.revise()}><Icon name={icons.pencil}/>"Edit"</MenuItem>
+    }
+    if post.is_mine {
+      <MenuItem on.click={await delete()}><Icon name={icons.trash}/>"Delete"</MenuItem>
+    }
+    if post.may_moderate {
+      <MenuLink href="/posts/{post.id}/hide">
+        <Icon name={icons.highlighter}/>"Mark and hide"
+      </MenuLink>
+    }
+  </Menu>
+}
