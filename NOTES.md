@@ -60,3 +60,5 @@ Repairing:
 - The moderators' list of settled cases has the latest 500.
 - A deleted post leaves a gap. If it was ever hidden, its author and the moderators can still read
   that record. A deleted topic stays in the list only if it has replies.
+- Reports are shown to moderators, but never to the post's author. They're cleared when the post is
+  hidden, deleted or left up, and they hide nothing by themselves.

@@ -58,6 +58,25 @@ pub fn post_to_moderate(db: State, user: User, id: Str) -> Post {
   found
 }
 
+// ## Reports
+
+pub fn post_to_report(db: State, user: User, id: Str) -> Post {
+  found = post(db, id)
+  if is_author(user, found) { fail calls.forbidden("You can't report your own post.") }
+  found
+}
+
+// A moderator isn't told about reports of their own posts.
+pub fn reported_post_ids(db: State, user: User) -> List<Text> {
+  check_moderator(user)
+  var ids = List<Text>()
+  for (id, _) in db.reports.all().keys() {
+    if ids.last() != id and may_moderate(user, post(db, id).author_id) { ids.push(id) }
+  }
+
+  ids
+}
+
 // ## Cases
 
 // This is the only way for a query or a mutation to look inside a case, as main.stet claims.

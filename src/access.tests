@@ -15,6 +15,7 @@ test "each route keeps users apart" with scenarios {
     :shared("/_calls/topics/list"),
     :shared("/_calls/topics/thread"),
     :shared("/_calls/posts/reply"),
+    :shared("/_calls/reports/add"),
   ])
 }
 
@@ -51,6 +52,7 @@ fn set_up_users(name: Str) -> Customer {
     staff: [copy admin, copy clerk],  // They may see every user's data.
     staff_only: [
       "/_calls/people/*", "/_calls/hiding/*", "/_calls/reviews/*", "/_calls/queues/list",
+      "/_calls/reports/list", "/_calls/reports/dismiss",
     ],
     refused: [(signed_out, "/_calls/account/my_name"), (clerk, only_for_admins)],
     leavers: [(leaver, admin.new_call(Server.people.set_disabled(leaver_id, true)))],

@@ -8,6 +8,7 @@ import ./access
 import ./account { name_of }
 import ./case { Case }
 import ./posts { ShownPost }
+import ./reports
 import ./state { Post, State }
 
 pub data PostToHide { post: ShownPost, author: Text, topic_id: Text, number: Int }
@@ -40,6 +41,7 @@ export mutation hide(
   case = Case { post_id, moderator_id: user.id, opened: tx.now, original: shown.content, marks }
   db.cases.insert(id, Private(saved.author_id, case))
   db.posts.put(post_id, Post { ..saved, status: :hidden(id) })
+  reports.clear(edit db, post_id)
   id
 }
 

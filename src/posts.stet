@@ -3,6 +3,7 @@ import calls { Edit, Seen }
 import server/backend { Tx, User }
 import ../share/content { Body, Content, Title }
 import ./access
+import ./reports
 import ./state { Place, Post, State, Topic }
 
 // A post as someone saw it when they chose to act on it.
@@ -62,4 +63,5 @@ export mutation delete(user: User, edit db: State, seen: Seen<ShownPost>) {
   saved = access.own_post(db, user, id)
   seen.check_unchanged(ShownPost(id, saved))
   db.posts.put(id, Post { ..saved, status: :deleted })
+  reports.clear(edit db, id)
 }

@@ -20,12 +20,16 @@ pub data ListedCase {
 }
 
 // How much is waiting for the user.
-pub data Workload { to_fix: Int, to_review: Int }
+pub data Workload { to_fix: Int, to_review: Int = 0, reported: Int = 0 }
 
 export query workload(user: User, db: State) -> Workload {
   to_fix = db.cases.count_by(it => it.to_fix_by, user.id)
-  if not access.is_moderator(user) { return Workload { to_fix, to_review: 0 } }
-  Workload { to_fix, to_review: ids_to_review(db, user).size }
+  if not access.is_moderator(user) { return Workload { to_fix } }
+  Workload {
+    to_fix,
+    to_review: ids_to_review(db, user).size,
+    reported: access.reported_post_ids(db, user).size,
+  }
 }
 
 // The newest comes first.

@@ -9,6 +9,7 @@ import ./people
 import ./posts
 import ./queues
 import ./repairs
+import ./reports
 import ./reset
 import ./reviews
 import ./state { database }
@@ -29,6 +30,7 @@ pub fn add(edit router: backend.Router) {
   posts.add_routes(edit router)
   queues.add_routes(edit router)
   repairs.add_routes(edit router)
+  reports.add_routes(edit router)
   reset.add_routes(edit router)
   reviews.add_routes(edit router)
   topics.add_routes(edit router)

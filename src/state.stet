@@ -6,7 +6,7 @@ import server/members
 import server/private_rows
 import server/saved_state { Tx }
 import server/store
-import ../share/content { Content }
+import ../share/content { Content, is_filled }
 import ../share/marks { first_missing }
 import ../share/verdict { judge }
 import ./case { Case, CaseIndexes, PrivateCase }
@@ -45,12 +45,17 @@ pub PostIndexes is store.Indexes<Text, Post> {
   fn add_keys(edit self, _id: Text, post: Post) { @topic.add(post.place.topic_id) }
 }
 
+pub type Complaint = Text where is_filled(it, 500), "Say what's wrong, in up to 500 characters."
+
+pub data Report { at: Moment, complaint: Complaint }
+
 pub type State {
   // By user id. Show these to others, and not email addresses.
   pub names: store.Table<Text, UserName> = store.Table(),
   pub topics: store.Table<Text, Topic, store.InMemory, TopicIndexes> = store.Table(),
   pub posts: store.Table<Text, Post, store.InMemory, PostIndexes> = store.Table(),
   pub cases: store.Table<Text, PrivateCase, store.InMemory, CaseIndexes> = store.Table(),
+  pub reports: store.Table<(Text, Text), Report> = store.Table(),  // by post and reporter
 }
 
 pub State is store.Tables
@@ -76,7 +81,7 @@ pub State is saved_state.Stored {
   // This runs after every change, whichever mutation, job or sign-up made it. If a rule is broken,
   // nothing is saved.
   fn rules(before: State, after: State, edit tx: Tx) {
-    State { names, topics: _, posts, cases } = after
+    State { names, topics: _, posts, cases, reports } = after
 
     only_own_name = names.all_changes(before.names, (member_id, _, _) => member_id == tx.user_id)
     tx.guard_rule(
@@ -141,5 +146,10 @@ pub State is saved_state.Stored {
     kept_edits =
       tx.keeps_rule("only its author edits a post, and not once it's repaired", edited_properly)
     proved require kept_edits
+
+    own_reports =
+      reports.all_changes(before.reports, (key, _, now) => now is none or key.1 == tx.user_id)
+    kept_reports = tx.keeps_rule("nobody reports a post in someone else's name", own_reports)
+    proved require kept_reports
   }
 }

@@ -147,3 +147,9 @@ test "a post that has been repaired says so for good, and can't be edited" {
   relapsed = Post { ..anns_post(:shown(rude)), revision: :repaired }
   expect not is_allowed(:ann, db => db.posts.put("repaired", relapsed))
 }
+
+test "nobody reports a post in someone else's name" {
+  report = Report { at: Moment.epoch(), complaint: "Rude" }
+  expect is_allowed(:bo, db => db.reports.put(("shown", "bo"), report))
+  expect not is_allowed(:mo, db => db.reports.put(("shown", "bo"), report))
+}

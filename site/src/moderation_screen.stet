@@ -2,17 +2,21 @@
 import widgets/tabs
 import ../../src/case { Queue }
 import ../../src/queues
+import ../../src/reports
 import ./case_table { CaseTable }
+import ./report_views { ReportList }
 import ./shell { Shell }
 
-table Tab | label: Str {
-  review  | "To review"
-  waiting | "With authors"
-  settled | "Settled"
+table Tab  | label: Str {
+  review   | "To review"
+  reported | "Reported"
+  waiting  | "With authors"
+  settled  | "Settled"
 }
 
 view ModerationScreen(edit tab: Tab = :review) at "/moderation" in Shell {
   live to_review = await Server.queues.list(Queue.in_review)
+  live reported = await Server.reports.list()
 
   <title>"Moderation"</title>
   <h1>"Moderation"</h1>
@@ -26,11 +30,13 @@ view ModerationScreen(edit tab: Tab = :review) at "/moderation" in Shell {
     view label(item) {
       {item.label}
       if item == :review { " ({@to_review.size})" }
+      if item == :reported { " ({@reported.size})" }
     }
   </tabs.Tabs>
   <tabs.Panel id="queues">
     match @tab {
       :review => <CaseTable cases={@to_review} empty="No repairs are waiting for you."/>
+      :reported => <ReportList reported={@reported}/>
       :waiting => <QueueTable queue={:with_author} empty="No posts are waiting for their authors."/>
       :settled => <QueueTable queue={:settled} empty="Nothing has been settled yet."/>
     }

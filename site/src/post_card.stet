@@ -20,7 +20,7 @@ pub view PostCard(post: ThreadPost) {
         <small class="muted"><RelativeTime at={post.written} is_past={true}/></small>
         if post.showing is :shown(_) { <RevisionBadge revision={post.revision}/> }
         <a class="permalink" href="#post-{post.number}">"#{post.number}"</a>
-        if post.showing is :shown(content) and (post.is_mine or post.may_moderate) {
+        if post.showing is :shown(content) {
           <PostMenu
             post={post}
             shown={ShownPost { id: post.id, content }}

@@ -5,9 +5,11 @@ import widgets/dialog
 import widgets/menus { Menu, MenuItem, MenuLink }
 import ../../src/posts { ShownPost }
 import ../../src/topics { ThreadPost }
+import ./report_views { ReportDialog }
 
 pub view PostMenu(post: ThreadPost, shown: ShownPost, on.revise) {
   live decision = calls.deciding_on(shown)
+  var is_reporting = false
 
   fn delete() {
     if await dialog.confirm(
@@ -27,6 +29,8 @@ pub view PostMenu(post: ThreadPost, shown: ShownPost, on.revise) {
     }
     if post.is_mine {
       <MenuItem on.click={await delete()}><Icon name={icons.trash}/>"Delete"</MenuItem>
+    } else {
+      <MenuItem on.click={@is_reporting = true}><Icon name={icons.flag}/>"Report"</MenuItem>
     }
     if post.may_moderate {
       <MenuLink href="/posts/{post.id}/hide">
@@ -34,4 +38,7 @@ pub view PostMenu(post: ThreadPost, shown: ShownPost, on.revise) {
       </MenuLink>
     }
   </Menu>
+  if @is_reporting {
+    <ReportDialog post_id={post.id} on.close={@is_reporting = false}/>
+  }
 }

@@ -26,7 +26,9 @@ pub view Shell(children: view()) in Layout {
         </a>
         if @is_moderator {
           <a href="/moderation" aria-current={current("moderation")}>
-            <Icon name={icons.shield}/>"Moderation" <Count count={@workload.to_review}/>
+            <Icon name={icons.shield}/>
+            "Moderation"
+            <Count count={@workload.to_review + @workload.reported}/>
           </a>
           <a href="/people" aria-current={current("people")}><Icon name={icons.users}/>"People"</a>
         }

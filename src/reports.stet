@@ -1,0 +1,55 @@
+// How members bring a post to the moderators' attention.
+import calls { Seen }
+import server/backend { Tx, User }
+import ./access
+import ./account { name_of }
+import ./posts { ShownPost }
+import ./state { Complaint, Report, State }
+import ./topics
+
+pub data NamedReport { by: Text, at: Moment, complaint: Text }
+
+pub data ReportedPost {
+  post: ShownPost,
+  author: Text,
+  topic_id: Text,
+  topic_title: Text,
+  number: Int,
+  reports: List<NamedReport>,
+}
+
+// A member's second report of a post replaces their first.
+export mutation add(user: User, edit db: State, edit tx: Tx, post_id: Text, complaint: Complaint) {
+  shown = ShownPost(post_id, access.post_to_report(db, user, post_id))
+  db.reports.put((shown.id, user.id), Report { at: tx.now, complaint })
+}
+
+// The oldest post comes first.
+export query list(user: User, db: State) -> List<ReportedPost> {
+  access.reported_post_ids(db, user).map(id => reported(db, user, id))
+}
+
+export mutation dismiss(user: User, edit db: State, seen: Seen<ReportedPost>) {
+  id = seen.value.post.id
+  seen.check_unchanged(reported(db, user, id))
+  clear(edit db, id)
+}
+
+pub fn clear(edit db: State, post_id: Str) {
+  for key in db.reports.all().under(post_id).keys() { db.reports.remove(key) }
+}
+
+fn reported(db: State, user: User, id: Str) -> ReportedPost {
+  post = access.post_to_moderate(db, user, id)
+  ReportedPost {
+    post: ShownPost(id, post),
+    author: name_of(db, post.author_id),
+    topic_id: post.place.topic_id,
+    topic_title: topics.title_of(db, post.place.topic_id),
+    number: post.place.number,
+    reports: db.reports.all().under(id).map(row => {
+      ((_, reporter_id), report) = (row.key(), row.value())
+      NamedReport { by: name_of(db, reporter_id), at: report.at, complaint: report.complaint }
+    }),
+  }
+}

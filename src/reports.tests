@@ -1,0 +1,69 @@
+import test_tabs { css }
+import server/scenarios
+import ./account { signed_in }
+import ./main { play }
+import ./scene { Forum, rude_reply }
+
+with scenarios
+
+test "two people report a post, and a moderator leaves it up" with test_tabs {
+  play(() => {
+    forum = Forum()
+    signed_in("admin").send(Server.reports.add(forum.post(2).id, "Unkind"))
+    bo = forum.bo.open_tab(forum.address())
+    bo.click("Actions for post 2")
+    expect bo.texts(css("[role=menuitem]")) == ["Report"]
+    bo.click("Report")
+    bo.type("What's wrong with it?", "She called me a fool")
+    bo.click("Send report")
+
+    mo = forum.mo.open_tab("/moderation")
+    expect mo.texts(css("nav .count")) == ["1"]
+    mo.click("Reported (1)")
+    expect mo.texts(css(".complaint")) == ["Admin: Unkind", "bo: She called me a fool"]
+    expect mo.is_visible(rude_reply)
+    mo.click("Leave it up")
+    expect mo.is_visible("Nothing has been reported.") and forum.anns_words() == rude_reply
+  })
+}
+
+test "hiding or deleting a post clears its reports, and no others" {
+  play(() => {
+    forum = Forum()
+    forum.bo.send(Server.reports.add(forum.post(2).id, "Rude"))
+    forum.ann.send(Server.reports.add(forum.post(3).id, "Smug"))
+    if each(true, false) {
+      _ = forum.hide_reply()
+    } else {
+      forum.ann.send(Server.posts.delete(forum.seen_post(2)))
+    }
+
+    expect forum.bo.send(Server.reports.add(forum.post(2).id, "Rude")) fails e
+      and e.kind is :invalid
+    expect forum.mo.send(Server.reports.list()).map(it => it.number) == [3]
+  })
+}
+
+test "a report that the moderator hasn't seen isn't dismissed" {
+  play(() => {
+    forum = Forum()
+    forum.bo.send(Server.reports.add(forum.post(2).id, "Rude"))
+    seen = Seen.of(forum.mo.send(Server.reports.list())[0])
+    signed_in("admin").send(Server.reports.add(forum.post(2).id, "Unkind"))
+    expect forum.mo.send(Server.reports.dismiss(seen)) fails e and e.code == "changed_elsewhere"
+  })
+}
+
+test "a member can't read reports, and a moderator can't read or dismiss those about them" {
+  play(() => {
+    forum = Forum()
+    _ = forum.mo.send(Server.posts.reply(forum.topic_id, rude_reply))
+    expect forum.mo.send(Server.reports.add(forum.post(4).id, "Rude")) fails e
+      and e.kind is :forbidden
+    forum.bo.send(Server.reports.add(forum.post(4).id, "Rude"))
+    expect forum.ann.send(Server.reports.list()) fails e and e.kind is :forbidden
+    expect forum.mo.send(Server.reports.list()).is_empty()
+    seen = Seen.of(signed_in("admin").send(Server.reports.list())[0])
+    expect forum.mo.send(Server.reports.dismiss(seen)) fails e and e.kind is :forbidden
+  })
+}
