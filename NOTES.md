@@ -62,3 +62,4 @@ Repairing:
   that record. A deleted topic stays in the list only if it has replies.
 - Reports are shown to moderators, but never to the post's author. They're cleared when the post is
   hidden, deleted or left up, and they hide nothing by themselves.
+- A search gives the newest 50 posts that have all its words. It never finds a hidden post.

@@ -14,6 +14,7 @@ test "each route keeps users apart" with scenarios {
     :shared("/_calls/reset/*"),
     :shared("/_calls/topics/list"),
     :shared("/_calls/topics/thread"),
+    :shared("/_calls/search/find"),
     :shared("/_calls/posts/reply"),
     :shared("/_calls/reports/add"),
   ])

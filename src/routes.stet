@@ -12,6 +12,7 @@ import ./repairs
 import ./reports
 import ./reset
 import ./reviews
+import ./search
 import ./state { database }
 import ./topics
 
@@ -33,6 +34,7 @@ pub fn add(edit router: backend.Router) {
   reports.add_routes(edit router)
   reset.add_routes(edit router)
   reviews.add_routes(edit router)
+  search.add_routes(edit router)
   topics.add_routes(edit router)
   backend.add_sign_out(edit router, database)
   router.background(() => account_mail.send_codes(database))

@@ -12,6 +12,7 @@ import ./my_repairs_screen
 import ./new_topic_screen
 import ./people_screen
 import ./reset_screens
+import ./search_screen
 import ./thread_screen
 import ./topics_screen
 import ./welcome { Welcome }

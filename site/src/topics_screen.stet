@@ -5,6 +5,7 @@ import widgets/relative_time { RelativeTime }
 import ../../src/queues
 import ../../src/topics { ListedTopic }
 import ./house_rules { HouseRules }
+import ./search_screen { SearchBox }
 import ./shell { Shell }
 
 view TopicsScreen(before: Text? = none) at "/" in Shell {
@@ -21,6 +22,7 @@ view TopicsScreen(before: Text? = none) at "/" in Shell {
   }
   <header>
     <h1>"Topics"</h1>
+    <SearchBox/>
     <a class="button primary" href="/new"><Icon name={icons.plus}/>"New topic"</a>
   </header>
   <div class="with-aside">

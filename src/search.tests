@@ -1,0 +1,39 @@
+import test_tabs { css }
+import server/scenarios
+import ./main { play }
+import ./scene { Forum, clean_repair }
+import ./posts
+
+with scenarios, test_tabs
+
+test "a search finds the posts that have every word, but nothing hidden or removed" {
+  play(() => {
+    forum = Forum()
+    id = forum.hide_reply()
+    tab = forum.bo.open_tab("/")
+    tab.type("Search posts", "LANES")
+    tab.press("enter")
+    expect tab.texts(css(".entry")) == ["Bike lanes Are they working? Post #1 by bo"]
+
+    expect forum.repair(id, clean_repair)
+    tab.visit("/search?words=winter+lanes")
+    expect tab.texts(css(".entry")) == ["Bike lanes {clean_repair} Post #2 by ann"]
+    tab.visit("/search?words=fool")
+    expect tab.is_visible("No post has all of those words.")
+  })
+}
+
+test "a search says when it has left out older posts" {
+  play(() => {
+    forum = Forum()
+    for number in 1..=51 {
+      _ = forum.bo.send(Server.posts.reply(forum.topic_id, "Bump {number}"))
+    }
+
+    tab = forum.ann.open_tab("/search?words=bump")
+    found = tab.texts(css(".excerpt"))
+    expect found.size == 50
+      and found[0] == "Bump 51"
+      and tab.has_text(css("main"), "only the newest")
+  })
+}
