@@ -1,9 +1,17 @@
+import calls { Seen }
 import server/access_test { Customer }
-import server/scenarios { anonymous }
+import server/scenarios { Reply, TestClient, anonymous }
 import server/two_worlds
+import ../share/content { Content }
+import ../share/marks { marks_of }
 import ./account { joined, signed_in }
+import ./cases
+import ./hiding
 import ./main { play }
 import ./people { invited }
+import ./posts { ShownPost }
+import ./repairs
+import ./reports
 
 // This fails if a user can see or change what's another's, or use what's only for staff. It finds
 // each export by itself. What the forum is meant to share is listed here.
@@ -35,6 +43,41 @@ test "only staff can tell what a member's email address is" with scenarios {
   })
 }
 
+test "other members can't tell what a hidden post says, or what was cut from it" with scenarios {
+  set_time_limit(5m)
+  is_back = each(false, true)
+  two_worlds.run(play, worlds => {
+    (ann, bo, admin) = (joined("ann"), joined("bo"), signed_in("admin"))
+    _ = worlds.secretly_either(
+      owner: ann,
+      outsiders: [bo, anonymous()],
+      () => hide_and_repair(ann, admin, "walrus", is_back),
+      () => hide_and_repair(ann, admin, "pompous turnip", is_back),
+    )
+  })
+}
+
+// The insult is in the title, the body, the mark and any repair that's left waiting.
+fn hide_and_repair(
+  author: TestClient,
+  moderator: TestClient,
+  insult: Str,
+  is_clean: Bool,
+) -> Reply {
+  id = hidden_topic(author, moderator, insult)
+  body: Text = if is_clean { "Hello" } else { "Sorry, {insult}" }
+  expect author.send(Server.repairs.submit(id, Content { title: "Dear", body })) == is_clean
+  author.post_call(Server.cases.file(id))
+}
+
+// Returns the case's id.
+fn hidden_topic(author: TestClient, moderator: TestClient, insult: Str) -> Text {
+  (title, body) = ("Dear {insult}", "Hello, {insult}")
+  id = author.send(Server.posts.start_topic(title, body))
+  seen = Seen.of(ShownPost { id, content: Content { title, body } })
+  moderator.send(Server.hiding.hide(seen, marks_of([insult])))
+}
+
 // List what a lower role may use after `except`, so that a route that's added later is refused too.
 const only_for_admins = """
   /_calls/people/* except /_calls/people/list /_calls/people/invite /_calls/people/withdraw
@@ -48,6 +91,15 @@ fn set_up_users(name: Str) -> Customer {
   expect signed_out.post("/_calls/sign_out", "").status() == 204
   ((clerk, _), (leaver, leaver_id)) =
     (invited("clerk-{name}", :moderator), invited("left-{name}", :moderator))
+
+  _ = (hidden_topic(user, admin, "{name}fool"), hidden_topic(leaver, admin, "{name}dolt"))
+  _ = hide_and_repair(user, admin, "{name}clown", is_clean: false)
+  reported = user.send(Server.posts.start_topic("News", "Nothing much"))
+  clerk.send(Server.reports.add(reported, "{name} is dull"))
+  regretted = user.send(Server.posts.start_topic("Oops", "Sorry"))
+  content = Content { title: "Oops", body: "Sorry" }
+  user.send(Server.posts.delete(Seen.of(ShownPost { id: regretted, content })))
+
   Customer {
     people: [user],
     staff: [copy admin, copy clerk],  // They may see every user's data.

@@ -15,6 +15,7 @@ import server/saved_state
 import ./access
 import ./people
 import ./routes
+import ./secrecy  // so that a release proves it
 import ./state { database }
 
 // Nothing else can look inside a case, which is where a hidden post's words are.
