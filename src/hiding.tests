@@ -60,6 +60,21 @@ test "each marked phrase has to be in the post" {
   })
 }
 
+test "a caller who skips the page still has to give a phrase and a reason" {
+  play(() => {
+    forum = Forum()
+    seen = `{"id":"ID","content":{"body":"I ride all year."}}`.replace("ID", forum.post(3).id)
+    (marks, is_valid) = each(
+      ("[]", false),
+      (`[{"phrase":" ","reason":"Smug"}]`, false),
+      (`[{"phrase":"ride","reason":" "}]`, false),
+      (`[{"phrase":"ride","reason":"Smug"}]`, true),
+    )
+    reply = forum.mo.post("/_calls/hiding/hide", "\{\"seen\":{seen},\"marks\":{marks}}")
+    expect (reply.status() == 200) == is_valid and (forum.post(3).showing is :hidden(_)) == is_valid
+  })
+}
+
 test "a post isn't hidden twice" {
   play(() => {
     forum = Forum()

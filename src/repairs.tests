@@ -1,11 +1,14 @@
+import tasks
 import test_tabs { css }
-import server/scenarios { becomes_true, wait }
+import server/scenarios { becomes_true, kill, start, wait }
 import ../share/marks { marks_of }
 import ./hiding
 import ./main { play }
 import ./posts
+import ./reviews
 import ./scene { Forum, clean_repair, reworded_repair }
 import ./topics
+import ./queues
 
 with scenarios
 
@@ -86,5 +89,80 @@ test "a title is repaired along with its post, and the topic stays where it was 
     expect forum.bo.send(Server.repairs.submit(id, Content { title: "Lanes", body }))
     expect forum.ann.send(Server.topics.list(none)).topics.map(it => it.title)
       == ["Lost cat", "Lanes"]
+  })
+}
+
+// ## When things go wrong
+
+test "a repair is saved once, whatever the network does" with test_tabs {
+  play(() => {
+    forum = Forum()
+    id = forum.hide_reply()
+    tab = forum.ann.open_tab("/cases/{id}")
+    tab.click("Delete them for me")
+    tab.set_network(each(:lost_request(1), :lost_reply(1), :repeat(5s)))
+    tab.click("Repost now")
+    wait(45s)
+    expect tab.texts(css("#post-2 .prose")) == [clean_repair]
+    expect forum.ann.send(Server.cases.file(id)).history.size == 2
+  })
+}
+
+test "a hidden post and its waiting repair last through a restart and a long wait" {
+  play(() => {
+    forum = Forum()
+    id = forum.hide_reply()
+    _ = forum.repair(id, reworded_repair)
+    kill()
+    start([])
+    wait(72h)
+    expect forum.anns_words() is none and forum.mo.send(Server.queues.workload()).to_review == 1
+    forum.mo.send(Server.reviews.approve(forum.seen_case(id)))
+    expect forum.anns_words() == reworded_repair
+  })
+}
+
+test "a post returns once, even if the server crashes or its disk fails during the repair" {
+  set_time_limit(2m)
+  play(() => {
+    forum = Forum()
+    id = forum.hide_reply()
+    ann = forum.ann.with_header("idempotency-key", "repair")
+    repairing = Server.repairs.submit(id, Content { body: clean_repair })
+    _ = simulate(() => ann.post_call(repairing))
+    expect ann.send(repairing) and forum.anns_words() == clean_repair
+    expect forum.mo.send(Server.cases.file(id)).history.size == 2
+  })
+}
+
+test "if a repair races with a new mark, either the post is back or the mark holds" {
+  set_time_limit(2m)
+  play(() => {
+    forum = Forum()
+    id = forum.hide_reply()
+    marking = Server.reviews.change_marks(forum.seen_case(id), marks_of(["winter"]))
+    repairing = Server.repairs.submit(id, Content { body: clean_repair })
+    simulate(only: [], () => {
+      replies = tasks.map_index(2, i => if i == 0 {
+        forum.mo.post_call(marking)
+      } else {
+        forum.ann.post_call(repairing)
+      })
+
+      (is_marked, is_repaired) = (replies[0].status() == 200, replies[1].status() == 200)
+      expect is_marked != is_repaired and (forum.anns_words() is none) == is_marked
+    })
+  })
+}
+
+test "the longest post can be repaired, with a phrase in it a thousand times" with test_tabs {
+  play(() => {
+    forum = Forum()
+    _ = forum.ann.send(Server.posts.reply(forum.topic_id, "so 💩 ".repeat(1_000)))
+    id = forum.mo.send(Server.hiding.hide(forum.seen_post(4), marks_of(["💩"])))
+    tab = forum.ann.open_tab("/cases/{id}")
+    tab.click("Delete them for me")
+    tab.click("Repost now")
+    expect forum.post(4).showing == :shown(Content { body: "so ".repeat(1_000).trim() })
   })
 }

@@ -1,3 +1,4 @@
+import tasks
 import test_tabs { css }
 import server/scenarios { becomes_true }
 import ../share/content { Content }
@@ -130,5 +131,36 @@ test "a phrase that's marked later has to go too" with test_tabs {
     expect forum.repair(id, clean_repair) fails e
       and e.message == "Your repair still says “all winter”."
     expect forum.repair(id, "The lanes are empty.")
+  })
+}
+
+test "of two moderators who decide at once, only one is heard" {
+  set_time_limit(2m)
+  play(() => {
+    (forum, admin) = (Forum(), signed_in("admin"))
+    id = forum.hide_reply()
+    _ = forum.repair(id, reworded_repair)
+    seen = forum.seen_case(id)
+    (approving, declining) = (Server.reviews.approve(seen), Server.reviews.decline(seen, "No."))
+    simulate(only: [], () => {
+      replies = tasks.map_index(2, i => if i == 0 {
+        forum.mo.post_call(approving)
+      } else {
+        admin.post_call(declining)
+      })
+
+      (is_approved, is_declined) = (replies[0].status() == 200, replies[1].status() == 200)
+      expect is_approved != is_declined and (forum.anns_words() is none) == is_declined
+    })
+  })
+}
+
+test "a moderator who is demoted can no longer read or decide" {
+  play(() => {
+    (forum, (kim, kim_id)) = (Forum(), invited("kim", :moderator))
+    id = kim.send(Server.hiding.hide(forum.seen_post(2), rude_marks))
+    signed_in("admin").send(Server.people.set_role(kim_id, :member))
+    expect kim.send(Server.cases.file(id)) fails e and e.kind is :not_found
+    expect kim.send(Server.reviews.lift(forum.seen_case(id))) fails e and e.kind is :forbidden
   })
 }
