@@ -1,7 +1,7 @@
 // Suggests a repair, by deleting the marked phrases and mending the sentences around them. The
 // author reads the suggestion, and it's judged like any other repair.
 import unicode
-import ../../share/marks { Mark }
+import ../../share/marks { Mark, Span }
 import ../../share/words
 
 pub fn without_phrases(text: Str, marks: [Mark]) -> Text {
@@ -10,18 +10,34 @@ pub fn without_phrases(text: Str, marks: [Mark]) -> Text {
   // A deletion can bring the words of a phrase together, so this goes on until there are none.
   loop {
     tokens = words.split(left)
-    spans = marks.flat_map(mark => mark.find(tokens)).sorted_by(span => span.start)
+    spans = merged(marks.flat_map(mark => mark.find(tokens)))
     first = spans.first() else return left.trim()
-    var end = first.end
-    for span in spans {
-      if span.start < end { end = max(end, span.end) }
+    var kept = Text(left[..first.start])
+    for index, span in spans {
+      next_start = spans.get(index + 1)?.start else left.size
+      kept = join(kept, left[span.end..next_start])
     }
 
-    left = join(left[..first.start], left[end..])
+    left = kept
   }
 }
 
+// Puts the spans in order, and makes one of any that overlap or touch.
+fn merged(spans: [Span]) -> List<Span> {
+  var apart = List<Span>()
+  for span in spans.sorted_by(it => it.start) {
+    if apart.last() is some(last) and span.start <= last.end {
+      apart[apart.size - 1].end = max(last.end, span.end)
+    } else {
+      apart.push(span)
+    }
+  }
+
+  apart
+}
+
 const punctuation = ascii_set(" .,;:!?")
+const letters = ascii_set_where(byte => byte is 'a'..='z' | 'A'..='Z' | '0'..='9')
 
 // Joins what came before a deleted phrase to what came after it.
 fn join(before: Str, after: Str) -> Text {
@@ -34,7 +50,8 @@ fn join(before: Str, after: Str) -> Text {
     return "{without_last(before, " ,;:")}{after}"
   }
 
-  "{before}{after}"
+  would_run_together = letters.has(before[before.size - 1]) and letters.has(after[0])
+  if would_run_together { "{before} {after}" } else { "{before}{after}" }
 }
 
 fn is_between_sentences(before: Str) -> Bool {

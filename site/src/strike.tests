@@ -15,6 +15,10 @@ test "a phrase that a deletion brings together goes too" {
   expect struck("So get you fool lost today") == "So today"
 }
 
+test "the words on each side of an emoji stay apart" {
+  expect without_phrases("nice💩💩idea", marks_of(["💩"])) == "nice idea"
+}
+
 table Part | text: Str {
   ant      | "ant "
   bee      | "Bee, "
