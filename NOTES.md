@@ -63,3 +63,4 @@ Repairing:
 - Reports are shown to moderators, but never to the post's author. They're cleared when the post is
   hidden, deleted or left up, and they hide nothing by themselves.
 - A search gives the newest 50 posts that have all its words. It never finds a hidden post.
+- People can change their name, and two people may have the same one.

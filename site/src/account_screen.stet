@@ -1,13 +1,34 @@
 // A user's own account.
+import editing { Draft }
+import widgets/toasts
 import ../../src/account
 import ./layout { Field }
 import ./shell { Shell }
 
 view AccountScreen() at "/account" in Shell {
-  var is_changed = false
+  live name = await Server.account.my_name()
+  var draft = Draft.of(@name)
 
   <title>"Your account"</title>
-  <h1>"Your account"</h1>
+  <h1 class="reading">"Your account"</h1>
+  <form
+    class="card"
+    edits={edit @draft}
+    key={1}
+    on.submit={
+      await Server.account.rename(form)
+      toasts.show("Your name has been changed.")
+    }
+  >
+    <Field label="The name on your posts" value={edit @draft} required autocomplete="nickname"/>
+    <footer><button>"Change name"</button></footer>
+  </form>
+  <PasswordForm/>
+}
+
+view PasswordForm() {
+  var is_changed = false
+
   <form
     class="card"
     on.submit={
@@ -31,7 +52,7 @@ view AccountScreen() at "/account" in Shell {
       required
       autocomplete="new-password"
     />
-    <button class="primary">"Change password"</button>
+    <footer><button>"Change password"</button></footer>
     <p role="status">
       if @is_changed { "Your password has been changed." }
     </p>
