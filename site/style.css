@@ -47,3 +47,5 @@ main > .alert { margin-bottom: 1.5rem }
 .entry :is(h2, h3) { margin: 0 0 0.125rem; font: 700 1.25rem/1.3 var(--font-prose); letter-spacing: 0; overflow-wrap: anywhere }
 .entry :is(h2, h3) a { color: inherit; text-decoration: none }
 .entry :is(h2, h3) a:hover { color: var(--primary-text); text-decoration: underline }
+
+.refusal { max-width: 36rem; margin-inline: auto; padding: 3rem 1rem; text-align: center }

@@ -2,7 +2,7 @@
 // import that file here.
 import calls { CallError }
 import site
-import ./layout { Doorstep }
+import ./layout { Layout }
 import ./account_screen
 import ./case_screen
 import ./hide_screen
@@ -22,12 +22,15 @@ const config = site.Config {}
 
 // This takes a screen's place if there's no such address, or if a query that the screen awaits is
 // refused.
-view ErrorPage(error: CallError) at else in Doorstep {
+view ErrorPage(error: CallError) at else in Layout {
   // If a session has just ended, the layout is already offering a sign-in.
   if error.kind is :signed_out and not Server.session_ended {
-    <Welcome/>
+    <main class="flow"><Welcome/></main>
   } else {
-    <h1>{error.message}</h1>
-    <a href="/">"Back to the forum"</a>
+    // This is drawn inside the shell if that has loaded, and by itself otherwise.
+    <div class="refusal stack">
+      <h1>{error.message}</h1>
+      <p><a href="/">"Back to the forum"</a></p>
+    </div>
   }
 }

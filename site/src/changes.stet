@@ -1,6 +1,6 @@
 // The differences between a post and a repair of it.
 import extra/diff_view
-import extra/prose_diff { from_text }
+import extra/prose_diff { Paragraph }
 import ../../share/content { Content }
 
 pub view Changes(before: Content, after: Content) {
@@ -8,9 +8,14 @@ pub view Changes(before: Content, after: Content) {
     <h2>"What changed"</h2>
     <diff_view.Prose
       class="prose"
-      before={from_text(before.text())}
-      after={from_text(after.text())}
+      before={paragraphs(before)}
+      after={paragraphs(after)}
       whole_text={true}
     />
   </div>
+}
+
+// Blank lines are left out, or each would count as a paragraph that had changed.
+fn paragraphs(content: Content) -> List<Paragraph> {
+  prose_diff.from_text(content.text().lines().filter(line => not line.is_blank()).join("\n"))
 }

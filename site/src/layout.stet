@@ -13,7 +13,7 @@ pub view Layout(children: view()) {
   if Server.session_ended { <title>"Sign in again"</title> }
 }
 
-// Goes around the screens that need no account.
+// Goes around the screens for choosing a password.
 pub view Doorstep(children: view()) in Layout {
   <main class="flow narrow">children()</main>
 }

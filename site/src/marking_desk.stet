@@ -91,6 +91,7 @@ pub view MarkingDesk(
 
 view MarkList(edit marked: List<Mark>) {
   <ol class="marks" tabindex="-1" aria-label="Marked phrases">
+    if @marked.is_empty() { <li class="muted">"Nothing is marked yet."</li> }
     for index, mark in @marked key mark.phrase {
       <MarkRow number={index + 1} mark={mark}>
         <button

@@ -12,6 +12,7 @@ header { display: flex; flex-wrap: wrap; align-items: center; gap: 0 0.625rem; m
 .author { overflow-wrap: anywhere }
 .permalink { margin-inline-start: auto; font-size: 0.85em; color: var(--muted-foreground); text-decoration: none }
 .gap {
+  max-width: none;
   display: flex;
   align-items: center;
   gap: 0.5rem;

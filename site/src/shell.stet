@@ -56,7 +56,7 @@ pub view Shell(children: view()) in Layout {
 }
 
 view Count(count: Int) {
-  if count > 0 { <span class="count">"{count}"</span> }
+  if count > 0 { <span class="badge count">"{count}"</span> }
 }
 
 // The `aria-current` of the link to a section, which is the first segment of its address.
