@@ -1,4 +1,4 @@
-// What the server saves, and the rules that it follows. Rows are held in memory, and each change is
+// What the server saves. Rows are held in memory, and each change is
 // synced to a log on disk before the reply is sent.
 part rules
 
@@ -81,75 +81,52 @@ pub State is saved_state.Stored {
   // This runs after every change, whichever mutation, job or sign-up made it. If a rule is broken,
   // nothing is saved.
   fn rules(before: State, after: State, edit tx: Tx) {
-    State { names, topics: _, posts, cases, reports } = after
+    tx.guard_rule("only staff can set someone else's name", names_are_own(before, after, tx))
 
-    only_own_name = names.all_changes(before.names, (member_id, _, _) => member_id == tx.user_id)
-    tx.guard_rule(
-      "only staff can set someone else's name",
-      only_own_name or tx.role >= Role.moderator.rank(),
-    )
-
-    is_author = posts.all_new_values(before.posts, post => post.author_id, id => id == tx.user_id)
-    kept_authors = tx.keeps_rule("nobody posts in someone else's name", is_author)
+    kept_authors =
+      tx.keeps_rule("nobody posts in someone else's name", posts_are_own(before, after, tx))
     proved require kept_authors
 
-    stays_in_place = posts.all_changes(before.posts, (_, old_post, new_post) => {
-      was = old_post else return true
-      new_post is some(post) and post.author_id == was.author_id and post.place == was.place
-    })
+    kept_reports = tx.keeps_rule(
+      "nobody reports a post in someone else's name",
+      reports_are_own(before, after, tx),
+    )
+    proved require kept_reports
 
-    kept_places = tx.keeps_rule("a post keeps its place, its date and its author", stays_in_place)
-    proved require kept_places
-
-    hidden_properly = posts.all_changes(before.posts, (_, was, now) => {
-      now is not some(post) or is_hidden_properly(after, tx, was, post)
-    })
-
-    kept_hiding =
-      tx.keeps_rule("only a moderator hides a post, and never their own", hidden_properly)
-    proved require kept_hiding
-
-    marked_properly = cases.all_changes(before.cases, (_, was, now) => {
-      now is not some(case) or is_marked_properly(tx, was, case)
-    })
-
-    kept_marks =
-      tx.keeps_rule("only a moderator marks phrases, which are in the post", marked_properly)
-    proved require kept_marks
-
-    originals_stay = cases.all_changes(before.cases, (_, was, now) => {
-      was is not some(earlier) or (now is some(case) and keeps_original(earlier, case))
-    })
-
-    kept_originals = tx.keeps_rule("a hidden post's original never changes", originals_stay)
-    proved require kept_originals
-
-    own_repairs = cases.all_changes(before.cases, (_, was, now) => {
-      now is not some(case) or is_repaired_by_author(tx, was, case)
-    })
-
-    kept_repairs = tx.keeps_rule("only its author writes a post's repair", own_repairs)
+    kept_repairs =
+      tx.keeps_rule("only its author writes a post's repair", repairs_are_own(before, after, tx))
     proved require kept_repairs
 
-    returned_properly = posts.all_changes(before.posts, (_, was, now) => {
-      was is not some(earlier) or now is not some(post) or may_return(before, tx, earlier, post)
-    })
+    kept_hiding = tx.keeps_rule(
+      "only a moderator hides a post, and never their own",
+      hides_properly(before, after, tx),
+    )
+    proved require kept_hiding
 
-    kept_returns =
-      tx.keeps_rule("a post returns only by a clean repair or a review", returned_properly)
+    kept_marks = tx.keeps_rule(
+      "only a moderator marks phrases, which are in the post",
+      marks_properly(before, after, tx),
+    )
+    proved require kept_marks
+
+    kept_originals =
+      tx.keeps_rule("a hidden post's original never changes", originals_stay(before, after))
+    proved require kept_originals
+
+    kept_returns = tx.keeps_rule(
+      "a post returns only by a clean repair or a review",
+      returns_properly(before, after, tx),
+    )
     proved require kept_returns
 
-    edited_properly = posts.all_changes(before.posts, (_, was, now) => {
-      was is not some(earlier) or now is not some(post) or is_edited_properly(tx, earlier, post)
-    })
-
-    kept_edits =
-      tx.keeps_rule("only its author edits a post, and not once it's repaired", edited_properly)
+    kept_edits = tx.keeps_rule(
+      "only its author edits a post, and not once it's repaired",
+      edits_properly(before, after, tx),
+    )
     proved require kept_edits
 
-    own_reports =
-      reports.all_changes(before.reports, (key, _, now) => now is none or key.1 == tx.user_id)
-    kept_reports = tx.keeps_rule("nobody reports a post in someone else's name", own_reports)
-    proved require kept_reports
+    kept_places =
+      tx.keeps_rule("a post keeps its place, its date and its author", places_stay(before, after))
+    proved require kept_places
   }
 }
