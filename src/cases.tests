@@ -3,6 +3,7 @@ import server/scenarios
 import ../share/marks { marks_of }
 import ./hiding
 import ./main { play }
+import ./reviews
 import ./scene { Forum, clean_repair, reworded_repair, rude_reply }
 
 with scenarios, test_tabs
@@ -13,6 +14,7 @@ test "an author sees each phrase and its reason, deletes them, and is back in th
     id = forum.hide_reply()
     tab = forum.ann.open_tab(forum.address())
     tab.click("Fix it and repost")
+    expect tab.is_visible("Post #2 by ann in Bike lanes")
     expect tab.texts(css("mark")) == ["You utter fool", "Get lost"]
     expect tab.texts(css(".marks .reason")) == ["Personal attack", "Telling someone to leave"]
     expect tab.value("Your repair") == rude_reply and tab.is_disabled("Repost now")
@@ -64,6 +66,7 @@ test "an author repairs a title, but can't leave it or the post blank" {
     id = forum.mo.send(Server.hiding.hide(forum.seen_post(1), marks_of(["bike"])))
     tab = forum.bo.open_tab("/cases/{id}")
     expect tab.texts(css(".title mark")) == ["Bike"]
+      and tab.is_visible("Post #1 by bo in Bike lanes")
     tab.type("Title", "")
     tab.click("Repost now")
     expect tab.has_text(css("form"), "A topic needs a title")
@@ -85,5 +88,27 @@ test "another member who has a case's address is shown nothing, even once it's s
     tab = forum.bo.open_tab("/cases/{id}")
     expect tab.is_visible("There's nothing here that you can see.")
     expect not tab.received_text().contains("fool")
+  })
+}
+
+test "the history has each answered repair, and a settled case shows the one that was approved" {
+  play(() => {
+    forum = Forum()
+    id = forum.hide_reply()
+    _ = forum.repair(id, "Clown, the lanes are empty all winter.")
+    forum.mo.send(Server.reviews.decline(forum.seen_case(id), "No better."))
+    _ = forum.repair(id, "Well, the lanes are empty all winter.")
+    _ = forum.repair(id, "Sadly, the lanes are empty all winter.")
+    forum.mo.send(Server.reviews.approve(forum.seen_case(id)))
+
+    tab = forum.ann.open_tab("/cases/{id}")
+    expect tab.texts(css(".changes ins")) == ["Sadly"]
+    expect tab.texts(css(".timeline p")) == [
+      "mo hid the post.",
+      "ann sent a repair.",
+      "mo declined it: No better.",
+      "ann sent a repair.",
+      "mo approved it, and the post returned.",
+    ]
   })
 }

@@ -1,5 +1,5 @@
 import test_tabs { BrowserTab, css }
-import server/scenarios
+import server/scenarios { becomes_true }
 import ../share/marks { marks_of }
 import ./main { play }
 import ./scene { Forum, rude_marks, rude_reply }
@@ -26,6 +26,16 @@ test "a hidden post keeps its place, and only its author and the moderators are 
       "I ride all year.",
     ]
     expect not tab.received_text().contains(each("fool", "winter", "Personal attack"))
+  })
+}
+
+test "a post leaves a reader's open screen when it's hidden" with test_tabs {
+  play(() => {
+    forum = Forum()
+    tab = forum.bo.open_tab(forum.address())
+    expect tab.is_visible(rude_reply)
+    _ = forum.hide_reply()
+    expect becomes_true(15s, () => not tab.is_visible(rude_reply))
   })
 }
 
@@ -104,6 +114,7 @@ test "a moderator marks phrases, changes their mind about one, and hides the pos
   play(() => {
     forum = Forum()
     tab = open_desk(forum)
+    expect tab.texts(css("h1")) == ["Hide ann's post"]
     mark(tab, "utter FOOL", "Rude")
     mark(tab, "empty", "Untrue")
     expect tab.texts(css("mark")) == ["utter fool", "empty"]
@@ -115,6 +126,9 @@ test "a moderator marks phrases, changes their mind about one, and hides the pos
     tab.click("Hide post")
     expect tab.texts(css("#post-2 mark")) == ["utter fool", "Get lost"]
     expect forum.anns_words() is none
+    tab.click("See the reasons")
+    expect tab.texts(css(".reason"))
+      == ["Rude", "Name-calling. Argue with the idea, not the person."]
   })
 }
 

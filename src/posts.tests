@@ -35,6 +35,18 @@ test "an author edits a topic, and then deletes it, and its replies stay" with t
   })
 }
 
+test "an author edits a reply" with test_tabs {
+  play(() => {
+    forum = Forum()
+    tab = forum.ann.open_tab(forum.address())
+    tab.click("Actions for post 2")
+    tab.click("Edit")
+    tab.type("Your post", "Fair enough.")
+    tab.click("Save")
+    expect forum.anns_words() == "Fair enough."
+  })
+}
+
 test "a deleted topic is only listed if it has replies" {
   play(() => {
     forum = Forum()

@@ -75,3 +75,17 @@ test "a member has no queues, and a moderator's own repair isn't in theirs" {
     expect forum.bo.send(Server.queues.workload()).to_review == 0
   })
 }
+
+test "the case that was settled last comes first" {
+  play(() => {
+    forum = Forum()
+    ids = hide_four(forum)
+    for (index, repair) in [(2, "C."), (0, "A."), (1, "B.")] {
+      wait(1m)
+      expect forum.repair(ids[index], repair)
+    }
+
+    tab = forum.mo.open_tab("/moderation?tab=settled")
+    expect tab.texts(css(".excerpt")).map(text => Text(text[..1])) == ["B", "A", "C"]
+  })
+}

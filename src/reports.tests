@@ -21,7 +21,7 @@ test "two people report a post, and a moderator leaves it up" with test_tabs {
     expect mo.texts(css("nav .count")) == ["1"]
     mo.click("Reported (1)")
     expect mo.texts(css(".complaint")) == ["Admin: Unkind", "bo: She called me a fool"]
-    expect mo.is_visible(rude_reply)
+    expect mo.is_visible(rude_reply) and mo.is_visible("Post #2 by ann in Bike lanes")
     mo.click("Leave it up")
     expect mo.is_visible("Nothing has been reported.") and forum.anns_words() == rude_reply
   })
