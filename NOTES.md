@@ -64,3 +64,5 @@ Repairing:
   hidden, deleted or left up, and they hide nothing by themselves.
 - A search gives the newest 50 posts that have all its words. It never finds a hidden post.
 - People can change their name, and two people may have the same one.
+- A title has up to 120 characters and a post 5,000. A post has up to 20 marks, whose phrases and
+  reasons have up to 300 each. A repair can't leave a post or its title blank.

@@ -17,7 +17,6 @@ import ./thread_screen
 import ./topics_screen
 import ./welcome { Welcome }
 
-// The page's settings, which an ordinary app leaves as they are.
 const config = site.Config {}
 
 // This takes a screen's place if there's no such address, or if a query that the screen awaits is
