@@ -2,15 +2,7 @@
 
 ## Open questions
 
-1. **Is a phrase gone if only some of its words are?** Deleting "a" from "you are a fool" breaks the
-   phrase and keeps the insult. We take "gets rid of" to mean the whole phrase, so a repair that
-   keeps part of one goes to a moderator.
-2. **What happens to a repair that only deletes, but leaves a whole marked phrase?** The brief
-   doesn't say. It's refused, and the author is told which phrase is left.
-3. **Is "the moderator" the one who hid the post?** We let any moderator but the post's author
-   decide, so that a repair doesn't wait for someone who's away. The queue says who hid each post.
-4. **What is "the original" of a post that's hidden a second time?** We use the post as it stood
-   when it was last hidden, and only the phrases that were marked then.
+None.
 
 ## Rules that must always hold
 
@@ -36,7 +28,12 @@ Repairing:
 - A post returns without review only when its remaining words are all from the original, in their
   original order, and no marked phrase survives.
 - A repair that only deletes words, and gets rid of every marked phrase, returns at once.
-- A repair that adds or rearranges words stays hidden until a moderator approves it.
+- A repair that adds or rearranges words stays hidden until a moderator approves it. So does one
+  that keeps part of a marked phrase, such as "you are fool" for "you are a fool".
+- A repair that only deletes, but leaves a whole marked phrase, is refused, and the author is told
+  which phrase is left.
+- Any moderator but the post's author decides on a repair, whoever hid the post.
+- A second hiding starts from the post as it then stood, with only the phrases that are marked then.
 - A moderator never hides or approves words that they weren't shown.
 - A post returns to the place that it had, under the same name and date.
 - Nobody puts words in someone else's post, not even a moderator.

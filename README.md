@@ -2,7 +2,7 @@
 
 A forum where a post that goes too far is repaired instead of removed. A moderator hides it and marks the exact phrases, with a reason for each. Its author sees them highlighted, and is told as they type what will become of their repair. One that only deletes, and gets rid of every phrase, is back in its place at once. One that adds or rearranges words goes to a moderator, who sees the differences and approves or declines it.
 
-SPEC.md is the brief. NOTES.md has the rules, and the questions that the brief left open.
+SPEC.md is the brief. NOTES.md has the rules, and any questions that are open.
 
 ## Starting it
 
