@@ -39,6 +39,23 @@ test "an author sees each phrase and its reason, deletes them, and is back in th
   })
 }
 
+test "the author and the moderator see a masked word highlighted with its signs" {
+  play(() => {
+    (post, phrase, highlights) = each(
+      ("You are an a$$ and this is a bad plan for a town.", "a$$", "a$$"),
+      ("What the f*** is this? I got an F in maths.", "F***", "f***"),
+      ("That a**hole left a hole in the road.", "a**hole", "a**hole"),
+      ("You *idiot*, it is late. Idiot!", "Idiot!", "idiot|Idiot"),
+    )
+    forum = Forum()
+    address = "/cases/{forum.hide_new_reply(post, [phrase])}"
+    expect forum.mo.open_tab(address).texts(css("mark")).join("|") == highlights
+    tab = forum.ann.open_tab(address)
+    expect tab.texts(css("mark")).join("|") == highlights
+    expect tab.texts(css(".overlay .marked")).join("|") == highlights
+  })
+}
+
 test "an author is warned that a repair needs a review, and can change it while it waits" {
   play(() => {
     forum = Forum()

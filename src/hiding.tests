@@ -70,6 +70,13 @@ test "each marked phrase has to be in the post" {
   })
 }
 
+test "a masked word can't be marked in a post that only has its letters" {
+  play(() => {
+    expect Forum().hide_new_reply("This is a bad plan.", ["a$$"]) fails e
+      and e.message.starts_with("“a$$” isn't in the post.")
+  })
+}
+
 test "a caller who skips the page still has to give a phrase and a reason" {
   play(() => {
     forum = Forum()

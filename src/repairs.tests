@@ -92,6 +92,40 @@ test "a title is repaired along with its post, and the topic stays where it was 
   })
 }
 
+// ## Masked words
+
+type Fate = returns | reviewed | refused
+
+test "a masked word has to go with all its signs, and its letters may stay elsewhere" {
+  play(() => {
+    plan = "You are an a$$ and this is a bad plan for a town."
+    maths = "What the f*** is this? I got an F in maths."
+    late = "You *idiot*, it is late. Idiot!"
+    (post, phrase, repair, fate) = each(
+      (plan, "a$$", "This is a bad plan for a town.", Fate.returns),
+      (plan, "a$$", "You are an a$$.", Fate.refused),
+      (plan, "a$$", "You are an a$ and this is a bad plan.", Fate.reviewed),
+      (plan, "a$$", "You are an $$ and this is a bad plan.", Fate.reviewed),
+      (maths, "F***", "What is this? I got an F in maths.", Fate.returns),
+      (maths, "F***", "What the *** is this?", Fate.reviewed),
+      ("Ask @will, he will know.", "@will", "He will know.", Fate.returns),
+      ("That a**hole left a hole in the road.", "a**hole", "A hole in the road.", Fate.returns),
+      (late, "Idiot!", "You *idiot*, it is late.", Fate.refused),
+      (late, "Idiot!", "It is late.", Fate.returns),
+    )
+    forum = Forum()
+    id = forum.hide_new_reply(post, [phrase])
+    if fate == :refused {
+      expect forum.repair(id, repair) fails e and e.message == "Your repair still says “{phrase}”."
+    } else {
+      expect forum.repair(id, repair) == (fate == :returns)
+    }
+
+    expect (forum.post(4).showing == :shown(Content { body: repair })) == (fate == :returns)
+    expect (forum.seen_case(id).value.stage is :in_review(_)) == (fate == :reviewed)
+  })
+}
+
 // ## When things go wrong
 
 test "a repair is saved once, whatever the network does" with test_tabs {

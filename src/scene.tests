@@ -2,7 +2,7 @@
 import calls { Seen }
 import server/scenarios { TestClient }
 import ../share/content { Content }
-import ../share/marks { Mark }
+import ../share/marks { Mark, marks_of }
 import ./account { joined }
 import ./cases { Standing }
 import ./hiding
@@ -51,6 +51,12 @@ pub fn Forum.seen_post(self, number: Int) -> Seen<ShownPost> {
 
 // Has Mo hide Ann's reply, and returns the case's id.
 pub fn Forum.hide_reply(self) -> Text { @mo.send(Server.hiding.hide(@seen_post(2), rude_marks)) }
+
+// Has Ann write post 4 and Mo hide it, and returns the case's id.
+pub fn Forum.hide_new_reply(self, body: Str, phrases: [Str]) -> Text {
+  _ = @ann.send(Server.posts.reply(@topic_id, body))
+  @mo.send(Server.hiding.hide(@seen_post(4), marks_of(phrases)))
+}
 
 // Has Ann submit a repair, and returns whether her post is back.
 pub fn Forum.repair(self, case_id: Str, body: Str) -> Bool {

@@ -19,6 +19,11 @@ test "the words on each side of an emoji stay apart" {
   expect without_phrases("nice💩💩idea", marks_of(["💩"])) == "nice idea"
 }
 
+test "a masked word goes with its signs, and its letters stay elsewhere" {
+  expect without_phrases("Only an a$$ would call this a success.", marks_of(["a$$"]))
+    == "Only an would call this a success."
+}
+
 table Part | text: Str {
   ant      | "ant "
   bee      | "Bee, "
