@@ -23,3 +23,76 @@ test "a phrase that has no words is found sign by sign" {
 }
 
 test "any post can be marked" (text: Phrase) { expect found(text, text).size == 1 }
+
+// ## A slow model
+
+table Glyph | text: Str | is_word: Bool | is_mask: Bool {
+  ant       | "ant"     | true          | false
+  bee       | "Bee"     | true          | false
+  star      | "*"       | false         | true
+  dollar    | "$"       | false         | true
+  dash      | "-"       | false         | false
+  space     | " "       | false         | false
+}
+
+fn Glyph.counts(self) -> Bool { @is_word or @is_mask }
+
+fn written(glyphs: [Glyph]) -> Text {
+  var text = ""
+  for at, glyph in glyphs {
+    if glyph.is_word and at > 0 and glyphs[at - 1].is_word { text.add(" ") }
+    text.add(glyph.text)
+  }
+
+  text
+}
+
+fn positions(size: Int, is_chosen: fn(Int) -> Bool) -> List<Int> {
+  List.filled_by(size, at => Int(at)).filter(at => is_chosen(at))
+}
+
+// Whether the glyphs that were picked from the post are the phrase's words and masks.
+fn is_phrase(phrase: [Glyph], post: [Glyph], picked: [Int]) -> Bool {
+  wanted = positions(phrase.size, at => phrase[at].counts())
+  if picked.map(at => post[at]) != wanted.map(at => phrase[at]) { return false }
+  for step in 1..picked.size {
+    (left, right) = (wanted[step - 1], wanted[step])
+    between = post[picked[step - 1] + 1..picked[step]]
+    is_in_masked_word = right == left + 1 and (phrase[left].is_mask or phrase[right].is_mask)
+    if between.any(it => it.is_word or (is_in_masked_word and it != :dash)) { return false }
+  }
+
+  true
+}
+
+// This tries every way of picking glyphs from the post, and keeps the shortest from each start.
+fn slowly_found(phrase: [Glyph], post: [Glyph]) -> List<Text> {
+  ways = List
+    .filled_by(1 << post.size, bits => positions(post.size, at => (bits >> at) & 1 == 1))
+    .filter(picked => is_phrase(phrase, post, picked))
+  var places = List<Text>()
+  for start in 0..post.size {
+    ends = ways.filter(picked => picked[0] == start).map(picked => picked[picked.size - 1])
+    if ends.min() is some(end) { places.push(written(post[start..end + 1])) }
+  }
+
+  places
+}
+
+test "a phrase is found just where the post has its words and its masks" (
+  around: [Glyph; 4],
+  post: [Glyph; 7],
+) {
+  for start in 0..=2 {
+    for end in 2..=4 {
+      phrase = around[start..2] + [Glyph.ant] + around[2..end]
+      expect found(written(phrase), written(post)) == slowly_found(phrase, post)
+
+      // A drawn post seldom has a long phrase, so these are the phrase with one more glyph.
+      for at in 0..=phrase.size {
+        near = phrase[..at] + post[at..at + 1] + phrase[at..]
+        expect found(written(phrase), written(near)) == slowly_found(phrase, near)
+      }
+    }
+  }
+}

@@ -52,6 +52,33 @@ test "a phrase survives if it's there twice, or if a deletion brings it together
   expect judge("Shut the gate up there, and shut up.", marks, "Shut up there.") == :unrepaired
 }
 
+// An index into `masks`.
+type Mask = Int where 0 <= it < 6
+
+const masks = ["*", "$", "@", "#", "%", "&"]
+
+test "a post returns once all of a masked word is deleted, and not while any of it is left" (
+  drawn: [Mask; 3],
+) {
+  for letter_at in 0..=3 {
+    var word = drawn.map(mask => Text(masks[mask]))
+    word.insert(letter_at, "f")
+    (original, marks) = ("What the {word.join("")} is an F?", marks_of([word.join("")]))
+    for choice in 0..16 {
+      var left = ""
+      for at, char in word {
+        if (choice >> at) & 1 == 1 { left.add(char) }
+      }
+
+      expect judge(original, marks, "What the {left} is an F?") == match choice {
+        0 => Verdict.clean
+        15 => Verdict.unrepaired
+        else => Verdict.trimmed
+      }
+    }
+  }
+}
+
 type Word = ant | bee | cat
 
 fn sentence(said: [Word]) -> Text { said.map(word => word.name).join(" ") }
