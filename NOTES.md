@@ -2,7 +2,11 @@
 
 ## Open questions
 
-None.
+1. **Is "a$$" in "a $$ menu"?** We say no, since the signs aren't where the phrase has them. So a
+   repair that only puts a space into a masked word goes to review, and isn't refused.
+2. **What about a saved mark whose signs aren't in its post,** such as "a$$" on a post that says
+   "a**"? Only a case from before the signs counted can have one. It highlights nothing and holds
+   nothing back, so a moderator should change that case's marks.
 
 ## Rules that must always hold
 
@@ -27,6 +31,7 @@ Repairing:
 
 - A post returns without review only when its remaining words are all from the original, in their
   original order, and no marked phrase survives.
+- A post never returns without review while any highlighted word or sign is left in it.
 - A repair that only deletes words, and gets rid of every marked phrase, returns at once.
 - A repair that adds or rearranges words stays hidden until a moderator approves it. So does one
   that keeps part of a marked phrase, such as "you are fool" for "you are a fool".
@@ -45,6 +50,12 @@ Repairing:
   a character of a script without spaces, such as Chinese.
 - A marked phrase is matched by whole words, everywhere in the post, in any case and across any
   punctuation. A phrase of nothing but punctuation is matched sign by sign.
+- The six signs `* $ @ # % &`, which the code calls *masks*, are part of a marked phrase wherever
+  they stand in it. It's found only where the post has them there too. They're highlighted with it,
+  and have to go with it.
+- Where a mask touches a word or another mask in a phrase, the post can't have a space or a further
+  mask between the two. Any other mask in the post is punctuation, so `f*** you` is found in
+  `f**** *you*`, and `f***` in `f***ing`.
 - A repair still counts as only deleting if it changes spacing or the case of a word's first letter,
   or puts one period or comma after a word. Any other new sign or capital needs a review.
 - A repair that adds words goes to review even if it keeps a marked phrase.

@@ -2,6 +2,8 @@
 
 A forum where a post that goes too far is repaired instead of removed. A moderator hides it and marks the exact phrases, with a reason for each. Its author sees them highlighted, and is told as they type what will become of their repair. One that only deletes, and gets rid of every phrase, is back in its place at once. One that adds or rearranges words goes to a moderator, who sees the differences and approves or declines it.
 
+People mask their swearing, so the six signs `* $ @ # % &` are part of a marked phrase: marking `a$$` marks all three characters, and no other "a". The limit is that they only count where the phrase has them, so "idiot" is still found in `*idiot*`. Other punctuation among a phrase's words is ignored, so marking `Idiot!` marks every "idiot".
+
 SPEC.md is the brief. NOTES.md has the rules, and any questions that are open.
 
 ## Starting it
@@ -23,7 +25,7 @@ For every change that the server can make:
 
 About repairs:
 
-- A repair is clean exactly when its words are what's left by deleting some of the original's, every highlighted word is among those deleted, and no marked phrase is in it. Splitting a text into words, deciding which spellings and punctuation count as the same, and finding which words are highlighted are only tested.
+- A repair is clean exactly when its words are what's left by deleting some of the original's, every highlighted word and sign is among those deleted, and no marked phrase is in it. A period or a comma may follow any word. Splitting a text into words, deciding which spellings and punctuation count as the same, deciding which signs belong to a phrase, and finding what's highlighted are only tested.
 - The server never refuses an author's clean repair, if it's within the limits on length and keeps any title. It shows the post in the same change.
 - An approval publishes the very repair that the moderator's page says it showed.
 

@@ -18,8 +18,23 @@ test "a phrase is only found as whole words that are next to each other" {
   expect found("you fool", each("you old fool", "fool you", "you", "")).is_empty()
 }
 
+test "a masked word is only found where the post has its signs in the same places" {
+  expect found("a$$", "A$$! a a$ a** $$a a $$ menu") == ["A$$"]
+  expect found("@will", "Will, meet @ Will or @Will") == ["@Will"]
+  expect found("a**hole", "a **hole** a*hole a***hole a**-hole") == ["a**-hole"]
+  expect found("you & yours", "you, yours, you&yours") == ["you&yours"]
+}
+
+test "more signs around a phrase's words don't hide it" {
+  expect found("stupid a$$!", "*stupid*, **a$$**") == ["stupid*, **a$$"]
+  expect found("f*** you", "f**** you") == ["f**** you"]
+  expect found("f***", "f***ing") == ["f***"]
+  expect found("you idiot", "you *idiot*") == ["you *idiot"]
+}
+
 test "a phrase that has no words is found sign by sign" {
   expect found("(((", "the (((bankers))) (and (their (friends") == ["((("]
+  expect found("#$!%", "oh #$!% and #$% and #$*!%") == ["#$!%"]
 }
 
 test "any post can be marked" (text: Phrase) { expect found(text, text).size == 1 }

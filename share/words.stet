@@ -4,6 +4,7 @@ import unicode
 pub type Kind =
   | word   // An emoji counts as one too.
   | pause  // A period or a comma that directly follows a word.
+  | mask   // One of the signs that people mask a word with, as in "a$$" and "f***".
   | sign   // Any other punctuation, or an invisible character.
 
 // `start` and `end` are byte offsets into the text.
@@ -50,6 +51,7 @@ pub fn Token.search_key(self) -> Text { unicode.name_key(@text).replace("’", "
 fn kind_of(grapheme: Str, follows_word: Bool) -> Kind {
   first = first_char(grapheme)
   if unicode.is_word_char(first) or unicode.category(first) == :other_symbol { return :word }
+  if first is '*' | '$' | '@' | '#' | '%' | '&' { return :mask }
   if follows_word and grapheme is "." | "," { :pause } else { :sign }
 }
 
