@@ -56,6 +56,18 @@ test "the author and the moderator see a masked word highlighted with its signs"
   })
 }
 
+test "an author has the phrases deleted, with their signs and the brackets that they filled" {
+  play(() => {
+    forum = Forum()
+    post = "I counted a dozen (you clueless moron), and it is a f*** mess."
+    tab = forum.ann.open_tab("/cases/{forum.hide_new_reply(post, ["you clueless moron", "f***"])}")
+    tab.click("Delete them for me")
+    expect tab.value("Your repair") == "I counted a dozen, and it is a mess."
+    tab.click("Repost now")
+    expect forum.post(4).showing == :shown(Content { body: "I counted a dozen, and it is a mess." })
+  })
+}
+
 test "an author is warned that a repair needs a review, and can change it while it waits" {
   play(() => {
     forum = Forum()

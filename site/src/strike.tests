@@ -24,6 +24,29 @@ test "a masked word goes with its signs, and its letters stay elsewhere" {
     == "Only an would call this a success."
 }
 
+test "brackets and quotation marks go if the deletion has emptied them" {
+  expect struck("It's late (you fool), and dark.") == "It's late, and dark."
+  expect struck(`It's late ( "you fool" ) and dark.`) == "It's late and dark."
+  expect struck("“You fool” it's late [get lost]") == "It's late"
+  expect struck("It's late (you fool, get lost!) and dark.") == "It's late and dark."
+  expect struck("It's late (get you fool lost).") == "It's late."
+  expect struck(`It's late, you "fool".`) == "It's late."
+}
+
+test "a sentence that ended inside emptied brackets still ends" {
+  expect struck(`I said "get lost." He left.`) == "I said. He left."
+  expect struck("I said (“get lost!”)") == "I said!"
+  expect struck("It's late. (You fool.) Go home.") == "It's late. Go home."
+  expect struck("It's late (you fool!).") == "It's late."
+}
+
+test "brackets stay if they hold something, were already empty or aren't a pair" {
+  expect struck("It's late (and you fool dark).") == "It's late (and dark)."
+  expect struck(`Call f() with "", you fool.`) == `Call f() with "".`
+  expect struck(`Say "yes," you fool "(or no)"`) == `Say "yes," "(or no)"`
+  expect struck("The dogs' you fool 'friend'") == "The dogs' 'friend'"
+}
+
 table Part | text: Str {
   ant      | "ant "
   bee      | "Bee, "
