@@ -65,3 +65,35 @@ test "the suggestion is always a clean repair" (
 }
 
 fn spell(parts: [Part]) -> Text { parts.map(part => part.text).join("") }
+
+table Wrapper  | open: Str | close: Str {
+  round        | "("       | ")"
+  square       | "["       | "]"
+  curly        | "\{"      | "}"
+  angle        | "<"       | ">"
+  wide         | "（"      | "）"
+  corner       | "「"      | "」"
+  double       | "\""      | "\""
+  single       | "'"       | "'"
+  curly_double | "“"       | "”"
+  curly_single | "‘"       | "’"
+  german       | "„"       | "“"
+  french       | "«"       | "»"
+}
+
+fn Wrapper.around(self, text: Str) -> Text { "{@open}{text}{@close}" }
+
+test "just the pairs that the deletion empties are taken out" {
+  marks = marks_of(["you fool", "f***"])
+  for outer in Wrapper.all {
+    (full, empty) = (outer.around("yes"), outer.around(""))
+    for filling in ["you fool", " f*** ", "f***, you fool"] {
+      expect without_phrases("So {full} {filling.trim()} {full}", marks) == "So {full} {full}"
+      for inner in Wrapper.all {
+        emptied = outer.around(if inner == outer { Text(filling) } else { inner.around(filling) })
+        expect without_phrases("So {full} {emptied} {empty} it is", marks)
+          == "So {full} {empty} it is"
+      }
+    }
+  }
+}
