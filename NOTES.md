@@ -59,6 +59,9 @@ Repairing:
 - A repair still counts as only deleting if it changes spacing or the case of a word's first letter,
   or puts one period or comma after a word. Any other new sign or capital needs a review.
 - A repair that adds words goes to review even if it keeps a marked phrase.
+- "Delete them for me" takes out each phrase with its masks, and any pair of brackets or quotation
+  marks that this leaves with nothing but spaces and `. , ; : ! ?`. A sentence that ended inside the
+  pair keeps its ending. A pair that was already empty stays.
 - A hidden post leaves a gap with its author's name. If it opens a topic, the title is hidden too,
   and the replies can still be read and added to.
 - An author can replace a repair that's waiting for review. Each is compared with the original.

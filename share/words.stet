@@ -73,7 +73,7 @@ fn is_joiner(text: Str, start: Size, end: Size) -> Bool {
 }
 
 // An empty text counts as a space.
-fn first_char(text: Str) -> Char {
+pub fn first_char(text: Str) -> Char {
   for char in text.chars { return char }
   ' '
 }

@@ -2,7 +2,8 @@
 // author reads the suggestion, and it's judged like any other repair.
 import unicode
 import ../../share/marks { Mark, Span }
-import ../../share/words
+import ../../share/words { Token }
+import ./brackets { emptied_pairs }
 
 pub fn without_phrases(text: Str, marks: [Mark]) -> Text {
   var left = Text(text)
@@ -10,12 +11,16 @@ pub fn without_phrases(text: Str, marks: [Mark]) -> Text {
   // A deletion can bring the words of a phrase together, so this goes on until there are none.
   loop {
     tokens = words.split(left)
-    spans = merged(marks.flat_map(mark => mark.find(tokens)))
+    phrases = merged(marks.flat_map(mark => mark.find(tokens)))
+    spans = merged(phrases + emptied_pairs(tokens, phrases))
+    stops = tokens.filter(
+      it => it.text is "." | "!" | "?" and not phrases.any(span => span.has(it.start))
+    )
     first = spans.first() else return left.trim()
     var kept = Text(left[..first.start])
     for index, span in spans {
       next_start = spans.get(index + 1)?.start else left.size
-      kept = join(kept, left[span.end..next_start])
+      kept = join(kept, lost_stop(stops, span, left[span.end..]) + left[span.end..next_start])
     }
 
     left = kept
@@ -36,6 +41,19 @@ fn merged(spans: [Span]) -> List<Span> {
   apart
 }
 
+// If a sentence ended inside a pair that's taken out, as in `I said "get lost." He left`, this
+// returns what ended it.
+fn lost_stop(stops: [Token], deleted: Span, after: Str) -> Text {
+  next = after[after.bytes.skip(0, spaces)..]
+  is_sentence_over = next.is_empty() or next[0] == '\n' or unicode.is_upper(words.first_char(next))
+  if is_sentence_over {
+    stops.last_where(stop => deleted.has(stop.start))?.text else ""
+  } else {
+    ""
+  }
+}
+
+const spaces = ascii_set(" ")
 const punctuation = ascii_set(" .,;:!?")
 const letters = ascii_set_where(byte => byte is 'a'..='z' | 'A'..='Z' | '0'..='9')
 

@@ -87,10 +87,13 @@ test "just the pairs that the deletion empties are taken out" {
   marks = marks_of(["you fool", "f***"])
   for outer in Wrapper.all {
     (full, empty) = (outer.around("yes"), outer.around(""))
+    expect without_phrases("So {full} f*** {full}", marks) == "So {full} {full}"
+    expect without_phrases("So {full} f***, you fool {full}", marks) == "So {full}, {full}"
     for filling in ["you fool", " f*** ", "f***, you fool"] {
-      expect without_phrases("So {full} {filling.trim()} {full}", marks) == "So {full} {full}"
       for inner in Wrapper.all {
-        emptied = outer.around(if inner == outer { Text(filling) } else { inner.around(filling) })
+        // Two openers such as `""` would be an empty pair if a space came next.
+        inside = if inner.open == outer.close { filling.trim() } else { filling }
+        emptied = outer.around(inner.around(inside))
         expect without_phrases("So {full} {emptied} {empty} it is", marks)
           == "So {full} {empty} it is"
       }
