@@ -19,6 +19,14 @@ test "the words on each side of an emoji stay apart" {
   expect without_phrases("nice💩💩idea", marks_of(["💩"])) == "nice idea"
 }
 
+test "a deletion doesn't make one word of two, whatever they're written with" {
+  expect without_phrases("café$$olé", marks_of(["$$"])) == "café olé"
+  expect struck("да(you fool)нет") == "да нет"
+  expect struck("The dog(you fool)'s bone") == "The dog 's bone"
+  expect struck("Take 1 (you fool),2 or 3") == "Take 1 ,2 or 3"
+  expect without_phrases("你（笨蛋）好", marks_of(["笨蛋"])) == "你好"
+}
+
 test "a masked word goes with its signs, and its letters stay elsewhere" {
   expect without_phrases("Only an a$$ would call this a success.", marks_of(["a$$"]))
     == "Only an would call this a success."
