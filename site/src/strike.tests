@@ -108,3 +108,20 @@ test "just the pairs that the deletion empties are taken out" {
     }
   }
 }
+
+// An index into `scraps`.
+type Scrap = Int where 0 <= it < 16
+
+const scraps = [
+  "a", "é", "1", "笨", "$", "*", " ", ".", "!", "'", "\"", "(", ")", "(a$)", "a$", "*1",
+]
+
+test "the suggestion is clean however words, masks and brackets are jammed together" (
+  drawn: [Scrap; 30],
+) {
+  text = drawn.map(scrap => scraps[scrap]).join("")
+  for phrases in [["a$", "*1"], ["a$", "!!"], ["$", "é a"]] {
+    marks = marks_of(phrases)
+    expect judge(text, marks, without_phrases(text, marks)) == :clean
+  }
+}
