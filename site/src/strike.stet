@@ -55,20 +55,31 @@ fn lost_stop(stops: [Token], deleted: Span, after: Str) -> Text {
 
 const spaces = ascii_set(" ")
 const punctuation = ascii_set(" .,;:!?")
-const letters = ascii_set_where(byte => byte is 'a'..='z' | 'A'..='Z' | '0'..='9')
 
 // Joins what came before a deleted phrase to what came after it.
 fn join(before: Str, after: Str) -> Text {
   if is_between_sentences(before) {
-    return "{before}{capitalized(after[after.bytes.skip(0, punctuation)..])}"
+    return kept_apart(before, capitalized(after[after.bytes.skip(0, punctuation)..]))
   }
 
   if after.starts_with(" ") { return "{without_last(before, " ")}{after}" }
   if after.is_empty() or punctuation.has(after[0]) {
-    return "{without_last(before, " ,;:")}{after}"
+    return kept_apart(without_last(before, " ,;:"), after)
   }
 
-  would_run_together = letters.has(before[before.size - 1]) and letters.has(after[0])
+  kept_apart(before, after)
+}
+
+// Puts a space between the two if they'd run into one word. Two characters on each side are enough
+// to tell, even for "can't" and "1.5".
+fn kept_apart(before: Str, after: Str) -> Text {
+  var from = before.size
+  for _ in 0..2 {
+    if from > 0 { from = unicode.grapheme_start(before, from - 1) }
+  }
+
+  (end, start) = (before[from..], unicode.first_graphemes(after, 2))
+  would_run_together = words.split("{end}{start}").any(token => token.start < end.size < token.end)
   if would_run_together { "{before} {after}" } else { "{before}{after}" }
 }
 
