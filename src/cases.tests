@@ -109,6 +109,16 @@ test "an author repairs a title, but can't leave it or the post blank" {
   })
 }
 
+test "an author has a phrase deleted that runs from the title into the body" {
+  play(() => {
+    forum = Forum()
+    id = forum.mo.send(Server.hiding.hide(forum.seen_post(1), marks_of(["lanes are they"])))
+    tab = forum.bo.open_tab("/cases/{id}")
+    tab.click("Delete them for me")
+    expect (tab.value("Title"), tab.value("Your repair")) == ("Bike", "Working?")
+  })
+}
+
 test "another member who has a case's address is shown nothing, even once it's settled" {
   play(() => {
     forum = Forum()
