@@ -13,7 +13,7 @@ import ../../src/repairs
 import ./changes { Changes }
 import ./layout { Field }
 import ./marked_text { MarkedField }
-import ./strike { without_phrases }
+import ./strike { suggest_repair }
 
 pub view RepairForm(file: CaseFile, start: Content, on.sent) {
   var title: Text = start.title else ""
@@ -28,7 +28,7 @@ pub view RepairForm(file: CaseFile, start: Content, on.sent) {
   }
 
   fn delete_phrases() {
-    (@title, @body) = (without_phrases(@title, @marked), without_phrases(@body, @marked))
+    (@title, @body) = suggest_repair(@title, @body, @marked)
   }
 
   fn finish(is_back: Bool) {

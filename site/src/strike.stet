@@ -5,7 +5,12 @@ import ../../share/marks { Mark, Span }
 import ../../share/words { Token }
 import ./brackets { emptied_pairs }
 
-pub fn without_phrases(text: Str, marks: [Mark]) -> Text {
+// Returns the title and the body. A reply's title is empty.
+pub fn suggest_repair(title: Str, body: Str, marks: [Mark]) -> (Text, Text) {
+  (without_phrases(title, marks), without_phrases(body, marks))
+}
+
+fn without_phrases(text: Str, marks: [Mark]) -> Text {
   var left = Text(text)
 
   // A deletion can bring the words of a phrase together, so this goes on until there are none.

@@ -69,7 +69,10 @@ test "the suggestion is always a clean repair" (
 ) {
   (text, one, other) = (spell(said), spell(first), spell(second))
   marks = marks_of([one, other])
-  expect judge(text, marks, without_phrases(text, marks)) == :clean
+  for title_size in 0..=4 {
+    (title, body) = suggest_repair(spell(said[..title_size]), spell(said[title_size..]), marks)
+    expect judge(text, marks, "{title}\n{body}") == :clean
+  }
 }
 
 fn spell(parts: [Part]) -> Text { parts.map(part => part.text).join("") }
