@@ -27,9 +27,7 @@ pub view RepairForm(file: CaseFile, start: Content, on.sent) {
     (@title, @body) = (file.original.title else "", file.original.body)
   }
 
-  fn delete_phrases() {
-    (@title, @body) = suggest_repair(@title, @body, @marked)
-  }
+  fn delete_phrases() { (@title, @body) = suggest_repair(@title, @body, @marked) }
 
   fn finish(is_back: Bool) {
     if is_back {

@@ -7,29 +7,39 @@ import ./brackets { emptied_pairs }
 
 // Returns the title and the body. A reply's title is empty.
 pub fn suggest_repair(title: Str, body: Str, marks: [Mark]) -> (Text, Text) {
-  (without_phrases(title, marks), without_phrases(body, marks))
-}
-
-fn without_phrases(text: Str, marks: [Mark]) -> Text {
-  var left = Text(text)
+  var new_title = Text(title), new_body = Text(body)
 
   // A deletion can bring the words of a phrase together, so this goes on until there are none.
   loop {
-    tokens = words.split(left)
+    tokens = words.split("{new_title}\n{new_body}")
     phrases = merged(marks.flat_map(mark => mark.find(tokens)))
-    spans = merged(phrases + emptied_pairs(tokens, phrases))
-    stops = tokens.filter(
-      it => it.text is "." | "!" | "?" and not phrases.any(span => span.has(it.start))
-    )
-    first = spans.first() else return left.trim()
-    var kept = Text(left[..first.start])
-    for index, span in spans {
-      next_start = spans.get(index + 1)?.start else left.size
-      kept = join(kept, lost_stop(stops, span, left[span.end..]) + left[span.end..next_start])
-    }
-
-    left = kept
+    if phrases.is_empty() { return (new_title.trim(), new_body.trim()) }
+    new_body = without(new_body, within(phrases, new_title.size + 1, new_body.size))
+    new_title = without(new_title, within(phrases, 0, new_title.size))
   }
+}
+
+// The parts of the spans that are in the `size` bytes from `offset`, counted from there.
+fn within(spans: [Span], offset: Size, size: Size) -> List<Span> {
+  spans.filter(span => span.end > offset and span.start < offset + size).map(span => Span {
+    start: max(span.start, offset) - offset,
+    end: min(span.end - offset, size),
+  })
+}
+
+// Deletes the phrases, along with any brackets that they filled.
+fn without(text: Str, phrases: [Span]) -> Text {
+  tokens = words.split(text)
+  spans = merged(phrases + emptied_pairs(tokens, phrases))
+  stops =
+    tokens.filter(it => it.text is "." | "!" | "?" and not phrases.any(span => span.has(it.start)))
+  var kept = Text(text[..(spans.first()?.start else text.size)])
+  for index, span in spans {
+    next_start = spans.get(index + 1)?.start else text.size
+    kept = join(kept, lost_stop(stops, span, text[span.end..]) + text[span.end..next_start])
+  }
+
+  kept
 }
 
 // Puts the spans in order, and makes one of any that overlap or touch.

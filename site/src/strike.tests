@@ -1,6 +1,8 @@
 import ../../share/marks { marks_of }
 import ../../share/verdict { judge }
 
+fn without_phrases(reply: Str, marks: [Mark]) -> Text { suggest_repair("", reply, marks).1 }
+
 fn struck(text: Str) -> Text { without_phrases(text, marks_of(["you fool", "get lost"])) }
 
 test "the sentences around a deleted phrase are mended" {
