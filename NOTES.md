@@ -53,9 +53,9 @@ Repairing:
 - The six signs `* $ @ # % &`, which the code calls *masks*, are part of a marked phrase wherever
   they stand in it. It's found only where the post has them there too. They're highlighted with it,
   and have to go with it.
-- Where a mask touches a word or another mask in a phrase, the post can't have a space or a further
-  mask between the two. Any other mask in the post is punctuation, so `f*** you` is found in
-  `f**** *you*`, and `f***` in `f***ing`.
+- In a phrase that has words, where a mask touches a word or another mask, the post can't have a
+  space or a further mask between the two. Any other mask in the post is punctuation, so `f*** you`
+  is found in `f**** *you*`, and `f***` in `f***ing`.
 - A repair still counts as only deleting if it changes spacing or the case of a word's first letter,
   or puts one period or comma after a word. Any other new sign or capital needs a review.
 - A repair that adds words goes to review even if it keeps a marked phrase.
