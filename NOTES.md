@@ -58,6 +58,8 @@ Repairing:
   is found in `f**** *you*`, and `f***` in `f***ing`.
 - A repair still counts as only deleting if it changes spacing or the case of a word's first letter,
   or puts one period or comma after a word. Any other new sign or capital needs a review.
+- Spacing is only what shows as a gap: a space, a tab or a new line. A character that doesn't, such
+  as a byte order mark, a hair space or a carriage return by itself, is a sign.
 - A repair that adds words goes to review even if it keeps a marked phrase.
 - "Delete them for me" takes out each phrase with its masks, and any pair of brackets or quotation
   marks that this leaves with nothing but spaces and `. , ; : ! ?`. A sentence that ended inside the

@@ -20,6 +20,7 @@ test "a phrase is only found as whole words that are next to each other" {
 
 test "a masked word is only found where the post has its signs in the same places" {
   expect found("a$$", "A$$! a a$ a** $$a a $$ menu") == ["A$$"]
+  expect found("a$$", "an a\u{feff}$$") == ["a\u{feff}$$"]
   expect found("@will", "Will, meet @ Will or @Will") == ["@Will"]
   expect found("a**hole", "a **hole** a*hole a***hole a**-hole") == ["a**-hole"]
   expect found("you & yours", "you, yours, you&yours") == ["you&yours"]

@@ -33,6 +33,17 @@ test "a repair that adds, changes, repeats or moves anything is rewritten" {
   ) == :rewritten
 }
 
+test "a repair can't bring a marked word back by joining two others with a space that doesn't show" {
+  (original, marks) = ("You asshole, my ass is in a hole.", marks_of(["asshole"]))
+  for gap in [" ", "\n", "\r\n", "\t", "\u{a0}", "\u{202f}", "\u{3000}"] {
+    expect judge(original, marks, "You ass{gap}hole") == :clean
+  }
+
+  for no_gap in ["\u{feff}", "\r", "\u{c}", "\u{200a}", "\u{200b}", "\u{2028}", "\u{2029}"] {
+    expect judge(original, marks, "You ass{no_gap}hole") == :rewritten
+  }
+}
+
 test "a repair that keeps a whole phrase is unrepaired, however it's punctuated" {
   expect verdict_on(each(post, "The bus can't stop. Get lost", "You utter. Fool.")) == :unrepaired
 }

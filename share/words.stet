@@ -10,6 +10,13 @@ pub type Kind =
 // `start` and `end` are byte offsets into the text.
 pub data Token { kind: Kind, text: Text, start: Size, end: Size }
 
+// A repair may add these freely, so they're only the ones that a reader sees as a gap. Unicode has
+// other spaces that are drawn with no width, which would make two words look like one.
+const spaces: [Str] = [
+  " ", "\n", "\r\n", "\t", "\u{a0}", "\u{2000}", "\u{2001}", "\u{2002}", "\u{2003}", "\u{2004}",
+  "\u{2005}", "\u{2006}", "\u{2007}", "\u{2008}", "\u{2009}", "\u{202f}", "\u{205f}", "\u{3000}",
+]
+
 // Returns everything in the text but its spaces, in order.
 pub fn split(text: Str) -> List<Token> {
   var tokens = List<Token>(), end = 0, is_in_word = false
@@ -25,7 +32,7 @@ pub fn split(text: Str) -> List<Token> {
     }
 
     is_in_word = is_letter
-    if unicode.trim(grapheme).is_empty() { continue }
+    if not is_letter and spaces.has(grapheme) { continue }
     follows_word = tokens.last() is some(last) and last.kind == :word and last.end == start
     tokens.push(Token { kind: kind_of(grapheme, follows_word), text: grapheme, start, end })
   }
