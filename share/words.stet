@@ -19,14 +19,35 @@ const spaces: [Str] = [
 
 // Returns everything in the text but its spaces, in order.
 pub fn split(text: Str) -> List<Token> {
+  // A repair could add whatever was left out, or was called a pause, with no review.
+  claim every token in result { token.is_cut_from(text) }
+  claim skips_only_spaces(result, text)
+    and is_spacing(text, end_before(result, result.size), text.size)
+  claim pauses_follow_words(result)
+
+  // If a word were cut in two, a repair could make new words of its pieces.
+  claim keeps_words_whole(result)
+  claim every token in result { token.has_right_kind() }
+
   var tokens = List<Token>(), end = 0, is_in_word = false
-  for grapheme in unicode.graphemes(text) {
+  while end < text.size {
+    invariant is_spacing(text, end_before(tokens, tokens.size), end)
+    invariant is_in_word
+      == (tokens.last() is some(last) and last.end == end and last.starts_with_letter())
+    invariant pauses_follow_words(tokens)
+    invariant keeps_words_whole(tokens)
+
     start = end
+    grapheme = unicode.first_graphemes(text[start..], 1)
     end += grapheme.size
+    prove start < end <= text.size and grapheme.bytes == text.bytes[start..end]
     is_letter = is_spaced_letter(first_char(grapheme))
     if is_in_word and (is_letter or is_joiner(text, start, end)) {
       edit word = tokens[tokens.size - 1]
+      proof utf8_chars_join(word.text, grapheme)
+      spec begun = word.text
       word.text.add(grapheme)
+      prove first_char(word.text) == first_char(begun)
       word.end = end
       continue
     }
@@ -40,12 +61,72 @@ pub fn split(text: Str) -> List<Token> {
   tokens
 }
 
+pub spec fn Token.is_cut_from(self, text: [u8]) -> Bool {
+  @start < @end <= text.size and @text.bytes == text[@start..@end]
+}
+
+spec fn skips_only_spaces(tokens: [Token], text: [u8]) -> Bool {
+  every at, token in tokens { is_spacing(text, end_before(tokens, at), token.start) }
+}
+
+spec fn end_before(tokens: [Token], at: Int) -> Int { tokens.get(at - 1)?.end else 0 }
+
+// Whether the text has nothing but spaces in `start..end`.
+spec fn is_spacing(text: [u8], start: Int, end: Int) -> Bool {
+  decreases end
+
+  0 <= start <= end <= text.size
+    and (start == end or any cut in start..end {
+      spaces.any(space => space.bytes == text[cut..end]) and is_spacing(text, start, cut)
+    })
+}
+
+spec fn pauses_follow_words(tokens: [Token]) -> Bool {
+  every at, token in tokens {
+    (token.kind == :pause)
+      == (token.text is "." | ","
+        and at > 0
+        and tokens[at - 1].kind == :word
+        and tokens[at - 1].end == token.start)
+  }
+}
+
+spec fn keeps_words_whole(tokens: [Token]) -> Bool {
+  every at in 1..tokens.size {
+    if tokens[at - 1].starts_with_letter() and tokens[at].starts_with_letter() {
+      tokens[at - 1].end < tokens[at].start
+    }
+  }
+}
+
+// A search for a phrase passes over punctuation, so neither of these may be taken for that.
+spec fn Token.has_right_kind(self) -> Bool {
+  first = first_char(@text)
+  (if unicode.is_word_char(first) { @kind == :word })
+    and (@kind == :mask) == (first is '*' | '$' | '@' | '#' | '%' | '&')
+}
+
+spec fn Token.starts_with_letter(self) -> Bool { is_spaced_letter(first_char(@text)) }
+
 // A word is still the original's if only its first letter has changed case, since a deletion can
 // move it to the start of a sentence.
 pub fn Token.spelling(self) -> Text {
+  spec written = unicode.nfc(@text).replace("’", "'")
+  claim if not written.is_empty() {
+    utf8_chars(result) == [Int(unicode.lower_char(first_char(written)))] + utf8_chars(written)[1..]
+  }
+
   text = unicode.nfc(@text).replace("’", "'")
   var spelling = ""
   for char in text.chars {
+    invariant if spelling.is_empty() {
+      _rest == text
+    } else {
+      utf8_chars(text).size > 0
+        and utf8_chars(spelling) + utf8_chars(_rest)
+          == [Int(unicode.lower_char(first_char(text)))] + utf8_chars(text)[1..]
+    }
+
     spelling.push_char(if spelling.is_empty() { unicode.lower_char(char) } else { char })
   }
 
@@ -81,6 +162,8 @@ fn is_joiner(text: Str, start: Size, end: Size) -> Bool {
 
 // An empty text counts as a space.
 pub fn first_char(text: Str) -> Char {
+  claim Int(result) == (utf8_chars(text).first() else ' ')
+
   for char in text.chars { return char }
   ' '
 }

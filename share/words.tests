@@ -36,3 +36,56 @@ test "nothing but spaces is left out" (text: Text) {
 
   expect unicode.trim(text[done..]).is_empty()
 }
+
+// ## A slow model
+
+type Sort = letter | digit | apostrophe | stop | lone_word | mask | other | space
+
+table Glyph | text: Str  | sort: Sort {
+  small     | "a"        | :letter
+  accented  | "E\u{301}" | :letter
+  seven     | "7"        | :digit
+  straight  | "'"        | :apostrophe
+  curly     | "’"        | :apostrophe
+  period    | "."        | :stop
+  comma     | ","        | :stop
+  emoji     | "👍🏽"       | :lone_word
+  chinese   | "笨"       | :lone_word
+  star      | "*"        | :mask
+  dash      | "-"        | :other
+  invisible | "\u{feff}" | :other
+  blank     | " "        | :space
+  new_line  | "\r\n"     | :space
+}
+
+fn is_in_word(glyphs: [Glyph], at: Int) -> Bool {
+  match (glyphs.get(at - 1)?.sort, glyphs.get(at)?.sort, glyphs.get(at + 1)?.sort) {
+    (_, some(:letter | :digit), _) => true
+    (some(:letter | :digit), some(:apostrophe), some(:letter | :digit)) => true
+    (some(:digit), some(:stop), some(:digit)) => true
+    else => false
+  }
+}
+
+fn slowly_split(glyphs: [Glyph]) -> List<(Text, Kind)> {
+  var found = List<(Text, Kind)>()
+  for at, glyph in glyphs {
+    follows_word = is_in_word(glyphs, at - 1) or glyphs.get(at - 1)?.sort == Sort.lone_word
+    if is_in_word(glyphs, at - 1) and is_in_word(glyphs, at) {
+      found[found.size - 1].0.add(glyph.text)
+    } else if is_in_word(glyphs, at) or glyph.sort == :lone_word {
+      found.push((glyph.text, :word))
+    } else if glyph.sort == :mask {
+      found.push((glyph.text, :mask))
+    } else if glyph.sort != :space {
+      found.push((glyph.text, if glyph.sort == :stop and follows_word { :pause } else { :sign }))
+    }
+  }
+
+  found
+}
+
+test "a text is split as the notes say, whatever is next to what" (glyphs: [Glyph; 12]) {
+  text = glyphs.map(glyph => Text(glyph.text)).join("")
+  expect split(text).map(token => (token.text, token.kind)) == slowly_split(glyphs)
+}
