@@ -1,4 +1,6 @@
 // The phrases that a moderator has marked, and where they are in a text.
+part proofs/marks
+
 import ./content { is_filled }
 import ./words { Token }
 
@@ -19,6 +21,7 @@ pub fn Span.has(self, offset: Int) -> Bool { @start <= offset < @end }
 // Returns each place where the phrase is. It's matched by its whole words and its masks, whatever
 // their case and whatever other punctuation is between them.
 pub fn Mark.find(self, text: [Token]) -> List<Span> {
+  claim every span: Span { result.has(span) == @is_at(text, span) }
   claim result.is_empty() == not @appears_in(text)
 
   phrase = words.split(@phrase)
@@ -52,6 +55,13 @@ pub fn Mark.not_found(self) -> Text {
 pub spec fn Mark.appears_in(self, text: [Token]) -> Bool {
   phrase = words.split(@phrase)
   has_run(compared(text, phrase), compared(phrase, phrase))
+}
+
+// Whether the span begins with the phrase's first word or mask, and ends as soon as it has them
+// all.
+pub spec fn Mark.is_at(self, text: [Token], span: Span) -> Bool {
+  phrase = words.split(@phrase)
+  is_place(compared(text, phrase), compared(phrase, phrase), span)
 }
 
 // What's between a term and the one before it. It's `space` if there's any space there.
@@ -98,43 +108,97 @@ fn Term.matches(self, found: Term) -> Bool {
 fn Term.may_skip(self, found: Term) -> Bool { found.is_mask and not @is_tied() }
 
 spec fn has_run(text: [Term], run: [Term]) -> Bool {
-  run.size > 0 and any at in 0..text.size {
-    run[0].matches(text[at]) and begins_with(text[at + 1..], run[1..])
+  any first in 0..text.size {
+    any end in first + 1..=text.size { is_run(text, run, first, end) }
   }
 }
 
-spec fn begins_with(text: [Term], run: [Term]) -> Bool {
-  if run.is_empty() { return true }
-  if text.is_empty() { return false }
-  (run[0].matches(text[0]) and begins_with(text[1..], run[1..]))
-    or (run[0].may_skip(text[0]) and begins_with(text[1..], run))
+spec fn is_place(text: [Term], run: [Term], span: Span) -> Bool {
+  any first in 0..text.size {
+    any end in first + 1..=text.size {
+      is_shortest_run(text, run, first, end)
+        and span.start == text[first].span.start
+        and span.end == text[end - 1].span.end
+    }
+  }
+}
+
+spec fn is_shortest_run(text: [Term], run: [Term], first: Int, end: Int) -> Bool {
+  is_run(text, run, first, end)
+    and every sooner in first..end { not is_run(text, run, first, sooner) }
+}
+
+// Whether `text[first..end]` is the run, with nothing to spare at either end.
+spec fn is_run(text: [Term], run: [Term], first: Int, end: Int) -> Bool {
+  run.size > 0
+    and 0 <= first < text.size
+    and run[0].matches(text[first])
+    and completes(text, run, 1, first + 1, end)
+}
+
+// Whether `text[at..end]` is what's left of the run after its first `done` terms.
+spec fn completes(text: [Term], run: [Term], done: Int, at: Int, end: Int) -> Bool {
+  decreases text.size - at
+  claim if result { at <= end <= text.size }
+
+  if done == run.size { return at == end and end <= text.size }
+  if not (0 <= done < run.size and 0 <= at < text.size) { return false }
+  (run[done].matches(text[at]) and completes(text, run, done + 1, at + 1, end))
+    or (run[done].may_skip(text[at]) and completes(text, run, done, at + 1, end))
 }
 
 fn find_runs(text: [Term], run: [Term]) -> List<Span> {
+  claim every span: Span { result.has(span) == is_place(text, run, span) }
   claim result.is_empty() == not has_run(text, run)
 
   var spans = List<Span>()
   if run.is_empty() { return spans }
-  ends = run_ends(text, run[1..])
+  ends = run_ends(text, run)
   for at, term in text {
+    invariant every span in spans { is_place(text, run, span) }
+    invariant every first in 0..at {
+      every end in first + 1..=text.size {
+        if is_shortest_run(text, run, first, end) {
+          spans.has(Span { start: text[first].span.start, end: text[end - 1].span.end })
+        }
+      }
+    }
+
+    invariant if spans.is_empty() {
+      every first in 0..at {
+        every end in first + 1..=text.size { not is_run(text, run, first, end) }
+      }
+    }
+
+    proof eager_end_is_shortest(text, run, at)
     if run[0].matches(term) and ends[at + 1] is some(end) {
       spans.push(Span { start: term.span.start, end: text[end - 1].span.end })
     }
   }
 
+  prove if not spans.is_empty() { is_place(text, run, spans[0]) }
   spans
 }
 
-// For each position where the rest of the text begins with the run, gives where the run ends. It
-// works back from the run's last term, so that a long row of masks isn't searched again and again.
+// For each position, gives where the run ends if its first term came just before there. It works
+// back from the run's last term, so that a long row of masks isn't searched again and again.
 fn run_ends(text: [Term], run: [Term]) -> List<Int?> {
+  require run.size > 0
   claim result.size == text.size + 1
-  claim every at in 0..=text.size { (result[at] is not none) == begins_with(text[at..], run) }
+  claim every at in 0..=text.size { result[at] == eager_end(text, run, 1, at) }
 
   var ends = List.filled_by(text.size + 1, at => some(Int(at)))
-  for wanted in reverse run {
+  for done in reverse 1..run.size {
+    invariant ends.size == text.size + 1
+    invariant every at in 0..=text.size { ends[at] == eager_end(text, run, done, at) }
+
+    wanted = run[done]
     rest = replace(edit ends, List.filled(text.size + 1, none))
     for at, found in reverse text {
+      invariant ends.size == text.size + 1
+      invariant every later in at..=text.size { ends[later] == eager_end(text, run, done, later) }
+      invariant every earlier in 0..at { ends[earlier] is none }
+
       if rest[at + 1] is not none and wanted.matches(found) {
         ends[at] = rest[at + 1]
       } else if wanted.may_skip(found) {
