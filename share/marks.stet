@@ -34,8 +34,34 @@ pub fn Mark.is_in(self, text: [Token]) -> Bool {
   not @find(text).is_empty()
 }
 
+// Each place where any of the phrases is. These may overlap.
+pub fn find_all(marks: [Mark], text: [Token]) -> List<Span> {
+  claim every offset: Int {
+    result.any(span => span.has(offset)) == is_highlighted(text, marks, offset)
+  }
+
+  spans = marks.flat_map(mark => mark.find(text))
+  prove every mark in marks {
+    every span in mark.find(text) { spans.has(span) }
+  }
+
+  prove every span in spans {
+    any mark in marks { mark.find(text).has(span) }
+  }
+
+  prove every mark in marks {
+    every span: Span {
+      if mark.is_at(text, span) { spans.has(span) }
+    }
+  }
+
+  spans
+}
+
 // Returns a mark whose phrase isn't in the text, if there is one.
 pub fn first_missing(marks: [Mark], text: Str) -> Mark? {
+  claim (result is none) == every mark in marks { mark.appears_in(words.split(text)) }
+
   tokens = words.split(text)
   marks.first_where(mark => not mark.is_in(tokens))
 }
@@ -64,6 +90,12 @@ pub spec fn Mark.is_at(self, text: [Token], span: Span) -> Bool {
   is_place(compared(text, phrase), compared(phrase, phrase), span)
 }
 
+pub spec fn is_highlighted(text: [Token], marks: [Mark], offset: Int) -> Bool {
+  any mark in marks {
+    any span: Span { mark.is_at(text, span) and span.start <= offset < span.end }
+  }
+}
+
 // What's between a term and the one before it. It's `space` if there's any space there.
 type Gap = nothing | punctuation | space
 
@@ -73,9 +105,22 @@ data Term { search_key: Text, is_mask: Bool, gap: Gap, follows_mask: Bool, span:
 // A phrase that has no words, such as "(((", is matched sign by sign, so that any post can be
 // marked. It has no word to mask, so all its signs count alike.
 fn compared(tokens: [Token], phrase: [Token]) -> List<Term> {
+  spec by_words = any token in phrase { token.kind == :word }
+  spec counted = range_list(0, tokens.size).filter(at => counts(tokens, at, by_words))
+  claim result.size == counted.size
+  claim every index, term in result { term.stands_for(tokens, counted[index], by_words) }
+  claim every index, term in result {
+    term.follows_mask == (index > 0 and result[index - 1].is_mask)
+  }
+
   has_words = phrase.any(token => token.kind == :word)
   var terms = List<Term>(), gap = Gap.space
   for at, token in tokens {
+    invariant (gap == :nothing) == counts(tokens, at - 1, by_words)
+    invariant if gap != :nothing {
+      (gap == :space) == (gap_before(tokens, at - 1, by_words) == :space)
+    }
+
     if at > 0 and tokens[at - 1].end < token.start { gap = :space }
     if has_words and token.kind is :pause | :sign {
       if gap == :nothing { gap = :punctuation }
@@ -94,6 +139,24 @@ fn compared(tokens: [Token], phrase: [Token]) -> List<Term> {
   }
 
   terms
+}
+
+spec fn counts(tokens: [Token], at: Int, by_words: Bool) -> Bool {
+  tokens.get(at) is some(token) and (not by_words or token.kind is :word | :mask)
+}
+
+spec fn Term.stands_for(self, tokens: [Token], at: Int, by_words: Bool) -> Bool {
+  token = tokens.get(at) else return false
+  @search_key == token.search_key()
+    and (@span.start, @span.end) == (token.start, token.end)
+    and @is_mask == (by_words and token.kind == :mask)
+    and @gap == gap_before(tokens, at, by_words)
+}
+
+spec fn gap_before(tokens: [Token], at: Int, by_words: Bool) -> Gap {
+  if not (0 < at < tokens.size) or tokens[at - 1].end < tokens[at].start { return :space }
+  if counts(tokens, at - 1, by_words) { return :nothing }
+  if gap_before(tokens, at - 1, by_words) == :space { :space } else { :punctuation }
 }
 
 // Whether this term of a phrase continues a masked word. A space or another mask before it would

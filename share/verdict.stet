@@ -1,6 +1,6 @@
 // Decides what becomes of a repair. The server acts on this, and the page shows it as the author
 // types.
-import ./marks { Mark }
+import ./marks { Mark, find_all, is_highlighted }
 import ./words { Token }
 
 pub type Verdict =
@@ -12,16 +12,21 @@ pub type Verdict =
 pub fn judge(original: Str, marks: [Mark], repair: Str) -> Verdict {
   spec before = words.split(original)
   spec after = words.split(repair)
-  spec only_deletes = is_left_by_deleting(used(after), spellings(before))
+  spec said = before.map(token => token.spelling())
+  spec unhighlighted = before
+    .filter(token => not is_highlighted(before, marks, token.start))
+    .map(token => token.spelling())
+  spec says = after.filter(token => token.kind != :pause).map(token => token.spelling())
+  spec only_deletes = is_left_by_deleting(says, said)
   spec is_rid_of_phrases = every mark in marks { not mark.appears_in(after) }
-  spec keeps_no_part = is_left_by_deleting(used(after), spellings(unmarked(before, marks)))
+  spec keeps_no_part = is_left_by_deleting(says, unhighlighted)
   claim (result == :clean) == (only_deletes and is_rid_of_phrases and keeps_no_part)
   claim (result == :rewritten) == not only_deletes
   claim (result == :unrepaired) == (only_deletes and not is_rid_of_phrases)
 
   // Nobody gets a new word past the moderators, or one more of a word that they had used.
   claim if result == :clean {
-    every word: Text { times(word, used(after)) <= times(word, spellings(before)) }
+    every word: Text { times(word, says) <= times(word, said) }
   }
 
   (old_tokens, new_tokens) = (words.split(original), words.split(repair))
@@ -40,7 +45,14 @@ fn spellings(tokens: [Token]) -> List<Text> { tokens.map(token => token.spelling
 fn used(repair: [Token]) -> List<Text> { spellings(repair.filter(token => token.kind != :pause)) }
 
 fn unmarked(tokens: [Token], marks: [Mark]) -> List<Token> {
-  spans = marks.flat_map(mark => mark.find(tokens))
+  claim result == tokens.filter(token => not is_highlighted(tokens, marks, token.start))
+
+  spans = find_all(marks, tokens)
+  proof filter_same(
+    tokens,
+    token => not spans.any(span => span.has(token.start)),
+    token => not is_highlighted(tokens, marks, token.start),
+  )
   tokens.filter(token => not spans.any(span => span.has(token.start)))
 }
 

@@ -1,7 +1,7 @@
 // Suggests a repair, by deleting the marked phrases and mending the sentences around them. The
 // author reads the suggestion, and it's judged like any other repair.
 import unicode
-import ../../share/marks { Mark, Span }
+import ../../share/marks { Mark, Span, find_all }
 import ../../share/words { Token }
 import ./brackets { emptied_pairs }
 
@@ -12,7 +12,7 @@ pub fn suggest_repair(title: Str, body: Str, marks: [Mark]) -> (Text, Text) {
   // A deletion can bring the words of a phrase together, so this goes on until there are none.
   loop {
     tokens = words.split("{new_title}\n{new_body}")
-    phrases = merged(marks.flat_map(mark => mark.find(tokens)))
+    phrases = merged(find_all(marks, tokens))
     if phrases.is_empty() { return (new_title.trim(), new_body.trim()) }
     new_body = without(new_body, within(phrases, new_title.size + 1, new_body.size))
     new_title = without(new_title, within(phrases, 0, new_title.size))
