@@ -9,6 +9,7 @@ import ./account { name_of }
 import ./case { Case }
 import ./posts { ShownPost }
 import ./reports
+import ./roles { Role }
 import ./state { Post, State }
 
 pub data PostToHide { post: ShownPost, author: Text, topic_id: Text, number: Int }
@@ -31,6 +32,28 @@ export mutation hide(
   seen: Seen<ShownPost>,
   marks: Marks,
 ) -> Text {
+  // It's refused unless the post still says just what the moderator was shown, and a fair request
+  // never is.
+  spec was = (old db).posts.row(seen.value.id)
+  claim succeeds
+    == (was is some(post)
+      and post.status == :shown(seen.value.content)
+      and user.role >= Role.moderator.rank()
+      and user.id != post.author_id
+      and first_missing(marks, seen.value.content.text()) is none)
+
+  // Those words go into the case and nowhere else, and no other post is hidden with them.
+  claim if succeeds and was is some(post) {
+    db.cases.row(result) is some(stored)
+      and access.read_case(user, stored) is some(opened)
+      and opened.post_id == seen.value.id
+      and opened.original == seen.value.content
+      and opened.marks == marks
+      and db.posts.row(seen.value.id) == Post { ..post, status: :hidden(result) }
+      and db.posts.differs_only_at(old db.posts, seen.value.id)
+      and identical(db, State { ..old db, posts: db.posts, cases: db.cases, reports: db.reports })
+  }
+
   post_id = seen.value.id
   saved = access.post_to_moderate(db, user, post_id)
   shown = ShownPost(post_id, saved)

@@ -1,5 +1,6 @@
+import calls { Edit }
 import test_tabs { BrowserTab, css }
-import server/scenarios { becomes_true }
+import server/scenarios { becomes_true, wait }
 import ../share/marks { marks_of }
 import ./main { play }
 import ./scene { Forum, rude_marks, rude_reply }
@@ -136,6 +137,27 @@ test "a moderator marks phrases, changes their mind about one, and hides the pos
     tab.click("See the reasons")
     expect tab.texts(css(".reason"))
       == ["Rude", "Name-calling. Argue with the idea, not the person."]
+  })
+}
+
+test "a post that's edited while it's being marked isn't hidden until the moderator is shown it"
+    with test_tabs {
+  play(() => {
+    forum = Forum()
+    tab = open_desk(forum)
+    mark(tab, "utter fool", "Rude")
+    tab.hide()
+    edited = "{rude_reply} Clown."
+    change = Edit.of(Content { body: rude_reply }, Content { body: edited })
+    _ = forum.ann.send(Server.posts.update(forum.post(2).id, change))
+    tab.show()
+    wait(each(0s, 1m))
+    tab.click("Hide post")
+    expect tab.has_text(css("body"), "has changed since") and forum.anns_words() == edited
+    expect tab.texts(css(".marked-text p")) == [edited]
+    wait(5s)
+    tab.click("Hide post")
+    expect forum.anns_words() is none
   })
 }
 

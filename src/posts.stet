@@ -59,6 +59,11 @@ pub fn check_title(was: Content, now: Content) {
 
 // The post's row stays, so that the others keep their numbers.
 export mutation delete(user: User, edit db: State, seen: Seen<ShownPost>) {
+  claim succeeds
+    == ((old db).posts.row(seen.value.id) is some(post)
+      and post.author_id == user.id
+      and post.status == :shown(seen.value.content))
+
   id = seen.value.id
   saved = access.own_post(db, user, id)
   seen.check_unchanged(ShownPost(id, saved))

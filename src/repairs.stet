@@ -16,6 +16,8 @@ export mutation submit(user: User, edit db: State, edit tx: Tx, id: Text, repair
     succeeds and db.posts.row(post_id)?.status == some(:shown(repair))
   }
 
+  claim if fails or not result { db.differs_only_in_case(old db, id) }
+
   var open = access.case_to_repair(db, user, id)
   posts.check_title(open.case.original, repair)
   verdict = judge(open.case.original.text(), open.case.marks, repair.text())

@@ -36,7 +36,20 @@ export mutation dismiss(user: User, edit db: State, seen: Seen<ReportedPost>) {
 }
 
 pub fn clear(edit db: State, post_id: Str) {
-  for key in db.reports.all().under(post_id).keys() { db.reports.remove(key) }
+  claim identical(db, State { ..old db, reports: db.reports })
+  claim every key: (Text, Text) {
+    db.reports.row(key) == if key.0 == post_id { none } else { (old db).reports.row(key) }
+  }
+
+  keys = db.reports.all().under(post_id).keys()
+  for done, key in keys {
+    invariant every other: (Text, Text) {
+      db.reports.row(other)
+        == if keys[..done].has(other) { none } else { (old db).reports.row(other) }
+    }
+
+    db.reports.remove(key)
+  }
 }
 
 fn reported(db: State, user: User, id: Str) -> ReportedPost {

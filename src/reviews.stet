@@ -9,6 +9,7 @@ import ./case { Note }
 import ./cases { Standing }
 import ./hiding
 import ./open_case { OpenCase }
+import ./roles { Role }
 import ./state { State }
 
 export mutation approve(user: User, edit db: State, edit tx: Tx, seen: Seen<Standing>) {
@@ -20,6 +21,8 @@ export mutation approve(user: User, edit db: State, edit tx: Tx, seen: Seen<Stan
       and db.posts.row(case.post_id)?.status == some(:shown(shown))
   }
 
+  claim succeeds == (may_decide(old db, user, seen.value) and seen.value.stage is :in_review(_))
+
   var open = case_as_seen(db, user, seen)
   :in_review(repair) = copy open.case.stage else fail calls.invalid(no_repair)
   open.bring_back(tx, repair, :approved)
@@ -28,6 +31,9 @@ export mutation approve(user: User, edit db: State, edit tx: Tx, seen: Seen<Stan
 
 // The post stays hidden, and its author can try again.
 export mutation decline(user: User, edit db: State, edit tx: Tx, seen: Seen<Standing>, note: Note) {
+  claim succeeds == (may_decide(old db, user, seen.value) and seen.value.stage is :in_review(_))
+  claim db.differs_only_in_case(old db, seen.value.id)
+
   var open = case_as_seen(db, user, seen)
   if open.case.stage is not :in_review(_) { fail calls.invalid(no_repair) }
   open.case.record(tx, :declined(note))
@@ -36,6 +42,8 @@ export mutation decline(user: User, edit db: State, edit tx: Tx, seen: Seen<Stan
 
 // For a post that shouldn't have been hidden. It returns just as it was.
 export mutation lift(user: User, edit db: State, edit tx: Tx, seen: Seen<Standing>) {
+  claim succeeds == may_decide(old db, user, seen.value)
+
   var open = case_as_seen(db, user, seen)
   open.bring_back(tx, copy open.case.original, :lifted)
   open.save(edit db)
@@ -55,11 +63,25 @@ export mutation change_marks(
   seen: Seen<Standing>,
   marks: Marks,
 ) {
+  claim if succeeds { may_decide(old db, user, seen.value) }
+  claim db.differs_only_in_case(old db, seen.value.id)
+
   var open = case_as_seen(db, user, seen)
   hiding.check_marks(marks, open.case.original)
   open.case.marks = marks
   open.case.record(tx, :changed_marks)
   open.save(edit db)
+}
+
+// Whether the user is a moderator, and this is how someone else's hidden post stands now.
+spec fn may_decide(db: State, user: User, seen: Standing) -> Bool {
+  stored = db.cases.row(seen.id) else return false
+  case = access.read_case(user, stored) else return false
+  user.role >= Role.moderator.rank()
+    and user.id != stored.owner
+    and db.posts.row(case.post_id)?.status == some(:hidden(seen.id))
+    and seen.marks == case.marks
+    and seen.stage == case.stage
 }
 
 const no_repair = "There's no repair waiting for a review."

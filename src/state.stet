@@ -60,6 +60,13 @@ pub type State {
 
 pub State is store.Tables
 
+// A change that keeps to this can't have copied a private word to where others may read it.
+pub spec fn State.differs_only_in_case(self, before: State, id: Text) -> Bool {
+  identical(self, State { ..before, cases: @cases, posts: @posts })
+    and @cases.differs_only_at(before.cases, id)
+    and every post_id: Text { @posts.row(post_id) == before.posts.row(post_id) }
+}
+
 pub const database = saved_state.Database<State>.new()
 
 // Users sign in with an email address that they've shown is theirs. Their session is in a cookie.
