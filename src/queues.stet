@@ -34,7 +34,16 @@ export query workload(user: User, db: State) -> Workload {
 
 // The newest comes first.
 export query mine(user: User, db: State) -> List<ListedCase> {
-  db.cases.all_with_key(it => it.author, user.id).reversed().keys().map(id => listed(db, user, id))
+  ids_of_author(db, user.id).reversed().map(id => listed(db, user, id))
+}
+
+pub fn ids_of_author(db: State, author_id: Text) -> List<Text> {
+  claim every id: Text { result.has(id) == (db.cases.row(id)?.owner == author_id) }
+  claim every i in 0..result.size {
+    every j in i + 1..result.size { result[i] < result[j] }
+  }
+
+  db.cases.all_with_key(it => it.author, author_id).keys()
 }
 
 const max_settled = 500
@@ -62,7 +71,10 @@ fn ids_to_review(db: State, user: User) -> List<Text> {
 }
 
 fn listed(db: State, user: User, id: Str) -> ListedCase {
-  (case, post) = access.case_and_post(db, user, id)
+  (case, post) = access.case_and_post(db, user, id) catch _ {
+    panic("only a case that the user may read is listed")
+  }
+
   ListedCase {
     id,
     topic: topic_title(db, case, post),
