@@ -68,6 +68,12 @@ pub fn post_to_report(db: State, user: User, id: Str) -> Post {
 
 // A moderator isn't told about reports of their own posts.
 pub fn reported_post_ids(db: State, user: User) -> List<Text> {
+  claim if succeeds {
+    user.role >= Role.moderator.rank() and every id in result {
+      db.posts.row(id) is some(its_post) and its_post.author_id != user.id
+    }
+  }
+
   check_moderator(user)
   var ids = List<Text>()
   for (id, _) in db.reports.all().keys() {

@@ -1,17 +1,19 @@
 import calls { Seen }
 import server/access_test { Customer }
-import server/scenarios { Reply, TestClient, anonymous }
+import server/scenarios { Reply, TestClient, anonymous, checkpoint }
 import server/two_worlds
 import ../share/content { Content }
 import ../share/marks { marks_of }
-import ./account { joined, signed_in }
+import ./account { joined, mailed_code, signed_in }
 import ./cases
 import ./hiding
 import ./main { play }
 import ./people { invited }
 import ./posts { ShownPost }
 import ./repairs
-import ./reports
+import ./reports { ReportedPost }
+import ./reset
+import ./scene { Forum, rude_reply }
 
 // This fails if a user can see or change what's another's, or use what's only for staff. It finds
 // each export by itself. What the forum is meant to share is listed here.
@@ -34,12 +36,18 @@ test "only staff can tell what a member's email address is" with scenarios {
   set_time_limit(5m)
   two_worlds.run(play, worlds => {
     (admin, (bo, _)) = (signed_in("admin"), invited("bo"))
+    admin.send(Server.reports.add(bo.send(Server.posts.start_topic("News", "None")), "Dull"))
+    seen = Seen.of(admin.send(Server.reports.list())[0])
     _ = worlds.secretly_either(
       owner: admin,
       outsiders: [bo, anonymous()],
       () => admin.post_call(Server.people.invite("Ann", "ann@example.com", :member)),
       () => admin.post_call(Server.people.invite("Ann", "amy@example.com", :member)),
     )
+
+    for outsider in [copy bo, anonymous()] {
+      expect outsider.send(Server.reports.dismiss(seen)) fails _
+    }
   })
 }
 
@@ -48,13 +56,59 @@ test "other members can't tell what a hidden post says, or what was cut from it"
   is_back = each(false, true)
   two_worlds.run(play, worlds => {
     (ann, bo, admin) = (joined("ann"), joined("bo"), signed_in("admin"))
+    _ = (joined("cy"), joined("di"))
     _ = worlds.secretly_either(
       owner: ann,
       outsiders: [bo, anonymous()],
       () => hide_and_repair(ann, admin, "walrus", is_back),
       () => hide_and_repair(ann, admin, "pompous turnip", is_back),
     )
+
+    reset_password(bo, "cy")
+    reset_password(anonymous(), "di")
   })
+}
+
+test "a post's author can't tell that it's been reported, even if they're a moderator"
+    with scenarios {
+  set_time_limit(5m)
+  two_worlds.run(play, worlds => {
+    (forum, admin) = (Forum(), signed_in("admin"))
+    _ = forum.mo.send(Server.posts.reply(forum.topic_id, rude_reply))
+    (anns, mos) = (forum.seen_post(2).value, forum.seen_post(4).value)
+    forum.bo.send(Server.reports.add(anns.id, "Rude"))
+    _ = worlds.secretly(
+      owner: admin,
+      outsiders: [forum.mo, forum.ann],
+      () => forum.bo.post_call(Server.reports.add(mos.id, "Just as rude")),
+    )
+
+    for outsider in [copy forum.mo, copy forum.ann] {
+      guess_no_reports(outsider, mos, forum.topic_id)
+    }
+
+    reset_password(forum.ann, "bo")
+  })
+}
+
+// The test can't make up either of these two calls by itself.
+fn guess_no_reports(outsider: TestClient, post: ShownPost, topic_id: Str) {
+  guess = ReportedPost {
+    post,
+    author: "mo",
+    topic_id,
+    topic_title: "Bike lanes",
+    number: 4,
+    reports: [],
+  }
+
+  expect outsider.send(Server.reports.dismiss(Seen.of(guess))) fails _
+}
+
+fn reset_password(outsider: TestClient, name: Str) {
+  since = checkpoint()
+  outsider.send(Server.reset.send_link("{name}@example.com"))
+  outsider.send(Server.reset.set_password(mailed_code(name, since), "another-password"))
 }
 
 // The insult is in the title, the body, the mark and any repair that's left waiting.
@@ -94,6 +148,13 @@ fn set_up_users(name: Str) -> Customer {
 
   _ = (hidden_topic(user, admin, "{name}fool"), hidden_topic(leaver, admin, "{name}dolt"))
   _ = hide_and_repair(user, admin, "{name}clown", is_clean: false)
+
+  // A workload is only numbers, so the two users' have to differ for a mix-up to show.
+  ids = [hidden_topic(user, admin, "{name}oaf"), hidden_topic(user, admin, "{name}lout")]
+  for id in [ids[0], ids[if name == access_test.names[0] { 0 } else { 1 }]] {
+    _ = user.send(Server.repairs.submit(id, Content { title: "Dear", body: "Sorry" }))
+  }
+
   reported = user.send(Server.posts.start_topic("News", "Nothing much"))
   clerk.send(Server.reports.add(reported, "{name} is dull"))
   regretted = user.send(Server.posts.start_topic("Oops", "Sorry"))

@@ -26,7 +26,22 @@ export mutation add(user: User, edit db: State, edit tx: Tx, post_id: Text, comp
 
 // The oldest post comes first.
 export query list(user: User, db: State) -> List<ReportedPost> {
+  // Not even a moderator is sent a complaint about a post of their own.
+  claim if succeeds {
+    every item in result { is_about_another(db, user, item) }
+  }
+
   access.reported_post_ids(db, user).map(id => reported(db, user, id))
+}
+
+spec fn is_about_another(db: State, user: User, item: ReportedPost) -> Bool {
+  db.posts.row(item.post.id) is some(post)
+    and post.author_id != user.id
+    and every report in item.reports {
+      any key: (Text, Text) {
+        key.0 == item.post.id and db.reports.row(key)?.complaint == report.complaint
+      }
+    }
 }
 
 export mutation dismiss(user: User, edit db: State, seen: Seen<ReportedPost>) {
@@ -53,6 +68,8 @@ pub fn clear(edit db: State, post_id: Str) {
 }
 
 fn reported(db: State, user: User, id: Str) -> ReportedPost {
+  claim if succeeds { is_about_another(db, user, result) }
+
   post = access.post_to_moderate(db, user, id)
   ReportedPost {
     post: ShownPost(id, post),
