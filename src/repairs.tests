@@ -1,4 +1,3 @@
-import tasks
 import test_tabs { css }
 import server/scenarios { becomes_true, kill, start, wait }
 import ../share/marks { marks_of }
@@ -6,7 +5,7 @@ import ./hiding
 import ./main { play }
 import ./posts
 import ./reviews
-import ./scene { Forum, clean_repair, reworded_repair }
+import ./scene { Forum, Lateness, clean_repair, race, reworded_repair }
 import ./topics
 import ./queues
 
@@ -169,23 +168,23 @@ test "a post returns once, even if the server crashes or its disk fails during t
   })
 }
 
-test "if a repair races with a new mark, either the post is back or the mark holds" {
+test "if a repair races with a new mark, either the post is back or the mark holds" (
+  lateness: [Lateness; 2],
+) {
   set_time_limit(2m)
   play(() => {
     forum = Forum()
     id = forum.hide_reply()
     marking = Server.reviews.change_marks(forum.seen_case(id), marks_of(["winter"]))
     repairing = Server.repairs.submit(id, Content { body: clean_repair })
-    simulate(only: [], () => {
-      replies = tasks.map_index(2, i => if i == 0 {
-        forum.mo.post_call(marking)
-      } else {
-        forum.ann.post_call(repairing)
-      })
-
-      (is_marked, is_repaired) = (replies[0].status() == 200, replies[1].status() == 200)
-      expect is_marked != is_repaired and (forum.anns_words() is none) == is_marked
+    replies = race(lateness, i => if i == 0 {
+      forum.mo.post_call(marking)
+    } else {
+      forum.ann.post_call(repairing)
     })
+
+    (is_marked, is_repaired) = (replies[0].status() == 200, replies[1].status() == 200)
+    expect is_marked != is_repaired and (forum.anns_words() is none) == is_marked
   })
 }
 

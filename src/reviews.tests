@@ -1,4 +1,3 @@
-import tasks
 import test_tabs { css }
 import server/scenarios { becomes_true }
 import ../share/content { Content }
@@ -8,7 +7,7 @@ import ./main { play }
 import ./people { invited }
 import ./posts
 import ./repairs
-import ./scene { Forum, clean_repair, reworded_repair, rude_marks, rude_reply }
+import ./scene { Forum, Lateness, clean_repair, race, reworded_repair, rude_marks, rude_reply }
 
 with scenarios
 
@@ -134,7 +133,7 @@ test "a phrase that's marked later has to go too" with test_tabs {
   })
 }
 
-test "of two moderators who decide at once, only one is heard" {
+test "of two moderators who decide at once, only one is heard" (lateness: [Lateness; 2]) {
   set_time_limit(2m)
   play(() => {
     (forum, admin) = (Forum(), signed_in("admin"))
@@ -142,16 +141,14 @@ test "of two moderators who decide at once, only one is heard" {
     _ = forum.repair(id, reworded_repair)
     seen = forum.seen_case(id)
     (approving, declining) = (Server.reviews.approve(seen), Server.reviews.decline(seen, "No."))
-    simulate(only: [], () => {
-      replies = tasks.map_index(2, i => if i == 0 {
-        forum.mo.post_call(approving)
-      } else {
-        admin.post_call(declining)
-      })
-
-      (is_approved, is_declined) = (replies[0].status() == 200, replies[1].status() == 200)
-      expect is_approved != is_declined and (forum.anns_words() is none) == is_declined
+    replies = race(lateness, i => if i == 0 {
+      forum.mo.post_call(approving)
+    } else {
+      admin.post_call(declining)
     })
+
+    (is_approved, is_declined) = (replies[0].status() == 200, replies[1].status() == 200)
+    expect is_approved != is_declined and (forum.anns_words() is none) == is_declined
   })
 }
 

@@ -1,6 +1,7 @@
 // The forum that most scenes start from.
 import calls { Seen }
-import server/scenarios { TestClient }
+import tasks
+import server/scenarios { Reply, TestClient, wait }
 import ../share/content { Content }
 import ../share/marks { Mark, marks_of }
 import ./account { joined }
@@ -65,4 +66,16 @@ pub fn Forum.repair(self, case_id: Str, body: Str) -> Bool {
 
 pub fn Forum.seen_case(self, id: Str) -> Seen<Standing> {
   Seen.of(@mo.send(Server.cases.file(id)).standing)
+}
+
+// How late a caller joins a race, in milliseconds. A change takes about 8, so the calls overlap.
+// Drawing these also has a test run in a new order of tasks for each input.
+pub type Lateness = Int where 0 <= it <= 5
+
+// Makes the calls at about the same time, and returns their replies.
+pub fn race(lateness: [Lateness], call: concurrent fn(Int) -> Reply) -> List<Reply> {
+  simulate(only: [], () => tasks.map_index(lateness.size, i => {
+    wait(1ms * lateness[i])
+    call(i)
+  }))
 }
