@@ -1,6 +1,7 @@
 // The phrases that a moderator has marked, and where they are in a text.
 part proofs/marks
 
+import unicode
 import ./content { is_filled }
 import ./words { Token }
 
@@ -103,7 +104,8 @@ type Gap = nothing | punctuation | space
 data Term { search_key: Text, is_mask: Bool, gap: Gap, follows_mask: Bool, span: Span }
 
 // A phrase that has no words, such as "(((", is matched sign by sign, so that any post can be
-// marked. It has no word to mask, so all its signs count alike.
+// marked. It has no word to mask, so all its signs count alike, apart from a space that doesn't
+// show.
 fn compared(tokens: [Token], phrase: [Token]) -> List<Term> {
   spec by_words = any token in phrase { token.kind == :word }
   spec counted = range_list(0, tokens.size).filter(at => counts(tokens, at, by_words))
@@ -122,7 +124,7 @@ fn compared(tokens: [Token], phrase: [Token]) -> List<Term> {
     }
 
     if at > 0 and tokens[at - 1].end < token.start { gap = :space }
-    if has_words and token.kind is :pause | :sign {
+    if token.kind is :pause | :sign and (has_words or unicode.trim(token.text).is_empty()) {
       if gap == :nothing { gap = :punctuation }
       continue
     }
@@ -142,7 +144,8 @@ fn compared(tokens: [Token], phrase: [Token]) -> List<Term> {
 }
 
 spec fn counts(tokens: [Token], at: Int, by_words: Bool) -> Bool {
-  tokens.get(at) is some(token) and (not by_words or token.kind is :word | :mask)
+  tokens.get(at) is some(token)
+    and (token.kind is :word | :mask or (not by_words and unicode.trim(token.text).size > 0))
 }
 
 spec fn Term.stands_for(self, tokens: [Token], at: Int, by_words: Bool) -> Bool {

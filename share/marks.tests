@@ -35,6 +35,7 @@ test "more signs around a phrase's words don't hide it" {
 
 test "a phrase that has no words is found sign by sign" {
   expect found("(((", "the (((bankers))) (and (their (friends") == ["((("]
+  expect found("(((", "the (\u{feff}((bankers") == ["(\u{feff}(("]
   expect found("#$!%", "oh #$!% and #$% and #$*!%") == ["#$!%"]
 }
 
