@@ -41,6 +41,12 @@ test "a phrase that has no words is found sign by sign" {
 
 test "any post can be marked" (text: Phrase) { expect found(text, text).size == 1 }
 
+test "a post has up to 20 marks, whose phrases and reasons have up to 300 characters" {
+  mark = Mark { phrase: "é".repeat(300), reason: "é".repeat(300) }
+  expect Marks.of(List.filled(20, mark)) is not none and Marks.of(List.filled(21, mark)) is none
+  expect Phrase.of("é".repeat(301)) is none and Reason.of("é".repeat(301)) is none
+}
+
 // ## A slow model
 
 table Glyph | text: Str | is_word: Bool | is_mask: Bool {

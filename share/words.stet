@@ -61,7 +61,7 @@ pub fn split(text: Str) -> List<Token> {
   tokens
 }
 
-pub spec fn Token.is_cut_from(self, text: [u8]) -> Bool {
+spec fn Token.is_cut_from(self, text: [u8]) -> Bool {
   @start < @end <= text.size and @text.bytes == text[@start..@end]
 }
 

@@ -51,6 +51,14 @@ test "a topic's title is hidden with its first post" with test_tabs {
   })
 }
 
+test "a topic can still be replied to while its first post is hidden" {
+  play(() => {
+    forum = Forum()
+    _ = forum.mo.send(Server.hiding.hide(forum.seen_post(1), marks_of(["bike"])))
+    expect forum.ann.send(Server.posts.reply(forum.topic_id, "Still here.")) == 4
+  })
+}
+
 test "a member can't hide a post, and a moderator can't hide their own" {
   play(() => {
     forum = Forum()

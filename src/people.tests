@@ -38,6 +38,17 @@ test "an admin invites a moderator, demotes them, and disables them" with scenar
   })
 }
 
+test "a moderator invites a member, and disables them" with scenarios {
+  play(() => {
+    ((mo, _), since) = (invited("mo", :moderator), checkpoint())
+    mo.send(Server.people.invite("cy", "cy@example.com", :member))
+    anonymous().send(Server.reset.set_password(mailed_code("cy", since), "a-password"))
+    cy = signed_in("cy")
+    mo.send(Server.people.set_disabled(id_of(mo, "cy"), true))
+    expect cy.send(Server.account.my_name()) fails e and e.kind is :signed_out
+  })
+}
+
 test "staff can't give a role, or change their equals or an admin" with scenarios {
   play(() => {
     ((ann, _), _) = (invited("ann", :moderator), invited("bo", :moderator))

@@ -6,6 +6,7 @@ import ./hiding
 import ./main { play }
 import ./posts
 import ./repairs
+import ./reviews
 import ./scene { Forum, clean_repair, reworded_repair, rude_marks }
 
 with scenarios, test_tabs
@@ -87,5 +88,20 @@ test "the case that was settled last comes first" {
 
     tab = forum.mo.open_tab("/moderation?tab=settled")
     expect tab.texts(css(".excerpt")).map(text => Text(text[..1])) == ["B", "A", "C"]
+  })
+}
+
+test "the list of settled cases has the latest 500" {
+  set_time_limit(2m)
+  play(() => {
+    forum = Forum()
+    ids = List.filled_by(501, _ => {
+      id = forum.hide_reply()
+      forum.mo.send(Server.reviews.lift(forum.seen_case(id)))
+      wait(1s)
+      id
+    })
+
+    expect forum.mo.send(Server.queues.list(:settled)).map(it => it.id) == ids[1..].reversed()
   })
 }

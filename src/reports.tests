@@ -67,3 +67,14 @@ test "a member can't read reports, and a moderator can't read or dismiss those a
     expect forum.mo.send(Server.reports.dismiss(seen)) fails e and e.kind is :forbidden
   })
 }
+
+test "a member's second report of a post replaces their first" {
+  play(() => {
+    forum = Forum()
+    for complaint in ["Rude", "Very rude"] {
+      forum.bo.send(Server.reports.add(forum.post(2).id, complaint))
+    }
+
+    expect forum.mo.send(Server.reports.list())[0].reports.map(it => it.complaint) == ["Very rude"]
+  })
+}
