@@ -7,6 +7,10 @@
 2. **What about a saved mark whose signs aren't in its post,** such as "a$$" on a post that says
    "a**"? Only a case from before the signs counted can have one. It highlights nothing and holds
    nothing back, so a moderator should change that case's marks.
+3. **Should a repair go to review if what's left only looks like a marked word?** We say no. With
+   "asshole" marked, a post that also has "ass" and "hole" can return as "ass hole" or "ass.hole".
+   It can even keep an invisible character between them, if the original already had one there. A
+   moderator can hide it again.
 
 ## Rules that must always hold
 

@@ -23,24 +23,46 @@ For every change that the server can make:
 - Only its author writes, repairs, edits or deletes a post. One that has been repaired can't be edited.
 - A post keeps its topic, number, date and author.
 
+About words and phrases:
+
+- Splitting a text leaves out nothing but spaces, keeps the rest in order, and never cuts between two letters or digits of a script that's written with spaces.
+- A marked phrase is found at every place where it is, and nowhere else. Each place begins with the phrase's first word or sign, and ends as soon as it has them all.
+- The pieces that the page cuts a post into spell out the whole post, and just those places are highlighted.
+
 About repairs:
 
-- A repair is clean exactly when its words are what's left by deleting some of the original's, every highlighted word and sign is among those deleted, and no marked phrase is in it. A period or a comma may follow any word. Splitting a text into words, deciding which spellings and punctuation count as the same, deciding which signs belong to a phrase, and finding what's highlighted are only tested.
+- A repair is clean exactly when its words and signs are what's left by deleting some of the original's, every highlighted one is among those deleted, and no marked phrase is in it. All that it can add is spaces, and one period or comma straight after a word. A word may differ only in its first letter's case, the style of its apostrophes and how its accents are encoded.
 - The server never refuses an author's clean repair, if it's within the limits on length and keeps any title. It shows the post in the same change.
+
+About moderators:
+
+- A request to hide a post succeeds exactly when it's from a moderator who isn't the author, the post still says just what their page says it showed, and each phrase is in it. It hides no other post.
 - An approval publishes the very repair that the moderator's page says it showed.
+- Approving, declining, unhiding and changing the marks are refused unless the marks and any waiting repair are still as the page showed them. A fair request for one of the first three is never refused.
 
 About privacy:
 
-- Only a post's author and the moderators can look inside its *case*, which holds the hidden words, the marks and the repairs. What anyone else is sent for a topic or a case doesn't depend on what's in it.
+- Only a post's author and the moderators can look inside its *case*, which holds the hidden words, the marks and the repairs.
+- What a member who isn't a moderator is sent doesn't depend on what's in someone else's case, or on any report. That covers each of the forum's queries, refusals included: the topic list, a topic, a search, a case, the counts, their own repairs, the queues, the reports, both marking screens and their name.
+- Hiding a post copies its words only to its case. A repair that goes to review, a decline and a change of marks alter nothing but the case.
+- A moderator's list of reports has none about their own posts.
 
-The proofs take Stet's store and sign-in on trust.
+## Where the proofs stop
+
+- They take Stet's store, sign-in and Unicode tables on trust, and say nothing of timing or of a call that panics. The rules about changes don't cover rows that an earlier release saved.
+- The claims share a few definitions with the code, so those are only tested: which characters are spaces and letters, which words count as the same in a search for a phrase, and where a phrase may have a space or a further `* $ @ # % &` in it.
+- Where a word ends, as in "can't", "1.5" or a row of emoji, is only tested.
+- The claims about moderators and privacy are on today's routes. A new query needs its own function in src/secrecy.stet, and a new way to hide a post needs its own claim.
+- The server can't know what a moderator's screen showed. That the page sends what it showed, and draws the highlights that it worked out, is only tested.
 
 ## What's only tested
 
-- That no other reply, such as a search or a list, gives away a hidden word, and that only moderators read reports.
-- That a hiding, a decline or an edit from an out-of-date screen is refused.
-- Races, lost replies, crashes and restarts.
-- Accounts and roles, and everything on the page.
+- That no reply to a write gives away a hidden word, a report or an email address, and that a moderator can't tell from a count or a refusal that their own post was reported. src/access.tests plays scenes with and without each secret, and compares the replies.
+- That the lists, counts and searches show all that they should, and that editing a post or deleting a hidden one from an out-of-date screen is refused. src/model.tests compares the server with a plain model.
+- Races, in which every two requests on a post, and drawn sets of four, have to get what some order of them would. Also lost replies, crashes and restarts.
+- Accounts and roles, "Delete them for me", and the rest of the page.
+
+One rule is checked at run time, on every change, and isn't proved: only a moderator or an admin sets someone else's name.
 
 ## Reading the code
 
