@@ -125,6 +125,7 @@ fn compared(tokens: [Token], phrase: [Token]) -> List<Term> {
 
     if at > 0 and tokens[at - 1].end < token.start { gap = :space }
     if token.kind is :pause | :sign and (has_words or unicode.trim(token.text).is_empty()) {
+      prove not counts(tokens, at, by_words)
       if gap == :nothing { gap = :punctuation }
       continue
     }
@@ -137,6 +138,7 @@ fn compared(tokens: [Token], phrase: [Token]) -> List<Term> {
       span: Span { start: token.start, end: token.end },
     })
 
+    prove counts(tokens, at, by_words) and terms[terms.size - 1].stands_for(tokens, at, by_words)
     gap = :nothing
   }
 
@@ -149,6 +151,8 @@ spec fn counts(tokens: [Token], at: Int, by_words: Bool) -> Bool {
 }
 
 spec fn Term.stands_for(self, tokens: [Token], at: Int, by_words: Bool) -> Bool {
+  opaque
+
   token = tokens.get(at) else return false
   @search_key == token.search_key()
     and (@span.start, @span.end) == (token.start, token.end)
