@@ -42,7 +42,7 @@ export mutation hide(
       and user.id != post.author_id
       and first_missing(marks, seen.value.content.text()) is none)
 
-  // Those words go into the case and nowhere else, and no other post is hidden with them.
+  // Those words go into the case, and no other post is hidden with them.
   claim if succeeds and was is some(post) {
     db.cases.row(result) is some(stored)
       and access.read_case(user, stored) is some(opened)
@@ -51,7 +51,15 @@ export mutation hide(
       and opened.marks == marks
       and db.posts.row(seen.value.id) == Post { ..post, status: :hidden(result) }
       and db.posts.differs_only_at(old db.posts, seen.value.id)
-      and identical(db, State { ..old db, posts: db.posts, cases: db.cases, reports: db.reports })
+  }
+
+  // They're copied nowhere else.
+  claim if succeeds {
+    identical(db, State { ..old db, posts: db.posts, cases: db.cases, reports: db.reports })
+      and db.cases.differs_only_at(old db.cases, result)
+      and every key: (Text, Text) {
+        db.reports.row(key) is none or db.reports.row(key) == (old db).reports.row(key)
+      }
   }
 
   post_id = seen.value.id
