@@ -1,6 +1,7 @@
 import test_tabs { css }
 import server/scenarios { becomes_true }
 import ../share/content { Content }
+import ../share/marks { marks_of }
 import ./account { signed_in }
 import ./hiding
 import ./main { play }
@@ -36,6 +37,17 @@ test "a moderator is told what a repair keeps of the marked phrases" with test_t
     id = forum.hide_reply()
     _ = forum.repair(id, repair)
     expect forum.mo.open_tab("/cases/{id}").texts(css(".findings")) == [finding]
+  })
+}
+
+test "a waiting repair that new marks have made clean isn't said to add anything" with test_tabs {
+  play(() => {
+    forum = Forum()
+    id = forum.hide_reply()
+    expect not forum.repair(id, "You, the lanes are empty.")
+    forum.mo.send(Server.reviews.change_marks(forum.seen_case(id), marks_of(["utter fool"])))
+    expect forum.mo.open_tab("/cases/{id}").texts(css(".findings"))
+      == ["The repair only deletes, and keeps nothing that's marked now."]
   })
 }
 
