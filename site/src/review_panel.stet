@@ -62,13 +62,14 @@ view Findings(original: Content, marked: [Mark], repair: Content) {
 
   if not @left.is_empty() {
     <p class="findings alert danger">"The repair still says {marks.quoted(@left)}."</p>
-  } else if judge(original.text(), marked, repair.text()) == :trimmed {
-    <p class="findings alert warning">
-      "The repair only deletes, but it keeps part of a marked phrase."
-    </p>
   } else {
-    <p class="findings alert">
-      "No marked phrase is left whole, but something was added or rearranged."
-    </p>
+    match judge(original.text(), marked, repair.text()) {
+      :rewritten => <p class="findings alert">
+        "No marked phrase is left whole, but something was added or rearranged."
+      </p>
+      :trimmed | :unrepaired => <p class="findings alert warning">
+        "The repair only deletes, but it keeps part of a marked phrase."
+      </p>
+    }
   }
 }
