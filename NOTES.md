@@ -74,6 +74,7 @@ Repairing:
 - Everyone sees that a post was repaired. Its return doesn't move its topic up the list.
 - Declining a repair takes a note to the author, who can then try again, any number of times.
 - A moderator can change a hidden post's marks, or unhide the original, which counts as a review.
+  A repair that's waiting still waits after a change of marks, even if it would now be clean.
 - The moderators' list of settled cases has the latest 500.
 - A deleted post leaves a gap. If it was ever hidden, its author and the moderators can still read
   that record. A deleted topic stays in the list only if it has replies.

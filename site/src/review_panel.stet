@@ -70,6 +70,10 @@ view Findings(original: Content, marked: [Mark], repair: Content) {
       :trimmed | :unrepaired => <p class="findings alert warning">
         "The repair only deletes, but it keeps part of a marked phrase."
       </p>
+      // The marks were changed after the repair was sent.
+      :clean => <p class="findings alert success">
+        "The repair only deletes, and keeps nothing that's marked now."
+      </p>
     }
   }
 }
