@@ -63,6 +63,11 @@ test "a phrase survives if it's there twice, or if a deletion brings it together
   expect judge("Shut the gate up there, and shut up.", marks, "Shut up there.") == :unrepaired
 }
 
+// An earlier release could save such a mark, since it found phrases by other rules.
+test "a mark that isn't found in the original doesn't let the post straight back" {
+  expect judge("You are an a**.", marks_of(["a$$"]), "You are an a**.") != :clean
+}
+
 // An index into `masks`.
 type Mask = Int where 0 <= it < 6
 
