@@ -29,6 +29,9 @@ pub fn judge(original: Str, marks: [Mark], repair: Str) -> Verdict {
     every word: Text { times(word, says) <= times(word, said) }
   }
 
+  // Whatever a moderator has marked, the author can't just send the same post back.
+  claim if result == :clean and not marks.is_empty() { after != before }
+
   (old_tokens, new_tokens) = (words.split(original), words.split(repair))
   kept = used(new_tokens)
   if not is_subsequence(kept, spellings(old_tokens)) { return :rewritten }
