@@ -4,10 +4,7 @@
 
 1. **Is "a$$" in "a $$ menu"?** We say no, since the signs aren't where the phrase has them. So a
    repair that only puts a space into a masked word goes to review, and isn't refused.
-2. **What about a saved mark whose signs aren't in its post,** such as "a$$" on a post that says
-   "a**"? Only a case from before the signs counted can have one. It highlights nothing and holds
-   nothing back, so a moderator should change that case's marks.
-3. **Should a repair go to review if what's left only looks like a marked word?** We say no. With
+2. **Should a repair go to review if what's left only looks like a marked word?** We say no. With
    "asshole" marked, a post that also has "ass" and "hole" can return as "ass hole" or "ass.hole".
    It can even keep an invisible character between them, if the original already had one there. A
    moderator can hide it again.
@@ -64,6 +61,8 @@ Repairing:
   or puts one period or comma after a word. Any other new sign or capital needs a review.
 - Spacing is only what shows as a gap: a space, a tab or a new line. A character that doesn't, such
   as a byte order mark, a hair space or a carriage return by itself, is a sign.
+- If a mark from an earlier release is no longer found in its post, every repair goes to review
+  until a moderator changes the marks.
 - A repair that adds words goes to review even if it keeps a marked phrase.
 - "Delete them for me" takes out each phrase with its masks, and any pair of brackets or quotation
   marks that this leaves with nothing but spaces and `. , ; : ! ?`. A sentence that ended inside the

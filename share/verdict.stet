@@ -8,6 +8,7 @@ pub type Verdict =
   | rewritten   // It adds or rearranges words, so it needs a review.
   | trimmed     // It only deletes, but keeps part of a marked phrase, so it needs a review.
   | unrepaired  // It only deletes, and a whole marked phrase survives, so it's refused.
+  | doubtful    // It seems clean, but that can't be checked, so it needs a review.
 
 pub fn judge(original: Str, marks: [Mark], repair: Str) -> Verdict {
   spec before = words.split(original)
@@ -20,7 +21,10 @@ pub fn judge(original: Str, marks: [Mark], repair: Str) -> Verdict {
   spec only_deletes = is_left_by_deleting(says, said)
   spec is_rid_of_phrases = every mark in marks { not mark.appears_in(after) }
   spec keeps_no_part = is_left_by_deleting(says, unhighlighted)
-  claim (result == :clean) == (only_deletes and is_rid_of_phrases and keeps_no_part)
+  spec seems_clean = only_deletes and is_rid_of_phrases and keeps_no_part
+  spec can_be_checked = every mark in marks { mark.appears_in(before) }
+  claim (result == :clean) == (seems_clean and can_be_checked)
+  claim (result == :doubtful) == (seems_clean and not can_be_checked)
   claim (result == :rewritten) == not only_deletes
   claim (result == :unrepaired) == (only_deletes and not is_rid_of_phrases)
 
@@ -38,6 +42,9 @@ pub fn judge(original: Str, marks: [Mark], repair: Str) -> Verdict {
   proof deleting_adds_nothing(kept, spellings(old_tokens))
   if marks.any(mark => mark.is_in(new_tokens)) { return :unrepaired }
   if not is_subsequence(kept, spellings(unmarked(old_tokens, marks))) { return :trimmed }
+
+  // An earlier release may have saved a mark that isn't found now, so nothing shows that it's gone.
+  if not marks.all(mark => mark.is_in(old_tokens)) { return :doubtful }
   :clean
 }
 

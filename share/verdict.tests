@@ -65,7 +65,7 @@ test "a phrase survives if it's there twice, or if a deletion brings it together
 
 // An earlier release could save such a mark, since it found phrases by other rules.
 test "a mark that isn't found in the original doesn't let the post straight back" {
-  expect judge("You are an a**.", marks_of(["a$$"]), "You are an a**.") != :clean
+  expect judge("You are an a**.", marks_of(["a$$"]), "You are an a**.") == :doubtful
 }
 
 // An index into `masks`.

@@ -77,12 +77,13 @@ table explain(forecast: Verdict) -> Str {
   :clean      => "You've only deleted words, so your post will be back at once."
   :rewritten  => "You've added or rearranged something, so a moderator will read it first."
   :trimmed    => "Some highlighted words are left. Delete them too, or a moderator will read it first."
+  :doubtful => "This repair can't be checked automatically, so a moderator will read it first."
   :unrepaired => "Delete the highlighted phrases, and your post will be back at once."
 }
 
 table tone(forecast: Verdict) -> Literal {
   :clean                 => "success"
-  :rewritten or :trimmed => "warning"
+  :rewritten or :trimmed or :doubtful => "warning"
   :unrepaired            => ""
 }
 

@@ -70,6 +70,9 @@ view Findings(original: Content, marked: [Mark], repair: Content) {
       :trimmed | :unrepaired => <p class="findings alert warning">
         "The repair only deletes, but it keeps part of a marked phrase."
       </p>
+      :doubtful => <p class="findings alert warning">
+        "The repair seems only to delete, but it couldn't be checked, so read all of it."
+      </p>
       // The marks were changed after the repair was sent.
       :clean => <p class="findings alert success">
         "The repair only deletes, and keeps nothing that's marked now."

@@ -1,5 +1,5 @@
-import ../../share/marks { marks_of }
-import ../../share/verdict { judge }
+import ../../share/marks { first_missing, marks_of }
+import ../../share/verdict { Verdict, judge }
 
 fn without_phrases(reply: Str, marks: [Mark]) -> Text { suggest_repair("", reply, marks).1 }
 
@@ -73,8 +73,13 @@ test "the suggestion is always a clean repair" (
   marks = marks_of([one, other])
   for title_size in 0..=4 {
     (title, body) = suggest_repair(spell(said[..title_size]), spell(said[title_size..]), marks)
-    expect judge(text, marks, "{title}\n{body}") == :clean
+    expect judge(text, marks, "{title}\n{body}") == best_verdict(text, marks)
   }
+}
+
+// A drawn post may not have every phrase.
+fn best_verdict(original: Str, marks: [Mark]) -> Verdict {
+  if first_missing(marks, original) is none { :clean } else { :doubtful }
 }
 
 fn spell(parts: [Part]) -> Text { parts.map(part => part.text).join("") }
@@ -127,6 +132,6 @@ test "the suggestion is clean however words, masks and brackets are jammed toget
   text = drawn.map(scrap => scraps[scrap]).join("")
   for phrases in [["a$", "*1"], ["a$", "!!"], ["$", "é a"]] {
     marks = marks_of(phrases)
-    expect judge(text, marks, without_phrases(text, marks)) == :clean
+    expect judge(text, marks, without_phrases(text, marks)) == best_verdict(text, marks)
   }
 }
