@@ -44,6 +44,25 @@ test "a repair can't bring a marked word back by joining two others with a space
   }
 }
 
+test "a repair can't make a new word with an invisible character that the original had" {
+  marks = marks_of(["asshole"])
+  expect judge("You asshole, my ass\u{200b} is in a hole.", marks, "You ass\u{200b}hole")
+    == :rewritten
+  expect judge("That asshole is a the\u{ad}rapist.", marks, "That is a rapist.") == :rewritten
+  expect judge("That asshole is a the\u{ad}rapist.", marks, "That is a the\u{ad}rapist.") == :clean
+}
+
+test "a phrase survives even if it has an invisible character in it" {
+  (phrase, disguised) = each(
+    ("fool", "fo\u{ad}ol"),
+    ("fool", "fool\u{200c}"),
+    ("you fool", "you \u{200b}\u{34f} fool"),
+    ("☠", "☠\u{fe0f}"),
+    ("(((", "(\u{200b}(("),
+  )
+  expect judge("{phrase} and {disguised}", marks_of([phrase]), "And {disguised}") == :unrepaired
+}
+
 test "a repair that keeps a whole phrase is unrepaired, however it's punctuated" {
   expect verdict_on(each(post, "The bus can't stop. Get lost", "You utter. Fool.")) == :unrepaired
 }
