@@ -153,3 +153,76 @@ test "the verdict agrees with trying every deletion" (
       == slow_verdict(original, phrase, repair)
   }
 }
+
+// ## What a reader sees
+
+table Seen   | text: Str {
+  letter     | "a"
+  accented   | "é"
+  digit      | "7"
+  chinese    | "笨"
+  apostrophe | "'"
+  period     | "."
+  mask       | "$"
+  bracket    | "("
+  space      | " "
+}
+
+table Unseen       | text: Str {
+  nothing          | ""
+  soft_hyphen      | "\u{ad}"
+  zero_width_space | "\u{200b}"
+  joiner           | "\u{200d}"
+  grapheme_joiner  | "\u{34f}"
+  variation        | "\u{fe0f}"
+  filler           | "\u{1160}"
+  byte_order_mark  | "\u{feff}"
+  hair_space       | "\u{200a}"
+  carriage_return  | "\r"
+  null             | "\u{0}"
+}
+
+data Glyph { seen: Seen, unseen: [Unseen; 2] }
+
+fn as_typed(glyphs: [Glyph]) -> Text {
+  glyphs.map(it => "{it.seen.text}{it.unseen[0].text}{it.unseen[1].text}").join("")
+}
+
+fn as_read(text: Str) -> Text {
+  var left = Text(text)
+  for unseen in Unseen.all[1..] { left = left.replace(unseen.text, "") }
+  left
+}
+
+fn words_of(text: Str) -> List<Text> {
+  words.split(text).filter(token => token.kind == :word).map(token => token.text)
+}
+
+test "a text has just the words that a reader sees" (glyphs: [Glyph; 12]) {
+  text = as_typed(glyphs)
+  expect words_of(text).map(word => as_read(word)) == words_of(as_read(text))
+}
+
+test "a phrase is found if a reader sees it" (glyphs: [Glyph; 6]) {
+  text = as_typed(glyphs)
+  for start in 0..glyphs.size {
+    for end in start + 1..=glyphs.size {
+      typed = as_typed(glyphs[start..end])
+      if as_read(typed).is_blank() { continue }
+      mark = marks_of([as_read(typed)])[0]
+      if mark.is_in(words.split(as_read(text))) { expect mark.is_in(words.split(text)) }
+    }
+  }
+}
+
+test "a repair is clean only if it's clean as a reader sees it" (glyphs: [Glyph; 6]) {
+  (original, marks) = ("aé {as_typed(glyphs)}", marks_of(["aé"]))
+  for start in 0..glyphs.size {
+    for end in start..=glyphs.size {
+      repair = as_typed(glyphs[..start] + glyphs[end..])
+      if judge(original, marks, repair) == :clean {
+        expect judge(as_read(original), marks, as_read(repair)) == :clean
+      }
+    }
+  }
+}
