@@ -6,8 +6,7 @@
    repair that only puts a space into a masked word goes to review, and isn't refused.
 2. **Should a repair go to review if what's left only looks like a marked word?** We say no. With
    "asshole" marked, a post that also has "ass" and "hole" can return as "ass hole" or "ass.hole".
-   It can even keep an invisible character between them, if the original already had one there. A
-   moderator can hide it again.
+   A moderator can hide it again.
 
 ## Rules that must always hold
 
@@ -60,7 +59,8 @@ Repairing:
 - A repair still counts as only deleting if it changes spacing or the case of a word's first letter,
   or puts one period or comma after a word. Any other new sign or capital needs a review.
 - Spacing is only what shows as a gap: a space, a tab or a new line. A character that doesn't, such
-  as a byte order mark, a hair space or a carriage return by itself, is a sign.
+  as a soft hyphen, a hair space or a carriage return by itself, is *invisible*. It never splits a
+  word or keeps a phrase from being found. Adding one, or taking one out of a word, needs a review.
 - If a mark from an earlier release is no longer found in its post, every repair goes to review
   until a moderator changes the marks.
 - A repair that adds words goes to review even if it keeps a marked phrase.

@@ -51,8 +51,8 @@ About privacy:
 ## Where the proofs stop
 
 - They take Stet's store, sign-in and Unicode tables on trust, and say nothing of timing or of a call that panics. The rules about changes don't cover rows that an earlier release saved.
-- The claims share a few definitions with the code, so those are only tested: which characters are spaces and letters, which words count as the same in a search for a phrase, and where a phrase may have a space or a further `* $ @ # % &` in it.
-- Where a word ends, as in "can't", "1.5" or a row of emoji, is only tested.
+- The claims share a few definitions with the code, so those are only tested: which characters are spaces, letters or invisible, which words count as the same in a search for a phrase, and where a phrase may have a space or a further `* $ @ # % &` in it.
+- Where a word ends, as in "can't", "1.5" or a row of emoji, is only tested. So is that an invisible character never splits a word or hides a phrase.
 - The claims about moderators and privacy are on today's routes. A new query needs its own function in src/secrecy.stet, and a new way to hide a post needs its own claim.
 - The server can't know what a moderator's screen showed. That the page sends what it showed, and draws the highlights that it worked out, is only tested.
 

@@ -1,7 +1,6 @@
 // The phrases that a moderator has marked, and where they are in a text.
 part proofs/marks
 
-import unicode
 import ./content { is_filled }
 import ./words { Token }
 
@@ -103,67 +102,86 @@ type Gap = nothing | punctuation | space
 // A token that counts in a search for a phrase.
 data Term { search_key: Text, is_mask: Bool, gap: Gap, follows_mask: Bool, span: Span }
 
-// A phrase that has no words, such as "(((", is matched sign by sign, so that any post can be
-// marked. It has no word to mask, so all its signs count alike, apart from a space that doesn't
-// show.
+// What a phrase is matched by. One that has no words, such as "(((", has no word to mask, so all
+// its signs count alike. Invisible ones count only if it has no others, so that any post can be
+// marked.
+type Basis = words | signs | anything
+
+fn basis_of(phrase: [Token]) -> Basis {
+  claim (result == :words) == any token in phrase { token.kind == :word }
+
+  if phrase.any(token => token.kind == :word) { return :words }
+  if phrase.any(token => token.shows()) { :signs } else { :anything }
+}
+
 fn compared(tokens: [Token], phrase: [Token]) -> List<Term> {
-  spec by_words = any token in phrase { token.kind == :word }
-  spec counted = range_list(0, tokens.size).filter(at => counts(tokens, at, by_words))
+  spec basis = basis_of(phrase)
+  spec counted = counted_before(tokens, tokens.size, basis)
   claim result.size == counted.size
-  claim every index, term in result { term.stands_for(tokens, counted[index], by_words) }
+  claim every index, term in result { term.stands_for(tokens, counted[index], basis) }
   claim every index, term in result {
     term.follows_mask == (index > 0 and result[index - 1].is_mask)
   }
 
-  has_words = phrase.any(token => token.kind == :word)
+  matched_by = basis_of(phrase)
   var terms = List<Term>(), gap = Gap.space
   for at, token in tokens {
-    invariant (gap == :nothing) == counts(tokens, at - 1, by_words)
+    invariant terms.size == counted_before(tokens, at, basis).size
+    invariant every index, term in terms {
+      term.stands_for(tokens, counted_before(tokens, at, basis)[index], basis)
+    }
+
+    invariant (gap == :nothing) == counts(tokens, at - 1, basis)
     invariant if gap != :nothing {
-      (gap == :space) == (gap_before(tokens, at - 1, by_words) == :space)
+      (gap == :space) == (gap_before(tokens, at - 1, basis) == :space)
     }
 
     if at > 0 and tokens[at - 1].end < token.start { gap = :space }
-    if token.kind is :pause | :sign and (has_words or unicode.trim(token.text).is_empty()) {
-      prove not counts(tokens, at, by_words)
+    if token.kind is :pause | :sign
+        and (matched_by == :words or (matched_by == :signs and not token.shows())) {
+      prove not counts(tokens, at, basis)
       if gap == :nothing { gap = :punctuation }
       continue
     }
 
     terms.push(Term {
       search_key: token.search_key(),
-      is_mask: has_words and token.kind == :mask,
+      is_mask: matched_by == :words and token.kind == :mask,
       gap,
       follows_mask: terms.last()?.is_mask == true,
       span: Span { start: token.start, end: token.end },
     })
 
-    prove counts(tokens, at, by_words) and terms[terms.size - 1].stands_for(tokens, at, by_words)
+    prove counts(tokens, at, basis) and terms[terms.size - 1].stands_for(tokens, at, basis)
     gap = :nothing
   }
 
   terms
 }
 
-spec fn counts(tokens: [Token], at: Int, by_words: Bool) -> Bool {
-  tokens.get(at) is some(token)
-    and (token.kind is :word | :mask or (not by_words and unicode.trim(token.text).size > 0))
+spec fn counted_before(tokens: [Token], end: Int, basis: Basis) -> [Int] {
+  range_list(0, end).filter(at => counts(tokens, at, basis))
 }
 
-spec fn Term.stands_for(self, tokens: [Token], at: Int, by_words: Bool) -> Bool {
+spec fn counts(tokens: [Token], at: Int, basis: Basis) -> Bool {
+  tokens.get(at) is some(token)
+    and (token.kind is :word | :mask or (basis == :signs and token.shows()) or basis == :anything)
+}
+
+spec fn Term.stands_for(self, tokens: [Token], at: Int, basis: Basis) -> Bool {
   opaque
 
   token = tokens.get(at) else return false
   @search_key == token.search_key()
     and (@span.start, @span.end) == (token.start, token.end)
-    and @is_mask == (by_words and token.kind == :mask)
-    and @gap == gap_before(tokens, at, by_words)
+    and @is_mask == (basis == :words and token.kind == :mask)
+    and @gap == gap_before(tokens, at, basis)
 }
 
-spec fn gap_before(tokens: [Token], at: Int, by_words: Bool) -> Gap {
+spec fn gap_before(tokens: [Token], at: Int, basis: Basis) -> Gap {
   if not (0 < at < tokens.size) or tokens[at - 1].end < tokens[at].start { return :space }
-  if counts(tokens, at - 1, by_words) { return :nothing }
-  if gap_before(tokens, at - 1, by_words) == :space { :space } else { :punctuation }
+  if counts(tokens, at - 1, basis) { return :nothing }
+  if gap_before(tokens, at - 1, basis) == :space { :space } else { :punctuation }
 }
 
 // Whether this term of a phrase continues a masked word. A space or another mask before it would

@@ -41,7 +41,9 @@ pub fn judge(original: Str, marks: [Mark], repair: Str) -> Verdict {
   if not is_subsequence(kept, spellings(old_tokens)) { return :rewritten }
   proof deleting_adds_nothing(kept, spellings(old_tokens))
   if marks.any(mark => mark.is_in(new_tokens)) { return :unrepaired }
-  if not is_subsequence(kept, spellings(unmarked(old_tokens, marks))) { return :trimmed }
+  allowed = spellings(unmarked(old_tokens, marks))
+  prove allowed == unhighlighted and kept == says
+  if not is_subsequence(kept, allowed) { return :trimmed }
 
   // An earlier release may have saved a mark that isn't found now, so nothing shows that it's gone.
   if not marks.all(mark => mark.is_in(old_tokens)) { return :doubtful }

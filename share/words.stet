@@ -5,7 +5,7 @@ pub type Kind =
   | word   // An emoji counts as one too.
   | pause  // A period or a comma that directly follows a word.
   | mask   // One of the signs that people mask a word with, as in "a$$" and "f***".
-  | sign   // Any other punctuation, or an invisible character.
+  | sign   // Any other punctuation, or an invisible character that isn't inside a word.
 
 // `start` and `end` are byte offsets into the text.
 pub data Token { kind: Kind, text: Text, start: Size, end: Size }
@@ -38,24 +38,30 @@ pub fn split(text: Str) -> List<Token> {
     invariant keeps_words_whole(tokens)
 
     start = end
-    grapheme = unicode.first_graphemes(text[start..], 1)
-    end += grapheme.size
-    prove start < end <= text.size and grapheme.bytes == text.bytes[start..end]
-    is_letter = is_spaced_letter(first_char(grapheme))
-    if is_in_word and (is_letter or is_joiner(text, start, end)) {
+    joiner = if is_in_word { joiner_size(text, start) } else { 0 }
+    piece = if joiner > 0 {
+      text[start..start + joiner]
+    } else {
+      unicode.first_graphemes(text[start..], 1)
+    }
+
+    end += piece.size
+    prove start < end <= text.size and piece.bytes == text.bytes[start..end]
+    is_letter = is_spaced_letter(first_char(piece))
+    if is_in_word and (is_letter or joiner > 0) {
       edit word = tokens[tokens.size - 1]
-      proof utf8_chars_join(word.text, grapheme)
+      proof utf8_chars_join(word.text, piece)
       spec begun = word.text
-      word.text.add(grapheme)
+      word.text.add(piece)
       prove first_char(word.text) == first_char(begun)
       word.end = end
       continue
     }
 
     is_in_word = is_letter
-    if not is_letter and spaces.has(grapheme) { continue }
+    if not is_letter and spaces.has(piece) { continue }
     follows_word = tokens.last() is some(last) and last.kind == :word and last.end == start
-    tokens.push(Token { kind: kind_of(grapheme, follows_word), text: grapheme, start, end })
+    tokens.push(Token { kind: kind_of(piece, follows_word), text: piece, start, end })
   }
 
   tokens
@@ -102,7 +108,7 @@ spec fn keeps_words_whole(tokens: [Token]) -> Bool {
 // A search for a phrase passes over punctuation, so neither of these may be taken for that.
 spec fn Token.has_right_kind(self) -> Bool {
   first = first_char(@text)
-  (if unicode.is_word_char(first) { @kind == :word })
+  (if unicode.is_word_char(first) and not is_invisible(first) { @kind == :word })
     and (@kind == :mask) == (first is '*' | '$' | '@' | '#' | '%' | '&')
 }
 
@@ -133,11 +139,29 @@ pub fn Token.spelling(self) -> Text {
   spelling
 }
 
-// A marked phrase is found in any case.
-pub fn Token.search_key(self) -> Text { unicode.name_key(@text).replace("’", "'") }
+// A marked phrase is found in any case, and whatever invisible characters it has.
+pub fn Token.search_key(self) -> Text { unicode.name_key(visible(@text)).replace("’", "'") }
+
+pub fn Token.shows(self) -> Bool { not @search_key().is_empty() }
+
+pub fn visible(text: Str) -> Text {
+  var seen = ""
+  for char in text.chars {
+    if not is_invisible(char) { seen.push_char(char) }
+  }
+
+  seen
+}
+
+fn is_invisible(char: Char) -> Bool {
+  if unicode.is_default_ignorable(char) { return true }
+  (char.is_space() or unicode.category(char) == :control)
+    and not spaces.any(space => space == "{char}")
+}
 
 fn kind_of(grapheme: Str, follows_word: Bool) -> Kind {
   first = first_char(grapheme)
+  if is_invisible(first) { return :sign }
   if unicode.is_word_char(first) or unicode.category(first) == :other_symbol { return :word }
   if first is '*' | '$' | '@' | '#' | '%' | '&' { return :mask }
   if follows_word and grapheme is "." | "," { :pause } else { :sign }
@@ -146,18 +170,25 @@ fn kind_of(grapheme: Str, follows_word: Bool) -> Kind {
 // In a script that's written without spaces, each character counts as a word of its own.
 fn is_spaced_letter(char: Char) -> Bool {
   unicode.is_word_char(char)
+    and not is_invisible(char)
     and unicode.script(char) is not :han | :hiragana | :katakana | :thai | :lao | :khmer | :myanmar
 }
 
-// Whether the sign at `start..end` holds a word together, as in "can't" and "1.5". Otherwise a
-// deletion could turn those into "can" and "5".
-fn is_joiner(text: Str, start: Size, end: Size) -> Bool {
-  next = first_char(text[end..])
-  match text[start..end] {
-    "'" | "’" => is_spaced_letter(next)
-    "." | "," => text[start - 1].is_digit() and next.is_digit()
+// How many bytes from `start` hold a word together, as the signs do in "can't" and "1.5", and as
+// anything invisible does. Otherwise a deletion could turn those into "can" and "5".
+fn joiner_size(text: Str, start: Size) -> Size {
+  (between, rest) = unicode.split_prefix_where(
+    text[start..],
+    char => char is '\'' | '’' | '.' | ',' or is_invisible(char),
+  )
+  next = first_char(rest)
+  is_joined = match visible(between) {
+    "" | "'" | "’" => is_spaced_letter(next)
+    "." | "," => text[unicode.grapheme_start(text, start - 1)].is_digit() and next.is_digit()
     else => false
   }
+
+  if is_joined { between.size } else { 0 }
 }
 
 // An empty text counts as a space.

@@ -48,7 +48,7 @@ test "only the characters that show as a gap are spaces" {
 
 // ## A slow model
 
-type Sort = letter | digit | apostrophe | stop | lone_word | mask | other | space
+type Sort = letter | digit | apostrophe | stop | lone_word | mask | other | invisible | space
 
 table Glyph | text: Str  | sort: Sort {
   small     | "a"        | :letter
@@ -62,16 +62,20 @@ table Glyph | text: Str  | sort: Sort {
   chinese   | "笨"       | :lone_word
   star      | "*"        | :mask
   dash      | "-"        | :other
-  invisible | "\u{feff}" | :other
+  invisible | "\u{feff}" | :invisible
   blank     | " "        | :space
   new_line  | "\r\n"     | :space
 }
 
 fn is_in_word(glyphs: [Glyph], at: Int) -> Bool {
-  match (glyphs.get(at - 1)?.sort, glyphs.get(at)?.sort, glyphs.get(at + 1)?.sort) {
-    (_, some(:letter | :digit), _) => true
-    (some(:letter | :digit), some(:apostrophe), some(:letter | :digit)) => true
-    (some(:digit), some(:stop), some(:digit)) => true
+  glyph = glyphs.get(at) else return false
+  if glyph.sort is :letter | :digit { return true }
+  left = glyphs[..at].find_last_where(it => it.sort != :invisible) else return false
+  right = at + 1 + (glyphs[at + 1..].find_where(it => it.sort != :invisible) else return false)
+  match (glyphs[left].sort, glyph.sort, glyphs[right].sort) {
+    (_, :invisible, _) => is_in_word(glyphs, left) and is_in_word(glyphs, right)
+    (:letter | :digit, :apostrophe, :letter | :digit) => true
+    (:digit, :stop, :digit) => true
     else => false
   }
 }

@@ -85,17 +85,23 @@ fn join(before: Str, after: Str) -> Text {
   kept_apart(before, after)
 }
 
-// Puts a space between the two if they'd run into one word. Two characters on each side are enough
-// to tell, even for "can't" and "1.5".
+// Puts a space between the two if they'd run into one word. Two visible characters on each side are
+// enough to tell, even for "can't" and "1.5".
 fn kept_apart(before: Str, after: Str) -> Text {
-  var from = before.size
-  for _ in 0..2 {
-    if from > 0 { from = unicode.grapheme_start(before, from - 1) }
-  }
-
-  (end, start) = (before[from..], unicode.first_graphemes(after, 2))
+  (end, start) = (last_two_visible(before), unicode.first_graphemes(words.visible(after), 2))
   would_run_together = words.split("{end}{start}").any(token => token.start < end.size < token.end)
   if would_run_together { "{before} {after}" } else { "{before}{after}" }
+}
+
+fn last_two_visible(text: Str) -> Text {
+  var end = text.size, found = ""
+  while end > 0 and unicode.grapheme_count(found) < 2 {
+    start = unicode.grapheme_start(text, end - 1)
+    found = words.visible(text[start..end]) + found
+    end = start
+  }
+
+  found
 }
 
 fn is_between_sentences(before: Str) -> Bool {

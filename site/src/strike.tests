@@ -24,6 +24,7 @@ test "the words on each side of an emoji stay apart" {
 test "a deletion doesn't make one word of two, whatever they're written with" {
   expect without_phrases("café$$olé", marks_of(["$$"])) == "café olé"
   expect struck("да(you fool)нет") == "да нет"
+  expect struck("a\u{ad}\u{ad}(you fool)b") == "a\u{ad}\u{ad} b"
   expect struck("The dog(you fool)'s bone") == "The dog 's bone"
   expect struck("Take 1 (you fool),2 or 3") == "Take 1 ,2 or 3"
   expect without_phrases("你（笨蛋）好", marks_of(["笨蛋"])) == "你好"
@@ -120,10 +121,11 @@ test "just the pairs that the deletion empties are taken out" {
 }
 
 // An index into `scraps`.
-type Scrap = Int where 0 <= it < 16
+type Scrap = Int where 0 <= it < 18
 
 const scraps = [
   "a", "é", "1", "笨", "$", "*", " ", ".", "!", "'", "\"", "(", ")", "(a$)", "a$", "*1",
+  "\u{ad}", "\u{200b}\u{feff}",
 ]
 
 test "the suggestion is clean however words, masks and brackets are jammed together" (
