@@ -63,6 +63,11 @@ test "a phrase survives even if it has an invisible character in it" {
   expect judge("{phrase} and {disguised}", marks_of([phrase]), "And {disguised}") == :unrepaired
 }
 
+// What follows U+202E is drawn from right to left, as far as a U+202C.
+test "a repair can't bring a marked word back by having another drawn backwards" {
+  expect judge("Fool. \u{202e}\u{202c}loof", marks_of(["fool"]), "\u{202e}loof") == :doubtful
+}
+
 test "a repair that keeps a whole phrase is unrepaired, however it's punctuated" {
   expect verdict_on(each(post, "The bus can't stop. Get lost", "You utter. Fool.")) == :unrepaired
 }
