@@ -231,3 +231,34 @@ test "a repair is clean only if it's clean as a reader sees it" (glyphs: [Glyph;
     }
   }
 }
+
+table Run        | text: Str {
+  dog            | "dog"
+  rats           | "rats"
+  backwards      | "\u{202e}"
+  forwards_again | "\u{202c}"
+}
+
+fn drawn_words(runs: [Run]) -> List<List<u8>> {
+  var drawn = List<List<u8>>(), depth = 0
+  for run in runs {
+    match run {
+      :backwards => depth += 1
+      :forwards_again => depth = max(depth - 1, 0)
+      else => drawn.push(if depth > 0 { run.text.bytes.reversed() } else { run.text.bytes })
+    }
+  }
+
+  drawn
+}
+
+fn spaced(runs: [Run]) -> Text { runs.map(run => run.text).join(" ") }
+
+test "each word that a clean repair draws was drawn in the original" (runs: [Run; 4]) {
+  for at in 0..runs.size {
+    kept = runs[..at] + runs[at + 1..]
+    if judge("Fool {spaced(runs)}", marks_of(["fool"]), spaced(kept)) == :clean {
+      expect drawn_words(kept).all(word => drawn_words(runs).has(word))
+    }
+  }
+}
