@@ -63,6 +63,8 @@ Repairing:
   word or keeps a phrase from being found. Adding one, or taking one out of a word, needs a review.
 - If a mark from an earlier release is no longer found in its post, every repair goes to review
   until a moderator changes the marks.
+- If a post has a direction override that could draw its letters backwards, no repair of it returns
+  without a review.
 - A repair that adds words goes to review even if it keeps a marked phrase.
 - "Delete them for me" takes out each phrase with its masks, and any pair of brackets or quotation
   marks that this leaves with nothing but spaces and `. , ; : ! ?`. A sentence that ended inside the

@@ -31,7 +31,7 @@ About words and phrases:
 
 About repairs:
 
-- A repair is clean exactly when its words and signs are what's left by deleting some of the original's, every highlighted one is among those deleted, and each marked phrase is in the original but not in the repair. All that it can add is spaces, and one period or comma straight after a word. A word may differ only in its first letter's case, the style of its apostrophes and how its accents are encoded.
+- A repair is clean exactly when its words and signs are what's left by deleting some of the original's, every highlighted one is among those deleted, each marked phrase is in the original but not in the repair, and the original has no direction override that could draw its letters backwards. All that it can add is spaces, and one period or comma straight after a word. A word may differ only in its first letter's case, the style of its apostrophes and how its accents are encoded.
 - The post as it was hidden is never a clean repair of itself.
 - The server never refuses an author's clean repair, if it's within the limits on length and keeps any title. It shows the post in the same change.
 

@@ -22,7 +22,8 @@ pub fn judge(original: Str, marks: [Mark], repair: Str) -> Verdict {
   spec is_rid_of_phrases = every mark in marks { not mark.appears_in(after) }
   spec keeps_no_part = is_left_by_deleting(says, unhighlighted)
   spec seems_clean = only_deletes and is_rid_of_phrases and keeps_no_part
-  spec can_be_checked = every mark in marks { mark.appears_in(before) }
+  spec can_be_checked = not words.may_be_drawn_backwards(original)
+    and every mark in marks { mark.appears_in(before) }
   claim (result == :clean) == (seems_clean and can_be_checked)
   claim (result == :doubtful) == (seems_clean and not can_be_checked)
   claim (result == :rewritten) == not only_deletes
@@ -44,6 +45,7 @@ pub fn judge(original: Str, marks: [Mark], repair: Str) -> Verdict {
   allowed = spellings(unmarked(old_tokens, marks))
   prove allowed == unhighlighted and kept == says
   if not is_subsequence(kept, allowed) { return :trimmed }
+  if words.may_be_drawn_backwards(original) { return :doubtful }
 
   // An earlier release may have saved a mark that isn't found now, so nothing shows that it's gone.
   if not marks.all(mark => mark.is_in(old_tokens)) { return :doubtful }

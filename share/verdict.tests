@@ -68,6 +68,12 @@ test "a repair can't bring a marked word back by having another drawn backwards"
   expect judge("Fool. \u{202e}\u{202c}loof", marks_of(["fool"]), "\u{202e}loof") == :doubtful
 }
 
+test "a left-to-right override needs a review only if there's something for it to reverse" {
+  (rest, verdict) =
+    each(("\u{202d}555 0100\u{202c}", Verdict.clean), ("\u{202d}\u{5d0}\u{5d1}", Verdict.doubtful))
+  expect judge("Fool. {rest}", marks_of(["fool"]), rest) == verdict
+}
+
 test "a repair that keeps a whole phrase is unrepaired, however it's punctuated" {
   expect verdict_on(each(post, "The bus can't stop. Get lost", "You utter. Fool.")) == :unrepaired
 }

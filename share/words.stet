@@ -191,6 +191,20 @@ fn joiner_size(text: Str, start: Size) -> Size {
   if is_joined { between.size } else { 0 }
 }
 
+// Whether the text has a direction override that could draw "loof" as "fool". The left-to-right one
+// comes with many a pasted phone number, and only reverses a script such as Hebrew or Arabic.
+pub fn may_be_drawn_backwards(text: Str) -> Bool {
+  text.contains("\u{202e}") or (text.contains("\u{202d}") and has_right_to_left(text))
+}
+
+fn has_right_to_left(text: Str) -> Bool {
+  for char in text.chars {
+    if Int(char) is 0x590..=0x8ff | 0xfb1d..=0xfdff | 0xfe70..=0xfefc | 0x10800..=0x10fff | 0x1e800..=0x1efff { return true }
+  }
+
+  false
+}
+
 // An empty text counts as a space.
 pub fn first_char(text: Str) -> Char {
   claim Int(result) == (utf8_chars(text).first() else ' ')
