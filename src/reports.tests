@@ -2,6 +2,7 @@ import test_tabs { css }
 import server/scenarios
 import ./account { signed_in }
 import ./main { play }
+import ./posts
 import ./scene { Forum, rude_reply }
 
 with scenarios
@@ -66,6 +67,21 @@ test "a member can't read reports, and a moderator can't read or dismiss those a
     seen = Seen.of(signed_in("admin").send(Server.reports.list())[0])
     expect forum.mo.send(Server.reports.dismiss(seen)) fails e and e.kind is :forbidden
   })
+}
+
+test "a flood of reports is sent to a moderator a page at a time" {
+  play(() => {
+    forum = Forum()
+    report_new_topics(forum, 31)
+    expect forum.mo.send(Server.reports.list()).size == 30
+  })
+}
+
+fn report_new_topics(forum: Forum, count: Int) {
+  for number in 1..=count {
+    id = forum.ann.send(Server.posts.start_topic("Spam", "Spam {number}"))
+    forum.bo.send(Server.reports.add(id, "Spam"))
+  }
 }
 
 test "a member's second report of a post replaces their first" {
