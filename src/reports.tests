@@ -77,6 +77,37 @@ test "a flood of reports is sent to a moderator a page at a time" {
   })
 }
 
+test "no screen of a moderator's keeps growing as members post and report" with test_tabs {
+  set_time_limit(2m)
+  play(() => {
+    forum = Forum()
+    screens: List<Text> = [
+      "/", forum.address(), "/search?words=spam", "/repairs", "/moderation",
+      "/moderation?tab=reported",
+    ]
+    var sent = List<List<Int>>()
+    for _ in 0..2 {
+      report_new_topics(forum, 51)
+      for _ in 0..51 {
+        _ = forum.ann.send(Server.posts.reply(forum.topic_id, "Spam"))
+      }
+
+      sent.push(screens.map(address => times_sent_spam(forum, address)))
+    }
+
+    expect sent[0] == sent[1]
+  })
+}
+
+fn times_sent_spam(forum: Forum, address: Str) -> Int {
+  tab = forum.mo.open_tab("/account")
+  earlier = tab.received_text().size
+  tab.visit(address)
+  times = tab.received_text()[earlier..].split_text("Spam").list().size - 1
+  tab.close()
+  times
+}
+
 fn report_new_topics(forum: Forum, count: Int) {
   for number in 1..=count {
     id = forum.ann.send(Server.posts.start_topic("Spam", "Spam {number}"))
