@@ -80,7 +80,7 @@ Repairing:
 - A deleted post leaves a gap. If it was ever hidden, its author and the moderators can still read
   that record. A deleted topic stays in the list only if it has replies.
 - Reports are shown to moderators, but never to the post's author. They're cleared when the post is
-  hidden, deleted or left up, and they hide nothing by themselves.
+  hidden, deleted or left up, and they hide nothing by themselves. They're listed 30 posts to a page.
 - A search gives the newest 50 posts that have all its words. It never finds a hidden post.
 - People can change their name, and two people may have the same one.
 - A title has up to 120 characters and a post 5,000. A post has up to 20 marks, whose phrases and

@@ -20,7 +20,7 @@ pub data ListedCase {
 }
 
 // How much is waiting for the user.
-pub data Workload { to_fix: Int, to_review: Int = 0, reported: Int = 0 }
+pub data Workload { to_fix: Int, to_review: Int = 0, reported: Size = 0 }
 
 export query workload(user: User, db: State) -> Workload {
   to_fix = db.cases.count_by(it => it.to_fix_by, user.id)

@@ -1,6 +1,7 @@
 // How members bring a post to the moderators' attention.
 import calls { Seen }
 import server/backend { Tx, User }
+import ../share/paging { on_page }
 import ./access
 import ./account { name_of }
 import ./posts { ShownPost }
@@ -24,14 +25,14 @@ export mutation add(user: User, edit db: State, edit tx: Tx, post_id: Text, comp
   db.reports.put((shown.id, user.id), Report { at: tx.now, complaint })
 }
 
-// The oldest post comes first.
-export query list(user: User, db: State) -> List<ReportedPost> {
+// The oldest post comes first. Any member can make the list long, so it's sent a page at a time.
+export query list(user: User, db: State, page: Int = 1) -> List<ReportedPost> {
   // Not even a moderator is sent a complaint about a post of their own.
   claim if succeeds {
     every item in result { is_about_another(db, user, item) }
   }
 
-  access.reported_post_ids(db, user).map(id => reported(db, user, id))
+  on_page(access.reported_post_ids(db, user), page).map(id => reported(db, user, id))
 }
 
 spec fn is_about_another(db: State, user: User, item: ReportedPost) -> Bool {

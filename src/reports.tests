@@ -69,11 +69,18 @@ test "a member can't read reports, and a moderator can't read or dismiss those a
   })
 }
 
-test "a flood of reports is sent to a moderator a page at a time" {
+test "a flood of reports is sent to a moderator a page at a time" with test_tabs {
   play(() => {
     forum = Forum()
     report_new_topics(forum, 31)
     expect forum.mo.send(Server.reports.list()).size == 30
+    tab = forum.mo.open_tab("/moderation")
+    tab.click("Reported (31)")
+    expect tab.texts(css("article .prose")) == List.filled_by(30, at => "Spam {at + 1}")
+    tab.click("Next page")
+    expect tab.texts(css("article .prose")) == ["Spam 31"]
+    tab.click("Leave it up")
+    expect tab.is_visible("Reported (30)") and tab.count(css("article")) == 30
   })
 }
 

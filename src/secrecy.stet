@@ -115,11 +115,11 @@ pub fn queue_keeps(secret: Secret, edit db: State, user: User, queue: Queue) -> 
   is_kept(secret, edit db, user, it => queues.list(user, it, queue))
 }
 
-pub fn report_list_keeps(secret: Secret, edit db: State, user: User) -> ProofOnly<Bool>
+pub fn report_list_keeps(secret: Secret, edit db: State, user: User, page: Int) -> ProofOnly<Bool>
     fails nothing {
   claim result
 
-  is_kept(secret, edit db, user, it => reports.list(user, it))
+  is_kept(secret, edit db, user, it => reports.list(user, it, page))
 }
 
 pub fn post_to_hide_keeps(secret: Secret, edit db: State, user: User, id: Text) -> ProofOnly<Bool>

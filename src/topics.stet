@@ -3,7 +3,7 @@ import calls
 import server/backend { User }
 import ../share/content { Content, excerpt }
 import ../share/marks { Mark }
-import ../share/paging { page_of }
+import ../share/paging { nearest_page, on_page, page_of }
 import ./access
 import ./account { name_of }
 import ./state { Post, Revision, State, Topic }
@@ -77,12 +77,13 @@ export query thread(user: User, db: State, id: Text, page: Int) -> Thread {
   post_ids = db.posts.all_with_key(it => it.topic, id).keys()
   if post_ids.is_empty() { fail calls.not_found("There's no such topic.") }
 
-  page_count = page_of(post_ids.size)
-  nearest = page.clamp(1, page_count)
-  first = (nearest - 1) * paging.posts_per_page
-  on_page = post_ids[first..min(first + paging.posts_per_page, post_ids.size)]
-  posts = db.posts.get_all(on_page).map(((post_id, post)) => in_thread(db, user, post_id, post))
-  Thread { title: title_of(db, id), posts, page: nearest, page_count }
+  posts = db.posts.get_all(on_page(post_ids, page))
+  Thread {
+    title: title_of(db, id),
+    posts: posts.map(((post_id, post)) => in_thread(db, user, post_id, post)),
+    page: nearest_page(page, post_ids.size),
+    page_count: page_of(post_ids.size),
+  }
 }
 
 fn in_thread(db: State, user: User, id: Str, post: Post) -> ThreadPost {
