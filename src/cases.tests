@@ -39,6 +39,16 @@ test "an author sees each phrase and its reason, deletes them, and is back in th
   })
 }
 
+test "an author whose whole title has to go is told that they need another" {
+  play(() => {
+    forum = Forum()
+    id = forum.mo.send(Server.hiding.hide(forum.seen_post(1), marks_of(["bike lanes"])))
+    tab = forum.bo.open_tab("/cases/{id}")
+    tab.click("Delete them for me")
+    expect tab.texts(css(".forecast")) == ["Your topic needs a title, of up to 120 characters."]
+  })
+}
+
 test "the author and the moderator see a masked word highlighted with its signs" {
   play(() => {
     (post, phrase, highlights) = each(
