@@ -49,6 +49,24 @@ test "an author whose whole title has to go is told that they need another" {
   })
 }
 
+test "the forecast promises just what then happens" {
+  set_time_limit(2m)
+  play(() => {
+    forum = Forum()
+    id = forum.mo.send(Server.hiding.hide(forum.seen_post(1), marks_of(["bike"])))
+    tab = forum.bo.open_tab("/cases/{id}")
+    tab.type("Title", each("Lanes", "Bike", "Roads", " ", "Lanes{" ".repeat(120)}"))
+    tab.type("Your repair", each("Working?", "Hello", "", "Are{" ".repeat(5_000)}"))
+    forecast = copy tab.texts(css(".forecast"))[0]
+    button = css("form .primary")
+    if tab.is_enabled(button) { tab.click(button) }
+
+    stage = forum.seen_case(id).value.stage
+    expect forecast.contains("so your post will be back at once") == (stage == :closed(:returned))
+    expect forecast.contains("a moderator will read it") == (stage is :in_review(_))
+  })
+}
+
 test "the author and the moderator see a masked word highlighted with its signs" {
   play(() => {
     (post, phrase, highlights) = each(
