@@ -56,7 +56,8 @@ test "the forecast promises just what then happens" {
     id = forum.mo.send(Server.hiding.hide(forum.seen_post(1), marks_of(["bike"])))
     tab = forum.bo.open_tab("/cases/{id}")
     tab.type("Title", each("Lanes", "Bike", "Roads", " ", "Lanes{" ".repeat(120)}"))
-    tab.type("Your repair", each("Working?", "Hello", "", "Are{" ".repeat(5_000)}"))
+    tab.type("Your repair", "")
+    tab.paste("Your repair", each("Working?", "Hello", "", "Are{" ".repeat(5_000)}"))
     forecast = copy tab.texts(css(".forecast"))[0]
     button = css("form .primary")
     if tab.is_enabled(button) { tab.click(button) }

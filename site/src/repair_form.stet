@@ -21,6 +21,7 @@ pub view RepairForm(file: CaseFile, start: Content, on.sent) {
   live marked = file.standing.marks
   live typed = "{@title}\n{@body}"
   live forecast = judge(file.original.text(), @marked, @typed)
+  live misfit = misfit_of(file.original, @title, @body)
   live left = surviving(@marked, @typed)
 
   fn start_over() {
@@ -45,7 +46,7 @@ pub view RepairForm(file: CaseFile, start: Content, on.sent) {
     }
     <MarkedField label="Your repair" body={edit @body} marks={@marked}/>
     <Checklist marked={@marked} left={@left}/>
-    <p class="forecast alert {tone(@forecast)}" role="status">{explain(@forecast)}</p>
+    <p class="forecast alert {if @misfit is none { tone(@forecast) } else { "danger" }}" role="status">{@misfit else explain(@forecast)}</p>
     <footer>
       <button class="primary" disabled={@forecast == :unrepaired}>
         if @forecast is :clean | :unrepaired { "Repost now" } else { "Send for review" }
@@ -71,6 +72,15 @@ view Checklist(marked: [Mark], left: [Mark]) {
       }
     }
   </div>
+}
+
+// Why the server would refuse this, whatever the verdict.
+fn misfit_of(original: Content, title: Text, body: Text) -> Text? {
+  if original.title is not none and Title.of(title) is none {
+    return "Your topic needs a title, of up to 120 characters."
+  }
+
+  if Body.of(body) is none { "Your post needs some text, of up to 5,000 characters." } else { none }
 }
 
 table explain(forecast: Verdict) -> Str {
