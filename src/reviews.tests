@@ -1,5 +1,5 @@
 import test_tabs { css }
-import server/scenarios { becomes_true }
+import server/scenarios { becomes_true, wait }
 import ../share/content { Content }
 import ../share/marks { marks_of }
 import ./account { signed_in }
@@ -142,6 +142,18 @@ test "a phrase that's marked later has to go too" with test_tabs {
     expect forum.repair(id, clean_repair) fails e
       and e.message == "Your repair still says “all winter”."
     expect forum.repair(id, "The lanes are empty.")
+  })
+}
+
+test "a moderator who has the marks open is shown a reason that another changes" with test_tabs {
+  play(() => {
+    forum = Forum()
+    id = forum.hide_reply()
+    tab = forum.mo.open_tab("/cases/{id}/marks")
+    theirs = marks_of(["You utter fool", "Get lost"])
+    signed_in("admin").send(Server.reviews.change_marks(forum.seen_case(id), theirs))
+    wait(15s)
+    expect tab.texts(css(".reason")) == ["Personal attack", "Personal attack"]
   })
 }
 
