@@ -1,7 +1,7 @@
 import test_tabs { css }
 import server/scenarios { becomes_true, wait }
 import ../share/content { Content }
-import ../share/marks { marks_of }
+import ../share/marks { Mark, marks_of }
 import ./account { signed_in }
 import ./hiding
 import ./main { play }
@@ -154,6 +154,33 @@ test "a moderator who has the marks open is shown a reason that another changes"
     signed_in("admin").send(Server.reviews.change_marks(forum.seen_case(id), theirs))
     wait(15s)
     expect tab.texts(css(".reason")) == ["Personal attack", "Personal attack"]
+  })
+}
+
+test "saving the marks untouched never undoes another moderator's change" with test_tabs {
+  set_time_limit(2m)
+  play(() => {
+    [fool, lost] = rude_marks else panic("there are two")
+    changes: List<List<Mark>> = [
+      [fool],
+      [lost, fool],
+      [fool, lost, Mark { phrase: "winter", reason: "Untrue" }],
+      [fool, Mark { ..lost, phrase: "lost" }],
+      [fool, Mark { ..lost, reason: "Rude" }],
+    ]
+    theirs = changes[each(0..5)]
+    forum = Forum()
+    id = forum.hide_reply()
+    tab = forum.mo.open_tab("/cases/{id}/marks")
+    signed_in("admin").send(Server.reviews.change_marks(forum.seen_case(id), theirs))
+
+    // The first press only says that something has changed.
+    for _ in 0..2 {
+      wait(15s)
+      tab.click("Save marks")
+    }
+
+    expect tab.address() == "/cases/{id}" and forum.seen_case(id).value.marks == theirs
   })
 }
 
