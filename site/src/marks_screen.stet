@@ -1,7 +1,6 @@
 // Where a moderator corrects the marks on a post that's already hidden.
 import calls
 import router
-import ../../share/marks { quoted }
 import ../../src/reviews
 import ./marking_desk { MarkingDesk }
 import ./shell { Shell }
@@ -18,7 +17,7 @@ view MarksScreen(id: Text) at "/cases/{id}/marks" in Shell {
 
   // If another moderator changes the marks meanwhile, the desk starts again from theirs.
   <MarkingDesk
-    key={quoted(@found.standing.marks)}
+    key={@found.standing.marks}
     content={@found.original}
     first_marks={@found.standing.marks}
     save_label="Save marks"
