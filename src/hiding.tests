@@ -169,6 +169,20 @@ test "a post that's edited while it's being marked isn't hidden until the modera
   })
 }
 
+test "a moderator is asked before a link or Back loses the marks that they've made" with test_tabs {
+  play(() => {
+    tab = open_desk(Forum())
+    mark(tab, "utter fool", "Rude")
+    if each(true, false) { tab.click("Topics") } else { tab.back() }
+
+    // A test's tab says no when it's asked.
+    expect tab.texts(css("mark")) == ["utter fool"]
+    tab.click("Unmark utter fool")
+    tab.click("Topics")
+    expect tab.address() == "/"
+  })
+}
+
 test "a moderator's mistakes are explained" with test_tabs {
   play(() => {
     tab = open_desk(Forum())
