@@ -2,6 +2,7 @@
 import browser
 import calls
 import icons { Icon }
+import router
 import ../../share/content { Content }
 import ../../share/marks { Mark, Marks, Phrase, Reason, first_missing, max_marks }
 import ./house_rules { HouseRule }
@@ -18,6 +19,12 @@ pub view MarkingDesk(
   var marked: List<Mark> = first_marks
   var phrase = ""
   var reason = ""
+
+  task keep_marks {
+    run while @marked != first_marks
+
+    await router.ask_before_leaving("Leave without saving your marks?")
+  }
 
   // Moves what's in the two fields to the list. Marking a phrase again replaces its reason.
   fn add_typed() {
