@@ -30,6 +30,10 @@ test "a deletion doesn't make one word of two, whatever they're written with" {
   expect without_phrases("你（笨蛋）好", marks_of(["笨蛋"])) == "你好"
 }
 
+test "a sentence isn't given a capital that would make a new word" {
+  expect struck("You fool, ılık su") == "ılık su"
+}
+
 test "a masked word goes with its signs, and its letters stay elsewhere" {
   expect without_phrases("Only an a$$ would call this a success.", marks_of(["a$$"]))
     == "Only an would call this a success."
