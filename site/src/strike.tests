@@ -34,6 +34,16 @@ test "a sentence isn't given a capital that would make a new word" {
   expect struck("You fool, ılık su") == "ılık su"
 }
 
+test "the suggestion is clean whichever letter it leaves at the start of a sentence" {
+  marks = marks_of(["you fool"])
+  for code in Set.of(unicode.case_pairs()) {
+    for accent in ["", "\u{30c}"] {
+      text = "You fool, {Char(code)}{accent}x"
+      expect judge(text, marks, without_phrases(text, marks)) == :clean
+    }
+  }
+}
+
 test "a masked word goes with its signs, and its letters stay elsewhere" {
   expect without_phrases("Only an a$$ would call this a success.", marks_of(["a$$"]))
     == "Only an would call this a success."
