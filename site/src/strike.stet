@@ -13,7 +13,7 @@ pub fn suggest_repair(title: Str, body: Str, marks: [Mark]) -> (Text, Text) {
   loop {
     tokens = words.split("{new_title}\n{new_body}")
     phrases = merged(find_all(marks, tokens))
-    if phrases.is_empty() { return (new_title.trim(), new_body.trim()) }
+    if phrases.is_empty() { return (trimmed(new_title), trimmed(new_body)) }
     new_body = without(new_body, within(phrases, new_title.size + 1, new_body.size))
     new_title = without(new_title, within(phrases, 0, new_title.size))
   }
@@ -69,16 +69,16 @@ fn lost_stop(stops: [Token], deleted: Span, after: Str) -> Text {
 }
 
 const spaces = ascii_set(" ")
-const punctuation = ascii_set(" .,;:!?")
+const punctuation = " .,;:!?"
 
 // Joins what came before a deleted phrase to what came after it.
 fn join(before: Str, after: Str) -> Text {
   if is_between_sentences(before) {
-    return kept_apart(before, capitalized(after[after.bytes.skip(0, punctuation)..]))
+    return kept_apart(before, capitalized(without_first(after, punctuation)))
   }
 
   if after.starts_with(" ") { return "{without_last(before, " ")}{after}" }
-  if after.is_empty() or punctuation.has(after[0]) {
+  if after.is_empty() or punctuation.bytes.has(after[0]) {
     return kept_apart(without_last(before, " ,;:"), after)
   }
 
@@ -108,6 +108,14 @@ fn is_between_sentences(before: Str) -> Bool {
   without_last(before, " ").bytes.last() is none | some('.' | '!' | '?' | '\n')
 }
 
+fn trimmed(text: Str) -> Text { without_last(without_first(text, " \t\r\n"), " \t\r\n") }
+
+// Drops any of these characters from the start of the text, but not one that carries an accent.
+fn without_first(text: Str, unwanted: Str) -> Text {
+  first_wanted = text.bytes.find_where(byte => not unwanted.bytes.has(byte)) else text.size
+  text[unicode.grapheme_start(text, first_wanted)..]
+}
+
 // Drops any of these characters from the end of the text.
 fn without_last(text: Str, unwanted: Str) -> Text {
   var end = text.size
@@ -115,11 +123,14 @@ fn without_last(text: Str, unwanted: Str) -> Text {
   text[..end]
 }
 
+// Some letters are left small, such as the Turkish ı, whose capital would count as a new word.
 fn capitalized(text: Str) -> Text {
   var out = ""
   for char in text.chars {
     out.push_char(if out.is_empty() { unicode.title_char(char) } else { char })
   }
 
-  out
+  if first_spelling(out) == first_spelling(text) { out } else { text }
 }
+
+fn first_spelling(text: Str) -> Text? { words.split(text).first()?.spelling() }
