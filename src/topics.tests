@@ -95,3 +95,11 @@ test "only a topic can be replied to" {
       and e.message == "There's no such topic."
   })
 }
+
+test "a topic whose title is invisible can still be opened with a mouse" with test_tabs {
+  play(() => {
+    ann = joined("ann")
+    _ = ann.send(Server.posts.start_topic("\u{200b}", "You utter fool"))
+    expect ann.open_tab("/").bounding_box(css(".entry a")).width > 100.0
+  })
+}
