@@ -1,8 +1,13 @@
+import calls { Seen }
 import test_tabs { css, open_tab }
 import server/scenarios { anonymous, becomes_true, wait }
-import ./account { join_by_form, joined }
+import ../share/content { Title }
+import ../share/marks { marks_of }
+import ./account { join_by_form, joined, signed_in }
+import ./hiding
 import ./main { play }
-import ./posts
+import ./people { invited }
+import ./posts { ShownPost }
 
 with scenarios
 
@@ -101,5 +106,26 @@ test "a topic whose title is invisible can still be opened with a mouse" with te
     ann = joined("ann")
     _ = ann.send(Server.posts.start_topic("\u{200b}", "You utter fool"))
     expect ann.open_tab("/").bounding_box(css(".entry a")).width > 100.0
+  })
+}
+
+test "every list gives a post a link that can be clicked, whatever its title" with test_tabs {
+  set_time_limit(2m)
+  play(() => {
+    admin = signed_in("admin")
+    (mo, _) = invited("mo", :moderator)
+    titles: List<Title> = ["\u{200b}", "\u{ad}", "\u{1160}", "\u{301}", "."]
+    for title in titles {
+      _ = mo.send(Server.posts.start_topic(title, "Fool"))
+      id = mo.send(Server.posts.start_topic(title, "Fool"))
+      seen = Seen.of(ShownPost { id, content: Content { title, body: "Fool" } })
+      _ = admin.send(Server.hiding.hide(seen, marks_of(["fool"])))
+    }
+
+    for address in ["/", "/search?words=fool", "/repairs", "/moderation?tab=waiting"] {
+      links = mo.open_tab(address).bounding_boxes(css(".entry a, .row-link"))
+      expect links.size >= titles.size
+        and links.all(box => box.width >= 24.0 and box.height >= 16.0)
+    }
   })
 }
