@@ -48,4 +48,7 @@ main > .alert { margin-bottom: 1.5rem }
 .entry :is(h2, h3) a { color: inherit; text-decoration: none }
 .entry :is(h2, h3) a:hover { color: var(--primary-text); text-decoration: underline }
 
+/* A title may have nothing to draw, so its link fills the line. */
+.entry :is(h2, h3) a, .row-link { display: block; min-height: 1lh }
+
 .refusal { max-width: 36rem; margin-inline: auto; padding: 3rem 1rem; text-align: center }
