@@ -6,7 +6,9 @@ pub const posts_per_page = 30
 pub fn page_of(post_number: Int) -> Int { post_number.ceil_div(posts_per_page) }
 
 // If there's no such page, this gives the nearest one. An empty list has one page.
-pub fn nearest_page(page: Int, post_count: Size) -> Size { page.clamp(1, max(page_of(post_count), 1)) }
+pub fn nearest_page(page: Int, post_count: Size) -> Size {
+  page.clamp(1, max(page_of(post_count), 1))
+}
 
 pub fn on_page(post_ids: [Text], page: Int) -> [Text] {
   claim result.size <= posts_per_page

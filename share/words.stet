@@ -199,7 +199,10 @@ pub fn may_be_drawn_backwards(text: Str) -> Bool {
 
 fn has_right_to_left(text: Str) -> Bool {
   for char in text.chars {
-    if Int(char) is 0x590..=0x8ff | 0xfb1d..=0xfdff | 0xfe70..=0xfefc | 0x10800..=0x10fff | 0x1e800..=0x1efff { return true }
+    if Int(char) is 0x590..=0x8ff | 0xfb1d..=0xfdff | 0xfe70..=0xfefc | 0x10800..=0x10fff
+        | 0x1e800..=0x1efff {
+      return true
+    }
   }
 
   false

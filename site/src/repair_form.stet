@@ -46,7 +46,12 @@ pub view RepairForm(file: CaseFile, start: Content, on.sent) {
     }
     <MarkedField label="Your repair" body={edit @body} marks={@marked}/>
     <Checklist marked={@marked} left={@left}/>
-    <p class="forecast alert {if @misfit is none { tone(@forecast) } else { "danger" }}" role="status">{@misfit else explain(@forecast)}</p>
+    <p
+      class="forecast alert {if @misfit is none { tone(@forecast) } else { "danger" }}"
+      role="status"
+    >
+      {@misfit else explain(@forecast)}
+    </p>
     <footer>
       <button class="primary" disabled={@forecast == :unrepaired}>
         if @forecast is :clean | :unrepaired { "Repost now" } else { "Send for review" }
@@ -87,14 +92,14 @@ table explain(forecast: Verdict) -> Str {
   :clean      => "You've only deleted words, so your post will be back at once."
   :rewritten  => "You've added or rearranged something, so a moderator will read it first."
   :trimmed    => "Some highlighted words are left. Delete them too, or a moderator will read it first."
-  :doubtful => "This repair can't be checked automatically, so a moderator will read it first."
+  :doubtful   => "This repair can't be checked automatically, so a moderator will read it first."
   :unrepaired => "Delete the highlighted phrases, and your post will be back at once."
 }
 
 table tone(forecast: Verdict) -> Literal {
-  :clean                 => "success"
+  :clean                              => "success"
   :rewritten or :trimmed or :doubtful => "warning"
-  :unrepaired            => ""
+  :unrepaired                         => ""
 }
 
 pub view GiveUp(standing: Standing) {
