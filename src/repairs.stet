@@ -3,7 +3,7 @@ import calls { Seen }
 import server/backend { Tx, User }
 import ../share/content { Content }
 import ../share/marks { quoted, surviving }
-import ../share/verdict { judge }
+import ../share/verdict { Verdict, judge }
 import ./access
 import ./cases { Standing }
 import ./posts
@@ -12,8 +12,31 @@ import ./state { State }
 // Returns whether the post is back. If it isn't, the repair is waiting for a moderator.
 export mutation submit(user: User, edit db: State, edit tx: Tx, id: Text, repair: Content) -> Bool {
   // The rules would all hold if every repair were refused, so this claims that a clean one isn't.
-  claim if post_to_return(old db, user, id, repair) is some(post_id) {
-    succeeds and db.posts.row(post_id)?.status == some(:shown(repair))
+  claim if post_and_verdict(old db, user, id, repair) is some((post_id, :clean)) {
+    succeeds and result and db.posts.row(post_id)?.status == some(:shown(repair))
+  }
+
+  // Nor is one that needs a review. It waits for that, just as it was written.
+  claim if post_and_verdict(old db, user, id, repair)
+      is some((_, :rewritten | :trimmed | :doubtful)) {
+    succeeds
+      and not result
+      and db.cases.row(id) is some(stored)
+      and access.read_case(user, stored)?.stage == some(:in_review(repair))
+  }
+
+  // A repair never changes what it's judged against.
+  claim db.cases.differs_only_at(old db.cases, id)
+  claim if fails {
+    db.cases.row(id) == (old db).cases.row(id)
+  } else {
+    (old db).cases.row(id) is some(stored_before)
+      and db.cases.row(id) is some(stored)
+      and stored.owner == stored_before.owner
+      and access.read_case(user, stored_before) is some(was)
+      and access.read_case(user, stored) is some(now)
+      and now.marks == was.marks
+      and now.original == was.original
   }
 
   claim if fails or not result { db.differs_only_in_case(old db, id) }
@@ -32,15 +55,15 @@ export mutation submit(user: User, edit db: State, edit tx: Tx, id: Text, repair
   verdict == :clean
 }
 
-// The id of the user's hidden post, if this is a clean repair of it.
-spec fn post_to_return(db: State, user: User, id: Text, repair: Content) -> Text? {
+// The id of the user's hidden post, and the verdict on this repair of it.
+spec fn post_and_verdict(db: State, user: User, id: Text, repair: Content) -> (Text, Verdict)? {
   case = try access.read_case(user, try db.cases.row(id))
   post = try db.posts.row(case.post_id)
-  is_due = post.author_id == user.id
+  is_fair = post.author_id == user.id
     and post.status == :hidden(id)
     and (repair.title is none) == (case.original.title is none)
-    and judge(case.original.text(), case.marks, repair.text()) == :clean
-  if is_due { case.post_id } else { none }
+  if not is_fair { return none }
+  (case.post_id, judge(case.original.text(), case.marks, repair.text()))
 }
 
 // Deletes a hidden post. Its case is kept, as the moderators' record.

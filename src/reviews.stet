@@ -3,9 +3,9 @@
 import calls { Seen }
 import server/backend { Tx, User }
 import ../share/content { Content }
-import ../share/marks { Marks }
+import ../share/marks { Marks, first_missing }
 import ./access
-import ./case { Note }
+import ./case { Case, Note }
 import ./cases { Standing }
 import ./hiding
 import ./open_case { OpenCase }
@@ -16,8 +16,7 @@ export mutation approve(user: User, edit db: State, edit tx: Tx, seen: Seen<Stan
   // What's published is the very repair that the moderator was shown.
   claim if succeeds {
     seen.value.stage is :in_review(shown)
-      and (old db).cases.row(seen.value.id) is some(stored)
-      and access.read_case(user, stored) is some(case)
+      and saved_case(old db, user, seen.value.id) is some(case)
       and db.posts.row(case.post_id)?.status == some(:shown(shown))
   }
 
@@ -32,6 +31,10 @@ export mutation approve(user: User, edit db: State, edit tx: Tx, seen: Seen<Stan
 // The post stays hidden, and its author can try again.
 export mutation decline(user: User, edit db: State, edit tx: Tx, seen: Seen<Standing>, note: Note) {
   claim succeeds == (may_decide(old db, user, seen.value) and seen.value.stage is :in_review(_))
+  claim if succeeds {
+    saved_case(db, user, seen.value.id)?.stage == some(:with_author)
+  }
+
   claim db.differs_only_in_case(old db, seen.value.id)
 
   var open = case_as_seen(db, user, seen)
@@ -43,6 +46,12 @@ export mutation decline(user: User, edit db: State, edit tx: Tx, seen: Seen<Stan
 // For a post that shouldn't have been hidden. It returns just as it was.
 export mutation lift(user: User, edit db: State, edit tx: Tx, seen: Seen<Standing>) {
   claim succeeds == may_decide(old db, user, seen.value)
+
+  // The store's rules would also let this publish a waiting repair, which nobody has approved.
+  claim if succeeds {
+    saved_case(old db, user, seen.value.id) is some(case)
+      and db.posts.row(case.post_id)?.status == some(:shown(case.original))
+  }
 
   var open = case_as_seen(db, user, seen)
   open.bring_back(tx, copy open.case.original, :lifted)
@@ -64,6 +73,12 @@ export mutation change_marks(
   marks: Marks,
 ) {
   claim if succeeds { may_decide(old db, user, seen.value) }
+  claim if succeeds {
+    saved_case(db, user, seen.value.id) is some(case)
+      and case.marks == marks
+      and first_missing(case.marks, case.original.text()) is none
+  }
+
   claim db.differs_only_in_case(old db, seen.value.id)
 
   var open = case_as_seen(db, user, seen)
@@ -82,6 +97,10 @@ spec fn may_decide(db: State, user: User, seen: Standing) -> Bool {
     and db.posts.row(case.post_id)?.status == some(:hidden(seen.id))
     and seen.marks == case.marks
     and seen.stage == case.stage
+}
+
+spec fn saved_case(db: State, user: User, id: Text) -> Case? {
+  access.read_case(user, try db.cases.row(id))
 }
 
 const no_repair = "There's no repair waiting for a review."
