@@ -6,7 +6,20 @@
    repair that only puts a space into a masked word goes to review, and isn't refused.
 2. **Should a repair go to review if what's left only looks like a marked word?** We say no. With
    "asshole" marked, a post that also has "ass" and "hole" can return as "ass hole" or "ass.hole".
-   A moderator can hide it again.
+   Nor does a mark cover the same word in look-alike letters, or an emoji in another skin tone. And
+   right-to-left letters or marks can change the order in which the remaining words are drawn. A
+   moderator can hide the post again. The alternative is a review whenever one of these is left.
+3. **Should marking "John Smith" also mark "John Smith's"?** We say no, since that's another word,
+   as "can't" is to "can". The moderator sees that it isn't highlighted, and can mark it too. If they
+   don't, the post returns with the name in it.
+4. **Should a post return at once if its whole title, or its whole body, was marked and deleted?**
+   We say no. The author is asked for one, and any new words go to review. The alternative is a
+   stand-in such as "Untitled".
+5. **Should there be a limit on how fast a member posts or reports?** There's none, so one account
+   can fill the server's memory, after which nothing new can be saved. Disabling it leaves its posts
+   and reports, which have to be dealt with one by one. Each search also reads every post.
+6. **Should moderators be able to change someone's name?** They can't, so an author can take a
+   marked phrase as their name, and it's shown on each of their posts, even a hidden one.
 
 ## Rules that must always hold
 
@@ -57,7 +70,8 @@ Repairing:
   space or a further mask between the two. Any other mask in the post is punctuation, so `f*** you`
   is found in `f**** *you*`, and `f***` in `f***ing`.
 - A repair still counts as only deleting if it changes spacing or the case of a word's first letter,
-  or puts one period or comma after a word. Any other new sign or capital needs a review.
+  or puts one period or comma after a word. Any other new sign or capital needs a review. So does
+  a change between the Turkish ı and I. Words may cross between the title and the body, in order.
 - Spacing is only what shows as a gap: a space, a tab or a new line. A character that doesn't, such
   as a soft hyphen, a hair space or a carriage return by itself, is *invisible*. It never splits a
   word or keeps a phrase from being found. Adding one, or taking one out of a word, needs a review.
@@ -76,12 +90,14 @@ Repairing:
 - Declining a repair takes a note to the author, who can then try again, any number of times.
 - A moderator can change a hidden post's marks, or unhide the original, which counts as a review.
   A repair that's waiting still waits after a change of marks, even if it would now be clean.
+- Marks that aren't saved yet are lost if another moderator hides the post or changes its marks first.
 - The moderators' list of settled cases has the latest 500.
 - A deleted post leaves a gap. If it was ever hidden, its author and the moderators can still read
   that record. A deleted topic stays in the list only if it has replies.
 - Reports are shown to moderators, but never to the post's author. They're cleared when the post is
   hidden, deleted or left up, and they hide nothing by themselves. They're listed 30 posts to a page.
-- A search gives the newest 50 posts that have all its words. It never finds a hidden post.
+- A search gives the newest 50 posts that have all its words. It never finds a hidden post, and
+  uses only the first 200 bytes of what was typed.
 - People can change their name, and two people may have the same one.
 - A title has up to 120 characters and a post 5,000. A post has up to 20 marks, whose phrases and
   reasons have up to 300 each. A repair can't leave a post or its title blank.

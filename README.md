@@ -34,16 +34,17 @@ About repairs:
 - A repair is clean exactly when its words and signs are what's left by deleting some of the original's, every highlighted one is among those deleted, each marked phrase is in the original but not in the repair, and the original has no direction override that could draw its letters backwards. All that it can add is spaces, and one period or comma straight after a word. A word may differ only in its first letter's case, the style of its apostrophes and how its accents are encoded.
 - The post as it was hidden is never a clean repair of itself.
 - The server never refuses an author's clean repair, if it's within the limits on length and keeps any title. It shows the post in the same change.
+- Nor does it refuse such a repair that needs a review, which it saves just as it was written.
 
 About moderators:
 
 - A request to hide a post succeeds exactly when it's from a moderator who isn't the author, the post still says just what their page says it showed, and each phrase is in it. It hides no other post.
-- An approval publishes the very repair that the moderator's page says it showed.
-- Approving, declining, unhiding and changing the marks are refused unless the marks and any waiting repair are still as the page showed them. A fair request for one of the first three is never refused.
+- An approval publishes the very repair that the moderator's page says it showed, and unhiding publishes the original. A decline hands the case back to its author, and a change of marks saves those that were sent.
+- Approving, declining, unhiding and changing the marks are refused unless the marks and any waiting repair are still as the page says it showed them. A fair request for one of the first three is never refused.
 
 About privacy:
 
-- Only a post's author and the moderators can look inside its *case*, which holds the hidden words, the marks and the repairs.
+- Only a post's author and the moderators can look inside its *case*, which holds the hidden words, the marks and the repairs. The store's rules and indexes read it too.
 - What a member who isn't a moderator is sent doesn't depend on what's in someone else's case, or on any report. That covers each of the forum's queries, refusals included: the topic list, a topic, a search, a case, the counts, their own repairs, the queues, the reports, both marking screens and their name.
 - Hiding a post copies its words only to its case. A repair that goes to review, a decline and a change of marks alter nothing but the case.
 - A moderator's list of reports has none about their own posts.
@@ -51,7 +52,7 @@ About privacy:
 ## Where the proofs stop
 
 - They take Stet's store, sign-in and Unicode tables on trust, and say nothing of timing or of a call that panics. The rules about changes don't cover rows that an earlier release saved.
-- The claims share a few definitions with the code, so those are only tested: which characters are spaces, letters or invisible, which words count as the same in a search for a phrase, and where a phrase may have a space or a further `* $ @ # % &` in it.
+- The claims share a few definitions with the code, so those are only tested: which characters are spaces, letters or invisible, which words count as the same in a search for a phrase, which posts could be drawn backwards, and where a phrase may have a space or a further `* $ @ # % &` in it.
 - Where a word ends, as in "can't", "1.5" or a row of emoji, is only tested. So is that an invisible character never splits a word or hides a phrase.
 - The claims about moderators and privacy are on today's routes. A new query needs its own function in src/secrecy.stet, and a new way to hide a post needs its own claim.
 - The server can't know what a moderator's screen showed. That the page sends what it showed, and draws the highlights that it worked out, is only tested.
@@ -61,7 +62,7 @@ About privacy:
 - That no reply to a write gives away a hidden word, a report or an email address, and that a moderator can't tell from a count or a refusal that their own post was reported. src/access.tests plays scenes with and without each secret, and compares the replies.
 - That the lists, counts and searches show all that they should, and that editing a post or deleting a hidden one from an out-of-date screen is refused. src/model.tests compares the server with a plain model.
 - Races, in which every two requests on a post, and drawn sets of four, have to get what some order of them would. Also lost replies, crashes and restarts.
-- Accounts and roles, "Delete them for me", and the rest of the page.
+- Accounts and roles, the forecast that an author sees as they type, "Delete them for me", and the rest of the page.
 
 One rule is checked at run time, on every change, and isn't proved: only a moderator or an admin sets someone else's name.
 
