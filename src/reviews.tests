@@ -51,6 +51,17 @@ test "a waiting repair that new marks have made clean isn't said to add anything
   })
 }
 
+test "a repair that could be drawn backwards is shown to the moderator as readers will see it"
+    with test_tabs {
+  play(() => {
+    forum = Forum()
+    id = forum.hide_new_reply("Fool. \u{202e}\u{202c}loof", ["fool"])
+    repair = each("\u{202e}loof", "Sorry. \u{202e}loof")
+    expect not forum.repair(id, repair)
+    expect forum.mo.open_tab("/cases/{id}").texts(css(".preview .prose")) == [repair]
+  })
+}
+
 test "a moderator declines with a note, and the author tries again" with test_tabs {
   play(() => {
     forum = Forum()
