@@ -5,9 +5,11 @@ import widgets/dialog
 import ../../share/content { Content }
 import ../../share/marks { Mark, surviving }
 import ../../share/verdict { judge }
+import ../../share/words { may_be_drawn_backwards }
 import ../../src/cases { CaseFile, Standing }
 import ../../src/reviews
 import ./changes { Changes }
+import ./marked_text { MarkedText }
 
 pub view ReviewPanel(file: CaseFile) {
   live decision = calls.deciding_on(file.standing)
@@ -21,6 +23,14 @@ pub view ReviewPanel(file: CaseFile) {
 
   if file.standing.stage is :in_review(repair) {
     <Changes before={file.original} after={repair}/>
+
+    // The differences still hold what was deleted, which can change how the rest is drawn.
+    if may_be_drawn_backwards(repair.text()) or may_be_drawn_backwards(file.original.text()) {
+      <div class="preview card stack">
+        <h2>"How it will read"</h2>
+        <MarkedText content={repair} marks={file.standing.marks}/>
+      </div>
+    }
     <Findings original={file.original} marked={file.standing.marks} repair={repair}/>
     <Decision standing={file.standing}/>
   } else {
