@@ -40,10 +40,10 @@ view ModerationScreen(edit tab: Tab = :review, page: Int = 1) at "/moderation" i
   <tabs.Panel id="queues">
     match @tab {
       :review => <CaseTable cases={@to_review} empty="No repairs are waiting for you."/>
-      :reported => {
+      :reported => <div class="stack">
         <ReportList reported={@reported}/>
         <ReportPages page={page} post_count={@workload.reported}/>
-      }
+      </div>
       :waiting => <QueueTable queue={:with_author} empty="No posts are waiting for their authors."/>
       :settled => <QueueTable queue={:settled} empty="Nothing has been settled yet."/>
     }
