@@ -45,7 +45,8 @@ Repairing:
 - A post returns without review only when its remaining words are all from the original, in their
   original order, and no marked phrase survives.
 - A post never returns without review while any highlighted word or sign is left in it.
-- A repair that only deletes words, and gets rid of every marked phrase, returns at once.
+- A repair that only deletes words, and gets rid of every marked phrase, returns at once. The
+  exceptions are below: a blank title or body, a direction override and a mark that's not found.
 - A repair that adds or rearranges words stays hidden until a moderator approves it. So does one
   that keeps part of a marked phrase, such as "you are fool" for "you are a fool".
 - A repair that only deletes, but leaves a whole marked phrase, is refused, and the author is told
