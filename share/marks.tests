@@ -15,6 +15,7 @@ test "a phrase is found wherever it is, in any case and across punctuation" {
 
 test "a phrase is only found as whole words that are next to each other" {
   expect found("ass", "a classic assumption").is_empty()
+  expect found("can", "Can it, I can't hear.") == ["Can"]
   expect found("you fool", each("you old fool", "fool you", "you", "")).is_empty()
 }
 

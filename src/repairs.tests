@@ -125,6 +125,50 @@ test "a masked word has to go with all its signs, and its letters may stay elsew
   })
 }
 
+// ## A final 's
+
+const dumping = "John Smith dumped it. John Smith's van was there. The lane is blocked."
+
+fn fate_of(forum: Forum, case_id: Str, repair: Str) -> Fate {
+  is_back = forum.repair(case_id, repair) catch e {
+    expect e.message.starts_with("Your repair still says")
+    return :refused
+  }
+
+  if is_back { :returns } else { :reviewed }
+}
+
+test "a marked word is the same with or without a final 's, but not with another ending" {
+  play(() => {
+    (plan, noise) = ("That idiot's plan is bad.", "Can it, I can't hear.")
+    (post, phrase, repair, fate) = each(
+      (dumping, "John Smith", "John Smith's van was there. The lane is blocked.", Fate.refused),
+      (dumping, "John Smith", "John Smith's van was there.", Fate.refused),
+      (dumping, "John Smith", "Smith's van was there.", Fate.reviewed),
+      (dumping, "John Smith", "The lane is blocked.", Fate.returns),
+      (dumping, "JOHN SMITH’S", "John Smith dumped it.", Fate.refused),
+      (plan, "idiot", "That idiot plan is bad.", Fate.reviewed),
+      (plan, "idiot", "That plan is bad.", Fate.returns),
+      (noise, "can", "I can't hear.", Fate.returns),
+    )
+    forum = Forum()
+    expect fate_of(forum, forum.hide_new_reply(post, [phrase]), repair) == fate
+    expect (forum.post(4).showing == :shown(Content { body: repair })) == (fate == :returns)
+  })
+}
+
+test "a marked name is highlighted with its 's, which is deleted with it" with test_tabs {
+  play(() => {
+    forum = Forum()
+    id = forum.hide_new_reply(dumping, [each("John Smith", "JOHN SMITH’S")])
+    tab = forum.ann.open_tab("/cases/{id}")
+    expect tab.texts(css("mark")) == ["John Smith", "John Smith's"]
+    tab.click("Delete them for me")
+    tab.click("Repost now")
+    expect tab.texts(css("#post-4 .prose")) == ["Dumped it. Van was there. The lane is blocked."]
+  })
+}
+
 // ## When things go wrong
 
 test "a repair is saved once, whatever the network does" with test_tabs {
