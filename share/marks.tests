@@ -48,6 +48,49 @@ test "a post has up to 20 marks, whose phrases and reasons have up to 300 charac
   expect Phrase.of("é".repeat(301)) is none and Reason.of("é".repeat(301)) is none
 }
 
+// ## A final 's
+
+// A stem's `tail` is punctuation that's written before any ending.
+table Stem    | text: Str | tail: Str {
+  plain       | "can"     | ""
+  plural      | "cans"    | ""
+  contraction | "can't"   | ""
+  shortened   | "Jr"      | "."
+  masked      | "a$$"     | ""
+  chinese     | "明"      | ""
+  emoji       | "💩"      | ""
+}
+
+table Ending | text: Str {
+  bare       | ""
+  straight   | "'s"
+  curly      | "’s"
+  capital    | "'S"
+  doubled    | "’S's"
+  disguised  | "\u{200b}'\u{ad}s"
+}
+
+data Word { stem: Stem, ending: Ending }
+
+fn spelled(said: [Word]) -> Text {
+  said.map(word => "{word.stem.text}{word.stem.tail}{word.ending.text}").join(" ")
+}
+
+test "a phrase is found with its whole words, whichever of them or the post's have a final 's" (
+  post: [Word; 6],
+  endings: [Ending; 3],
+) {
+  for size in 1..=3 {
+    phrase = List.filled_by(size, at => Word { stem: post[at + 1].stem, ending: endings[at] })
+    places = List
+      .filled_by(post.size - size + 1, at => post[at..at + size])
+      .filter(place => place.map(word => word.stem) == phrase.map(word => word.stem))
+      .map(place => spelled(place))
+    expect found(spelled(phrase), spelled(post))
+      == places.map(place => Text(place.strip_suffix(".") else place))
+  }
+}
+
 // ## A slow model
 
 table Glyph | text: Str | is_word: Bool | is_mask: Bool {
