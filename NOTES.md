@@ -9,16 +9,13 @@
    Nor does a mark cover the same word in look-alike letters, or an emoji in another skin tone. And
    right-to-left letters or marks can change the order in which the remaining words are drawn. A
    moderator can hide the post again. The alternative is a review whenever one of these is left.
-3. **Should marking "John Smith" also mark "John Smith's"?** We say no, since that's another word,
-   as "can't" is to "can". The moderator sees that it isn't highlighted, and can mark it too. If they
-   don't, the post returns with the name in it.
-4. **Should a post return at once if its whole title, or its whole body, was marked and deleted?**
+3. **Should a post return at once if its whole title, or its whole body, was marked and deleted?**
    We say no. The author is asked for one, and any new words go to review. The alternative is a
    stand-in such as "Untitled".
-5. **Should there be a limit on how fast a member posts or reports?** There's none, so one account
+4. **Should there be a limit on how fast a member posts or reports?** There's none, so one account
    can fill the server's memory, after which nothing new can be saved. Disabling it leaves its posts
    and reports, which have to be dealt with one by one. Each search also reads every post.
-6. **Should moderators be able to change someone's name?** They can't, so an author can take a
+5. **Should moderators be able to change someone's name?** They can't, so an author can take a
    marked phrase as their name, and it's shown on each of their posts, even a hidden one.
 
 ## Rules that must always hold
@@ -44,6 +41,7 @@ Repairing:
 
 - A post returns without review only when its remaining words are all from the original, in their
   original order, and no marked phrase survives.
+- A post never returns without review while it has a marked phrase, with or without a final 's.
 - A post never returns without review while any highlighted word or sign is left in it.
 - A repair that only deletes words, and gets rid of every marked phrase, returns at once. The
   exceptions are below: a blank title or body, a direction override and a mark that's not found.
@@ -64,6 +62,12 @@ Repairing:
   a character of a script without spaces, such as Chinese.
 - A marked phrase is matched by whole words, everywhere in the post, in any case and across any
   punctuation. A phrase of nothing but punctuation is matched sign by sign.
+- In that search a word is the same with or without a final 's, in either case and with either
+  apostrophe, in the phrase and in the post. That goes for a masked word, an emoji and "Jr." too. The
+  's is highlighted with its word, and has to go. Other endings count, so "can" doesn't mark "can't".
+- A repair that turns "Smith's" into "Smith" has a new word.
+- A post that's hidden is judged by today's rules, whenever it was marked. One that has returned
+  stays up.
 - The six signs `* $ @ # % &`, which the code calls *masks*, are part of a marked phrase wherever
   they stand in it. It's found only where the post has them there too. They're highlighted with it,
   and have to go with it.

@@ -19,13 +19,13 @@ pub data Span { start: Size, end: Size }
 pub fn Span.has(self, offset: Int) -> Bool { @start <= offset < @end }
 
 // Returns each place where the phrase is. It's matched by its whole words and its masks, whatever
-// their case and whatever other punctuation is between them.
+// their case, their final 's and the other punctuation between them.
 pub fn Mark.find(self, text: [Token]) -> List<Span> {
   claim every span: Span { result.has(span) == @is_at(text, span) }
   claim result.is_empty() == not @appears_in(text)
 
   phrase = words.split(@phrase)
-  find_runs(compared(text, phrase), compared(phrase, phrase))
+  find_runs(compared(text, phrase), sought(phrase))
 }
 
 pub fn Mark.is_in(self, text: [Token]) -> Bool {
@@ -80,14 +80,14 @@ pub fn Mark.not_found(self) -> Text {
 
 pub spec fn Mark.appears_in(self, text: [Token]) -> Bool {
   phrase = words.split(@phrase)
-  has_run(compared(text, phrase), compared(phrase, phrase))
+  has_run(compared(text, phrase), sought(phrase))
 }
 
 // Whether the span begins with the phrase's first word or mask, and ends as soon as it has them
 // all.
 pub spec fn Mark.is_at(self, text: [Token], span: Span) -> Bool {
   phrase = words.split(@phrase)
-  is_place(compared(text, phrase), compared(phrase, phrase), span)
+  is_place(compared(text, phrase), sought(phrase), span)
 }
 
 pub spec fn is_highlighted(text: [Token], marks: [Mark], offset: Int) -> Bool {
@@ -99,8 +99,16 @@ pub spec fn is_highlighted(text: [Token], marks: [Mark], offset: Int) -> Bool {
 // What's between a term and the one before it. It's `space` if there's any space there.
 type Gap = nothing | punctuation | space
 
-// A token that counts in a search for a phrase.
-data Term { search_key: Text, is_mask: Bool, gap: Gap, follows_mask: Bool, span: Span }
+// A token that counts in a search for a phrase. An *ending* is the s of a final 's that was split
+// off its word, and is in that word's span too.
+data Term {
+  search_key: Text,
+  is_mask: Bool,
+  gap: Gap,
+  follows_mask: Bool,
+  is_ending: Bool,
+  span: Span,
+}
 
 // What a phrase is matched by. One that has no words, such as "(((", has no word to mask, so all
 // its signs count alike. Invisible ones count only if it has no others, so that any post can be
@@ -114,6 +122,10 @@ fn basis_of(phrase: [Token]) -> Basis {
   if phrase.any(token => token.shows()) { :signs } else { :anything }
 }
 
+fn sought(phrase: [Token]) -> List<Term> {
+  compared(phrase, phrase).filter(term => not term.is_ending)
+}
+
 fn compared(tokens: [Token], phrase: [Token]) -> List<Term> {
   spec basis = basis_of(phrase)
   spec counted = counted_before(tokens, tokens.size, basis)
@@ -121,6 +133,10 @@ fn compared(tokens: [Token], phrase: [Token]) -> List<Term> {
   claim every index, term in result { term.stands_for(tokens, counted[index], basis) }
   claim every index, term in result {
     term.follows_mask == (index > 0 and result[index - 1].is_mask)
+  }
+
+  claim every index, term in result {
+    term.is_ending == (index > 0 and result[index - 1].span.has(term.span.start))
   }
 
   matched_by = basis_of(phrase)
@@ -149,7 +165,11 @@ fn compared(tokens: [Token], phrase: [Token]) -> List<Term> {
       is_mask: matched_by == :words and token.kind == :mask,
       gap,
       follows_mask: terms.last()?.is_mask == true,
-      span: Span { start: token.start, end: token.end },
+      is_ending: terms.last()?.span.has(token.start) == true,
+      span: Span {
+        start: token.start,
+        end: if matched_by == :words { words.end_with_ending(tokens, at) } else { token.end },
+      },
     })
 
     prove counts(tokens, at, basis) and terms[terms.size - 1].stands_for(tokens, at, basis)
@@ -173,7 +193,8 @@ spec fn Term.stands_for(self, tokens: [Token], at: Int, basis: Basis) -> Bool {
 
   token = tokens.get(at) else return false
   @search_key == token.search_key()
-    and (@span.start, @span.end) == (token.start, token.end)
+    and @span.start == token.start
+    and @span.end == (if basis == :words { words.end_with_ending(tokens, at) } else { token.end })
     and @is_mask == (basis == :words and token.kind == :mask)
     and @gap == gap_before(tokens, at, basis)
 }
@@ -193,7 +214,9 @@ fn Term.matches(self, found: Term) -> Bool {
 }
 
 // Elsewhere an extra mask is only punctuation, so "you a$$" is in "*you* a$$".
-fn Term.may_skip(self, found: Term) -> Bool { found.is_mask and not @is_tied() }
+fn Term.may_skip(self, found: Term) -> Bool {
+  found.is_ending or (found.is_mask and not @is_tied())
+}
 
 spec fn has_run(text: [Term], run: [Term]) -> Bool {
   any first in 0..text.size {

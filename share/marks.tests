@@ -50,6 +50,12 @@ test "a post has up to 20 marks, whose phrases and reasons have up to 300 charac
 
 // ## A final 's
 
+test "an s that only comes after a quotation mark can still be marked" {
+  expect found("S型", "他说'S型'") == ["S型"]
+  expect found("s**t", "*'s**t'*") == ["s**t"]
+  expect found("fool", "fool 's fool('s") == ["fool", "fool"]
+}
+
 // A stem's `tail` is punctuation that's written before any ending.
 table Stem    | text: Str | tail: Str {
   plain       | "can"     | ""

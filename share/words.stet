@@ -139,8 +139,31 @@ pub fn Token.spelling(self) -> Text {
   spelling
 }
 
-// A marked phrase is found in any case, and whatever invisible characters it has.
-pub fn Token.search_key(self) -> Text { unicode.name_key(visible(@text)).replace("’", "'") }
+// A marked word is found in any case, whatever invisible characters it has, and with or without a
+// final 's.
+pub fn Token.search_key(self) -> Text {
+  var key = unicode.name_key(visible(@text)).replace("’", "'")
+  while key.ends_with("'s") { key.truncate(key.size - 2) }
+  key
+}
+
+// Where the word or mask at this position ends, with any final 's. That's in the same token in
+// "Smith's", but is split off in "a$$'s", "李明's" and "Jr.'s".
+pub fn end_with_ending(tokens: [Token], at: Int) -> Size {
+  var between = ""
+  for next in at + 1..tokens.size {
+    token = tokens[next]
+    if tokens[next - 1].end < token.start { break }
+    if token.kind is :word | :mask {
+      if between is "'" | ".'" and token.search_key() == "s" { return token.end }
+      break
+    }
+
+    between.add(token.search_key())
+  }
+
+  tokens[at].end
+}
 
 pub fn Token.shows(self) -> Bool { not @search_key().is_empty() }
 
