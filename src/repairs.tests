@@ -169,6 +169,19 @@ test "a marked name is highlighted with its 's, which is deleted with it" with t
   })
 }
 
+// ## Pasted line breaks
+
+test "a marked word is found beside a pasted line break" with test_tabs {
+  play(() => {
+    kept = "You fool{each("\u{2028}", "\u{2029}", "\u{b}", "\u{85}")}The bus is late."
+    forum = Forum()
+    id = forum.hide_new_reply("{kept} Fool.", ["fool"])
+    expect fate_of(forum, id, kept) == :refused
+    expect forum.ann.open_tab("/cases/{id}").texts(css("mark")) == ["fool", "Fool"]
+    expect fate_of(forum, id, "The bus is late.") == :returns
+  })
+}
+
 // ## When things go wrong
 
 test "a repair is saved once, whatever the network does" with test_tabs {
