@@ -1,4 +1,5 @@
 import test_tabs { css }
+import unicode
 import server/scenarios { becomes_true, kill, start, wait }
 import ../share/marks { marks_of }
 import ./hiding
@@ -179,6 +180,39 @@ test "a marked word is found beside a pasted line break" with test_tabs {
     expect fate_of(forum, id, kept) == :refused
     expect forum.ann.open_tab("/cases/{id}").texts(css("mark")) == ["fool", "Fool"]
     expect fate_of(forum, id, "The bus is late.") == :returns
+  })
+}
+
+// Unicode's controls, spaces and ignorable characters, apart from those that move to another line
+// or column.
+fn odd_characters() -> List<Char> {
+  List.filled_by(0x20000, code => Char.of(code)).filter_map(char => char).filter(char => {
+    (unicode.category(char) == :control or char.is_space() or unicode.is_default_ignorable(char))
+      and char is not '\n' | '\t'
+  })
+}
+
+test "a marked word never returns at once if the page draws it apart from the next" with test_tabs {
+  set_time_limit(2m)
+  play(() => {
+    (forum, chars) = (Forum(), odd_characters())
+
+    // Each line is highlighted whether it's one word or two, and so can be measured.
+    lines = chars.map(char => "fool{char}The\n").join("")
+    id = forum.hide_new_reply("foolThe\n{lines}", ["foolThe", "fool The"])
+    widths = forum.mo.open_tab("/cases/{id}").bounding_boxes(css("mark")).map(box => box.width)
+    expect widths.size == chars.size + 1
+
+    var missed = List<Text>()
+    for at, char in chars {
+      kept = "You fool{char}The bus is late."
+      is_drawn = widths[at + 1] - widths[0] > 2.0
+      if is_drawn and judge("{kept} Fool.", marks_of(["fool"]), kept) == :clean {
+        missed.push(Int(char).hex(4))
+      }
+    }
+
+    expect missed == []
   })
 }
 
