@@ -80,6 +80,8 @@ Repairing:
 - Spacing is only what shows as a gap: a space, a tab or a new line. A character that doesn't, such
   as a soft hyphen, a hair space or a carriage return by itself, is *invisible*. It never splits a
   word or keeps a phrase from being found. Adding one, or taking one out of a word, needs a review.
+- A pasted line break (U+2028, U+2029, U+000B or U+0085) is neither spacing nor invisible. It ends
+  a word, a phrase is found across it, and adding one needs a review.
 - If a mark from an earlier release is no longer found in its post, every repair goes to review
   until a moderator changes the marks.
 - If a post has a direction override that could draw its letters backwards, no repair of it returns

@@ -1,4 +1,4 @@
-import ./marks { marks_of }
+import ./marks { Phrase, marks_of }
 
 const post = "You utter fool, the bus can't stop there. Get lost! It costs 1.5 million."
 
@@ -42,6 +42,16 @@ test "a repair can't bring a marked word back by joining two others with a space
   for no_gap in ["\u{feff}", "\r", "\u{c}", "\u{200a}", "\u{200b}", "\u{2028}", "\u{2029}"] {
     expect judge(original, marks, "You ass{no_gap}hole") == :rewritten
   }
+}
+
+test "any phrase is found across a pasted line break, and only adding one needs a review" {
+  cut = each("\u{2028}", "\u{2029}", "\u{b}", "\u{85}")
+  (phrase, left, right) = each(("you fool", "you", "fool"), ("a$$", "a", "$$"), ("(((", "(", "(("))
+  (marks, broken) = (marks_of([phrase]), "{left}{cut}{right}")
+  expect judge("{phrase} and {broken}", marks, "And {broken}") == :unrepaired
+  expect judge("{phrase} so{cut}late", marks, each("So{cut}late", "So late")) == :clean
+  expect judge("{phrase} so{cut}late", marks, "Solate") == :rewritten
+  expect judge("{phrase} so late", marks, "So{cut}late") == :rewritten
 }
 
 test "a repair can't make a new word with an invisible character that the original had" {
@@ -177,6 +187,7 @@ table Seen   | text: Str {
   mask       | "$"
   bracket    | "("
   space      | " "
+  line_break | "\u{2028}"
 }
 
 table Unseen       | text: Str {
@@ -219,7 +230,7 @@ test "a phrase is found if a reader sees it" (glyphs: [Glyph; 6]) {
   for start in 0..glyphs.size {
     for end in start + 1..=glyphs.size {
       typed = as_typed(glyphs[start..end])
-      if as_read(typed).is_blank() { continue }
+      if Phrase.of(as_read(typed)) is none { continue }
       mark = marks_of([as_read(typed)])[0]
       if mark.is_in(words.split(as_read(text))) { expect mark.is_in(words.split(text)) }
     }

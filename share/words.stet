@@ -5,7 +5,7 @@ pub type Kind =
   | word   // An emoji counts as one too.
   | pause  // A period or a comma that directly follows a word.
   | mask   // One of the signs that people mask a word with, as in "a$$" and "f***".
-  | sign   // Any other punctuation, or an invisible character that isn't inside a word.
+  | sign   // Any other punctuation, a pasted line break, or something invisible between words.
 
 // `start` and `end` are byte offsets into the text.
 pub data Token { kind: Kind, text: Text, start: Size, end: Size }
@@ -165,6 +165,7 @@ pub fn end_with_ending(tokens: [Token], at: Int) -> Size {
   tokens[at].end
 }
 
+// A pasted line break has no search key either, so any phrase is found across one.
 pub fn Token.shows(self) -> Bool { not @search_key().is_empty() }
 
 pub fn visible(text: Str) -> Text {
@@ -179,8 +180,13 @@ pub fn visible(text: Str) -> Text {
 fn is_invisible(char: Char) -> Bool {
   if unicode.is_default_ignorable(char) { return true }
   (char.is_space() or unicode.category(char) == :control)
+    and not is_pasted_line_break(char)
     and not spaces.any(space => space == "{char}")
 }
+
+// The page draws these as a space or a box, so they end a word. They're signs and not `spaces`, so
+// adding one needs a review.
+fn is_pasted_line_break(char: Char) -> Bool { char is '\u{2028}' | '\u{2029}' | '\u{b}' | '\u{85}' }
 
 fn kind_of(grapheme: Str, follows_word: Bool) -> Kind {
   first = first_char(grapheme)

@@ -62,6 +62,8 @@ table Glyph | text: Str  | sort: Sort {
   chinese   | "笨"       | :lone_word
   star      | "*"        | :mask
   dash      | "-"        | :other
+  separator | "\u{2028}" | :other
+  next_line | "\u{85}"   | :other
   invisible | "\u{feff}" | :invisible
   blank     | " "        | :space
   new_line  | "\r\n"     | :space

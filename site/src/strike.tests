@@ -135,11 +135,11 @@ test "just the pairs that the deletion empties are taken out" {
 }
 
 // An index into `scraps`.
-type Scrap = Int where 0 <= it < 19
+type Scrap = Int where 0 <= it < 20
 
 const scraps = [
   "a", "é", "1", "笨", "$", "*", " ", ".", "!", "'", "\"", "(", ")", "(a$)", "a$", "*1",
-  "\u{ad}", "\u{200b}\u{feff}", "'s",
+  "\u{ad}", "\u{200b}\u{feff}", "'s", "\u{2028}",
 ]
 
 test "the suggestion is clean however words, masks and brackets are jammed together" (
