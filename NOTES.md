@@ -44,7 +44,8 @@ Repairing:
 - A post never returns without review while it has a marked phrase, with or without a final 's.
 - A post never returns without review while any highlighted word or sign is left in it.
 - A repair that only deletes words, and gets rid of every marked phrase, returns at once. The
-  exceptions are below: a blank title or body, a direction override and a mark that's not found.
+  exceptions are below: a blank title or body, a direction override, a mark that's not found and
+  a phrase beside a box.
 - A repair that adds or rearranges words stays hidden until a moderator approves it. So does one
   that keeps part of a marked phrase, such as "you are fool" for "you are a fool".
 - A repair that only deletes, but leaves a whole marked phrase, is refused, and the author is told
@@ -82,6 +83,9 @@ Repairing:
   word or keeps a phrase from being found. Adding one, or taking one out of a word, needs a review.
 - A pasted line break (U+2028, U+2029, U+000B or U+0085) is neither spacing nor invisible. It ends
   a word, a phrase is found across it, and adding one needs a review.
+- Some invisible characters may be drawn as a box or a dash: most control characters, U+1680 and the
+  Hangul fillers, for example. If ending a word at those would leave a marked phrase in a repair,
+  it goes to review.
 - If a mark from an earlier release is no longer found in its post, every repair goes to review
   until a moderator changes the marks.
 - If a post has a direction override that could draw its letters backwards, no repair of it returns

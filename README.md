@@ -31,7 +31,7 @@ About words and phrases:
 
 About repairs:
 
-- A repair is clean exactly when its words and signs are what's left by deleting some of the original's, every highlighted one is among those deleted, each marked phrase is in the original but not in the repair, and the original has no direction override that could draw its letters backwards. All that it can add is spaces, and one period or comma straight after a word. A word may differ only in its first letter's case, the style of its apostrophes and how its accents are encoded.
+- A repair is clean exactly when its words and signs are what's left by deleting some of the original's, every highlighted one is among those deleted, each marked phrase is in the original but not in the repair, even if the repair's words end at each character that may be drawn as a box, and the original has no direction override that could draw its letters backwards. All that it can add is spaces, and one period or comma straight after a word. A word may differ only in its first letter's case, the style of its apostrophes and how its accents are encoded.
 - The post as it was hidden is never a clean repair of itself.
 - The server never refuses an author's clean repair, if it's within the limits on length and keeps any title. It shows the post in the same change.
 - Nor does it refuse such a repair that needs a review, which it saves just as it was written.
@@ -52,8 +52,9 @@ About privacy:
 ## Where the proofs stop
 
 - They take Stet's store, sign-in and Unicode tables on trust, and say nothing of timing or of a call that panics. The rules about changes don't cover rows that an earlier release saved.
-- The claims share a few definitions with the code, so those are only tested: which characters are spaces, letters or invisible, which words count as the same in a search for a phrase, which posts could be drawn backwards, and where a phrase may have a space or a further `* $ @ # % &` in it.
-- Where a word ends, as in "can't", "1.5" or a row of emoji, is only tested. So is that an invisible character never splits a word or hides a phrase.
+- The claims share a few definitions with the code, so those are only tested: which characters are spaces, letters or invisible, or may be drawn as a box, which words count as the same in a search for a phrase, which posts could be drawn backwards, and where a phrase may have a space or a further `* $ @ # % &` in it.
+- Where a word ends, as in "can't", "1.5" or a row of emoji, is only tested. So is that an invisible character never splits a word or hides a phrase, and that a pasted line break ends a word. A test measures in Chromium which characters are drawn.
+- That a word is the same with or without a final 's, and is highlighted with it, is only tested, on drawn phrases and posts.
 - The claims about moderators and privacy are on today's routes. A new query needs its own function in src/secrecy.stet, and a new way to hide a post needs its own claim.
 - The server can't know what a moderator's screen showed. That the page sends what it showed, and draws the highlights that it worked out, is only tested.
 

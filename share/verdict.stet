@@ -24,6 +24,10 @@ pub fn judge(original: Str, marks: [Mark], repair: Str) -> Verdict {
   spec seems_clean = only_deletes and is_rid_of_phrases and keeps_no_part
   spec can_be_checked = not words.may_be_drawn_backwards(original)
     and every mark in marks { mark.appears_in(before) }
+    and every mark in marks {
+      not mark.appears_in(words.split(words.broken_at_boxes(repair)))
+    }
+
   claim (result == :clean) == (seems_clean and can_be_checked)
   claim (result == :doubtful) == (seems_clean and not can_be_checked)
   claim (result == :rewritten) == not only_deletes
@@ -49,7 +53,16 @@ pub fn judge(original: Str, marks: [Mark], repair: Str) -> Verdict {
 
   // An earlier release may have saved a mark that isn't found now, so nothing shows that it's gone.
   if not marks.all(mark => mark.is_in(old_tokens)) { return :doubtful }
+  if may_show_phrase(repair, marks) { return :doubtful }
   :clean
+}
+
+// Whether a phrase that isn't found in the repair could still be read there, beside a box.
+fn may_show_phrase(repair: Str, marks: [Mark]) -> Bool {
+  broken = words.broken_at_boxes(repair)
+  if broken == repair { return false }
+  tokens = words.split(broken)
+  marks.any(mark => mark.is_in(tokens))
 }
 
 fn spellings(tokens: [Token]) -> List<Text> { tokens.map(token => token.spelling()) }

@@ -54,6 +54,13 @@ test "any phrase is found across a pasted line break, and only adding one needs 
   expect judge("{phrase} so late", marks, "So{cut}late") == :rewritten
 }
 
+test "a character that may be drawn as a box needs a review only if it could show a phrase" {
+  (box, marks) = (each("\u{0}", "\u{1f}", "\u{1680}", "\u{3164}"), marks_of(["fool"]))
+  expect judge("Fool. You fool{box}it", marks, "You fool{box}it") == :doubtful
+  expect judge("Fool. You fo{box}ol", marks, "You fo{box}ol") == :unrepaired
+  expect judge("Fool. So{box}late", marks, "So{box}late") == :clean
+}
+
 test "a repair can't make a new word with an invisible character that the original had" {
   marks = marks_of(["asshole"])
   expect judge("You asshole, my ass\u{200b} is in a hole.", marks, "You ass\u{200b}hole")
