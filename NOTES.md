@@ -2,21 +2,9 @@
 
 ## Open questions
 
-1. **Is "a$$" in "a $$ menu"?** We say no, since the signs aren't where the phrase has them. So a
-   repair that only puts a space into a masked word goes to review, and isn't refused.
-2. **Should a repair go to review if what's left only looks like a marked word?** We say no. With
-   "asshole" marked, a post that also has "ass" and "hole" can return as "ass hole" or "ass.hole".
-   Nor does a mark cover the same word in look-alike letters, or an emoji in another skin tone. And
-   right-to-left letters or marks can change the order in which the remaining words are drawn. A
-   moderator can hide the post again. The alternative is a review whenever one of these is left.
-3. **Should a post return at once if its whole title, or its whole body, was marked and deleted?**
-   We say no. The author is asked for one, and any new words go to review. The alternative is a
-   stand-in such as "Untitled".
-4. **Should there be a limit on how fast a member posts or reports?** There's none, so one account
-   can fill the server's memory, after which nothing new can be saved. Disabling it leaves its posts
-   and reports, which have to be dealt with one by one. Each search also reads every post.
-5. **Should moderators be able to change someone's name?** They can't, so an author can take a
-   marked phrase as their name, and it's shown on each of their posts, even a hidden one.
+1. **Should every character that's drawn as a box end a word, as a pasted line break does?** We say
+   no, since it would then hide a marked word that has one inside it. A word that's joined to the
+   next by one isn't highlighted, but a repair that keeps it goes to review.
 
 ## Rules that must always hold
 
@@ -26,8 +14,16 @@ Who may see and do what:
 - A **member** reads the forum, starts topics, replies and reports posts. They edit, delete and
   repair only their own posts.
 - A **moderator** also hides posts, reads hidden ones, decides on repairs and reads reports. They
-  can invite members and disable them.
+  can invite members, disable them and reset their names.
 - An **admin** is a moderator who also gives out roles.
+- Nobody resets the name of a person whom they have no right to disable.
+- Nobody types a name for someone who has joined.
+
+Hourly limits:
+
+- A member writes at most 30 posts in any hour, and apart from those sends at most 30 reports. Beyond
+  that nothing is saved. A restart begins the counts afresh.
+- The limits never stop a repair, and what one member sends never uses up another's allowance.
 
 Hiding:
 
@@ -75,6 +71,11 @@ Repairing:
 - In a phrase that has words, where a mask touches a word or another mask, the post can't have a
   space or a further mask between the two. Any other mask in the post is punctuation, so `f*** you`
   is found in `f**** *you*`, and `f***` in `f***ing`.
+- So "a$$" isn't in "a $$ menu", and a repair that only puts a space into a masked word goes to
+  review, and isn't refused.
+- What only looks like a marked word isn't marked, and needs no review. That goes for "ass hole" or
+  "ass.hole" made of a post's other words, look-alike letters, an emoji in another skin tone, and
+  words that right-to-left text draws in another order. A moderator can hide the post again.
 - A repair still counts as only deleting if it changes spacing or the case of a word's first letter,
   or puts one period or comma after a word. Any other new sign or capital needs a review. So does
   a change between the Turkish ı and I. Words may cross between the title and the body, in order.
@@ -109,6 +110,14 @@ Repairing:
   hidden, deleted or left up, and they hide nothing by themselves. They're listed 30 posts to a page.
 - A search gives the newest 50 posts that have all its words. It never finds a hidden post, and
   uses only the first 200 bytes of what was typed.
+- Each post or report that's saved counts for the next 60 minutes, even if it's then deleted or
+  dismissed, or replaces an earlier report. One that's refused doesn't count, and nor does what
+  someone sent while they were a moderator.
+- A member who is over a limit is told how many minutes to wait, rounded up, and keeps their typing.
 - People can change their name, and two people may have the same one.
+- A reset makes a name "Member", even on a disabled account. It's refused if the name has changed
+  since the moderator saw it. Its owner can then choose any name, even the old one.
 - A title has up to 120 characters and a post 5,000. A post has up to 20 marks, whose phrases and
-  reasons have up to 300 each. A repair can't leave a post or its title blank.
+  reasons have up to 300 each.
+- A repair can't leave a post or its title blank. If all of either was marked, the author is asked
+  for a new one, which goes to review.
