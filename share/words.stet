@@ -224,7 +224,10 @@ fn joiner_size(text: Str, start: Size) -> Size {
 // This gives the text as it reads there, with a break in place of each.
 pub fn broken_at_boxes(text: Str) -> Text {
   var broken = ""
-  for char in text.chars { broken.push_char(if may_be_box(char) { '\u{2028}' } else { char }) }
+  for char in text.chars {
+    broken.push_char(if may_be_box(char) { '\u{2028}' } else { char })
+  }
+
   broken
 }
 

@@ -13,6 +13,8 @@ pub fn may_moderate(user: User, author_id: Str) -> Bool {
   is_moderator(user) and user.id != author_id
 }
 
+pub fn has_hourly_limits(user: User) -> Bool { not is_moderator(user) }
+
 pub fn check_moderator(user: User) {
   if not is_moderator(user) { fail calls.forbidden("Only moderators can do that.") }
 }

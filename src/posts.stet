@@ -3,6 +3,7 @@ import calls { Edit, Seen }
 import server/backend { Tx, User }
 import ../share/content { Body, Content, Title }
 import ./access
+import ./allowances
 import ./reports
 import ./state { Place, Post, State, Topic }
 
@@ -18,20 +19,30 @@ pub fn ShownPost.new(id: Str, post: Post) -> ShownPost {
 }
 
 // Returns the new topic's id.
-export mutation start_topic(edit db: State, edit tx: Tx, title: Title, body: Body) -> Text {
+export mutation start_topic(
+  user: User,
+  edit db: State,
+  edit tx: Tx,
+  title: Title,
+  body: Body,
+) -> Text {
   id = tx.new_id()
-  _ = add_post(edit db, tx, id, topic_id: id, content: Content { title, body })
+  _ = add_post(edit db, user, tx, id, topic_id: id, content: Content { title, body })
   id
 }
 
 // Returns the reply's number in its topic.
-export mutation reply(edit db: State, edit tx: Tx, topic_id: Text, body: Body) -> Int {
+export mutation reply(user: User, edit db: State, edit tx: Tx, topic_id: Text, body: Body) -> Int {
   if not db.topics.has(topic_id) { fail calls.not_found("There's no such topic.") }
   id = tx.new_id()
-  add_post(edit db, tx, id, topic_id, Content { body })
+  add_post(edit db, user, tx, id, topic_id, Content { body })
 }
 
-fn add_post(edit db: State, tx: Tx, id: Str, topic_id: Str, content: Content) -> Int {
+fn add_post(edit db: State, user: User, tx: Tx, id: Str, topic_id: Str, content: Content) -> Int {
+  claim succeeds == allowances.has_room(old db, user, :posts, tx.now)
+  claim if succeeds { allowances.is_counted(old db, db, user, :posts, tx.now) }
+
+  allowances.spend(edit db, user, :posts, tx.now)
   number = db.posts.count_by(it => it.topic, topic_id) + 1
   place = Place { topic_id, number, written: tx.now }
   db.posts.insert(id, Post { author_id: tx.user_id, place, status: :shown(content) })

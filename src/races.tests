@@ -2,7 +2,7 @@
 import server/scenarios
 import ./main { play }
 import ./model { Action, Model, RealPost, Request, Sight, is_accepted }
-import ./scene { Forum, Lateness, race }
+import ./scene { Forum, Lateness, race, renew_allowances }
 
 with scenarios
 
@@ -46,6 +46,7 @@ fn some_order_explains(model: Model, attempts: [Attempt], sight: Sight) -> Bool 
 }
 
 fn expect_an_order(forum: Forum, start: Start, requests: [Request], lateness: [Lateness]) {
+  renew_allowances()
   post = start.new_post(forum)
   replies = race(lateness, i => post.send(requests[i]))
   attempts = List.filled_by(requests.size, i => Attempt {

@@ -3,7 +3,7 @@ import server/scenarios
 import ./account { signed_in }
 import ./main { play }
 import ./posts
-import ./scene { Forum, rude_reply }
+import ./scene { Forum, renew_allowances, rude_reply }
 
 with scenarios
 
@@ -96,6 +96,7 @@ test "no screen of a moderator's keeps growing as members post and report" with 
     for _ in 0..2 {
       report_new_topics(forum, 51)
       for _ in 0..51 {
+        renew_allowances()
         _ = forum.ann.send(Server.posts.reply(forum.topic_id, "Spam"))
       }
 
@@ -117,6 +118,7 @@ fn times_sent_spam(forum: Forum, address: Str) -> Int {
 
 fn report_new_topics(forum: Forum, count: Int) {
   for number in 1..=count {
+    renew_allowances()
     id = forum.ann.send(Server.posts.start_topic("Spam", "Spam {number}"))
     forum.bo.send(Server.reports.add(id, "Spam"))
   }

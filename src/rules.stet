@@ -26,6 +26,10 @@ fn reports_are_own(before: State, after: State, tx: Tx) -> Bool {
   after.reports.all_changes(before.reports, (key, _, now) => now is none or key.1 == tx.user_id)
 }
 
+fn allowances_are_own(before: State, after: State, tx: Tx) -> Bool {
+  after.sent.all_changes(before.sent, (key, _, _) => key.0 == tx.user_id)
+}
+
 fn repairs_are_own(before: State, after: State, tx: Tx) -> Bool {
   after.cases.all_changes(before.cases, (_, was, now) => {
     stage = unsealed(now)?.stage

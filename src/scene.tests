@@ -1,7 +1,7 @@
 // The forum that most scenes start from.
 import calls { Seen }
 import tasks
-import server/scenarios { Reply, TestClient, wait }
+import server/scenarios { Reply, TestClient, move_clock, wait }
 import ../share/content { Content }
 import ../share/marks { Mark, marks_of }
 import ./account { joined }
@@ -67,6 +67,9 @@ pub fn Forum.repair(self, case_id: Str, body: Str) -> Bool {
 pub fn Forum.seen_case(self, id: Str) -> Seen<Standing> {
   Seen.of(@mo.send(Server.cases.file(id)).standing)
 }
+
+// For a scene in which a member sends more than they may in one hour.
+pub fn renew_allowances() { move_clock(1h) }
 
 // How late a caller joins a race, in milliseconds. A change takes about 8, so the calls overlap.
 // Drawing these also has a test run in a new order of tasks for each input.

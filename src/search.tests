@@ -1,7 +1,7 @@
 import test_tabs { css }
 import server/scenarios
 import ./main { play }
-import ./scene { Forum, clean_repair }
+import ./scene { Forum, clean_repair, renew_allowances }
 import ./posts
 
 with scenarios, test_tabs
@@ -27,6 +27,7 @@ test "a search says when it has left out older posts" {
   play(() => {
     forum = Forum()
     for number in 1..=51 {
+      renew_allowances()
       _ = forum.bo.send(Server.posts.reply(forum.topic_id, "Bump {number}"))
     }
 

@@ -56,6 +56,9 @@ pub type State {
   pub posts: store.Table<Text, Post, store.InMemory, PostIndexes> = store.Table(),
   pub cases: store.Table<Text, PrivateCase, store.InMemory, CaseIndexes> = store.Table(),
   pub reports: store.Table<(Text, Text), Report> = store.Table(),  // by post and reporter
+
+  // When each member sent what they did lately, oldest first, by user id and `Allowance`.
+  pub sent: store.Table<(Text, Text), List<Moment>, store.Unsaved> = store.Table(),
 }
 
 pub State is store.Tables
@@ -99,6 +102,10 @@ pub State is saved_state.Stored {
       reports_are_own(before, after, tx),
     )
     proved require kept_reports
+
+    kept_allowances =
+      tx.keeps_rule("nobody uses someone else's allowance", allowances_are_own(before, after, tx))
+    proved require kept_allowances
 
     kept_repairs =
       tx.keeps_rule("only its author writes a post's repair", repairs_are_own(before, after, tx))

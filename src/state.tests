@@ -153,3 +153,8 @@ test "nobody reports a post in someone else's name" {
   expect is_allowed(:bo, db => db.reports.put(("shown", "bo"), report))
   expect not is_allowed(:mo, db => db.reports.put(("shown", "bo"), report))
 }
+
+test "nobody uses someone else's allowance" {
+  expect is_allowed(:ann, db => db.sent.put(("ann", "posts"), [Moment.epoch()]))
+  expect not is_allowed(each(:bo, :mo), db => db.sent.put(("ann", "posts"), [Moment.epoch()]))
+}

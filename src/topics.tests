@@ -8,6 +8,7 @@ import ./hiding
 import ./main { play }
 import ./people { invited }
 import ./posts { ShownPost }
+import ./scene { renew_allowances }
 
 with scenarios
 
@@ -81,6 +82,7 @@ test "a long topic has pages, and a reply takes its author to the last one" with
     ann = joined("ann")
     id = ann.send(Server.posts.start_topic("Counting", "Post 1"))
     for number in 2..=30 { _ = ann.send(Server.posts.reply(id, "Post {number}")) }
+    renew_allowances()
     tab = ann.open_tab("/topics/{id}?page={each(-1, 1, 9)}")
     expect tab.count(css(".post")) == 30
     tab.type("Your reply", "Post 31")
