@@ -8,6 +8,7 @@ import ./state { State }
 
 pub table Allowance | verb: Str {
   posts             | "write"
+  reports           | "send"
 }
 
 const per_hour = 30

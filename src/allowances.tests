@@ -1,10 +1,11 @@
-import calls { Edit }
+import calls { Edit, Seen }
 import test_tabs { css }
 import server/scenarios { TestClient, kill, move_clock, start, wait }
 import ../share/content { Content }
 import ./account { joined, signed_in }
 import ./main { play }
 import ./posts
+import ./queues
 import ./reports
 import ./scene { Forum, Lateness, clean_repair, race, rude_reply }
 import ./topics
@@ -128,6 +129,48 @@ test "posts that race don't get past the limit, or use up another member's" (
     expect replies[..4].count(it => it.status() == 200) == 2
     expect replies[..4].count(it => it.contains(too_many_posts)) == 2
     expect replies[4..].all(it => it.status() == 200)
+  })
+}
+
+// ## Reports
+
+const too_many_reports = "You can send up to 30 reports an hour. Try again in 60 minutes."
+
+test "a member's 31st report isn't saved, and they can still reply" with test_tabs {
+  play(() => {
+    forum = Forum()
+    write_replies(forum.mo, forum.topic_id, 40)
+    pages = [1, 2].flat_map(page => forum.bo.send(Server.topics.thread(forum.topic_id, page)).posts)
+    for post in pages[4..34] { forum.bo.send(Server.reports.add(post.id, "Spam")) }
+
+    tab = forum.bo.open_tab(forum.address())
+    tab.click("Actions for post 4")
+    tab.click("Report")
+    tab.type("What's wrong with it?", "More spam")
+    tab.click("Send report")
+    expect tab.is_visible(too_many_reports) and tab.value("What's wrong with it?") == "More spam"
+    admin = signed_in("admin")
+    expect admin.send(Server.queues.workload()).reported == 30
+    expect admin.send(Server.reports.list()).map(it => it.number)
+      == List.filled_by(30, at => at + 5)
+    expect forum.bo.send(Server.posts.reply(forum.topic_id, "Enough")) == 44
+    forum.ann.send(Server.reports.add(pages[3].id, "Spam"))
+
+    wait(1h, jumps: 10)
+    tab.click("Send report")
+    expect admin.send(Server.reports.list())[0].reports.any(it => it.complaint == "More spam")
+  })
+}
+
+test "a report counts even if it's replaced or dismissed, but not if it's refused or a moderator's" {
+  play(() => {
+    forum = Forum()
+    reporting = Server.reports.add(forum.post(2).id, "Rude")
+    expect forum.bo.send(Server.reports.add(forum.post(3).id, "My own")) fails _
+    for _ in 0..30 { forum.bo.send(reporting) }
+    for _ in 0..31 { forum.mo.send(reporting) }
+    forum.mo.send(Server.reports.dismiss(Seen.of(forum.mo.send(Server.reports.list())[0])))
+    expect forum.bo.send(reporting) fails e and e.message == too_many_reports
   })
 }
 

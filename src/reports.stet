@@ -4,6 +4,7 @@ import server/backend { Tx, User }
 import ../share/paging { on_page }
 import ./access
 import ./account { name_of }
+import ./allowances
 import ./posts { ShownPost }
 import ./state { Complaint, Report, State }
 import ./topics
@@ -21,7 +22,15 @@ pub data ReportedPost {
 
 // A member's second report of a post replaces their first.
 export mutation add(user: User, edit db: State, edit tx: Tx, post_id: Text, complaint: Complaint) {
+  claim succeeds
+    == ((old db).posts.row(post_id) is some(post)
+      and post.status is :shown(_)
+      and post.author_id != user.id
+      and allowances.has_room(old db, user, :reports, tx.now))
+  claim if succeeds { allowances.is_counted(old db, db, user, :reports, tx.now) }
+
   shown = ShownPost(post_id, access.post_to_report(db, user, post_id))
+  allowances.spend(edit db, user, :reports, tx.now)
   db.reports.put((shown.id, user.id), Report { at: tx.now, complaint })
 }
 
