@@ -1,6 +1,7 @@
 // Who may see and do what. Queries and mutations ask here, and don't test the user themselves.
 import calls
-import server/backend { User }
+import server/backend { Staff, User }
+import server/members { Member }
 import server/private_rows
 import ./case { Case, PrivateCase }
 import ./open_case { OpenCase }
@@ -22,6 +23,20 @@ pub fn check_moderator(user: User) {
 fn check_may_moderate(user: User, author_id: Str) {
   if not may_moderate(user, author_id) {
     fail calls.forbidden("You can't moderate your own post. Another moderator has to.")
+  }
+}
+
+// ## People
+
+// The accounts library has the same rule, and applies it by itself when someone is disabled.
+pub fn may_disable(staff: Staff, member: Member) -> Bool {
+  member.role < staff.role
+    or (member.role == staff.role and staff.role >= Role.admin.rank() and member.id != staff.id)
+}
+
+pub fn check_may_reset_name(staff: Staff, member: Member) {
+  if not may_disable(staff, member) {
+    fail calls.forbidden("You can only reset the name of someone whom you could disable.")
   }
 }
 

@@ -135,7 +135,7 @@ fn hidden_topic(author: TestClient, moderator: TestClient, insult: Str) -> Text 
 // List what a lower role may use after `except`, so that a route that's added later is refused too.
 const only_for_admins = """
   /_calls/people/* except /_calls/people/list /_calls/people/invite /_calls/people/withdraw
-  /_calls/people/set_disabled
+  /_calls/people/set_disabled /_calls/people/reset_name
   """
 
 // This is called for each of two users, on one server. If the test can't make an export work, it

@@ -4,15 +4,17 @@
 //
 // Nothing here sets a password or an address, since whoever can do that can sign in as anyone, and
 // read what's private to them. People choose their own passwords, by a link that's mailed to them.
+import calls { Seen }
 import server/backend { After, Staff, Tx }
 import server/members
 import server/password_reset
+import ./access
 import ./account
 import ./account { UserName }
 import ./account_mail
 import ./roles
 import ./roles { Role }
-import ./state { database, State }
+import ./state { database, name_after_reset, State }
 
 // If the role went to whoever joined first, a stranger could take over a new server. If no admin
 // can sign in, a new ADMIN_EMAIL adds another, who can then disable the old ones.
@@ -44,8 +46,7 @@ export query list(staff: Staff) -> List<Person> {
     role: roles.with_rank(member.role),
     is_invited: member.invited,
     is_disabled: member.disabled,
-    may_change: member.role < staff.role
-      or (member.role == staff.role and staff.role >= Role.admin.rank() and member.id != staff.id),
+    may_change: access.may_disable(staff, member),
   })
 }
 
@@ -92,4 +93,25 @@ export mutation set_disabled(
   } else {
     members.enable(edit tx, id, members.as_staff(staff), database)
   }
+}
+
+// A name as a moderator saw it when they chose to reset it.
+pub data ShownName { id: Text, name: Text }
+
+export mutation reset_name(staff: Staff, edit db: State, edit tx: Tx, seen: Seen<ShownName>) {
+  spec person = (old tx).members.get(seen.value.id)
+  claim succeeds
+    == (person is some(found)
+      and (found.role < staff.role
+        or (found.role == staff.role and staff.role >= Role.admin.rank() and found.id != staff.id))
+      and account.name_of(old db, seen.value.id) == seen.value.name)
+  claim if succeeds { db.names.row(seen.value.id) == some("Member") }
+  claim identical(db, State { ..old db, names: db.names })
+  claim db.names.differs_only_at(old db.names, seen.value.id)
+
+  id = seen.value.id
+  member = tx.members.get(id) else fail calls.not_found("There's no such person.")
+  access.check_may_reset_name(staff, member)
+  seen.check_unchanged(ShownName { id, name: account.name_of(db, id) })
+  db.names.put(id, name_after_reset)
 }

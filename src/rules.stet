@@ -14,8 +14,17 @@ fn unsealed(stored: PrivateCase?) -> Case? {
 // ## Authorship
 
 fn names_are_own(before: State, after: State, tx: Tx) -> Bool {
-  tx.role >= Role.moderator.rank()
-    or after.names.all_changes(before.names, (id, _, _) => id == tx.user_id)
+  after.names.all_changes(before.names, (id, _, now) => {
+    id == tx.user_id or may_name_another(tx.role, tx.members.get(id), now)
+  })
+}
+
+// Staff type a name in an invitation, and remove it if that's withdrawn. Otherwise they can only
+// reset it.
+fn may_name_another(role: Int, other: members.Member?, name: UserName?) -> Bool {
+  if role < Role.moderator.rank() { return false }
+  member = other else return name is none
+  (member.role < role or role >= Role.admin.rank()) and (member.invited or name == name_after_reset)
 }
 
 fn posts_are_own(before: State, after: State, tx: Tx) -> Bool {

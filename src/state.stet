@@ -16,6 +16,8 @@ import ./roles { Role }
 pub type UserName = Text
   where not it.is_blank() and it.char_count() <= 100, "Enter a name of up to 100 characters."
 
+pub const name_after_reset: UserName = "Member"
+
 // A topic has the id of the post that opens it. `active` is when its latest post was written.
 pub data Topic { active: Moment }
 
@@ -91,7 +93,10 @@ pub State is saved_state.Stored {
   // This runs after every change, whichever mutation, job or sign-up made it. If a rule is broken,
   // nothing is saved.
   fn rules(before: State, after: State, edit tx: Tx) {
-    tx.guard_rule("only staff can set someone else's name", names_are_own(before, after, tx))
+    tx.guard_rule(
+      "only someone who may disable a person sets their name",
+      names_are_own(before, after, tx),
+    )
 
     kept_authors =
       tx.keeps_rule("nobody posts in someone else's name", posts_are_own(before, after, tx))

@@ -53,9 +53,20 @@ fn hide(edit db: State, owner: Str, case: Case) {
   db.posts.put("shown", anns_post(:hidden("new")))
 }
 
-test "only staff can set someone else's name" {
-  expect is_allowed(each(:ann, :mo), db => db.names.put("ann", "Ann"))
-  expect not is_allowed(:bo, db => db.names.put("ann", "Ann"))
+test "someone else's name can only be reset, and only by whoever may disable them" {
+  expect is_allowed(:ann, db => db.names.put("ann", "Ann"))
+  expect not is_allowed(each(:bo, :mo), db => db.names.put("ann", "Ann"))
+  for role in Role.all {
+    for other in Role.all {
+      ann = members.Member { id: "ann", name: "ann@example.com", role: other.rank() }
+      may_disable = role == :admin or (role == :moderator and other == :member)
+      expect may_name_another(role.rank(), ann, "Member") == may_disable
+      expect may_name_another(role.rank(), members.Member { ..ann, invited: true }, "Ann")
+        == may_disable
+      expect not may_name_another(role.rank(), ann, "Thief")
+      expect not may_name_another(role.rank(), ann, none)
+    }
+  }
 }
 
 test "nobody posts in someone else's name" {

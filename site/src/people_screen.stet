@@ -1,7 +1,9 @@
 // The moderators' list of accounts. For anyone else the query is refused, and they get the error
 // page.
+import calls
+import widgets/dialog
 import ../../src/account
-import ../../src/people { Person }
+import ../../src/people { Person, ShownName }
 import ../../src/roles { Role }
 import ./layout { Field }
 import ./shell { Shell }
@@ -41,6 +43,19 @@ view PeopleScreen() at "/people" in Shell {
 }
 
 view PersonRow(person: Person, is_admin: Bool) {
+  live decision = calls.deciding_on(ShownName { id: person.id, name: person.name })
+
+  fn reset_name() {
+    if await dialog.confirm(
+      "Reset the name “{person.name}”?",
+      "It will be “Member” wherever it's shown, until they choose another.",
+      accept: "Reset name",
+      is_destructive: true,
+    ) {
+      await Server.people.reset_name(@decision.seen)
+    }
+  }
+
   <li tabindex="-1">
     <div>
       "{person.name} ({person.email})"
@@ -58,6 +73,9 @@ view PersonRow(person: Person, is_admin: Bool) {
           "Make {role.name}"
         </button>
       }
+      <button aria-label="Reset name of {person.email}" on.click={await reset_name()}>
+        "Reset name"
+      </button>
       verb = if person.is_disabled { "Enable" } else { "Disable" }
       <button
         aria-label="{verb} {person.email}"
