@@ -60,8 +60,9 @@ Repairing:
 - A marked phrase is matched by whole words, everywhere in the post, in any case and across any
   punctuation. A phrase of nothing but punctuation is matched sign by sign.
 - In that search a word is the same with or without a final 's, in either case and with either
-  apostrophe, in the phrase and in the post. That goes for a masked word, an emoji and "Jr." too. The
-  's is highlighted with its word, and has to go. Other endings count, so "can" doesn't mark "can't".
+  apostrophe, in the phrase and in the post. That goes for a masked word, an emoji and a name that
+  ends in `.`, `!` or `+` too. The 's is highlighted with its word, and has to go. Other endings
+  count, so "can" doesn't mark "can't".
 - A repair that turns "Smith's" into "Smith" has a new word.
 - A post that's hidden is judged by today's rules, whenever it was marked. One that has returned
   stays up.

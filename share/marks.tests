@@ -62,6 +62,8 @@ table Stem    | text: Str | tail: Str {
   plural      | "cans"    | ""
   contraction | "can't"   | ""
   shortened   | "Jr"      | "."
+  loud        | "Yahoo"   | "!"
+  language    | "C"       | "++"
   masked      | "a$$"     | ""
   chinese     | "明"      | ""
   emoji       | "💩"      | ""
@@ -91,9 +93,10 @@ test "a phrase is found with its whole words, whichever of them or the post's ha
     places = List
       .filled_by(post.size - size + 1, at => post[at..at + size])
       .filter(place => place.map(word => word.stem) == phrase.map(word => word.stem))
-      .map(place => spelled(place))
-    expect found(spelled(phrase), spelled(post))
-      == places.map(place => Text(place.strip_suffix(".") else place))
+    expect found(spelled(phrase), spelled(post)) == places.map(place => {
+      (text, last) = (spelled(place), place[size - 1])
+      Text(text[..text.size - if last.ending == :bare { last.stem.tail.size } else { 0 }])
+    })
   }
 }
 

@@ -148,14 +148,15 @@ pub fn Token.search_key(self) -> Text {
 }
 
 // Where the word or mask at this position ends, with any final 's. That's in the same token in
-// "Smith's", but is split off in "a$$'s", "李明's" and "Jr.'s".
+// "Smith's", but is split off in "a$$'s", "李明's", "Jr.'s", "Yahoo!'s" and "C++'s".
 pub fn end_with_ending(tokens: [Token], at: Int) -> Size {
   var between = ""
   for next in at + 1..tokens.size {
     token = tokens[next]
     if tokens[next - 1].end < token.start { break }
     if token.kind is :word | :mask {
-      if between is "'" | ".'" and token.search_key() == "s" { return token.end }
+      is_attached = between.strip_suffix("'")?.bytes.all(byte => byte is '.' | '!' | '+') == true
+      if is_attached and token.search_key() == "s" { return token.end }
       break
     }
 
