@@ -26,6 +26,9 @@ export mutation start_topic(
   title: Title,
   body: Body,
 ) -> Text {
+  claim succeeds == allowances.has_room(old db, user, :posts, tx.now)
+  claim if succeeds { allowances.is_counted(old db, db, user, :posts, tx.now) }
+
   id = tx.new_id()
   _ = add_post(edit db, user, tx, id, topic_id: id, content: Content { title, body })
   id
@@ -33,15 +36,17 @@ export mutation start_topic(
 
 // Returns the reply's number in its topic.
 export mutation reply(user: User, edit db: State, edit tx: Tx, topic_id: Text, body: Body) -> Int {
+  claim succeeds
+    == ((old db).topics.row(topic_id) is not none
+      and allowances.has_room(old db, user, :posts, tx.now))
+  claim if succeeds { allowances.is_counted(old db, db, user, :posts, tx.now) }
+
   if not db.topics.has(topic_id) { fail calls.not_found("There's no such topic.") }
   id = tx.new_id()
   add_post(edit db, user, tx, id, topic_id, Content { body })
 }
 
 fn add_post(edit db: State, user: User, tx: Tx, id: Str, topic_id: Str, content: Content) -> Int {
-  claim succeeds == allowances.has_room(old db, user, :posts, tx.now)
-  claim if succeeds { allowances.is_counted(old db, db, user, :posts, tx.now) }
-
   allowances.spend(edit db, user, :posts, tx.now)
   number = db.posts.count_by(it => it.topic, topic_id) + 1
   place = Place { topic_id, number, written: tx.now }
