@@ -4,6 +4,12 @@ A forum where a post that goes too far is repaired instead of removed. A moderat
 
 People mask their swearing, so the six signs `* $ @ # % &` are part of a marked phrase: marking `a$$` marks all three characters, and no other "a". The limit is that they only count where the phrase has them, so "idiot" is still found in `*idiot*`. Other punctuation among a phrase's words is ignored, so marking `Idiot!` marks every "idiot".
 
+A mark covers its words with or without a final 's, so marking "John Smith" also marks "John Smith's". **It doesn't cover plurals, other forms such as "l'idiot", look-alike letters or a word written in pieces,** such as "id iot". A moderator has to mark each of those too, or it can come back with no review.
+
+A member may write 30 posts in any hour, topics and replies together, and apart from those send 30 reports. Edits, deletions and repairs aren't counted, and deleting a post earns nothing back. Moderators and admins have no limit, and a restart begins the counts afresh.
+
+On the People screen, whoever may disable someone can also reset their name to "Member".
+
 SPEC.md is the brief. NOTES.md has the rules, and any questions that are open.
 
 ## Starting it
@@ -22,18 +28,19 @@ For every change that the server can make:
 - Only a moderator hides a post or marks its phrases, and never their own. Each marked phrase is in the post, and the saved original never changes.
 - Only its author writes, repairs, edits or deletes a post. One that has been repaired can't be edited.
 - A post keeps its topic, number, date and author.
+- Nobody uses up someone else's hourly allowance.
 
 About words and phrases:
 
 - Splitting a text leaves out nothing but spaces, keeps the rest in order, and never cuts between two letters or digits of a script that's written with spaces.
-- A marked phrase is found at every place where it is, and nowhere else. Each place begins with the phrase's first word or sign, and ends as soon as it has them all.
+- A marked phrase is found at every place where it is, and nowhere else. Each place begins with the phrase's first word or sign, and ends as soon as it has them all, with any final 's.
 - The pieces that the page cuts a post into spell out the whole post, and just those places are highlighted.
 
 About repairs:
 
 - A repair is clean exactly when its words and signs are what's left by deleting some of the original's, every highlighted one is among those deleted, each marked phrase is in the original but not in the repair, even if the repair's words end at each character that may be drawn as a box, and the original has no direction override that could draw its letters backwards. All that it can add is spaces, and one period or comma straight after a word. A word may differ only in its first letter's case, the style of its apostrophes and how its accents are encoded.
 - The post as it was hidden is never a clean repair of itself.
-- The server never refuses an author's clean repair, if it's within the limits on length and keeps any title. It shows the post in the same change.
+- The server never refuses an author's clean repair, if it's within the limits on length and keeps any title. The hourly limits don't come into it. It shows the post in the same change.
 - Nor does it refuse such a repair that needs a review, which it saves just as it was written.
 
 About moderators:
@@ -41,6 +48,11 @@ About moderators:
 - A request to hide a post succeeds exactly when it's from a moderator who isn't the author, the post still says just what their page says it showed, and each phrase is in it. It hides no other post.
 - An approval publishes the very repair that the moderator's page says it showed, and unhiding publishes the original. A decline hands the case back to its author, and a change of marks saves those that were sent.
 - Approving, declining, unhiding and changing the marks are refused unless the marks and any waiting repair are still as the page says it showed them. A fair request for one of the first three is never refused.
+- A request to reset a name succeeds exactly when the person has a lower role or is a fellow admin, and still has the name that the page says it showed. It makes that name "Member", and changes no other. That these are just the people whom they could disable is only tested.
+
+About the hourly limits:
+
+- A fair topic, reply or report is refused exactly when it's from a member who has 30 of its kind on record in the last hour. Each one of a member's that's saved goes on that record, which keeps the rest of the hour's. That nothing else changes the record, and the wait that a member is told, are only tested.
 
 About privacy:
 
@@ -55,7 +67,7 @@ About privacy:
 - The claims share a few definitions with the code, so those are only tested: which characters are spaces, letters or invisible, or may be drawn as a box, which words count as the same in a search for a phrase, which posts could be drawn backwards, and where a phrase may have a space or a further `* $ @ # % &` in it.
 - Where a word ends, as in "can't", "1.5" or a row of emoji, is only tested. So is that an invisible character never splits a word or hides a phrase, and that a pasted line break ends a word. A test measures in Chromium which characters are drawn.
 - That a word is the same with or without a final 's, and is highlighted with it, is only tested, on drawn phrases and posts.
-- The claims about moderators and privacy are on today's routes. A new query needs its own function in src/secrecy.stet, and a new way to hide a post needs its own claim.
+- The claims about moderators, limits and privacy are on today's routes. A new query needs its own function in src/secrecy.stet, and a new way to write or hide a post needs its own claim.
 - The server can't know what a moderator's screen showed. That the page sends what it showed, and draws the highlights that it worked out, is only tested.
 
 ## What's only tested
@@ -65,12 +77,12 @@ About privacy:
 - Races, in which every two requests on a post, and drawn sets of four, have to get what some order of them would. Also lost replies, crashes and restarts.
 - Accounts and roles, the forecast that an author sees as they type, "Delete them for me", and the rest of the page.
 
-One rule is checked at run time, on every change, and isn't proved: only a moderator or an admin sets someone else's name.
+One rule is checked at run time, on every change, and isn't proved: only whoever may disable someone sets their name, and only to "Member" once they've joined.
 
 ## Reading the code
 
 - share/ is used by both sides. Start with verdict.stet, which judges a repair.
-- src/ is the server. state.stet and case.stet are what it saves, rules.stet is what every change has to follow, and access.stet says who may see and do what.
+- src/ is the server. state.stet and case.stet are what it saves, rules.stet is what every change has to follow, access.stet says who may see and do what, and allowances.stet has the hourly limits.
 - site/src/ is the page, with a file for each screen. The house rules are in house_rules.stet.
 
 The page uses Stet's look, data_table, diff_view, dialog, menus, tabs, toasts, tooltips and icons. It leaves out combobox, since the four ready-made reasons fit as buttons that are always in view. Topics, search results, reports and a member's repairs are lists and not data tables, since they're read as prose in one fixed order. People is the starter's list.
