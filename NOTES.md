@@ -113,7 +113,8 @@ Repairing:
   uses only the first 200 bytes of what was typed.
 - Each post or report that's saved counts for the next 60 minutes, even if it's then deleted or
   dismissed, or replaces an earlier report. One that's refused doesn't count, and nor does what
-  someone sent while they were a moderator.
+  someone sent while they were a moderator. If the server's clock is set back, what now seems to have
+  been sent in the future doesn't count.
 - A member who is over a limit is told how many minutes to wait, rounded up, and keeps their typing.
 - People can change their name, and two people may have the same one.
 - A reset makes a name "Member", even on a disabled account. It's refused if the name has changed
