@@ -2,9 +2,7 @@
 
 ## Open questions
 
-1. **Should every character that's drawn as a box end a word, as a pasted line break does?** We say
-   no, since it would then hide a marked word that has one inside it. A word that's joined to the
-   next by one isn't highlighted, but a repair that keeps it goes to review.
+None.
 
 ## Rules that must always hold
 
@@ -53,6 +51,19 @@ Repairing:
 - Nobody puts words in someone else's post, not even a moderator.
 - A post that has been repaired can't be edited, so the phrases can't be slipped back in.
 
+Mail about moderation:
+
+- No mail's subject or text has anything that a person typed. A link gives no access by itself.
+- No mail or its timing tells an author that their post was reported.
+- Mail never delays, blocks or undoes a hiding, a repair or a decision.
+- Whatever members do, a moderator gets at most one "work waiting" mail in any 60 minutes, even
+  across a restart.
+- Only its owner changes the switch "Email me about moderation".
+- None goes to someone who has that off, is disabled or hasn't accepted their invitation, and none
+  that's meant for moderators goes to a former one. That's judged when a mail is about to go, and
+  one that's dropped is never sent later.
+- A refused request sends nothing, and one that's repeated after a lost reply sends its mail once.
+
 ## Other rules
 
 - A word is a run of letters and digits. "Can't" and "1.5" are one word each, and so is an emoji, or
@@ -86,8 +97,9 @@ Repairing:
 - A pasted line break (U+2028, U+2029, U+000B or U+0085) is neither spacing nor invisible. It ends
   a word, a phrase is found across it, and adding one needs a review.
 - Some invisible characters may be drawn as a box or a dash: most control characters, U+1680 and the
-  Hangul fillers, for example. If ending a word at those would leave a marked phrase in a repair,
-  it goes to review.
+  Hangul fillers, for example. They don't end a word, so a marked word that has one inside it is
+  still found, and one that's joined to the next word by one isn't highlighted. If ending a word at
+  those would leave a marked phrase in a repair, it goes to review.
 - If a mark from an earlier release is no longer found in its post, every repair goes to review
   until a moderator changes the marks.
 - If a post has a direction override that could draw its letters backwards, no repair of it returns
@@ -123,3 +135,23 @@ Repairing:
   reasons have up to 300 each.
 - A repair can't leave a post or its title blank. If all of either was marked, the author is asked
   for a new one, which goes to review.
+- An author is mailed when their post is hidden, its marks are changed, their repair is declined or
+  approved, or their original is unhidden. Saving the same marks and reasons again sends nothing.
+- A post that's still waiting for its author 72 hours after it was hidden or last declined earns one
+  reminder. A change of marks doesn't restart that time, and there's no deadline for a repair. A
+  reminder that hasn't gone yet is dropped once the author sends a repair or the case is settled.
+- A post that was hidden before the forum sent such mail gets a reminder only after its next decline.
+- When a post joins a moderator's "To review" or "Reported" list, they're mailed the two counts as
+  they are when the mail goes. That includes a post that they reported themselves. Replacing a
+  waiting repair, reporting a listed post or being made a moderator sends nothing.
+- What joins in the 60 minutes after such a mail is covered by one more when they end, unless it has
+  all left again. They run from when the relay took the mail, or may have. A dropped mail starts
+  none, and nor does one that seems to be over an hour in the future, after the clock is set back.
+- If a post returns without review, and its author also deleted a word that wasn't highlighted, the
+  moderator who hid it is mailed, whoever changed the marks since. Punctuation isn't a word.
+- The switch is on to begin with. It doesn't affect codes to join, invitations or password links.
+- A mail normally goes within a minute. If the relay is down, it's tried for three days, and mails
+  may then arrive out of order. One whose address is refused is given up, and holds up no other.
+- If the relay takes a mail and its answer is lost, the mail is sent again. For "work waiting" that's
+  an hour later.
+- While mail isn't set up, mail about moderation is dropped, and isn't kept for when it is.
