@@ -21,6 +21,14 @@ export mutation rename(user: User, edit db: State, name: Edit<UserName>) -> User
   new_name
 }
 
+pub fn wants_mail(db: State, user_id: Str) -> Bool { db.mail_switches.get(user_id) else true }
+
+export query mail_switch(user: User, db: State) -> Bool { wants_mail(db, user.id) }
+
+export mutation set_mail_switch(user: User, edit db: State, is_on: Bool) {
+  db.mail_switches.put(user.id, is_on)
+}
+
 export query is_moderator(user: User) -> Bool { access.is_moderator(user) }
 export query is_admin(user: User) -> Bool { user.role >= Role.admin.rank() }
 

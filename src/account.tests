@@ -1,7 +1,8 @@
 // Scenes get their users from `joined`, `signed_in` and `join_by_form`, and from people.tests.
 import test_tabs { BrowserTab, open_tab }
 import server/scenarios {
-  Checkpoint, Reply, TestClient, anonymous, as_user, becomes_true, checkpoint, last_as_reply,
+  Checkpoint, Reply, TestClient, anonymous, as_user, becomes_true, checkpoint, kill, last_as_reply,
+  start,
 }
 import ./main { play }
 import ./people { invited }
@@ -91,5 +92,21 @@ test "the first admin can choose the name that's on their posts" with scenarios,
     tab.type("The name on your posts", "Marisol")
     tab.click("Change name")
     expect admin.send(Server.topics.list(none)).topics[0].author == "Marisol"
+  })
+}
+
+test "the mail switch starts on, is saved, and is each person's own" with scenarios, test_tabs {
+  play(() => {
+    (ann, bo, switch) = (joined("ann"), joined("bo"), "Email me about moderation")
+    tab = ann.open_tab("/account")
+    expect tab.is_checked(switch)
+    tab.click(switch)
+    kill()
+    start([])
+    tab.reload()
+    expect not tab.is_checked(switch)
+    expect bo.send(Server.account.mail_switch())
+    tab.click(switch)
+    expect tab.is_checked(switch) and ann.send(Server.account.mail_switch())
   })
 }

@@ -39,6 +39,10 @@ fn allowances_are_own(before: State, after: State, tx: Tx) -> Bool {
   after.sent.all_changes(before.sent, (key, _, _) => key.0 == tx.user_id)
 }
 
+fn switches_are_own(before: State, after: State, tx: Tx) -> Bool {
+  after.mail_switches.all_changes(before.mail_switches, (id, _, _) => id == tx.user_id)
+}
+
 fn repairs_are_own(before: State, after: State, tx: Tx) -> Bool {
   after.cases.all_changes(before.cases, (_, was, now) => {
     stage = unsealed(now)?.stage

@@ -141,3 +141,10 @@ pub fn own_name_keeps(secret: Secret, edit db: State, user: User) -> ProofOnly<B
 
   is_kept(secret, edit db, user, it => account.my_name(user, it))
 }
+
+pub fn mail_switch_keeps(secret: Secret, edit db: State, user: User) -> ProofOnly<Bool>
+    fails nothing {
+  claim result
+
+  is_kept(secret, edit db, user, it => account.mail_switch(user, it))
+}

@@ -61,6 +61,9 @@ pub type State {
 
   // When each member sent what they did lately, oldest first, by user id and `Allowance`.
   pub sent: store.Table<(Text, Text), List<Moment>, store.Unsaved> = store.Table(),
+
+  // "Email me about moderation", by user id. It's on for anyone who has no row.
+  pub mail_switches: store.Table<Text, Bool> = store.Table(),
 }
 
 pub State is store.Tables
@@ -111,6 +114,10 @@ pub State is saved_state.Stored {
     kept_allowances =
       tx.keeps_rule("nobody uses someone else's allowance", allowances_are_own(before, after, tx))
     proved require kept_allowances
+
+    kept_switches =
+      tx.keeps_rule("only its owner changes a mail switch", switches_are_own(before, after, tx))
+    proved require kept_switches
 
     kept_repairs =
       tx.keeps_rule("only its author writes a post's repair", repairs_are_own(before, after, tx))

@@ -169,3 +169,8 @@ test "nobody uses someone else's allowance" {
   expect is_allowed(:ann, db => db.sent.put(("ann", "posts"), [Moment.epoch()]))
   expect not is_allowed(each(:bo, :mo), db => db.sent.put(("ann", "posts"), [Moment.epoch()]))
 }
+
+test "only its owner changes a mail switch" {
+  expect is_allowed(:ann, db => db.mail_switches.put("ann", false))
+  expect not is_allowed(each(:bo, :mo), db => db.mail_switches.put("ann", false))
+}

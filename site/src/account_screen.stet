@@ -7,6 +7,7 @@ import ./shell { Shell }
 
 view AccountScreen() at "/account" in Shell {
   live name = await Server.account.my_name()
+  live is_mail_on = await Server.account.mail_switch()
   var draft = Draft.of(@name)
 
   <title>"Your account"</title>
@@ -23,7 +24,25 @@ view AccountScreen() at "/account" in Shell {
     <Field label="The name on your posts" value={edit @draft} required autocomplete="nickname"/>
     <footer><button>"Change name"</button></footer>
   </form>
+  <MailSwitch is_saved_on={@is_mail_on}/>
   <PasswordForm/>
+}
+
+view MailSwitch(is_saved_on: Bool) {
+  live is_on = Server.account.set_mail_switch.pending.last()?.args.is_on else is_saved_on
+
+  <div class="card stack">
+    <label>
+      <input
+        type="checkbox"
+        role="switch"
+        checked={@is_on}
+        on.change={Server.account.set_mail_switch(checked)}
+      />
+      "Email me about moderation"
+    </label>
+    <small class="muted">"Links to choose a password are sent either way."</small>
+  </div>
 }
 
 view PasswordForm() {
