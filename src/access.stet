@@ -3,6 +3,7 @@ import calls
 import server/backend { Staff, User }
 import server/members { Member }
 import server/private_rows
+import ./account { wants_mail }
 import ./case { Case, PrivateCase }
 import ./open_case { OpenCase }
 import ./roles { Role }
@@ -38,6 +39,11 @@ pub fn check_may_reset_name(staff: Staff, member: Member) {
   if not may_disable(staff, member) {
     fail calls.forbidden("You can only reset the name of someone whom you could disable.")
   }
+}
+
+// This is only for mail about moderation.
+pub fn may_be_mailed(db: State, member: Member) -> Bool {
+  wants_mail(db, member.id) and not member.disabled and not member.invited
 }
 
 // ## Posts

@@ -7,6 +7,7 @@ import ../share/marks { Mark, Marks, first_missing }
 import ./access
 import ./account { name_of }
 import ./case { Case }
+import ./notices
 import ./posts { ShownPost }
 import ./reports
 import ./roles { Role }
@@ -73,6 +74,7 @@ export mutation hide(
   db.cases.insert(id, Private(saved.author_id, case))
   db.posts.put(post_id, Post { ..saved, status: :hidden(id) })
   reports.clear(edit db, post_id)
+  notices.add(edit tx, saved.author_id, :hidden, id)
   id
 }
 

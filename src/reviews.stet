@@ -8,6 +8,7 @@ import ./access
 import ./case { Case, Note }
 import ./cases { Standing }
 import ./hiding
+import ./notices
 import ./open_case { OpenCase }
 import ./roles { Role }
 import ./state { State }
@@ -26,6 +27,7 @@ export mutation approve(user: User, edit db: State, edit tx: Tx, seen: Seen<Stan
   :in_review(repair) = copy open.case.stage else fail calls.invalid(no_repair)
   open.bring_back(tx, repair, :approved)
   open.save(edit db)
+  notices.add(edit tx, open.post.author_id, :approved, open.id)
 }
 
 // The post stays hidden, and its author can try again.
@@ -41,6 +43,7 @@ export mutation decline(user: User, edit db: State, edit tx: Tx, seen: Seen<Stan
   if open.case.stage is not :in_review(_) { fail calls.invalid(no_repair) }
   open.case.record(tx, :declined(note))
   open.save(edit db)
+  notices.add(edit tx, open.post.author_id, :declined, open.id)
 }
 
 // For a post that shouldn't have been hidden. It returns just as it was.
@@ -56,6 +59,7 @@ export mutation lift(user: User, edit db: State, edit tx: Tx, seen: Seen<Standin
   var open = case_as_seen(db, user, seen)
   open.bring_back(tx, copy open.case.original, :lifted)
   open.save(edit db)
+  notices.add(edit tx, open.post.author_id, :unhidden, open.id)
 }
 
 pub data MarkedPost { standing: Standing, original: Content }
@@ -83,6 +87,7 @@ export mutation change_marks(
 
   var open = case_as_seen(db, user, seen)
   hiding.check_marks(marks, open.case.original)
+  if marks != open.case.marks { notices.add(edit tx, open.post.author_id, :marks_changed, open.id) }
   open.case.marks = marks
   open.case.record(tx, :changed_marks)
   open.save(edit db)

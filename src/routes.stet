@@ -5,6 +5,7 @@ import ./account
 import ./account_mail
 import ./cases
 import ./hiding
+import ./notices
 import ./people
 import ./posts
 import ./queues
@@ -39,6 +40,7 @@ pub fn add(edit router: backend.Router) {
   backend.add_sign_out(edit router, database)
   router.background(() => account_mail.send_codes(database))
   router.background(() => account_mail.send_links(database))
+  router.background(() => notices.send_all())
 }
 
 // Says who sent each request.

@@ -1,0 +1,32 @@
+// What the mail about moderation says. It gets forwarded and shows on locked phones, so a letter
+// has no place for anything that a person typed.
+import json { Json }
+
+pub table Occasion | subject: Literal {
+  hidden           | "Your post has been hidden"
+  marks_changed    | "The marks on your post have changed"
+  declined         | "Your repair was declined"
+  approved         | "Your repair was approved"
+  unhidden         | "Your post has been unhidden"
+}
+
+pub Occasion is Json
+
+table Occasion.news(self) -> Literal {
+  :hidden        => "A moderator has hidden one of your posts. See what's marked, and repair it:"
+  :marks_changed => "A moderator has changed the marks on one of your posts. See them here:"
+  :declined      => "A moderator has declined your repair. Read why, and try again:"
+  :approved      => "A moderator has approved your repair, and your post is back:"
+  :unhidden      => "A moderator has unhidden your post, just as you wrote it:"
+}
+
+pub data Letter { occasion: Occasion, case_id: Text }
+
+pub fn Letter.subject(self) -> Literal { @occasion.subject }
+
+pub fn Letter.text(self, site_url: Href) -> Text {
+  (link, account): (Href, Href) = ("{site_url}/cases/{@case_id}", "{site_url}/account")
+  "{@occasion.news()}\n\n{link}\n\n{how_to_stop}\n{account}\n"
+}
+
+const how_to_stop = `To stop these emails, turn off "Email me about moderation" in Your account:`
