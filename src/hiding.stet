@@ -11,7 +11,7 @@ import ./notices
 import ./posts { ShownPost }
 import ./reports
 import ./roles { Role }
-import ./state { Post, State }
+import ./state { Post, State, Wait }
 
 pub data PostToHide { post: ShownPost, author: Text, topic_id: Text, number: Int }
 
@@ -56,12 +56,15 @@ export mutation hide(
 
   // They're copied nowhere else.
   claim if succeeds {
-    identical(db, State { ..old db, posts: db.posts, cases: db.cases, reports: db.reports })
+    identical(db, State { ..old db, posts: db.posts, cases: db.cases, reports: db.reports, waits: db.waits })
       and db.cases.differs_only_at(old db.cases, result)
+      and db.waits.differs_only_at(old db.waits, result)
       and every key: (Text, Text) {
         db.reports.row(key) is none or db.reports.row(key) == (old db).reports.row(key)
       }
   }
+
+  claim if succeeds { db.waits.row(result) == Wait { since: tx.now } }
 
   post_id = seen.value.id
   saved = access.post_to_moderate(db, user, post_id)
@@ -74,6 +77,7 @@ export mutation hide(
   db.cases.insert(id, Private(saved.author_id, case))
   db.posts.put(post_id, Post { ..saved, status: :hidden(id) })
   reports.clear(edit db, post_id)
+  db.waits.put(id, Wait { since: tx.now })
   notices.add(edit tx, saved.author_id, :hidden, id)
   id
 }

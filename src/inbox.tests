@@ -1,8 +1,8 @@
 // What scenes use to read the mail that the server has sent.
 import server/scenarios { Checkpoint, checkpoint, last_as_reply, wait }
 
-// `to` is the part of the address before the @.
-pub data Mail { to: Text, subject: Text, text: Text, at: Moment }
+// `to` is the part of the address before the @, and `after` is the time since the Inbox was made.
+pub data Mail { to: Text, subject: Text, text: Text, after: Duration }
 
 // The address of the screen that the mail leads to.
 pub fn Mail.link(self) -> Text {
@@ -10,10 +10,12 @@ pub fn Mail.link(self) -> Text {
   copy links[0]
 }
 
-// Everyone's mail.
-pub data Inbox { since: Checkpoint }
+pub fn Mail.minute(self) -> Int { @after.ms() / 60_000 }
 
-pub fn Inbox.new() -> Inbox { Inbox { since: checkpoint() } }
+// Everyone's mail.
+pub data Inbox { made: Checkpoint, since: Checkpoint }
+
+pub fn Inbox.new() -> Inbox { Inbox { made: checkpoint(), since: checkpoint() } }
 
 // Waits the minute that a mail may take, and returns what has come since the last look.
 pub fn Inbox.collect(edit self) -> List<Mail> {
@@ -22,7 +24,7 @@ pub fn Inbox.collect(edit self) -> List<Mail> {
     to: (call.text.strip_prefix("MAIL ") else panic("not a mail")).cut('@').0,
     subject: last_as_reply([call]).header("subject"),
     text: call.body,
-    at: Moment.checked_from_ms(call.at) else panic("not a time"),
+    after: Duration.from_ms(call.at - @made.since),
   })
 }
 

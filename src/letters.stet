@@ -8,6 +8,7 @@ pub table Occasion | subject: Literal {
   declined         | "Your repair was declined"
   approved         | "Your repair was approved"
   unhidden         | "Your post has been unhidden"
+  reminder | "Your post is still waiting for you"
 }
 
 pub Occasion is Json
@@ -18,6 +19,7 @@ table Occasion.news(self) -> Literal {
   :declined      => "A moderator has declined your repair. Read why, and try again:"
   :approved      => "A moderator has approved your repair, and your post is back:"
   :unhidden      => "A moderator has unhidden your post, just as you wrote it:"
+  :reminder => "One of your posts is waiting for your repair. There's no deadline:"
 }
 
 pub data Letter { occasion: Occasion, case_id: Text }

@@ -4,7 +4,7 @@ import server/backend { Tx }
 import server/jobs
 import ./delivery
 import ./letters { Letter, Occasion }
-import ./state { database }
+import ./state { database, State }
 
 data Notice { user_id: Text, occasion: Occasion, case_id: Text }
 
@@ -26,9 +26,28 @@ pub fn send_all() {
   Notices {}.run_calls(database, :one_peer, send, options: delivery.job_options)
 }
 
+// Queues each reminder when it's due, until the server stops.
+pub fn remind_all() {
+  jobs.when_due(database, db => db.waits.times(it => it.reminder), remind)
+}
+
+fn remind(edit db: State, edit tx: Tx, case_id: Str) {
+  _ = db.waits.update(case_id, wait => { wait.is_reminded = true })
+  author_id = db.cases.get(case_id)?.owner else panic("only a case waits")
+  add(edit tx, author_id, :reminder, case_id)
+}
+
 fn send(job: jobs.Job<Notice>) {
+  if is_stale(job) { return }
   Notice { user_id, occasion, case_id } = job.value
-  verdict =
-    delivery.try_send(user_id, Letter { occasion, case_id }, job.idempotency_key) else return
-  jobs.require_sent(verdict)
+  letter = Letter { occasion, case_id }
+  verdict = delivery.try_send(user_id, letter, job.idempotency_key, () => not is_stale(job))
+  if verdict is some(tried) { jobs.require_sent(tried) }
+}
+
+// A reminder ends with its wait. If a decline has begun another, that gets a reminder of its own.
+fn is_stale(job: jobs.Job<Notice>) -> Bool {
+  if job.value.occasion != :reminder { return false }
+  wait = database.state().waits.get(job.value.case_id) else return true
+  wait.since >= job.added_at
 }

@@ -16,4 +16,5 @@ pub fn OpenCase.bring_back(edit self, tx: Tx, content: Content, outcome: Outcome
 pub fn OpenCase.save(self, edit db: State) {
   db.cases.put(@id, Private(@post.author_id, @case))
   db.posts.put(@case.post_id, @post)
+  if @case.stage != :with_author { db.waits.remove(@id) }
 }

@@ -11,7 +11,7 @@ import ./hiding
 import ./notices
 import ./open_case { OpenCase }
 import ./roles { Role }
-import ./state { State }
+import ./state { State, Wait }
 
 export mutation approve(user: User, edit db: State, edit tx: Tx, seen: Seen<Standing>) {
   // What's published is the very repair that the moderator was shown.
@@ -35,6 +35,7 @@ export mutation decline(user: User, edit db: State, edit tx: Tx, seen: Seen<Stan
   claim succeeds == (may_decide(old db, user, seen.value) and seen.value.stage is :in_review(_))
   claim if succeeds {
     saved_case(db, user, seen.value.id)?.stage == some(:with_author)
+      and db.waits.row(seen.value.id) == Wait { since: tx.now }
   }
 
   claim db.differs_only_in_case(old db, seen.value.id)
@@ -43,6 +44,7 @@ export mutation decline(user: User, edit db: State, edit tx: Tx, seen: Seen<Stan
   if open.case.stage is not :in_review(_) { fail calls.invalid(no_repair) }
   open.case.record(tx, :declined(note))
   open.save(edit db)
+  db.waits.put(open.id, Wait { since: tx.now })
   notices.add(edit tx, open.post.author_id, :declined, open.id)
 }
 
@@ -84,6 +86,9 @@ export mutation change_marks(
   }
 
   claim db.differs_only_in_case(old db, seen.value.id)
+
+  // The time until a reminder doesn't start again.
+  claim if seen.value.stage == :with_author { identical(db.waits, old db.waits) }
 
   var open = case_as_seen(db, user, seen)
   hiding.check_marks(marks, open.case.original)

@@ -119,3 +119,16 @@ fn places_stay(before: State, after: State) -> Bool {
     was is none or (was?.author_id == now?.author_id and was?.place == now?.place)
   })
 }
+
+// ## Mail
+
+fn waits_properly(before: State, after: State) -> Bool {
+  after.waits.all_changes(before.waits, (id, was, now) => {
+    now is none or was is not none or is_with_author(after.cases.get(id))
+  })
+    and after.cases.all_changes(before.cases, (id, _, now) => {
+      is_with_author(now) or not after.waits.has(id)
+    })
+}
+
+fn is_with_author(stored: PrivateCase?) -> Bool { unsealed(stored)?.stage == some(:with_author) }

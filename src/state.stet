@@ -51,6 +51,17 @@ pub type Complaint = Text where is_filled(it, 500), "Say what's wrong, in up to 
 
 pub data Report { at: Moment, complaint: Complaint }
 
+// A case that's waiting for its author. `since` is when it was hidden or last declined.
+pub data Wait { since: Moment, is_reminded: Bool = false }
+
+pub data WaitIndexes { reminder: store.Due }
+
+pub WaitIndexes is store.Indexes<Text, Wait> {
+  fn add_keys(edit self, _id: Text, wait: Wait) {
+    if not wait.is_reminded { @reminder.add(wait.since + 72h) }
+  }
+}
+
 pub type State {
   // By user id. Show these to others, and not email addresses.
   pub names: store.Table<Text, UserName> = store.Table(),
@@ -64,14 +75,18 @@ pub type State {
 
   // "Email me about moderation", by user id. It's on for anyone who has no row.
   pub mail_switches: store.Table<Text, Bool> = store.Table(),
+
+  // By case id. A case that began to wait before this table existed has no row.
+  pub waits: store.Table<Text, Wait, store.InMemory, WaitIndexes> = store.Table(),
 }
 
 pub State is store.Tables
 
 // A change that keeps to this can't have copied a private word to where others may read it.
 pub spec fn State.differs_only_in_case(self, before: State, id: Text) -> Bool {
-  identical(self, State { ..before, cases: @cases, posts: @posts })
+  identical(self, State { ..before, cases: @cases, posts: @posts, waits: @waits })
     and @cases.differs_only_at(before.cases, id)
+    and @waits.differs_only_at(before.waits, id)
     and every post_id: Text { @posts.row(post_id) == before.posts.row(post_id) }
 }
 
@@ -150,6 +165,12 @@ pub State is saved_state.Stored {
       edits_properly(before, after, tx),
     )
     proved require kept_edits
+
+    kept_waits = tx.keeps_rule(
+      "a reminder is only due while a case waits for its author",
+      waits_properly(before, after),
+    )
+    proved require kept_waits
 
     kept_places =
       tx.keeps_rule("a post keeps its place, its date and its author", places_stay(before, after))

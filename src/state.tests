@@ -174,3 +174,17 @@ test "only its owner changes a mail switch" {
   expect is_allowed(:ann, db => db.mail_switches.put("ann", false))
   expect not is_allowed(each(:bo, :mo), db => db.mail_switches.put("ann", false))
 }
+
+test "a reminder is only due while a case waits for its author" {
+  wait = Wait { since: Moment.epoch() }
+  expect is_allowed(:mo, db => db.waits.put("case", wait))
+  expect not is_allowed(:mo, db => db.waits.put(each("review", "no case"), wait))
+
+  var before = State {}, tx = saved_state.fake_tx("ann", Moment.epoch(), 0)
+  before.cases.insert("case", Private("ann", rude_case()))
+  before.waits.insert("case", wait)
+  var after = copy before
+  after.cases.put("case", Private("ann", Case { ..rude_case(), stage: :in_review(polite) }))
+  saved_state.run_rules(before, after, edit tx)
+  expect tx.broken_rule is not none
+}
