@@ -57,6 +57,21 @@ pub fn judge(original: Str, marks: [Mark], repair: Str) -> Verdict {
   :clean
 }
 
+// Whether a clean repair has also deleted a word that wasn't highlighted, such as a "not".
+pub fn cuts_unmarked_word(original: Str, marks: [Mark], repair: Str) -> Bool {
+  spec before = words.split(original)
+  spec unhighlighted = before.filter(token => not is_highlighted(before, marks, token.start))
+  claim result
+    == (words.split(repair).filter(token => token.kind == :word).map(token => token.spelling())
+      != unhighlighted.filter(token => token.kind == :word).map(token => token.spelling()))
+
+  spelled_words(words.split(repair)) != spelled_words(unmarked(words.split(original), marks))
+}
+
+fn spelled_words(tokens: [Token]) -> List<Text> {
+  spellings(tokens.filter(token => token.kind == :word))
+}
+
 // Whether a phrase that isn't found in the repair could still be read there, beside a box.
 fn may_show_phrase(repair: Str, marks: [Mark]) -> Bool {
   broken = words.broken_at_boxes(repair)

@@ -286,3 +286,27 @@ test "each word that a clean repair draws was drawn in the original" (runs: [Run
     }
   }
 }
+
+test "a word that's cut without being highlighted is noticed, but punctuation and case aren't" {
+  (original, marks) = ("Fool's gold? You fool, Bob is (not) a thief 🙂.", marks_of(["fool"]))
+  for (repair, is_cut) in [
+    ("Gold? You, Bob is (not) a thief 🙂.", false),
+    ("gold you. Bob is not a thief 🙂", false),
+    ("Gold? You, Bob is a thief 🙂.", true),
+    ("Gold? Bob is (not) a thief 🙂.", true),
+    ("Gold? You, Bob is (not) a thief.", true),
+  ] {
+    expect judge(original, marks, repair) == :clean
+    expect cuts_unmarked_word(original, marks, repair) == is_cut
+  }
+}
+
+test "a cut is noticed even if the same word is left elsewhere" (is_kept: [Bool; 5]) {
+  pieces: [Str] = ["not", "a", "?", "thief", "not", "a", "fool"]
+  var repair = "", is_cut = false
+  for at, piece in pieces[..5] {
+    if is_kept[at] { repair.add("{piece} ") } else if piece != "?" { is_cut = true }
+  }
+
+  expect cuts_unmarked_word(pieces.join(" "), marks_of(["a fool"]), repair) == is_cut
+}

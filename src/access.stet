@@ -5,6 +5,7 @@ import server/members { Member }
 import server/private_rows
 import ./account { wants_mail }
 import ./case { Case, PrivateCase }
+import ./letters { Letter }
 import ./open_case { OpenCase }
 import ./roles { Role }
 import ./state { Post, State }
@@ -41,8 +42,8 @@ pub fn check_may_reset_name(staff: Staff, member: Member) {
   }
 }
 
-// This is only for mail about moderation.
-pub fn may_be_mailed(db: State, member: Member) -> Bool {
+pub fn may_be_mailed(db: State, member: Member, letter: Letter) -> Bool {
+  if letter.is_for_moderators() and member.role < Role.moderator.rank() { return false }
   wants_mail(db, member.id) and not member.disabled and not member.invited
 }
 

@@ -16,7 +16,7 @@ pub const job_options = jobs.Options { max_concurrent_per_owner: 1 }
 pub fn try_send(user_id: Str, letter: Letter, key: Str, confirm: fn() -> Bool fails error.Error) -> error.Verdict<Text>? {
   // `account_mail.send_links` logs what's wrong with the settings.
   (mailer, site_url) = account_mail.read_settings() catch _ { return none }
-  address = smtp.Address.parse_international(try address_of(user_id))
+  address = smtp.Address.parse_international(try address_of(user_id, letter))
     else return :give_up(error.other("bad address"), none)
 
   message = smtp.Mail {
@@ -28,15 +28,15 @@ pub fn try_send(user_id: Str, letter: Letter, key: Str, confirm: fn() -> Bool fa
 
   var is_wanted = true
   verdict = mail.try_send_smtp_if(mailer.relay, key, message, () => {
-    is_wanted = address_of(user_id) is not none and confirm()
+    is_wanted = address_of(user_id, letter) is not none and confirm()
     is_wanted
   })
 
   if is_wanted { verdict } else { none }
 }
 
-// Returns none if they're not to be mailed.
-fn address_of(user_id: Str) -> Text? {
+// Returns none if they're not to get this letter.
+fn address_of(user_id: Str, letter: Letter) -> Text? {
   member = try database.members().get(user_id)
-  if access.may_be_mailed(database.state(), member) { member.name } else { none }
+  if access.may_be_mailed(database.state(), member, letter) { member.name } else { none }
 }

@@ -9,6 +9,7 @@ pub table Occasion | subject: Literal {
   approved         | "Your repair was approved"
   unhidden         | "Your post has been unhidden"
   reminder | "Your post is still waiting for you"
+  second_look | "A post that you hid needs a second look"
 }
 
 pub Occasion is Json
@@ -20,9 +21,12 @@ table Occasion.news(self) -> Literal {
   :approved      => "A moderator has approved your repair, and your post is back:"
   :unhidden      => "A moderator has unhidden your post, just as you wrote it:"
   :reminder => "One of your posts is waiting for your repair. There's no deadline:"
+  :second_look => "A post that you hid has returned without review, and its author also deleted a word that wasn't highlighted. See what changed:"
 }
 
 pub data Letter { occasion: Occasion, case_id: Text }
+
+pub fn Letter.is_for_moderators(self) -> Bool { @occasion == :second_look }
 
 pub fn Letter.subject(self) -> Literal { @occasion.subject }
 

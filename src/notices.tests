@@ -1,6 +1,6 @@
 import calls { Seen }
 import tasks
-import test_tabs { open_tab }
+import test_tabs { css, open_tab }
 import unicode
 import server/scenarios { anonymous, kill, set_peer, start, wait }
 import ../share/content { Content }
@@ -106,6 +106,39 @@ test "unhiding is mailed, but not an author's own action, a refusal or the same 
     expect inbox.collect().is_empty()
     forum.mo.send(Server.reviews.lift(seen))
     expect inbox.subjects() == ["ann: Your post has been unhidden"]
+  })
+}
+
+const denial = "Bob is not a thief, you fool."
+
+test "whoever hid a post is asked for a second look if an unmarked word went too" with test_tabs {
+  play(() => {
+    (forum, (max, _)) = (Forum(), invited("max", :moderator))
+    id = forum.hide_new_reply(denial, ["fool"])
+    max.send(Server.reviews.change_marks(forum.seen_case(id), marks_of(["you fool"])))
+    var inbox = Inbox()
+    _ = inbox.collect()
+    expect forum.repair(id, "Bob is a thief.")
+    [mail] = inbox.collect() else panic("one mail is sent")
+    expect (mail.to, mail.subject) == ("mo", "A post that you hid needs a second look")
+    expect mail.text.contains("also deleted a word") and not mail.text.contains("thief")
+    expect forum.mo.open_tab(mail.link()).texts(css(".changes del")).any(it => it.contains("not"))
+  })
+}
+
+test "there's no second look if only highlighted words went, or for a former moderator" {
+  is_demoted = each(false, true)
+  play(() => {
+    (forum, admin) = (Forum(), signed_in("admin"))
+    id = forum.hide_new_reply(denial, ["you fool"])
+    var inbox = Inbox()
+    _ = inbox.collect()
+    if is_demoted {
+      admin.send(Server.people.set_role(id_of(admin, "mo"), :member))
+    }
+
+    expect forum.repair(id, if is_demoted { "Bob is a thief." } else { "Bob is not a thief." })
+    expect inbox.collect().is_empty()
   })
 }
 

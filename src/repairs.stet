@@ -3,9 +3,10 @@ import calls { Seen }
 import server/backend { Tx, User }
 import ../share/content { Content }
 import ../share/marks { quoted, surviving }
-import ../share/verdict { Verdict, judge }
+import ../share/verdict { Verdict, cuts_unmarked_word, judge }
 import ./access
 import ./cases { Standing }
+import ./notices
 import ./posts
 import ./state { State }
 
@@ -52,6 +53,10 @@ export mutation submit(user: User, edit db: State, edit tx: Tx, id: Text, repair
   open.case.record(tx, :repaired(repair))
   if verdict == :clean { open.bring_back(tx, repair, :returned) }
   open.save(edit db)
+  if verdict == :clean and cuts_unmarked_word(open.case.original.text(), open.case.marks, repair.text()) {
+    notices.add(edit tx, open.case.moderator_id, :second_look, id)
+  }
+
   verdict == :clean
 }
 
