@@ -146,7 +146,7 @@ Mail about moderation:
   waiting repair, reporting a listed post or being made a moderator sends nothing.
 - What joins in the 60 minutes after such a mail is covered by one more when they end, unless it has
   all left again. They run from when the relay took the mail, or may have. A dropped mail starts
-  none, and nor does one that seems to be over an hour in the future, after the clock is set back.
+  none. If the clock is set back to before they began, they start again when a post next joins.
 - If a post returns without review, and its author also deleted a word that wasn't highlighted, the
   moderator who hid it is mailed, whoever changed the marks since. Punctuation isn't a word.
 - The switch is on to begin with. It doesn't affect codes to join, invitations or password links.

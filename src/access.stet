@@ -1,10 +1,10 @@
 // Who may see and do what. Queries and mutations ask here, and don't test the user themselves.
 import calls
 import server/backend { Staff, User }
-import server/members { Member }
+import server/members { Member, Members }
 import server/private_rows
 import ./account { wants_mail }
-import ./case { Case, PrivateCase }
+import ./case { Case, PrivateCase, Queue }
 import ./letters { Letter }
 import ./open_case { OpenCase }
 import ./roles { Role }
@@ -40,6 +40,13 @@ pub fn check_may_reset_name(staff: Staff, member: Member) {
   if not may_disable(staff, member) {
     fail calls.forbidden("You can only reset the name of someone whom you could disable.")
   }
+}
+
+// The ids of those who may moderate this author's posts.
+pub fn moderators_for(everyone: Members, author_id: Str) -> List<Text> {
+  everyone.list().items
+    .filter(member => member.role >= Role.moderator.rank() and member.id != author_id)
+    .map(member => member.id)
 }
 
 pub fn may_be_mailed(db: State, member: Member, letter: Letter) -> Bool {
@@ -99,15 +106,36 @@ pub fn reported_post_ids(db: State, user: User) -> List<Text> {
   }
 
   check_moderator(user)
+  reported_ids_for(db, user.id)
+}
+
+// The caller has to check that they're a moderator.
+pub fn reported_ids_for(db: State, moderator_id: Str) -> List<Text> {
+  claim every id in result {
+    db.posts.row(id) is some(row) and row.author_id != moderator_id
+  }
+
   var ids = List<Text>()
   for (id, _) in db.reports.all().keys() {
-    if ids.last() != id and may_moderate(user, post(db, id).author_id) { ids.push(id) }
+    if ids.last() == id { continue }
+    its_post = db.posts.get(id) else panic("a post's row is never removed")
+    if its_post.author_id != moderator_id { ids.push(id) }
   }
 
   ids
 }
 
 // ## Cases
+
+// A moderator isn't asked to review their own repairs. The caller has to check that they're one.
+pub fn review_ids_for(db: State, moderator_id: Str) -> List<Text> {
+  var ids = List<Text>()
+  for row in db.cases.all_by(it => it.queue).under(Queue.in_review.name) {
+    if row.value().owner != moderator_id { ids.push(row.key()) }
+  }
+
+  ids
+}
 
 // This is the only way for a query or a mutation to look inside a case, as main.stet claims.
 pub fn read_case(user: User, stored: PrivateCase) -> Case? {

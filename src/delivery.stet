@@ -13,7 +13,12 @@ pub const job_options = jobs.Options { max_concurrent_per_owner: 1 }
 
 // Makes one try, and returns none if the letter is dropped. A relay can be slow, so who gets it is
 // judged again when only its last line is left to send, and then `confirm` has the last word.
-pub fn try_send(user_id: Str, letter: Letter, key: Str, confirm: fn() -> Bool fails error.Error) -> error.Verdict<Text>? {
+pub fn try_send(
+  user_id: Str,
+  letter: Letter,
+  key: Str,
+  confirm: fn() -> Bool fails error.Error,
+) -> error.Verdict<Text>? {
   // `account_mail.send_links` logs what's wrong with the settings.
   (mailer, site_url) = account_mail.read_settings() catch _ { return none }
   address = smtp.Address.parse_international(try address_of(user_id, letter))

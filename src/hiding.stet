@@ -56,7 +56,13 @@ export mutation hide(
 
   // They're copied nowhere else.
   claim if succeeds {
-    identical(db, State { ..old db, posts: db.posts, cases: db.cases, reports: db.reports, waits: db.waits })
+    identical(db, State {
+      ..old db,
+      posts: db.posts,
+      cases: db.cases,
+      reports: db.reports,
+      waits: db.waits,
+    })
       and db.cases.differs_only_at(old db.cases, result)
       and db.waits.differs_only_at(old db.waits, result)
       and every key: (Text, Text) {

@@ -8,8 +8,8 @@ pub table Occasion | subject: Literal {
   declined         | "Your repair was declined"
   approved         | "Your repair was approved"
   unhidden         | "Your post has been unhidden"
-  reminder | "Your post is still waiting for you"
-  second_look | "A post that you hid needs a second look"
+  reminder         | "Your post is still waiting for you"
+  second_look      | "A post that you hid needs a second look"
 }
 
 pub Occasion is Json
@@ -20,19 +20,38 @@ table Occasion.news(self) -> Literal {
   :declined      => "A moderator has declined your repair. Read why, and try again:"
   :approved      => "A moderator has approved your repair, and your post is back:"
   :unhidden      => "A moderator has unhidden your post, just as you wrote it:"
-  :reminder => "One of your posts is waiting for your repair. There's no deadline:"
-  :second_look => "A post that you hid has returned without review, and its author also deleted a word that wasn't highlighted. See what changed:"
+  :reminder      => "One of your posts is waiting for your repair. There's no deadline:"
+  :second_look   => "A post that you hid has returned without review, and its author also deleted a word that wasn't highlighted. See what changed:"
 }
 
-pub data Letter { occasion: Occasion, case_id: Text }
+pub type Letter =
+  | about_case(Occasion, case_id: Text)
+  | work_waiting(to_review: Size, reported: Size)
 
-pub fn Letter.is_for_moderators(self) -> Bool { @occasion == :second_look }
+pub fn Letter.is_for_moderators(self) -> Bool {
+  self is :about_case(:second_look, _) | :work_waiting(_, _)
+}
 
-pub fn Letter.subject(self) -> Literal { @occasion.subject }
+pub fn Letter.subject(self) -> Literal {
+  match self {
+    :about_case(occasion, _) => occasion.subject
+    :work_waiting(_, _) => "There's work waiting for you"
+  }
+}
 
 pub fn Letter.text(self, site_url: Href) -> Text {
-  (link, account): (Href, Href) = ("{site_url}/cases/{@case_id}", "{site_url}/account")
-  "{@occasion.news()}\n\n{link}\n\n{how_to_stop}\n{account}\n"
+  (news, link): (Text, Href) = match self {
+    :about_case(occasion, id) => ("{occasion.news()}", "{site_url}/cases/{id}")
+    :work_waiting(to_review, reported) => (counts(to_review, reported), "{site_url}/moderation")
+  }
+
+  account: Href = "{site_url}/account"
+  "{news}\n\n{link}\n\n{how_to_stop}\n{account}\n"
+}
+
+fn counts(to_review: Size, reported: Size) -> Text {
+  "You have {to_review.with_noun("repair", "repairs")} "
+    + "and {reported.with_noun("reported post", "reported posts")} waiting."
 }
 
 const how_to_stop = `To stop these emails, turn off "Email me about moderation" in Your account:`

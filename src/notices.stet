@@ -40,7 +40,7 @@ fn remind(edit db: State, edit tx: Tx, case_id: Str) {
 fn send(job: jobs.Job<Notice>) {
   if is_stale(job) { return }
   Notice { user_id, occasion, case_id } = job.value
-  letter = Letter { occasion, case_id }
+  letter = Letter.about_case(occasion, case_id)
   verdict = delivery.try_send(user_id, letter, job.idempotency_key, () => not is_stale(job))
   if verdict is some(tried) { jobs.require_sent(tried) }
 }

@@ -27,7 +27,7 @@ export query workload(user: User, db: State) -> Workload {
   if not access.is_moderator(user) { return Workload { to_fix } }
   Workload {
     to_fix,
-    to_review: ids_to_review(db, user).size,
+    to_review: access.review_ids_for(db, user.id).size,
     reported: access.reported_post_ids(db, user).size,
   }
 }
@@ -53,21 +53,12 @@ export query list(user: User, db: State, queue: Queue) -> List<ListedCase> {
   access.check_moderator(user)
   in_queue = db.cases.all_by(it => it.queue).under(queue.name)
   ids = match queue {
-    :in_review => ids_to_review(db, user)
+    :in_review => access.review_ids_for(db, user.id)
     :with_author => in_queue.keys()
     :settled => in_queue.reversed().limit(max_settled).keys()
   }
 
   ids.map(id => listed(db, user, id))
-}
-
-fn ids_to_review(db: State, user: User) -> List<Text> {
-  var ids = List<Text>()
-  for row in db.cases.all_by(it => it.queue).under(Queue.in_review.name) {
-    if access.may_moderate(user, row.value().owner) { ids.push(row.key()) }
-  }
-
-  ids
 }
 
 fn listed(db: State, user: User, id: Str) -> ListedCase {

@@ -5,6 +5,7 @@ import ../share/content { Content }
 import ../share/marks { quoted, surviving }
 import ../share/verdict { Verdict, cuts_unmarked_word, judge }
 import ./access
+import ./alerts
 import ./cases { Standing }
 import ./notices
 import ./posts
@@ -40,7 +41,13 @@ export mutation submit(user: User, edit db: State, edit tx: Tx, id: Text, repair
       and now.original == was.original
   }
 
-  claim if fails or not result { db.differs_only_in_case(old db, id) }
+  // The two tables that are left out hold only times, under ids.
+  claim if fails or not result {
+    db.differs_only_in_case(
+      State { ..old db, arrivals: db.arrivals, quiet_hours: db.quiet_hours },
+      id,
+    )
+  }
 
   var open = access.case_to_repair(db, user, id)
   posts.check_title(open.case.original, repair)
@@ -50,10 +57,15 @@ export mutation submit(user: User, edit db: State, edit tx: Tx, id: Text, repair
     fail calls.invalid("Your repair still says {quoted(left)}.")
   }
 
+  if verdict != :clean and open.case.stage == :with_author {
+    alerts.announce(edit db, edit tx, open.case.post_id, user.id)
+  }
+
   open.case.record(tx, :repaired(repair))
   if verdict == :clean { open.bring_back(tx, repair, :returned) }
   open.save(edit db)
-  if verdict == :clean and cuts_unmarked_word(open.case.original.text(), open.case.marks, repair.text()) {
+  if verdict == :clean
+      and cuts_unmarked_word(open.case.original.text(), open.case.marks, repair.text()) {
     notices.add(edit tx, open.case.moderator_id, :second_look, id)
   }
 

@@ -4,6 +4,7 @@ import server/backend { Tx, User }
 import ../share/paging { on_page }
 import ./access
 import ./account { name_of }
+import ./alerts
 import ./allowances
 import ./posts { ShownPost }
 import ./state { Complaint, Report, State }
@@ -29,8 +30,13 @@ export mutation add(user: User, edit db: State, edit tx: Tx, post_id: Text, comp
       and allowances.has_room(old db, user, :reports, tx.now))
   claim if succeeds { allowances.is_counted(old db, db, user, :reports, tx.now) }
 
-  shown = ShownPost(post_id, access.post_to_report(db, user, post_id))
+  reported_post = access.post_to_report(db, user, post_id)
+  shown = ShownPost(post_id, reported_post)
   allowances.spend(edit db, user, :reports, tx.now)
+  if db.reports.count_under(shown.id) == 0 {
+    alerts.announce(edit db, edit tx, shown.id, reported_post.author_id)
+  }
+
   db.reports.put((shown.id, user.id), Report { at: tx.now, complaint })
 }
 

@@ -92,7 +92,10 @@ export mutation change_marks(
 
   var open = case_as_seen(db, user, seen)
   hiding.check_marks(marks, open.case.original)
-  if marks != open.case.marks { notices.add(edit tx, open.post.author_id, :marks_changed, open.id) }
+  if marks != open.case.marks {
+    notices.add(edit tx, open.post.author_id, :marks_changed, open.id)
+  }
+
   open.case.marks = marks
   open.case.record(tx, :changed_marks)
   open.save(edit db)

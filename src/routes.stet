@@ -3,6 +3,7 @@ import server/backend
 import server/http
 import ./account
 import ./account_mail
+import ./alerts
 import ./cases
 import ./hiding
 import ./notices
@@ -42,6 +43,8 @@ pub fn add(edit router: backend.Router) {
   router.background(() => account_mail.send_links(database))
   router.background(() => notices.send_all())
   router.background(() => notices.remind_all())
+  router.background(() => alerts.send_all())
+  router.background(() => alerts.end_quiet_hours())
 }
 
 // Says who sent each request.

@@ -132,3 +132,9 @@ fn waits_properly(before: State, after: State) -> Bool {
 }
 
 fn is_with_author(stored: PrivateCase?) -> Bool { unsealed(stored)?.stage == some(:with_author) }
+
+fn arrivals_are_others(before: State, after: State) -> Bool {
+  after.arrivals.all_changes(before.arrivals, (key, _, now) => {
+    now is none or (after.posts.get(key.1) is some(post) and post.author_id != key.0)
+  })
+}

@@ -62,6 +62,15 @@ pub WaitIndexes is store.Indexes<Text, Wait> {
   }
 }
 
+// The hour after a moderator's "work waiting" mail, in which they get no other.
+pub data QuietHour { began: Moment }
+
+pub data QuietHourIndexes { end: store.Due }
+
+pub QuietHourIndexes is store.Indexes<Text, QuietHour> {
+  fn add_keys(edit self, _id: Text, hour: QuietHour) { @end.add(hour.began + 1h) }
+}
+
 pub type State {
   // By user id. Show these to others, and not email addresses.
   pub names: store.Table<Text, UserName> = store.Table(),
@@ -78,6 +87,12 @@ pub type State {
 
   // By case id. A case that began to wait before this table existed has no row.
   pub waits: store.Table<Text, Wait, store.InMemory, WaitIndexes> = store.Table(),
+
+  // When a post joined a moderator's lists, until they're mailed about it. By moderator and post.
+  pub arrivals: store.Table<(Text, Text), Moment> = store.Table(),
+
+  // By moderator.
+  pub quiet_hours: store.Table<Text, QuietHour, store.InMemory, QuietHourIndexes> = store.Table(),
 }
 
 pub State is store.Tables
@@ -171,6 +186,12 @@ pub State is saved_state.Stored {
       waits_properly(before, after),
     )
     proved require kept_waits
+
+    kept_arrivals = tx.keeps_rule(
+      "a moderator's own post never leads to a mail about work",
+      arrivals_are_others(before, after),
+    )
+    proved require kept_arrivals
 
     kept_places =
       tx.keeps_rule("a post keeps its place, its date and its author", places_stay(before, after))

@@ -188,3 +188,8 @@ test "a reminder is only due while a case waits for its author" {
   saved_state.run_rules(before, after, edit tx)
   expect tx.broken_rule is not none
 }
+
+test "a moderator's own post never leads to a mail about work" {
+  expect is_allowed(:bo, db => db.arrivals.put(("mo", "shown"), Moment.epoch()))
+  expect not is_allowed(:bo, db => db.arrivals.put(("ann", "shown"), Moment.epoch()))
+}

@@ -1,0 +1,119 @@
+// The "work waiting" mail. A post that joins a moderator's lists is saved as an arrival, and a job
+// mails them about all their arrivals at once. A quiet hour follows, in which they have no job.
+import logging
+import server/backend { Tx }
+import server/jobs
+import server/rules
+import ./access
+import ./delivery
+import ./letters { Letter }
+import ./state { database, QuietHour, State }
+
+// A job holds a moderator's id, and they have at most one.
+data Alerts {}
+
+Alerts is jobs.Queue { name = "alerts" }
+
+// Call this in the change that puts a post on the "To review" or the "Reported" list.
+pub fn announce(edit db: State, edit tx: Tx, post_id: Str, author_id: Str) {
+  for id in access.moderators_for(tx.members, author_id) {
+    db.arrivals.put((id, post_id), tx.now)
+    wake(edit db, edit tx, id)
+  }
+}
+
+fn wake(edit db: State, edit tx: Tx, id: Str) {
+  if db.quiet_hours.get(id) is some(hour) {
+    // The clock has been put right, which mustn't stop their mail for good.
+    if hour.began > tx.now { db.quiet_hours.put(id, QuietHour { began: tx.now }) }
+  } else if db.arrivals.count_under(id) > 0 and Alerts {}.count_for(tx, id) == 0 {
+    Alerts {}.add(edit tx, id, id)
+  }
+}
+
+// Runs until the server stops.
+pub fn end_quiet_hours() {
+  jobs.when_due(
+    database,
+    db => db.quiet_hours.times(it => it.end),
+    (db, tx, id) => {
+      db.quiet_hours.remove(id)
+      wake(edit db, edit tx, id)
+    },
+  )
+}
+
+// Runs until the server stops. A job takes on later arrivals, so `send` decides when to give up.
+pub fn send_all() {
+  options = jobs.Options { ..delivery.job_options, give_up: :not_ever }
+  Alerts {}.run(database, :one_peer, send, finish, options: options)
+}
+
+// A mail may be held for a quiet hour, and is then tried for three days.
+const give_up_after = 73h
+
+data Arrival { post_id: Text, at: Moment }
+
+// Nothing more will be sent about the arrivals in `settled`.
+data Try { settled: List<Arrival>, may_have_gone: Bool = false }
+
+fn send(job: jobs.Job<Text>) -> Try {
+  id = job.value
+
+  // The server stopped in the middle of an earlier try, whose mail may have gone.
+  if database.state().quiet_hours.has(id) { return Try { settled: [] } }
+  (arrivals, news) = read_news(database.state(), id)
+  letter = news else return Try { settled: arrivals }
+
+  // The hour is saved before the relay can take the mail, so that no crash leads to a second.
+  var is_handed_over = false
+  verdict = delivery.try_send(id, letter, "", () => {
+    database.change(rules.no_caller(), (db, tx) => db.quiet_hours.put(id, QuietHour {
+      began: tx.now,
+    }))
+
+    is_handed_over = true
+    true
+  }) else return Try { settled: arrivals }
+
+  jobs.require_sent(verdict) catch e {
+    now = Clock.now()
+    if verdict is :give_up(_, _) or arrivals.all(it => now - it.at > give_up_after) {
+      logging.error("gave up on a mail about waiting work: {e}")
+      return Try { settled: arrivals, may_have_gone: is_handed_over }
+    }
+
+    if not is_handed_over { fail e }
+    if verdict is :outcome_unknown(_) { return Try { settled: [], may_have_gone: true } }
+
+    // The relay has said that it didn't take the mail, so the next try needn't wait an hour.
+    database.change(rules.no_caller(), (db, _) => db.quiet_hours.remove(id))
+    fail e
+  }
+
+  Try { settled: arrivals, may_have_gone: true }
+}
+
+// Returns a moderator's arrivals, and their letter unless all of those have left their lists again.
+fn read_news(db: State, id: Str) -> (List<Arrival>, Letter?) {
+  arrivals =
+    db.arrivals.all().under(id).map(row => Arrival { post_id: row.key().1, at: row.value() })
+  (to_review, reported) = (access.review_ids_for(db, id), access.reported_ids_for(db, id))
+  in_review = Set.of(to_review)
+  has_news = arrivals.any(it => {
+    db.reports.count_under(it.post_id) > 0
+      or (db.posts.get(it.post_id)?.status is some(:hidden(case_id)) and in_review.has(case_id))
+  })
+
+  (arrivals, if has_news { some(:work_waiting(to_review.size, reported.size)) } else { none })
+}
+
+fn finish(edit db: State, edit tx: Tx, id: Text, tried: Try) {
+  for Arrival { post_id, at } in tried.settled {
+    // A post may have left and joined again during the try.
+    if db.arrivals.get((id, post_id)) == at { db.arrivals.remove((id, post_id)) }
+  }
+
+  if tried.may_have_gone { db.quiet_hours.put(id, QuietHour { began: tx.now }) }
+  wake(edit db, edit tx, id)
+}
