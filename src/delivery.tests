@@ -1,13 +1,12 @@
 // What becomes of mail when the relay, the server or the settings fail.
-import tasks
-import server/scenarios { PeerResponse, kill, set_peer, start, stored_rows, wait }
-import ./account { signed_in }
+import server/scenarios { kill, listen_at, set_peer, start, stored_rows, wait, write }
+import ../share/marks { marks_of }
+import ./account
+import ./hiding
 import ./inbox { Inbox, Mail }
 import ./main { play }
-import ./people { id_of }
 import ./reports
 import ./scene { Forum, Lateness, clean_repair, race, reworded_repair, rude_marks }
-import ./hiding
 
 with scenarios
 
@@ -177,5 +176,49 @@ test "with mail not set up the forum works, and nothing is kept for when it is" 
     start(["MAIL_FROM=app@example.com"])
     wait(2h)
     expect inbox.collect().is_empty()
+  })
+}
+
+// From here on the scene plays the relay, on the connections "first" and "second".
+fn take_over_relay() {
+  for connection in ["first", "second"] { listen_at(connection, 2525) }
+  start(["SMTP=127.0.0.1:2525"])
+}
+
+// Gives these answers, and returns all that the server says.
+fn converse(connection: Str, answers: [Str]) -> Text {
+  answers
+    .flat_map(answer => write(connection, "{answer}\r\n", 2s))
+    .map(reply => reply.body)
+    .join("")
+}
+
+const welcome: [Str] = ["220 hello", "250 hello", "250 sender", "250 recipient", "354 go on"]
+
+fn is_mail_to(name: Str, said: Str) -> Bool {
+  said.contains("RCPT TO:<{name}@example.com>") and said.ends_with("\r\n.\r\n")
+}
+
+test "who gets a mail is judged again at the last moment" {
+  is_on = each(true, false)
+  play(() => {
+    forum = Forum()
+    take_over_relay()
+    _ = forum.hide_reply()
+    expect converse("first", welcome[..1]).starts_with("EHLO")
+    forum.ann.send(Server.account.set_mail_switch(is_on))
+    expect is_mail_to("ann", converse("first", welcome[1..])) == is_on
+  })
+}
+
+test "an address that's refused, put off or never answered holds up nobody else's mail" {
+  refusal: List<Str> = each(["550 5.1.1 no such user"], ["450 4.2.1 try later"], [])
+  play(() => {
+    forum = Forum()
+    take_over_relay()
+    _ = forum.hide_reply()
+    expect converse("first", welcome[..3] + refusal).contains("RCPT TO:<ann@example.com>")
+    _ = forum.mo.send(Server.hiding.hide(forum.seen_post(3), marks_of(["ride"])))
+    expect is_mail_to("bo", converse("second", welcome))
   })
 }

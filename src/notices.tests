@@ -1,5 +1,4 @@
 import calls { Seen }
-import tasks
 import test_tabs { css, open_tab }
 import unicode
 import server/scenarios { anonymous, kill, set_peer, start, wait }
@@ -14,7 +13,7 @@ import ./posts { ShownPost }
 import ./repairs
 import ./reset
 import ./reviews
-import ./scene { Forum, clean_repair, reworded_repair, rude_marks }
+import ./scene { Forum, rude_marks }
 
 with scenarios
 

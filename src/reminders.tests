@@ -1,8 +1,8 @@
 import server/scenarios { kill, set_peer, start, wait }
+import ../share/marks { marks_of }
 import ./account { signed_in }
 import ./inbox { Inbox }
 import ./main { play }
-import ../share/marks { marks_of }
 import ./repairs
 import ./reviews
 import ./scene { Forum, clean_repair, reworded_repair }
