@@ -44,12 +44,21 @@ pub fn check_may_reset_name(staff: Staff, member: Member) {
 
 // The ids of those who may moderate this author's posts.
 pub fn moderators_for(everyone: Members, author_id: Str) -> List<Text> {
+  claim not result.has(author_id)
+
   everyone.list().items
     .filter(member => member.role >= Role.moderator.rank() and member.id != author_id)
     .map(member => member.id)
 }
 
 pub fn may_be_mailed(db: State, member: Member, letter: Letter) -> Bool {
+  spec is_for_staff = letter is :work_waiting(_, _) | :about_case(:second_look, _)
+  claim result
+    == not (db.mail_switches.row(member.id) == some(false)
+      or member.disabled
+      or member.invited
+      or (is_for_staff and member.role < Role.moderator.rank()))
+
   if letter.is_for_moderators() and member.role < Role.moderator.rank() { return false }
   wants_mail(db, member.id) and not member.disabled and not member.invited
 }

@@ -16,6 +16,14 @@ Alerts is jobs.Queue { name = "alerts" }
 
 // Call this in the change that puts a post on the "To review" or the "Reported" list.
 pub fn announce(edit db: State, edit tx: Tx, post_id: Str, author_id: Str) {
+  claim identical(db, State { ..old db, arrivals: db.arrivals, quiet_hours: db.quiet_hours })
+  claim every key: (Text, Text) {
+    db.arrivals.row(key) == (old db).arrivals.row(key) or (key.1 == post_id and key.0 != author_id)
+  }
+
+  // Nor can the author tell from when their next mail comes.
+  claim db.quiet_hours.row(author_id) == (old db).quiet_hours.row(author_id)
+
   for id in access.moderators_for(tx.members, author_id) {
     db.arrivals.put((id, post_id), tx.now)
     wake(edit db, edit tx, id)

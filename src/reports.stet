@@ -30,6 +30,11 @@ export mutation add(user: User, edit db: State, edit tx: Tx, post_id: Text, comp
       and allowances.has_room(old db, user, :reports, tx.now))
   claim if succeeds { allowances.is_counted(old db, db, user, :reports, tx.now) }
 
+  // Reporting a post that's already listed sends nothing.
+  claim if (old db).reports.count_in(:under(post_id)) > 0 {
+    identical(db.arrivals, old db.arrivals)
+  }
+
   reported_post = access.post_to_report(db, user, post_id)
   shown = ShownPost(post_id, reported_post)
   allowances.spend(edit db, user, :reports, tx.now)

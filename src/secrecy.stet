@@ -10,11 +10,15 @@ import ./reports
 import ./reviews
 import ./roles { Role }
 import ./search
-import ./state { Report, State }
+import ./state { QuietHour, Report, State }
 import ./topics
 
 // A row, and what it might have been instead.
-pub type Secret = case(id: Text, other: PrivateCase) | report(key: (Text, Text), other: Report?)
+pub type Secret =
+  | case(id: Text, other: PrivateCase)
+  | report(key: (Text, Text), other: Report?)
+  | arrival(key: (Text, Text), other: Moment?)
+  | quiet_hour(id: Text, other: QuietHour?)
 
 // Asks a query, swaps the secret, and asks again.
 fn is_kept<T: Owned, E>(
@@ -35,6 +39,10 @@ fn swap(secret: Secret, edit db: State) {
     :case(id, other) => db.cases.put(id, other)
     :report(key, some(other)) => db.reports.put(key, other)
     :report(key, none) => db.reports.remove(key)
+    :arrival(key, some(other)) => db.arrivals.put(key, other)
+    :arrival(key, none) => db.arrivals.remove(key)
+    :quiet_hour(id, some(other)) => db.quiet_hours.put(id, other)
+    :quiet_hour(id, none) => db.quiet_hours.remove(id)
   }
 }
 
@@ -42,7 +50,7 @@ fn swap(secret: Secret, edit db: State) {
 fn is_secret_from(secret: Secret, db: State, user: User) -> Bool {
   user.role < Role.moderator.rank() and match secret {
     :case(id, other) => db.cases.get(id)?.owner == other.owner and other.owner != user.id
-    :report(_, _) => true
+    :report(_, _) | :arrival(_, _) | :quiet_hour(_, _) => true
   }
 }
 
