@@ -5,6 +5,7 @@ import ./account
 import ./hiding
 import ./inbox { Inbox, Mail }
 import ./main { play }
+import ./posts
 import ./reports
 import ./scene { Forum, Lateness, clean_repair, race, reworded_repair, rude_marks }
 
@@ -43,6 +44,19 @@ test "mail is tried for three days, across restarts, and then given up" {
     report(forum, 3)
     wait(1h)
     expect inbox.subjects() == work
+  })
+}
+
+test "a new mail goes within a minute once the relay is back" {
+  play(() => {
+    forum = Forum()
+    set_peer("smtp", :down)
+    _ = forum.hide_reply()
+    wait(5h)
+    set_peer("smtp", :ok)
+    var inbox = Inbox()
+    _ = forum.mo.send(Server.hiding.hide(forum.seen_post(3), marks_of(["ride"])))
+    expect inbox.subjects().has("bo: Your post has been hidden")
   })
 }
 
@@ -220,5 +234,19 @@ test "an address that's refused, put off or never answered holds up nobody else'
     expect converse("first", welcome[..3] + refusal).contains("RCPT TO:<ann@example.com>")
     _ = forum.mo.send(Server.hiding.hide(forum.seen_post(3), marks_of(["ride"])))
     expect is_mail_to("bo", converse("second", welcome))
+  })
+}
+
+test "a post that joins during a try isn't given up with it" {
+  play(() => {
+    forum = Forum()
+    ids = List.filled_by(2, _ => forum.mo.send(Server.posts.start_topic("News", "Nothing much")))
+    take_over_relay()
+    forum.bo.send(Server.reports.add(ids[0], "Dull"))
+    expect converse("first", welcome[..3]).contains("RCPT TO:<admin@example.com>")
+    forum.bo.send(Server.reports.add(ids[1], "Dull"))
+    _ = converse("first", ["550 5.1.1 no such user", "221 bye"])
+    said = converse("second", welcome)
+    expect is_mail_to("admin", said) and said.contains("2 reported posts")
   })
 }
