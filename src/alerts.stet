@@ -21,7 +21,6 @@ pub fn announce(edit db: State, edit tx: Tx, post_id: Str, author_id: Str) {
     db.arrivals.row(key) == (old db).arrivals.row(key) or (key.1 == post_id and key.0 != author_id)
   }
 
-  // Nor can the author tell from when their next mail comes.
   claim db.quiet_hours.row(author_id) == (old db).quiet_hours.row(author_id)
 
   for id in access.moderators_for(tx.members, author_id) {

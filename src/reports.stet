@@ -30,6 +30,11 @@ export mutation add(user: User, edit db: State, edit tx: Tx, post_id: Text, comp
       and allowances.has_room(old db, user, :reports, tx.now))
   claim if succeeds { allowances.is_counted(old db, db, user, :reports, tx.now) }
 
+  // Its author can't tell from when their next mail about work comes.
+  claim if (old db).posts.row(post_id) is some(post) {
+    db.quiet_hours.row(post.author_id) == (old db).quiet_hours.row(post.author_id)
+  }
+
   // Reporting a post that's already listed sends nothing.
   claim if (old db).reports.count_in(:under(post_id)) > 0 {
     identical(db.arrivals, old db.arrivals)
