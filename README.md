@@ -10,13 +10,15 @@ A member may write 30 posts in any hour, topics and replies together, and apart 
 
 On the People screen, whoever may disable someone can also reset their name to "Member".
 
+The forum emails people when it's their turn. An author hears when their post is hidden and at each decision on it, and gets one reminder after 72 hours. A moderator hears when there's work waiting, at most once an hour, and when a post that they hid returns without a word that they hadn't marked. These mails have only fixed wording, counts and links. "Your account" has a switch that turns them off.
+
 SPEC.md is the brief. NOTES.md has the rules, and any questions that are open.
 
 ## Starting it
 
     ADMIN_EMAIL=you@example.com ADMIN_PASSWORD=choose-your-own stet run --watch
 
-Open http://127.0.0.1:8081 and sign in as that admin, who is also a moderator. Nobody moderates their own posts, so to try a repair, create a second account in a private window. The code to join is printed in the terminal. Admins appoint moderators on the People screen, and can demote or disable each other.
+Open http://127.0.0.1:8081 and sign in as that admin, who is also a moderator. Nobody moderates their own posts, so to try a repair, create a second account in a private window. The code to join is printed in the terminal, like all other mail. Admins appoint moderators on the People screen, and can demote or disable each other.
 
 To check it, run `stet prove` and `stet test`. The tests and `--watch` need Node 22.15 or later, and a few tests need Chromium.
 
@@ -28,7 +30,7 @@ For every change that the server can make:
 - Only a moderator hides a post or marks its phrases, and never their own. Each marked phrase is in the post, and the saved original never changes.
 - Only its author writes, repairs, edits or deletes a post. One that has been repaired can't be edited.
 - A post keeps its topic, number, date and author.
-- Nobody uses up someone else's hourly allowance.
+- Nobody uses up someone else's hourly allowance, or changes their mail switch.
 
 About words and phrases:
 
@@ -54,11 +56,18 @@ About the hourly limits:
 
 - A fair topic, reply or report is refused exactly when it's from a member who has 30 of its kind on record in the last hour. Each one of a member's that's saved goes on that record, which keeps the rest of the hour's. That nothing else changes the record, and the wait that a member is told, are only tested.
 
+About mail:
+
+- The test of who may be mailed passes just those who have the switch on, aren't disabled and have accepted their invitation, and for a moderators' mail, still have that role. That every mail is put to that test as it goes is only tested.
+- A moderator's own post is never saved as work to mail them about, and a report of it is in neither their count nor the record of their hour. Reporting a post that's already listed saves no such work for anyone.
+- Hiding and declining start the time to a reminder, and a change of marks leaves it alone. A case that stops waiting for its author loses its reminder in the same change.
+- The test for a second look passes exactly when a repair's words aren't just the original's unhighlighted ones. That it's run when a post returns is only tested.
+
 About privacy:
 
 - Only a post's author and the moderators can look inside its *case*, which holds the hidden words, the marks and the repairs. The store's rules and indexes read it too.
-- What a member who isn't a moderator is sent doesn't depend on what's in someone else's case, or on any report. That covers each of the forum's queries, refusals included: the topic list, a topic, a search, a case, the counts, their own repairs, the queues, the reports, both marking screens and their name.
-- Hiding a post copies its words only to its case. A repair that goes to review, a decline and a change of marks alter nothing but the case.
+- What a member who isn't a moderator is sent doesn't depend on what's in someone else's case, or on any report, or on the records behind the "work waiting" mail. That covers each of the forum's queries, refusals included: the topic list, a topic, a search, a case, the counts, their own repairs, the queues, the reports, both marking screens, their name and their mail switch.
+- Hiding a post copies its words to no table but its case. A repair that goes to review, a decline and a change of marks alter nothing but the case and the tables of times that say when mail is due. The queue of mail isn't covered, but the code that sends it can't look inside a case.
 - A moderator's list of reports has none about their own posts.
 
 ## Where the proofs stop
@@ -74,6 +83,7 @@ About privacy:
 
 - That no reply to a write gives away a hidden word, a report or an email address, and that a moderator can't tell from a count or a refusal that their own post was reported. src/access.tests plays scenes with and without each secret, and compares the replies.
 - That the lists, counts and searches show all that they should, and that editing a post or deleting a hidden one from an out-of-date screen is refused. src/model.tests compares the server with a plain model.
+- What a mail says, who gets it and when, including the limit of one "work waiting" mail an hour. src/mail_model.tests compares the mail with a plain model, and src/delivery.tests tries outages, crashes, a slow relay and bad addresses.
 - Races, in which every two requests on a post, and drawn sets of four, have to get what some order of them would. Also lost replies, crashes and restarts.
 - Accounts and roles, the forecast that an author sees as they type, "Delete them for me", and the rest of the page.
 
@@ -83,6 +93,7 @@ One rule is checked at run time, on every change, and isn't proved: only whoever
 
 - share/ is used by both sides. Start with verdict.stet, which judges a repair.
 - src/ is the server. state.stet and case.stet are what it saves, rules.stet is what every change has to follow, access.stet says who may see and do what, and allowances.stet has the hourly limits.
+- For mail about moderation, letters.stet has the wording, notices.stet the mail about one case, and alerts.stet the "work waiting" mail. delivery.stet hands each to the relay.
 - site/src/ is the page, with a file for each screen. The house rules are in house_rules.stet.
 
 The page uses Stet's look, data_table, diff_view, dialog, menus, tabs, toasts, tooltips and icons. It leaves out combobox, since the four ready-made reasons fit as buttons that are always in view. Topics, search results, reports and a member's repairs are lists and not data tables, since they're read as prose in one fixed order. People is the starter's list.
@@ -95,4 +106,4 @@ For a hosting service, run `stet release --verify --target x86_64-linux-gnu` and
 - STET_BEHIND_PROXY=https says that a proxy in front of it handles TLS. With no proxy, as on a local network, set it to `none`. Passwords and cookies then travel unencrypted.
 - DATA is the folder that it saves in, which has to be on a disk that lasts. After the first start, set DATA_THERE=1, so that it won't start empty if that disk is missing. Back it up with `out/backup --from FOLDER --to NEW_FOLDER`, and never with cp.
 - ADMIN_EMAIL and ADMIN_PASSWORD add an admin. Use an address that's yours, since its mail can reset the password. If no admin can sign in, a new address adds another.
-- SMTP is the mail relay's HOST:PORT, and SMTP_LOGIN is user:password@HOST if it needs a login. MAIL_FROM is the sender's address, and SITE_URL is where a mail's links lead.
+- SMTP is the mail relay's HOST:PORT, and SMTP_LOGIN is user:password@HOST if it needs a login. MAIL_FROM is the sender's address, and SITE_URL is where a mail's links lead. Without them nobody can join, and mail about moderation is dropped. If the relay is down, that mail is tried for three days, and the log says when one is given up.
