@@ -2,7 +2,11 @@
 
 ## Open questions
 
-None.
+- What should a quote show once its post has been hidden or repaired? The ticket says that a quote
+  keeps its words, but hidden and removed words have to stay private, and that rule comes first. For
+  now it has a notice in place of the words while the post is hidden. After a repair, the words only
+  come back if quoting the post now would give just the same ones. It could show the repaired words
+  instead, but those aren't what the reply answered.
 
 ## Rules that must always hold
 
@@ -50,6 +54,13 @@ Repairing:
 - A post returns to the place that it had, under the same name and date.
 - Nobody puts words in someone else's post, not even a moderator.
 - A post that has been repaired can't be edited, so the phrases can't be slipped back in.
+
+Quoting:
+
+- A quote only ever has words that the quoted post really had, under its real author's name.
+- Quoting a post, or removing a quote, never changes anyone's own words.
+- A quote is no way to read a post that's hidden or deleted, or what a repair removed from one.
+- Only a reply's author and the moderators remove its quote, and nobody changes it or puts it back.
 
 Mail about moderation:
 
@@ -135,6 +146,25 @@ Mail about moderation:
   reasons have up to 300 each.
 - A repair can't leave a post or its title blank. If all of either was marked, the author is asked
   for a new one, which goes to review.
+- A reply may quote one post that's shown in its own topic. The quote is the first 300 characters of
+  that post's text, counted as for the 5,000, with "…" if there's more. It never has the title or
+  that post's own quote. It's shown with the author's current name, and the number as a link.
+- A quote isn't among the reply's own words. It isn't searched, counted, marked or repaired, an edit
+  leaves it alone, and a reply still needs words of its own. Quoting and removing send no mail.
+- A quote keeps its words through later edits, and says "Edited since". Any edit counts, even one of
+  the title, one past the 300th character or one that's been undone. So does a repair.
+- In place of its words, a quote says "This post was deleted.", or "This post is hidden while its
+  author repairs it." Everyone sees the same, even those who may read the hidden post itself.
+  Unhiding the original brings the words back.
+- Once its post has been repaired, a quote keeps its words only if quoting the post now would give
+  the same ones. Otherwise it says "This post has been repaired since." That includes a quote from
+  before an earlier edit.
+- A reply is refused, and its writer keeps their typing, if the post that they chose to quote has
+  since been edited, repaired or deleted, or is hidden. The choice lasts from one of the topic's
+  pages to another, but not through a reload.
+- A hidden reply's quote is hidden with it, and returns with it. A deleted reply shows none.
+- "Remove quote" asks first and changes nothing else, so it also works on a repaired reply. A
+  moderator may remove a quote of their own post. Removing one that has already gone does nothing.
 - An author is mailed when their post is hidden, its marks are changed, their repair is declined or
   approved, or their original is unhidden. Saving the same marks and reasons again sends nothing.
 - A post that's still waiting for its author 72 hours after it was hidden or last declined earns one
