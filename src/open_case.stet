@@ -10,7 +10,10 @@ pub data OpenCase { id: Text, case: Case, post: Post }
 pub fn OpenCase.bring_back(edit self, tx: Tx, content: Content, outcome: Outcome) {
   @case.record(tx, :closed(outcome))
   @post.status = :shown(content)
-  if content != @case.original { @post.revision = :repaired }
+  if content != @case.original {
+    @post.revision = :repaired
+    @post.version += 1
+  }
 }
 
 pub fn OpenCase.save(self, edit db: State) {

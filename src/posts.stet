@@ -4,6 +4,7 @@ import server/backend { Tx, User }
 import ../share/content { Body, Content, Title }
 import ./access
 import ./allowances
+import ./quotes { Choice }
 import ./reports
 import ./state { Place, Post, State, Topic }
 
@@ -35,14 +36,23 @@ export mutation start_topic(
 }
 
 // Returns the reply's number in its topic.
-export mutation reply(user: User, edit db: State, edit tx: Tx, topic_id: Text, body: Body) -> Int {
+export mutation reply(
+  user: User,
+  edit db: State,
+  edit tx: Tx,
+  topic_id: Text,
+  body: Body,
+  quote: Choice? = none,
+) -> Int {
   claim succeeds
     == ((old db).topics.row(topic_id) is not none
+      and (quote is none or quote is some(choice) and quotes.is_quotable(old db, topic_id, choice))
       and allowances.has_room(old db, user, :posts, tx.now))
   claim if succeeds { allowances.is_counted(old db, db, user, :posts, tx.now) }
 
   if not db.topics.has(topic_id) { fail calls.not_found("There's no such topic.") }
   id = tx.new_id()
+  if quote is some(choice) { db.quotes.insert(id, quotes.chosen(db, topic_id, choice)) }
   add_post(edit db, user, tx, id, topic_id, Content { body })
 }
 
@@ -61,7 +71,12 @@ export mutation update(user: User, edit db: State, id: Text, change: Edit<Conten
   content = change.over(shown.content)
   check_title(shown.content, content)
   if content != shown.content {
-    db.posts.put(id, Post { ..saved, status: :shown(content), revision: :edited })
+    db.posts.put(id, Post {
+      ..saved,
+      status: :shown(content),
+      revision: :edited,
+      version: saved.version + 1,
+    })
   }
 
   content

@@ -1,14 +1,15 @@
 // The forum that most scenes start from.
-import calls { Seen }
+import calls { Edit, Seen }
 import tasks
 import server/scenarios { Reply, TestClient, move_clock, wait }
-import ../share/content { Content }
+import ../share/content { Body, Content }
 import ../share/marks { Mark, marks_of }
 import ./account { joined }
 import ./cases { Standing }
 import ./hiding
 import ./people { invited }
 import ./posts { ShownPost }
+import ./quotes { Choice, Saying }
 import ./repairs
 import ./topics { ThreadPost }
 
@@ -49,6 +50,25 @@ pub fn Forum.seen_post(self, number: Int) -> Seen<ShownPost> {
   :shown(content) = post.showing else panic("that post isn't shown")
   Seen.of(ShownPost { id: post.id, content })
 }
+
+// Has its author edit the post.
+pub fn Forum.reword(self, author: TestClient, number: Int, body: Body) {
+  ShownPost { id, content } = copy @seen_post(number).value
+  _ = author.send(Server.posts.update(id, Edit.of(content, Content { ..content, body })))
+}
+
+pub fn Forum.choice(self, number: Int) -> Choice {
+  post = @post(number)
+  Choice { post_id: post.id, version: post.version }
+}
+
+// Sends a reply that quotes the post, and returns the reply's number.
+pub fn Forum.quote(self, writer: TestClient, number: Int, body: Body = "That's not true") -> Int {
+  writer.send(Server.posts.reply(@topic_id, body, quote: @choice(number)))
+}
+
+// What Bo can read of the quote in this reply.
+pub fn Forum.saying(self, number: Int) -> Saying? { @post(number).quote?.saying }
 
 // Has Mo hide Ann's reply, and returns the case's id.
 pub fn Forum.hide_reply(self) -> Text { @mo.send(Server.hiding.hide(@seen_post(2), rude_marks)) }

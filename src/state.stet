@@ -1,5 +1,6 @@
 // What the server saves. Rows are held in memory, and each change is
 // synced to a log on disk before the reply is sent.
+part quote
 part rules
 
 import server/members
@@ -34,7 +35,14 @@ pub type Status = shown(Content) | hidden(case_id: Text) | deleted
 
 pub type Revision = as_written | edited | repaired
 
-pub data Post { author_id: Text, place: Place, status: Status, revision: Revision = :as_written }
+// `version` goes up at each edit, and at each repair that's published.
+pub data Post {
+  author_id: Text,
+  place: Place,
+  status: Status,
+  revision: Revision = :as_written,
+  version: Int = 0,
+}
 
 // What every member may read of the post.
 pub fn Post.content(self) -> Content? {
@@ -78,6 +86,7 @@ pub type State {
   pub posts: store.Table<Text, Post, store.InMemory, PostIndexes> = store.Table(),
   pub cases: store.Table<Text, PrivateCase, store.InMemory, CaseIndexes> = store.Table(),
   pub reports: store.Table<(Text, Text), Report> = store.Table(),  // by post and reporter
+  pub quotes: store.Table<Text, Quote> = store.Table(),  // by the id of the reply that has it
 
   // When each member sent what they did lately, oldest first, by user id and `Allowance`.
   pub sent: store.Table<(Text, Text), List<Moment>, store.Unsaved> = store.Table(),

@@ -6,6 +6,7 @@ import ../share/marks { Mark }
 import ../share/paging { nearest_page, on_page, page_of }
 import ./access
 import ./account { name_of }
+import ./quotes { ShownQuote }
 import ./state { Post, Revision, State, Topic }
 
 pub data ListedTopic {
@@ -63,7 +64,9 @@ pub data ThreadPost {
   author: Text,
   written: Moment,
   showing: Showing,
+  quote: ShownQuote?,
   revision: Revision,
+  version: Int,
   is_mine: Bool,
   may_edit: Bool,
   may_moderate: Bool,
@@ -87,17 +90,23 @@ export query thread(user: User, db: State, id: Text, page: Int) -> Thread {
 }
 
 fn in_thread(db: State, user: User, id: Str, post: Post) -> ThreadPost {
+  showing: Showing = match post.status {
+    :shown(content) => :shown(content)
+    :hidden(case_id) => :hidden(hidden_words(db, user, case_id))
+    :deleted => :deleted
+  }
+
+  // A reply's quote is only for those who can read the reply.
+  quote = if showing is :shown(_) | :hidden(some(_)) { db.quotes.get(id) } else { none }
   ThreadPost {
     id,
     number: post.place.number,
     author: name_of(db, post.author_id),
     written: post.place.written,
-    showing: match post.status {
-      :shown(content) => :shown(content)
-      :hidden(case_id) => :hidden(hidden_words(db, user, case_id))
-      :deleted => :deleted
-    },
+    showing,
+    quote: quote.map(it => quotes.shown(db, it)),
     revision: post.revision,
+    version: post.version,
     is_mine: access.is_author(user, post),
     may_edit: access.may_edit(user, post),
     may_moderate: access.may_moderate(user, post.author_id),

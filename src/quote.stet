@@ -1,0 +1,27 @@
+// What a reply saves of the post that it quotes.
+part of state
+
+// The post may be hidden or repaired later, so `words` is private, and the rest of the server has
+// to ask `State.quoted_words`. `version` is the post's when it was quoted.
+pub type Quote { pub readonly post_id: Text, pub readonly version: Int, words: Text }
+
+pub Quote is store.Row
+
+pub fn Quote.new(post_id: Str, version: Int, content: Content) -> Quote {
+  Quote { post_id, version, words: opening_of(content.body) }
+}
+
+const quoted_chars = 300
+
+fn opening_of(body: Str) -> Text {
+  if body.char_count() <= quoted_chars { body } else { "{body.first_chars(quoted_chars)}…" }
+}
+
+// Returns none if members may no longer read them. Only a post's case knows what a repair removed,
+// so after one, a quote may say nothing that a new one wouldn't.
+pub fn State.quoted_words(self, quote: Quote) -> Text? {
+  post = try @posts.get(quote.post_id)
+  content = try post.content()
+  if post.revision == :repaired and quote.words != opening_of(content.body) { return none }
+  quote.words
+}

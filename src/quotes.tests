@@ -1,0 +1,223 @@
+import calls { Edit }
+import server/scenarios { TestClient, kill, start }
+import ../share/content { Content }
+import ../share/marks { marks_of }
+import ./account { joined }
+import ./hiding
+import ./inbox { Inbox }
+import ./main { play }
+import ./people { invited }
+import ./posts
+import ./repairs
+import ./reviews
+import ./scene { Forum, clean_repair, reworded_repair, rude_reply }
+import ./search
+import ./topics
+
+with scenarios
+
+pub const winter = "The lanes are empty all winter."
+pub const january = "The lanes are quiet in January."
+
+// Bo has started a topic, and Ann has replied with `winter`. The client is Cy's, who is a member.
+pub fn bike_lanes() -> (Forum, TestClient) {
+  (ann, bo, (mo, _)) = (joined("ann"), joined("bo"), invited("mo", :moderator))
+  topic_id = bo.send(Server.posts.start_topic("Bike lanes", "Are they working?"))
+  _ = ann.send(Server.posts.reply(topic_id, winter))
+  (Forum { ann, bo, mo, topic_id }, joined("cy"))
+}
+
+fn of_ann(saying: Saying) -> ShownQuote { ShownQuote { author: "ann", number: 2, saying } }
+
+test "a reply has the quoted name, number and words, even after a restart, and nobody is mailed" {
+  play(() => {
+    (forum, cy) = bike_lanes()
+    var inbox = Inbox()
+    expect forum.quote(cy, 2) == 3
+    expect inbox.collect() == []
+    kill()
+    start([])
+    expect forum.post(3).quote == of_ann(:current(winter))
+    expect forum.post(3).showing == :shown(Content { body: "That's not true" })
+    expect forum.post(2).quote is none and forum.anns_words() == winter
+  })
+}
+
+test "a quote never has the title, or the post's own quote" {
+  play(() => {
+    (forum, cy) = bike_lanes()
+    expect forum.post(forum.quote(cy, 1)).quote
+      == ShownQuote { author: "bo", number: 1, saying: :current("Are they working?") }
+    expect forum.saying(forum.quote(forum.ann, forum.quote(cy, 2))) == :current("That's not true")
+  })
+}
+
+test "a quote is cut after 300 characters, however many bytes they take" {
+  play(() => {
+    (forum, cy) = bike_lanes()
+    for letter in ["a", "é", "🚲"] {
+      whole = letter.repeat(300)
+      exact = cy.send(Server.posts.reply(forum.topic_id, whole))
+      longer = cy.send(Server.posts.reply(forum.topic_id, "{whole}z"))
+      expect forum.saying(forum.quote(cy, exact)) == :current(whole)
+      expect forum.saying(forum.quote(cy, longer)) == :current("{whole}…")
+    }
+  })
+}
+
+test "a quote keeps its words through an edit, and loses them at a deletion" {
+  play(() => {
+    (forum, cy) = bike_lanes()
+    _ = forum.quote(cy, 2)
+    forum.reword(forum.ann, 2, january)
+    _ = forum.quote(forum.bo, 2)
+    expect forum.saying(3) == :edited_since(winter) and forum.saying(4) == :current(january)
+    forum.ann.send(Server.posts.delete(forum.seen_post(2)))
+    expect forum.post(each(3, 4)).quote == of_ann(:deleted)
+  })
+}
+
+test "an edit counts even if the quoted words are the same, but saving no change doesn't" {
+  play(() => {
+    (forum, cy) = bike_lanes()
+    long = "a".repeat(300)
+    _ = cy.send(Server.posts.reply(forum.topic_id, "{long}b"))
+    for number in 1..=3 { _ = forum.quote(cy, number) }
+    forum.reword(forum.ann, 2, winter)
+    expect forum.saying(5) == :current(winter)
+
+    opening = copy forum.seen_post(1).value.content
+    retitling = Edit.of(opening, Content { ..opening, title: "Bus lanes" })
+    _ = forum.bo.send(Server.posts.update(forum.topic_id, retitling))
+    for body in [january, winter] { forum.reword(forum.ann, 2, body) }
+    forum.reword(cy, 3, "{long}c")
+    expect forum.saying(4) == :edited_since("Are they working?")
+    expect forum.saying(5) == :edited_since(winter) and forum.saying(6) == :edited_since("{long}…")
+  })
+}
+
+test "a request can't quote another topic, a post that isn't there, or a version that isn't" {
+  play(() => {
+    (forum, cy) = bike_lanes()
+    elsewhere = cy.send(Server.posts.start_topic("Lost cat", "She's gray."))
+    (choice, reason) = each(
+      (Choice { post_id: elsewhere, version: 0 }, "only quote a post of its own topic"),
+      (Choice { post_id: "nothing", version: 0 }, "no such post"),
+      (Choice { ..forum.choice(2), version: 1 }, "has changed"),
+    )
+
+    expect cy.send(Server.posts.reply(forum.topic_id, "No", quote: choice)) fails e
+      and e.message.contains(reason)
+    expect cy.send(Server.topics.thread(forum.topic_id, 1)).posts.size == 2
+  })
+}
+
+test "a quote isn't among the reply's own words" {
+  play(() => {
+    (forum, cy) = bike_lanes()
+    _ = forum.quote(cy, 2, body: "I ride daily.")
+    expect cy.send(Server.search.find("winter")).newest.map(it => it.number) == [2]
+    forum.reword(cy, 3, "I ride most days.")
+    expect forum.post(3).quote == of_ann(:current(winter))
+    expect forum.saying(forum.quote(cy, 2, body: "é".repeat(5_000))) == :current(winter)
+  })
+}
+
+test "a reply with a quote counts toward the hourly limit, and is refused like any other" {
+  play(() => {
+    (forum, cy) = bike_lanes()
+    stale = Choice { ..forum.choice(2), version: -1 }
+    expect cy.send(Server.posts.reply(forum.topic_id, "No", quote: stale)) fails _
+    for _ in 0..30 { _ = forum.quote(cy, 2) }
+    expect forum.quote(cy, 2) fails e
+      and e.message == "You can write up to 30 posts an hour. Try again in 60 minutes."
+  })
+}
+
+// ## When a post is hidden
+
+test "a hidden post's words leave its quotes, until the original is unhidden" {
+  play(() => {
+    forum = Forum()
+    _ = forum.quote(forum.bo, 2)
+    id = forum.hide_reply()
+    for reader in [copy forum.ann, copy forum.bo, copy forum.mo] {
+      expect reader.send(Server.topics.thread(forum.topic_id, 1)).posts[3].quote == of_ann(:hidden)
+    }
+
+    expect not forum.repair(id, reworded_repair) and forum.saying(4) == :hidden
+    forum.mo.send(Server.reviews.lift(forum.seen_case(id)))
+    expect forum.saying(4) == :current(rude_reply)
+    forum.ann.send(Server.repairs.give_up(forum.seen_case(forum.hide_reply())))
+    expect forum.saying(4) == :deleted
+  })
+}
+
+test "what a repair removed doesn't come back in a quote, even one from before an edit" {
+  play(() => {
+    forum = Forum()
+    _ = forum.quote(forum.bo, 2)
+    if each(false, true) { forum.reword(forum.ann, 2, "{rude_reply} Really.") }
+    id = forum.hide_reply()
+    if not forum.repair(id, each(clean_repair, reworded_repair)) {
+      forum.mo.send(Server.reviews.approve(forum.seen_case(id)))
+    }
+
+    expect forum.post(4).quote == of_ann(:repaired)
+  })
+}
+
+test "a repaired post can be quoted, and that quote goes at a second repair" {
+  play(() => {
+    forum = Forum()
+    expect forum.repair(forum.hide_reply(), clean_repair)
+    expect forum.saying(forum.quote(forum.bo, 2)) == :current(clean_repair)
+    id = forum.mo.send(Server.hiding.hide(forum.seen_post(2), marks_of(["all winter"])))
+    expect forum.repair(id, "The lanes are empty.") and forum.saying(4) == :repaired
+  })
+}
+
+test "a quote keeps its words if the repair took none of them" {
+  play(() => {
+    forum = Forum()
+    long = "Lanes ".repeat(60)
+    _ = forum.quote(forum.bo, forum.ann.send(Server.posts.reply(forum.topic_id, "{long}fool")))
+    id = forum.mo.send(Server.hiding.hide(forum.seen_post(4), marks_of(["fool"])))
+    expect forum.repair(id, long) and forum.saying(5) == :edited_since("{"Lanes ".repeat(50)}…")
+  })
+}
+
+test "a reply is refused if the post that was chosen has been hidden, repaired or deleted" {
+  play(() => {
+    forum = Forum()
+    (choice, id) = (forum.choice(2), forum.hide_reply())
+    reply = Server.posts.reply(forum.topic_id, "No", quote: choice)
+    for writer in [copy forum.ann, copy forum.bo, copy forum.mo] {
+      expect writer.send(reply) fails e and e.message.contains("has been hidden")
+    }
+
+    expect forum.repair(id, clean_repair)
+    expect forum.bo.send(reply) fails e and e.message.contains("has changed")
+    forum.ann.send(Server.posts.delete(forum.seen_post(2)))
+    expect forum.bo.send(reply) fails e and e.message.contains("has been deleted")
+    expect forum.bo.send(Server.topics.thread(forum.topic_id, 1)).posts.size == 3
+  })
+}
+
+test "a reply's quote is hidden with it, can't be marked, returns with it and goes with it" {
+  play(() => {
+    forum = Forum()
+    _ = forum.quote(forum.ann, 3, body: "No, you fool")
+    quote = ShownQuote { author: "bo", number: 3, saying: :current("I ride all year.") }
+    expect forum.mo.send(Server.hiding.hide(forum.seen_post(4), marks_of(["ride"]))) fails _
+    id = forum.mo.send(Server.hiding.hide(forum.seen_post(4), marks_of(["you fool"])))
+    expect forum.post(4).quote is none
+    for insider in [copy forum.ann, copy forum.mo] {
+      expect insider.send(Server.topics.thread(forum.topic_id, 1)).posts[3].quote == quote
+    }
+
+    expect forum.repair(id, "No") and forum.post(4).quote == quote
+    forum.ann.send(Server.posts.delete(forum.seen_post(4)))
+    expect forum.post(4).quote is none
+  })
+}
