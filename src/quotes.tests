@@ -1,16 +1,17 @@
-import calls { Edit }
-import server/scenarios { TestClient, kill, start }
+import calls { Edit, Seen }
+import test_tabs { css }
+import server/scenarios { TestClient, becomes_true, kill, start }
 import ../share/content { Content }
 import ../share/marks { marks_of }
 import ./account { joined }
 import ./hiding
 import ./inbox { Inbox }
 import ./main { play }
-import ./people { invited }
+import ./people { ShownName, invited }
 import ./posts
 import ./repairs
 import ./reviews
-import ./scene { Forum, clean_repair, reworded_repair, rude_reply }
+import ./scene { Forum, clean_repair, renew_allowances, reworded_repair, rude_reply }
 import ./search
 import ./topics
 
@@ -219,5 +220,67 @@ test "a reply's quote is hidden with it, can't be marked, returns with it and go
     expect forum.repair(id, "No") and forum.post(4).quote == quote
     forum.ann.send(Server.posts.delete(forum.seen_post(4)))
     expect forum.post(4).quote is none
+  })
+}
+
+// ## On the page
+
+test "a reader sees a quote above its reply, and what has become of its post" with test_tabs {
+  play(() => {
+    (forum, cy) = bike_lanes()
+    _ = forum.quote(cy, 2)
+    tab = forum.bo.open_tab(forum.address())
+    expect tab.texts(css("#post-3 .prose")) == [winter, "That's not true"]
+    expect tab.texts(css(".quote .source > *")) == ["ann", "#2"]
+
+    forum.reword(forum.ann, 2, january)
+    _ = forum.quote(forum.bo, 2)
+    tab.reload()
+    expect tab.texts(css(".quote .source > *")) == ["ann", "#2", "Edited since", "ann", "#2"]
+    expect tab.texts(css(".quote p")) == [winter, january]
+
+    forum.ann.send(Server.posts.delete(forum.seen_post(2)))
+    tab.reload()
+    expect tab.texts(css(".quote .source > *")) == ["ann", "#2", "ann", "#2"]
+    expect tab.texts(css(".quote p")) == ["This post was deleted.", "This post was deleted."]
+  })
+}
+
+test "an open page loses a quote's words when their post is hidden" with test_tabs {
+  play(() => {
+    forum = Forum()
+    _ = forum.quote(forum.bo, 2)
+    tab = forum.bo.open_tab(forum.address())
+    id = forum.hide_reply()
+    expect becomes_true(15s, () => not tab.screen().contains("fool"))
+    expect tab.texts(css(".quote p")) == ["This post is hidden while its author repairs it."]
+    expect forum.repair(id, clean_repair)
+    tab.reload()
+    expect tab.texts(css(".quote p")) == ["This post has been repaired since."]
+  })
+}
+
+// The topic then has 40 posts.
+fn fill_topic(forum: Forum) {
+  for number in 3..=40 {
+    if number == 20 { renew_allowances() }
+    _ = forum.bo.send(Server.posts.reply(forum.topic_id, "Post {number}"))
+  }
+}
+
+test "a quote links to its post on another page, under the current name" with test_tabs {
+  play(() => {
+    (forum, cy) = bike_lanes()
+    fill_topic(forum)
+    expect forum.quote(cy, 2) == 41
+    ann = forum.mo.send(Server.people.list()).first_where(it => it.name == "ann")
+      else panic("no Ann")
+    forum.mo.send(Server.people.reset_name(Seen.of(ShownName { id: ann.id, name: "ann" })))
+
+    tab = cy.open_tab("{forum.address()}?page=2")
+    expect tab.texts(css("#post-41 .source > *")) == ["Member", "#2"]
+    tab.click("#2")
+    expect tab.address() == "{forum.address()}?page=1#post-2"
+    expect tab.texts(css("#post-2 .prose")) == [winter]
   })
 }

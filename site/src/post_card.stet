@@ -8,8 +8,9 @@ import ../../src/topics { HiddenWords, ThreadPost }
 import ./marked_text { MarkedText }
 import ./post_editor { PostEditor }
 import ./post_menu { PostMenu }
+import ./quote_block { QuoteBlock }
 
-pub view PostCard(post: ThreadPost) {
+pub view PostCard(topic_id: Str, post: ThreadPost) {
   var is_editing = false
 
   <article class="post" id="post-{post.number}" aria-label="Post {post.number}" tabindex="-1">
@@ -28,6 +29,7 @@ pub view PostCard(post: ThreadPost) {
           />
         }
       </header>
+      if post.quote is some(quote) { <QuoteBlock topic_id={topic_id} quote={quote}/> }
       match post.showing {
         :shown(content) => if @is_editing and post.may_edit {
           <PostEditor post={ShownPost { id: post.id, content }} on.close={@is_editing = false}/>

@@ -13,7 +13,7 @@ view ThreadScreen(id: Text, page: Int = 1) at "/topics/{id}" in Shell {
   <title>{@thread.title}</title>
   <h1>{@thread.title}</h1>
   <div class="reading">
-    for post in @thread.posts { <PostCard post={post}/> }
+    for post in @thread.posts { <PostCard topic_id={id} post={post}/> }
   </div>
   if @thread.page_count > 1 {
     <Pagination
