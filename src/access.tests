@@ -26,6 +26,7 @@ test "each route keeps users apart" with scenarios {
     :shared("/_calls/topics/thread"),
     :shared("/_calls/search/find"),
     :shared("/_calls/posts/reply"),
+    :shared("/_calls/quotes/preview"),
     :shared("/_calls/reports/add"),
   ])
 }

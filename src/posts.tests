@@ -86,7 +86,7 @@ test "editing is no way to unhide a post, or to put the phrases back" with test_
       and e.message == "A post that has been repaired can't be edited."
     tab = forum.ann.open_tab(forum.address())
     tab.click("Actions for post 2")
-    expect tab.texts(css("[role=menuitem]")) == ["Delete"]
+    expect tab.texts(css("[role=menuitem]")) == ["Quote", "Delete"]
   })
 }
 

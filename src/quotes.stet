@@ -1,8 +1,9 @@
 // Quoting a post in a reply.
 import calls
+import server/backend { User }
 import ./access
 import ./account { name_of }
-import ./state { Quote, State }
+import ./state { Post, Quote, State }
 
 // The post that a writer chose to quote, as it then stood. The server supplies the words itself.
 pub data Choice { post_id: Text, version: Int }
@@ -36,22 +37,39 @@ pub spec fn is_quotable(db: State, topic_id: Str, choice: Choice) -> Bool {
     and post.version == choice.version
 }
 
-// A quote's words, or why it has none.
-pub type Saying = current(Text) | edited_since(Text) | hidden | repaired | deleted
+// A quote's words, or why it has none. Only one that hasn't been sent yet can be `outdated`.
+pub type Saying = current(Text) | edited_since(Text) | outdated | hidden | repaired | deleted
 
 pub data ShownQuote { author: Text, number: Int, saying: Saying }
 
 pub fn shown(db: State, quote: Quote) -> ShownQuote {
   post = db.posts.get(quote.post_id) else panic("a post's row is never removed")
-  ShownQuote {
-    author: name_of(db, post.author_id),
-    number: post.place.number,
-    saying: match (db.quoted_words(quote), post.status) {
-      (some(words), _) if post.version == quote.version => :current(words)
-      (some(words), _) => :edited_since(words)
-      (none, :shown(_)) => :repaired
-      (none, :hidden(_)) => :hidden
-      (none, :deleted) => :deleted
-    },
+  signed(db, post, match db.quoted_words(quote) {
+    some(words) if post.version == quote.version => :current(words)
+    some(words) => :edited_since(words)
+    none => why_no_words(post)
+  })
+}
+
+// What's above the reply box. The page keeps only the choice, so that the words go from there too
+// if their post is hidden.
+export query preview(_user: User, db: State, choice: Choice) -> ShownQuote {
+  post = access.post(db, choice.post_id)
+  if post.content() is some(content) and post.version == choice.version {
+    return shown(db, Quote(choice.post_id, post.version, content))
+  }
+
+  signed(db, post, why_no_words(post))
+}
+
+fn signed(db: State, post: Post, saying: Saying) -> ShownQuote {
+  ShownQuote { author: name_of(db, post.author_id), number: post.place.number, saying }
+}
+
+fn why_no_words(post: Post) -> Saying {
+  match post.status {
+    :shown(_) => if post.revision == :repaired { :repaired } else { :outdated }
+    :hidden(_) => :hidden
+    :deleted => :deleted
   }
 }

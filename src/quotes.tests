@@ -1,6 +1,6 @@
 import calls { Edit, Seen }
-import test_tabs { css }
-import server/scenarios { TestClient, becomes_true, kill, start }
+import test_tabs { BrowserTab, css }
+import server/scenarios { TestClient, becomes_true, kill, start, wait }
 import ../share/content { Content }
 import ../share/marks { marks_of }
 import ./account { joined }
@@ -282,5 +282,99 @@ test "a quote links to its post on another page, under the current name" with te
     tab.click("#2")
     expect tab.address() == "{forum.address()}?page=1#post-2"
     expect tab.texts(css("#post-2 .prose")) == [winter]
+  })
+}
+
+fn choose(tab: BrowserTab, number: Int) {
+  tab.click("Actions for post {number}")
+  tab.click("Quote")
+}
+
+test "choosing a quote keeps the typing, replaces the last, and can be undone" with test_tabs {
+  play(() => {
+    (forum, cy) = bike_lanes()
+    tab = cy.open_tab(forum.address())
+    tab.type("Your reply", "That's not true")
+    choose(tab, 1)
+    expect tab.texts(css("form .quote p")) == ["Are they working?"]
+    choose(tab, 2)
+    expect tab.texts(css("form .quote p")) == [winter]
+    expect tab.texts(css("form .source > *")) == ["ann", "#2"]
+    expect tab.is_focused("Your reply") and tab.value("Your reply") == "That's not true"
+
+    is_kept = each(true, false)
+    if not is_kept { tab.click("Take the quote off") }
+    tab.click("Post reply")
+    expect forum.post(3).quote == if is_kept { some(of_ann(:current(winter))) } else { none }
+    expect forum.post(3).showing == :shown(Content { body: "That's not true" })
+    expect tab.count(css("form .quote")) == 0 and tab.value("Your reply") == ""
+  })
+}
+
+test "an author quotes their own post, but needs words of their own" with test_tabs {
+  play(() => {
+    (forum, _) = bike_lanes()
+    tab = forum.ann.open_tab(forum.address())
+    choose(tab, 2)
+    tab.type("Your reply", " ")
+    tab.click("Post reply")
+    expect tab.is_visible("Write something, in up to 5,000 characters.")
+    tab.type("Your reply", "And in spring.")
+    tab.click("Post reply")
+    expect tab.texts(css("#post-3 .prose")) == [winter, "And in spring."]
+  })
+}
+
+test "a writer is told that the post has changed, and quotes it again" with test_tabs {
+  play(() => {
+    (forum, cy) = bike_lanes()
+    tab = cy.open_tab(forum.address())
+    choose(tab, 2)
+    tab.type("Your reply", "That's not true")
+    forum.reword(forum.ann, 2, january)
+    wait(each(0s, 1m))
+    tab.click("Post reply")
+    expect tab.is_visible(
+      "The post that you're quoting has changed. Quote it again, or take the quote off."
+    )
+    expect tab.count(css(".post")) == 2 and tab.value("Your reply") == "That's not true"
+    expect tab.texts(css("form .quote p")) == ["This post has been edited since you chose it."]
+
+    choose(tab, 2)
+    tab.click("Post reply")
+    expect forum.post(3).quote == of_ann(:current(january))
+  })
+}
+
+test "a chosen quote lasts to another page, and loses its words if they're hidden" with test_tabs {
+  play(() => {
+    (forum, cy) = bike_lanes()
+    fill_topic(forum)
+    tab = cy.open_tab(forum.address())
+    choose(tab, 2)
+    tab.type("Your reply", "That's not true")
+    tab.click("Next page")
+    expect tab.count(css(".post")) == 10 and tab.texts(css("form .quote p")) == [winter]
+
+    id = forum.mo.send(Server.hiding.hide(forum.seen_post(2), marks_of(["winter"])))
+    expect becomes_true(15s, () => not tab.screen().contains("winter"))
+    tab.click("Post reply")
+    expect tab.has_text(css(".form-error"), "has been hidden")
+    forum.mo.send(Server.reviews.lift(forum.seen_case(id)))
+    tab.click("Post reply")
+    expect tab.texts(css("#post-41 .prose")) == [winter, "That's not true"]
+  })
+}
+
+test "a reply that the page has to send again is posted once, with its quote" with test_tabs {
+  play(() => {
+    (forum, cy) = bike_lanes()
+    tab = cy.open_tab(forum.address())
+    choose(tab, 2)
+    tab.type("Your reply", "That's not true")
+    tab.set_network(:lost_reply(1))
+    tab.click("Post reply")
+    wait(1m)
+    expect tab.count(css(".post")) == 3 and tab.texts(css(".quote p")) == [winter]
   })
 }

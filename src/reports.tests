@@ -13,7 +13,7 @@ test "two people report a post, and a moderator leaves it up" with test_tabs {
     signed_in("admin").send(Server.reports.add(forum.post(2).id, "Unkind"))
     bo = forum.bo.open_tab(forum.address())
     bo.click("Actions for post 2")
-    expect bo.texts(css("[role=menuitem]")) == ["Report"]
+    expect bo.texts(css("[role=menuitem]")) == ["Quote", "Report"]
     bo.click("Report")
     bo.type("What's wrong with it?", "She called me a fool")
     bo.click("Send report")

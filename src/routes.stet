@@ -10,6 +10,7 @@ import ./notices
 import ./people
 import ./posts
 import ./queues
+import ./quotes
 import ./repairs
 import ./reports
 import ./reset
@@ -32,6 +33,7 @@ pub fn add(edit router: backend.Router) {
   people.add_routes(edit router)
   posts.add_routes(edit router)
   queues.add_routes(edit router)
+  quotes.add_routes(edit router)
   repairs.add_routes(edit router)
   reports.add_routes(edit router)
   reset.add_routes(edit router)

@@ -6,6 +6,7 @@ import ./case { PrivateCase, Queue }
 import ./cases
 import ./hiding
 import ./queues
+import ./quotes { Choice }
 import ./reports
 import ./reviews
 import ./roles { Role }
@@ -82,6 +83,17 @@ pub fn thread_keeps(
   claim result
 
   is_kept(secret, edit db, user, it => topics.thread(user, it, id, page))
+}
+
+pub fn quote_preview_keeps(
+  secret: Secret,
+  edit db: State,
+  user: User,
+  choice: Choice,
+) -> ProofOnly<Bool> fails nothing {
+  claim result
+
+  is_kept(secret, edit db, user, it => quotes.preview(user, it, choice))
 }
 
 pub fn search_keeps(secret: Secret, edit db: State, user: User, typed: Text) -> ProofOnly<Bool>

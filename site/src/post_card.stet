@@ -10,7 +10,7 @@ import ./post_editor { PostEditor }
 import ./post_menu { PostMenu }
 import ./quote_block { QuoteBlock }
 
-pub view PostCard(topic_id: Str, post: ThreadPost) {
+pub view PostCard(topic_id: Str, post: ThreadPost, on.quote) {
   var is_editing = false
 
   <article class="post" id="post-{post.number}" aria-label="Post {post.number}" tabindex="-1">
@@ -25,6 +25,7 @@ pub view PostCard(topic_id: Str, post: ThreadPost) {
           <PostMenu
             post={post}
             shown={ShownPost { id: post.id, content }}
+            on.quote={on.quote()}
             on.revise={@is_editing = true}
           />
         }

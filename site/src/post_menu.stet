@@ -7,7 +7,7 @@ import ../../src/posts { ShownPost }
 import ../../src/topics { ThreadPost }
 import ./report_views { ReportDialog }
 
-pub view PostMenu(post: ThreadPost, shown: ShownPost, on.revise) {
+pub view PostMenu(post: ThreadPost, shown: ShownPost, on.quote, on.revise) {
   live decision = calls.deciding_on(shown)
   var is_reporting = false
 
@@ -24,6 +24,7 @@ pub view PostMenu(post: ThreadPost, shown: ShownPost, on.revise) {
 
   <Menu class="ghost icon small" aria-label="Actions for post {post.number}">
     view label() { <Icon name={icons.ellipsis}/> }
+    <MenuItem on.click={on.quote()}><Icon name={icons.quote}/>"Quote"</MenuItem>
     if post.may_edit {
       <MenuItem on.click={on.revise()}><Icon name={icons.pencil}/>"Edit"</MenuItem>
     }

@@ -1,4 +1,4 @@
-// A quote, as it's shown above a reply.
+// A quote, as it's shown above a reply or the reply box.
 import ../../share/paging { post_address }
 import ../../src/quotes { ShownQuote }
 
@@ -11,6 +11,7 @@ pub view QuoteBlock(topic_id: Str, quote: ShownQuote) {
     </div>
     match quote.saying {
       :current(words) | :edited_since(words) => <p class="prose" dir="auto">{words}</p>
+      :outdated => <p class="absent">"This post has been edited since you chose it."</p>
       :hidden => <p class="absent">"This post is hidden while its author repairs it."</p>
       :repaired => <p class="absent">"This post has been repaired since."</p>
       :deleted => <p class="absent">"This post was deleted."</p>

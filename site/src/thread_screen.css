@@ -1,0 +1,1 @@
+.chosen { display: grid; grid-template-columns: minmax(0, 1fr) auto; align-items: start; gap: 0.5rem }
