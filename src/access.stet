@@ -91,6 +91,16 @@ pub fn post_to_edit(db: State, user: User, id: Str) -> Post {
   found
 }
 
+pub fn may_remove_quote(user: User, reply: Post) -> Bool {
+  is_author(user, reply) or is_moderator(user)
+}
+
+pub fn check_may_remove_quote(db: State, user: User, reply_id: Str) {
+  if not may_remove_quote(user, post(db, reply_id)) {
+    fail calls.forbidden("Only its author or a moderator can remove a reply's quote.")
+  }
+}
+
 pub fn post_to_moderate(db: State, user: User, id: Str) -> Post {
   check_moderator(user)
   found = post(db, id)

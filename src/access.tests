@@ -10,6 +10,7 @@ import ./hiding
 import ./main { play }
 import ./people { invited }
 import ./posts { ShownPost }
+import ./quotes { Choice }
 import ./repairs
 import ./reports { ReportedPost }
 import ./reset
@@ -125,10 +126,11 @@ fn hide_and_repair(
   author.post_call(Server.cases.file(id))
 }
 
-// Returns the case's id.
+// The topic has been quoted in a reply. Returns the case's id.
 fn hidden_topic(author: TestClient, moderator: TestClient, insult: Str) -> Text {
   (title, body) = ("Dear {insult}", "Hello, {insult}")
   id = author.send(Server.posts.start_topic(title, body))
+  _ = moderator.send(Server.posts.reply(id, "Really?", quote: Choice { post_id: id, version: 0 }))
   seen = Seen.of(ShownPost { id, content: Content { title, body } })
   moderator.send(Server.hiding.hide(seen, marks_of([insult])))
 }
@@ -158,6 +160,8 @@ fn set_up_users(name: Str) -> Customer {
 
   reported = user.send(Server.posts.start_topic("News", "Nothing much"))
   clerk.send(Server.reports.add(reported, "{name} is dull"))
+  choice = Choice { post_id: reported, version: 0 }
+  _ = user.send(Server.posts.reply(reported, "Still nothing", quote: choice))
   regretted = user.send(Server.posts.start_topic("Oops", "Sorry"))
   content = Content { title: "Oops", body: "Sorry" }
   user.send(Server.posts.delete(Seen.of(ShownPost { id: regretted, content })))

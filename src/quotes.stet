@@ -37,6 +37,12 @@ pub spec fn is_quotable(db: State, topic_id: Str, choice: Choice) -> Bool {
     and post.version == choice.version
 }
 
+// A quote is never changed or put back, so this needs no check of what the person was shown.
+export mutation remove(user: User, edit db: State, reply_id: Text) {
+  access.check_may_remove_quote(db, user, reply_id)
+  db.quotes.remove(reply_id)
+}
+
 // A quote's words, or why it has none. Only one that hasn't been sent yet can be `outdated`.
 pub type Saying = current(Text) | edited_since(Text) | outdated | hidden | repaired | deleted
 

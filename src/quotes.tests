@@ -13,7 +13,7 @@ import ./repairs
 import ./reviews
 import ./scene { Forum, clean_repair, renew_allowances, reworded_repair, rude_reply }
 import ./search
-import ./topics
+import ./topics { ThreadPost }
 
 with scenarios
 
@@ -376,5 +376,61 @@ test "a reply that the page has to send again is posted once, with its quote" wi
     tab.click("Post reply")
     wait(1m)
     expect tab.count(css(".post")) == 3 and tab.texts(css(".quote p")) == [winter]
+  })
+}
+
+// ## Removing a quote
+
+test "other members can't remove a quote, not even the one who is quoted" with test_tabs {
+  play(() => {
+    (forum, cy) = bike_lanes()
+    _ = forum.quote(cy, 2)
+    for other in [copy forum.ann, copy forum.bo] {
+      tab = other.open_tab(forum.address())
+      tab.click("Actions for post 3")
+      expect tab.texts(css("[role=menuitem]")) == ["Quote", "Report"]
+      expect other.send(Server.quotes.remove(forum.post(3).id)) fails e and e.kind is :forbidden
+    }
+
+    expect forum.saying(3) == :current(winter)
+  })
+}
+
+test "its author or a moderator removes a quote once asked, and nothing else changes"
+    with test_tabs {
+  play(() => {
+    (forum, cy) = bike_lanes()
+    _ = (forum.quote(cy, 2), forum.quote(cy, 2))
+    var inbox = Inbox(), expected = forum.bo.send(Server.topics.thread(forum.topic_id, 1))
+    listed = forum.bo.send(Server.topics.list(none))
+    for (number, remover) in [(3, copy cy), (4, copy forum.mo)] {
+      tab = remover.open_tab(forum.address())
+      for answer in ["Cancel", "Remove it"] {
+        expect forum.saying(number) == :current(winter)
+        tab.click("Actions for post {number}")
+        tab.click("Remove quote")
+        tab.click(answer)
+      }
+
+      expected.posts[number - 1].quote = none
+      expect forum.bo.send(Server.topics.thread(forum.topic_id, 1)) == expected
+      tab.click("Actions for post {number}")
+      expect tab.count(css("#post-{number} .quote")) == 0 and not tab.is_visible("Remove quote")
+    }
+
+    cy.send(Server.quotes.remove(forum.post(4).id))
+    expect forum.bo.send(Server.topics.list(none)) == listed and inbox.collect() == []
+  })
+}
+
+test "a repaired reply can lose its quote, though it can't be edited" {
+  play(() => {
+    forum = Forum()
+    _ = forum.quote(forum.ann, 3, body: "No, you fool")
+    id = forum.mo.send(Server.hiding.hide(forum.seen_post(4), marks_of(["you fool"])))
+    expect forum.repair(id, "No")
+    before = forum.post(4)
+    forum.ann.send(Server.quotes.remove(before.id))
+    expect before.quote is not none and forum.post(4) == ThreadPost { ..before, quote: none }
   })
 }

@@ -69,6 +69,7 @@ pub data ThreadPost {
   version: Int,
   is_mine: Bool,
   may_edit: Bool,
+  may_remove_quote: Bool,
   may_moderate: Bool,
 }
 
@@ -109,6 +110,7 @@ fn in_thread(db: State, user: User, id: Str, post: Post) -> ThreadPost {
     version: post.version,
     is_mine: access.is_author(user, post),
     may_edit: access.may_edit(user, post),
+    may_remove_quote: quote is not none and access.may_remove_quote(user, post),
     may_moderate: access.may_moderate(user, post.author_id),
   }
 }

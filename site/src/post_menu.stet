@@ -6,6 +6,7 @@ import widgets/menus { Menu, MenuItem, MenuLink }
 import ../../src/posts { ShownPost }
 import ../../src/topics { ThreadPost }
 import ./report_views { ReportDialog }
+import ../../src/quotes
 
 pub view PostMenu(post: ThreadPost, shown: ShownPost, on.quote, on.revise) {
   live decision = calls.deciding_on(shown)
@@ -22,11 +23,25 @@ pub view PostMenu(post: ThreadPost, shown: ShownPost, on.quote, on.revise) {
     }
   }
 
+  fn remove_quote() {
+    if await dialog.confirm(
+      "Remove the quote from this reply?",
+      "The reply keeps its own words. This can't be undone.",
+      accept: "Remove it",
+      is_destructive: true,
+    ) {
+      await Server.quotes.remove(post.id)
+    }
+  }
+
   <Menu class="ghost icon small" aria-label="Actions for post {post.number}">
     view label() { <Icon name={icons.ellipsis}/> }
     <MenuItem on.click={on.quote()}><Icon name={icons.quote}/>"Quote"</MenuItem>
     if post.may_edit {
       <MenuItem on.click={on.revise()}><Icon name={icons.pencil}/>"Edit"</MenuItem>
+    }
+    if post.may_remove_quote {
+      <MenuItem on.click={await remove_quote()}><Icon name={icons.x}/>"Remove quote"</MenuItem>
     }
     if post.is_mine {
       <MenuItem on.click={await delete()}><Icon name={icons.trash}/>"Delete"</MenuItem>
