@@ -120,6 +120,35 @@ fn places_stay(before: State, after: State) -> Bool {
   })
 }
 
+// ## Quotes
+
+// A quote is only saved along with a new reply, and has what its post says at that moment.
+fn quotes_are_true(before: State, after: State) -> Bool {
+  after.quotes.all_changes(before.quotes, (reply_id, _, now) => {
+    quote = now else return true
+    (some(reply), some(post)) =
+      (after.posts.get(reply_id), before.posts.get(quote.post_id)) else return false
+    :shown(content) = post.status else return false
+    not before.posts.has(reply_id)
+      and reply.place.topic_id == post.place.topic_id
+      and quote.version == post.version
+      and is_opening(quote.words, content.body)
+  })
+}
+
+fn is_opening(words: Str, body: Str) -> Bool {
+  if body.char_count() <= 300 { return words == body }
+  words.strip_suffix("…") is some(start) and start.char_count() == 300 and body.starts_with(start)
+}
+
+fn removes_quotes_properly(before: State, after: State, tx: Tx) -> Bool {
+  after.quotes.all_changes(before.quotes, (reply_id, was, _) => {
+    was is none
+      or before.posts.get(reply_id)?.author_id == tx.user_id
+      or tx.role >= Role.moderator.rank()
+  })
+}
+
 // ## Mail
 
 fn waits_properly(before: State, after: State) -> Bool {

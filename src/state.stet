@@ -190,6 +190,18 @@ pub State is saved_state.Stored {
     )
     proved require kept_edits
 
+    kept_quotes = tx.keeps_rule(
+      "a quote has its post's own words, and never changes",
+      quotes_are_true(before, after),
+    )
+    proved require kept_quotes
+
+    kept_removals = tx.keeps_rule(
+      "only a reply's author or a moderator removes its quote",
+      removes_quotes_properly(before, after, tx),
+    )
+    proved require kept_removals
+
     kept_waits = tx.keeps_rule(
       "a reminder is only due while a case waits for its author",
       waits_properly(before, after),

@@ -5,6 +5,7 @@ import ../share/marks { marks_of }
 
 const rude = Content { body: "You fool, it's late" }
 const polite = Content { body: "Sorry, it's late" }
+const rude_quote = Quote { post_id: "shown", version: 0, words: rude.body }
 
 // Ann wrote the posts, and may be a moderator herself. Bo is a member, and Mo is a moderator.
 table Actor        | id: Str | role: Role {
@@ -24,6 +25,8 @@ fn is_allowed(actor: Actor, make_edit: fn(edit State)) -> Bool {
   before.cases.insert("review", Private("ann", Case { ..rude_case(), stage: :in_review(polite) }))
   before.posts.insert("repaired", Post { ..anns_post(:shown(polite)), revision: :repaired })
   before.posts.insert("deleted", anns_post(:deleted))
+  before.quotes.insert("repaired", rude_quote)
+  before.posts.insert("long", anns_post(:shown(Content { body: "é".repeat(301) })))
   var after = copy before, tx = saved_state.fake_tx(actor.id, Moment.epoch(), actor.role.rank())
   make_edit(edit after)
   saved_state.run_rules(before, after, edit tx)
@@ -157,6 +160,48 @@ test "a post that has been repaired says so for good, and can't be edited" {
   expect not is_allowed(:ann, db => db.posts.put("repaired", anns_post(:shown(polite))))
   relapsed = Post { ..anns_post(:shown(rude)), revision: :repaired }
   expect not is_allowed(:ann, db => db.posts.put("repaired", relapsed))
+}
+
+fn may_reply_with(quote: Quote, topic_id: Str = "1") -> Bool {
+  var reply = anns_post(:shown(polite))
+  reply.place.topic_id = topic_id
+  is_allowed(:ann, db => {
+    db.posts.put("new", reply)
+    db.quotes.put("new", quote)
+  })
+}
+
+test "a quote has the first 300 characters of a post that's shown in its topic" {
+  expect may_reply_with(rude_quote) and not may_reply_with(rude_quote, topic_id: "2")
+  expect not may_reply_with(Quote {
+    ..rude_quote,
+    words: each("I confess", "You fool", "You fool…"),
+  })
+
+  expect not may_reply_with(Quote { ..rude_quote, version: 1 })
+  expect not may_reply_with(Quote {
+    ..rude_quote,
+    post_id: each("hidden", "deleted", "repaired", "new"),
+  })
+
+  start = "é".repeat(300)
+  for words in ["{start}…", start, "{start}é", "{start}é…", "é…", "{"e".repeat(300)}…"] {
+    expect may_reply_with(Quote { post_id: "long", version: 0, words }) == (words == "{start}…")
+  }
+}
+
+test "a quote can't be added to a reply later, or changed" {
+  other = Quote { post_id: "repaired", version: 0, words: polite.body }
+  expect may_reply_with(other)
+  expect not is_allowed(
+    each(:ann, :mo),
+    db => db.quotes.put(each("shown", "repaired", "none"), other),
+  )
+}
+
+test "only a reply's author or a moderator removes its quote" {
+  expect is_allowed(each(:ann, :mo), db => db.quotes.remove("repaired"))
+  expect not is_allowed(:bo, db => db.quotes.remove("repaired"))
 }
 
 test "nobody reports a post in someone else's name" {
