@@ -73,7 +73,7 @@ table Pause | minutes: Int {
 
 data Step { is_second_post: Bool, choice: u8, pause: Pause }
 
-test "the mail that's sent agrees with a plain model" (steps: [Step; 10], restart_at: u8) {
+test "the mail that's sent agrees with a plain model" (steps: [Step; 12], restart_at: u8) {
   set_time_limit(5m)
   play(() => {
     forum = Forum()
@@ -82,7 +82,7 @@ test "the mail that's sent agrees with a plain model" (steps: [Step; 10], restar
       at = Int(step.is_second_post)
       was = copy model.posts[at]
       fair = was.fair_requests().filter(
-        it => it.action != :add_word and (number >= 8 or it.action is not :delete | :give_up)
+        it => it.action != :add_word and (number >= 10 or it.action is not :delete | :give_up)
       )
       if not fair.is_empty() {
         request = fair[Int(step.choice) % fair.size]

@@ -9,6 +9,7 @@ import ./hiding
 import ./main { play }
 import ./posts { ShownPost }
 import ./queues { Workload }
+import ./quotes { Choice, Saying }
 import ./repairs
 import ./reports
 import ./reviews
@@ -26,6 +27,8 @@ pub table Action | actor: Actor {
   add_word       | :ann
   delete         | :ann
   report         | :bo
+  quote          | :bo
+  remove_quote   | :bo
   hide           | :mo
   cut_phrase     | :ann
   keep_phrase    | :ann
@@ -43,6 +46,9 @@ pub data Request { actor: Actor, action: Action, screen: Model }
 
 pub type Status = shown | hidden | deleted
 
+// A reply of Bo's that quotes the post. It has no `words` once the quote is removed.
+pub data QuotingReply { words: Text?, is_stale: Bool = false }
+
 // While the post is hidden, `text` is its original. `phrase` and `stage` are its latest case's.
 pub data Model {
   text: Text = "ant bee cat dog eel fox gnu hen ibis jay",
@@ -52,6 +58,8 @@ pub data Model {
   times_hidden: Int = 0,
   phrase: Text = "ant",
   stage: Stage = :closed(:lifted),
+  times_changed: Int = 0,
+  replies: List<QuotingReply> = [],
 }
 
 fn Model.first_word(self) -> Text { @text.cut(' ').0 }
@@ -69,6 +77,11 @@ fn Model.without_phrase(self) -> Text {
 pub fn Model.allows(self, request: Request) -> Bool {
   Request { actor, action, screen } = request
   if action == :report { return actor != :ann and @status == :shown }
+  if action == :quote {
+    return @status == :shown and screen.times_changed == @times_changed
+  }
+
+  if action == :remove_quote { return actor != :ann and not screen.replies.is_empty() }
   if actor != action.actor { return false }
   sees_post = @status == :shown and screen.text == @text
   knows_case = @status == :hidden and screen.times_hidden == @times_hidden
@@ -77,7 +90,7 @@ pub fn Model.allows(self, request: Request) -> Bool {
     :add_word => sees_post and @revision != :repaired
     :delete | :report | :hide => sees_post
     :cut_phrase => knows_case and screen.phrase == @phrase
-    :keep_phrase => false
+    :keep_phrase | :quote | :remove_quote => false
     :apologize | :insult => knows_case
     :approve | :decline => sees_case and @stage is :in_review(_)
     :give_up | :lift | :change_marks => sees_case
@@ -87,10 +100,13 @@ pub fn Model.allows(self, request: Request) -> Bool {
 // Returns whether the request is accepted.
 pub fn Model.apply(edit self, request: Request) -> Bool {
   if not @allows(request) { return false }
+  text_before = copy @text
   match request.action {
     :add_word => (@text, @revision) = (request.screen.longer(), :edited)
     :delete => (@status, @is_reported) = (:deleted, false)
     :report => @is_reported = true
+    :quote => @replies.push(QuotingReply { words: @text })
+    :remove_quote => @replies[request.screen.replies.size - 1].words = none
     :hide => {
       (@status, @is_reported, @phrase, @stage) = (:hidden, false, @first_word(), :with_author)
       @times_hidden += 1
@@ -107,7 +123,21 @@ pub fn Model.apply(edit self, request: Request) -> Bool {
     :change_marks => @phrase = @last_word()
   }
 
+  if @text != text_before {
+    @times_changed += 1
+    for edit reply in @replies { reply.is_stale = true }
+  }
+
   true
+}
+
+// The model's posts are too short to be cut.
+fn Model.saying(self, reply: QuotingReply) -> Saying? {
+  words = try reply.words
+  if @status == :deleted { return :deleted }
+  if @status == :hidden { return :hidden }
+  if not reply.is_stale { return :current(words) }
+  if @revision == :repaired and words != @text { :repaired } else { :edited_since(words) }
 }
 
 // What each person may do next, from a screen that's up to date.
@@ -146,6 +176,19 @@ pub fn RealPost.send(self, request: Request) -> Reply {
     })))
     :delete => client.post_call(Server.posts.delete(post))
     :report => client.post_call(Server.reports.add(@id, "Rude"))
+    :quote => client.post_call(Server.posts.reply(@forum.topic_id, "No", quote: Choice {
+      post_id: @id,
+      version: screen.times_changed,
+    }))
+    :remove_quote => client.post_call(
+      Server.quotes.remove(
+        if screen.replies.is_empty() {
+          "none"
+        } else {
+          @forum.post(@number + screen.replies.size).id
+        }
+      )
+    )
     :hide => client.post_call(Server.hiding.hide(post, marks_of([screen.first_word()])))
     :cut_phrase =>
       client.post_call(Server.repairs.submit(case_id, Content { body: screen.without_phrase() }))
@@ -181,6 +224,7 @@ pub data Sight {
   by_other: Showing,
   revision: Revision,
   is_reported: Bool,
+  quotes: List<Saying?>,
 }
 
 pub fn RealPost.sight(self) -> Sight {
@@ -198,6 +242,8 @@ pub fn RealPost.sight(self) -> Sight {
     by_other: public.showing,
     revision: public.revision,
     is_reported: @forum.mo.send(Server.reports.list()).any(it => it.post.id == @id),
+    quotes: @forum.bo.send(Server.topics.thread(@forum.topic_id, 1)).posts[@number..]
+      .map(it => it.quote?.saying),
   }
 }
 
@@ -222,6 +268,7 @@ pub fn Model.sight(self) -> Sight {
     by_other: public,
     revision: @revision,
     is_reported: @is_reported,
+    quotes: @replies.map(it => @saying(it)),
   }
 }
 
@@ -259,7 +306,7 @@ fn expect_refusals(post: RealPost, model: Model, screens: [Model]) {
 }
 
 test "the server agrees with a plain model, at each step of a post's life" (
-  choices: [u8; 8],
+  choices: [u8; 10],
   restart_at: u8,
 ) {
   set_time_limit(2m)

@@ -7,9 +7,9 @@ import ./scene { Forum, Lateness, race, renew_allowances }
 with scenarios
 
 table Start   | steps: [Action] {
-  reported    | [:report]
-  with_author | [:hide]
-  in_review   | [:hide, :apologize]
+  reported    | [:quote, :report]
+  with_author | [:quote, :hide]
+  in_review   | [:quote, :hide, :apologize]
 }
 
 fn Start.model(self) -> Model {
