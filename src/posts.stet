@@ -50,6 +50,31 @@ export mutation reply(
       and allowances.has_room(old db, user, :posts, tx.now))
   claim if succeeds { allowances.is_counted(old db, db, user, :posts, tx.now) }
 
+  // It adds one post, which has just the writer's own words, and the quote that they chose.
+  claim if succeeds {
+    any added: Text {
+      (old db).posts.row(added) is none
+        and db.posts.row(added) is some(post)
+        and post.status == :shown(Content { body })
+        and db.posts.differs_only_at(old db.posts, added)
+        and db.quotes.differs_only_at(old db.quotes, added)
+        and match quote {
+          some(choice) => db.quotes.row(added) is some(saved)
+            and saved.post_id == choice.post_id
+            and saved.version == choice.version
+          none => identical(db.quotes, old db.quotes)
+        }
+    }
+  }
+
+  claim identical(db, State {
+    ..old db,
+    posts: db.posts,
+    quotes: db.quotes,
+    topics: db.topics,
+    sent: db.sent,
+  })
+
   if not db.topics.has(topic_id) { fail calls.not_found("There's no such topic.") }
   id = tx.new_id()
   if quote is some(choice) { db.quotes.insert(id, quotes.chosen(db, topic_id, choice)) }
@@ -66,6 +91,13 @@ fn add_post(edit db: State, user: User, tx: Tx, id: Str, topic_id: Str, content:
 }
 
 export mutation update(user: User, edit db: State, id: Text, change: Edit<Content>) -> Content {
+  // That's how a quote, or a writer's choice of one, is known to be from before the edit.
+  claim if (old db).posts.row(id) is some(was) and db.posts.row(id) is some(now) {
+    now.version == was.version + Int(now.status != was.status)
+  }
+
+  claim identical(db.quotes, old db.quotes)
+
   saved = access.post_to_edit(db, user, id)
   shown = ShownPost(id, saved)
   content = change.over(shown.content)

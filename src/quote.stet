@@ -20,6 +20,20 @@ fn opening_of(body: Str) -> Text {
 // Returns none if members may no longer read them. Only a post's case knows what a repair removed,
 // so after one, a quote may say nothing that a new one wouldn't.
 pub fn State.quoted_words(self, quote: Quote) -> Text? {
+  spec source = @posts.row(quote.post_id)
+  claim result is none or result == quote.words
+  claim (result is not none)
+    == (source is some(it)
+      and it.status is :shown(now)
+      and (it.revision != :repaired or quote.words == opening_of(now.body)))
+
+  // A quote never gives away what's hidden or deleted, or what a repaired post no longer says.
+  claim if result is some(words) {
+    source is some(it)
+      and it.status is :shown(now)
+      and (it.revision != :repaired or is_opening(words, now.body))
+  }
+
   post = try @posts.get(quote.post_id)
   content = try post.content()
   if post.revision == :repaired and quote.words != opening_of(content.body) { return none }

@@ -3,6 +3,7 @@ import calls
 import server/backend { User }
 import ./access
 import ./account { name_of }
+import ./roles { Role }
 import ./state { Post, Quote, State }
 
 // The post that a writer chose to quote, as it then stood. The server supplies the words itself.
@@ -39,6 +40,13 @@ pub spec fn is_quotable(db: State, topic_id: Str, choice: Choice) -> Bool {
 
 // A quote is never changed or put back, so this needs no check of what the person was shown.
 export mutation remove(user: User, edit db: State, reply_id: Text) {
+  claim succeeds
+    == ((old db).posts.row(reply_id) is some(reply)
+      and (reply.author_id == user.id or user.role >= Role.moderator.rank()))
+  claim if succeeds { db.quotes.row(reply_id) is none }
+  claim identical(db, State { ..old db, quotes: db.quotes })
+  claim db.quotes.differs_only_at(old db.quotes, reply_id)
+
   access.check_may_remove_quote(db, user, reply_id)
   db.quotes.remove(reply_id)
 }
@@ -49,6 +57,18 @@ pub type Saying = current(Text) | edited_since(Text) | outdated | hidden | repai
 pub data ShownQuote { author: Text, number: Int, saying: Saying }
 
 pub fn shown(db: State, quote: Quote) -> ShownQuote {
+  claim db.posts.row(quote.post_id) is some(source)
+    and result.author == (db.names.row(source.author_id) else "")
+    and result.number == source.place.number
+    and match result.saying {
+      :current(words) => db.quoted_words(quote) == words and source.version == quote.version
+      :edited_since(words) => db.quoted_words(quote) == words and source.version != quote.version
+      :hidden => source.status is :hidden(_)
+      :deleted => source.status == :deleted
+      :repaired => source.status is :shown(_) and db.quoted_words(quote) is none
+      :outdated => false
+    }
+
   post = db.posts.get(quote.post_id) else panic("a post's row is never removed")
   signed(db, post, match db.quoted_words(quote) {
     some(words) if post.version == quote.version => :current(words)

@@ -11,13 +11,14 @@ import ./reports
 import ./reviews
 import ./roles { Role }
 import ./search
-import ./state { QuietHour, Report, State }
+import ./state { QuietHour, Quote, Report, State }
 import ./topics
 
 // A row, and what it might have been instead.
 pub type Secret =
   | case(id: Text, other: PrivateCase)
   | report(key: (Text, Text), other: Report?)
+  | quote(reply_id: Text, other: Quote)
   | arrival(key: (Text, Text), other: Moment?)
   | quiet_hour(id: Text, other: QuietHour?)
 
@@ -40,6 +41,7 @@ fn swap(secret: Secret, edit db: State) {
     :case(id, other) => db.cases.put(id, other)
     :report(key, some(other)) => db.reports.put(key, other)
     :report(key, none) => db.reports.remove(key)
+    :quote(reply_id, other) => db.quotes.put(reply_id, other)
     :arrival(key, some(other)) => db.arrivals.put(key, other)
     :arrival(key, none) => db.arrivals.remove(key)
     :quiet_hour(id, some(other)) => db.quiet_hours.put(id, other)
@@ -51,6 +53,8 @@ fn swap(secret: Secret, edit db: State) {
 fn is_secret_from(secret: Secret, db: State, user: User) -> Bool {
   user.role < Role.moderator.rank() and match secret {
     :case(id, other) => db.cases.get(id)?.owner == other.owner and other.owner != user.id
+    :quote(reply_id, other) => db.quotes.get(reply_id)?.post_id == other.post_id
+      and db.posts.get(other.post_id)?.status is some(:hidden(_) | :deleted)
     :report(_, _) | :arrival(_, _) | :quiet_hour(_, _) => true
   }
 }

@@ -39,6 +39,7 @@ view ThreadScreen(id: Text, page: Int = 1) at "/topics/{id}" in Shell {
 }
 
 view ReplyForm(topic_id: Str, edit choice: Choice?) {
+  // allow(unchecked-edit): it only adds a reply, and the server checks the version that it quotes.
   <form
     on.submit={
       number = await Server.posts.reply(topic_id, form, quote: @choice)
