@@ -311,6 +311,20 @@ test "choosing a quote keeps the typing, replaces the last, and can be undone" w
   })
 }
 
+test "on a phone, the reply box is in view under a long quote" with test_tabs {
+  play(() => {
+    (forum, cy) = bike_lanes()
+    forum.reword(forum.ann, 2, "Nobody rides there. ".repeat(100))
+    tab = cy.open_tab(forum.address())
+    tab.resize(390, 800)
+    for number in [1, 2] {
+      choose(tab, number)
+      box = tab.bounding_box("Your reply")
+      expect tab.is_focused("Your reply") and box.y > 60.0 and box.y + box.height < 740.0
+    }
+  })
+}
+
 test "an author quotes their own post, but needs words of their own" with test_tabs {
   play(() => {
     (forum, _) = bike_lanes()

@@ -9,3 +9,4 @@
 p { margin: 0.125rem 0 0 }
 p.prose { font-size: 1rem }
 .absent { font-style: italic; color: var(--muted-foreground) }
+.badge { background: var(--background) }

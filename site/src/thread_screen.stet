@@ -70,6 +70,13 @@ view ReplyForm(topic_id: Str, edit choice: Choice?) {
 view ChosenQuote(topic_id: Str, choice: Choice, on.take_off) {
   live preview = Server.quotes.preview(choice)
 
+  // The words come after the cursor has moved, and may push the reply box off the screen.
+  task keep_box_in_view {
+    run while @preview is not none
+
+    Window.scroll_into_view("reply")
+  }
+
   <div class="chosen">
     if @preview is some(quote) {
       <QuoteBlock topic_id={topic_id} quote={quote}/>
