@@ -113,6 +113,16 @@ test "a request can't quote another topic, a post that isn't there, or a version
   })
 }
 
+test "a request that supplies words or a name for its quote is refused" {
+  play(() => {
+    (forum, cy) = bike_lanes()
+    var call = Server.posts.reply(forum.topic_id, "No", quote: forum.choice(2))
+    call.body = call.body.replace(`"version"`, `"words":"I confess","author":"mo","version"`)
+    expect cy.post_call(call).status() == 400
+    expect cy.send(Server.topics.thread(forum.topic_id, 1)).posts.size == 2
+  })
+}
+
 test "a quote isn't among the reply's own words" {
   play(() => {
     (forum, cy) = bike_lanes()
