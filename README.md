@@ -6,6 +6,8 @@ People mask their swearing, so the six signs `* $ @ # % &` are part of a marked 
 
 A mark covers its words with or without a final 's, so marking "John Smith" also marks "John Smith's". **It doesn't cover plurals, other forms such as "l'idiot", look-alike letters or a word written in pieces,** such as "id iot". A moderator has to mark each of those too, or it can come back with no review.
 
+"Quote", in a post's menu, puts its first 300 characters above a reply. The quote keeps those words through later edits. **It has a notice in their place while the post is hidden, once it's deleted, and if a repair has changed them.** The reply's author or a moderator can remove it.
+
 A member may write 30 posts in any hour, topics and replies together, and apart from those send 30 reports. Edits, deletions and repairs aren't counted, and deleting a post earns nothing back. Moderators and admins have no limit, and a restart begins the counts afresh.
 
 On the People screen, whoever may disable someone can also reset their name to "Member".
@@ -30,6 +32,7 @@ For every change that the server can make:
 - Only a moderator hides a post or marks its phrases, and never their own. Each marked phrase is in the post, and the saved original never changes.
 - Only its author writes, repairs, edits or deletes a post. One that has been repaired can't be edited.
 - A post keeps its topic, number, date and author.
+- A quote is only saved with a new reply. It's the first 300 characters of what a post that's shown in that topic says at that moment, with "…" just if there's more. It never changes, and only the reply's author or a moderator removes it.
 - Nobody uses up someone else's hourly allowance, or changes their mail switch.
 
 About words and phrases:
@@ -52,6 +55,13 @@ About moderators:
 - Approving, declining, unhiding and changing the marks are refused unless the marks and any waiting repair are still as the page says it showed them. A fair request for one of the first three is never refused.
 - A request to reset a name succeeds exactly when the person has a lower role or is a fellow admin, and still has the name that the page says it showed. It makes that name "Member", and changes no other. That these are just the people whom they could disable is only tested.
 
+About quotes:
+
+- A reply that's otherwise fair is refused exactly when the post that it quotes is missing, in another topic, hidden, deleted or at another version than the one chosen. Every edit that changes a post raises its version. That a repair does too is only tested.
+- Replying adds one post, with just its writer's words and the quote that they chose. It changes no other post, quote or case. An edit changes no quote.
+- A request to remove a quote succeeds exactly when it's from the reply's author or a moderator, and changes nothing but that quote.
+- A quote is shown with its post's number and its author's current name. It has its saved words exactly when that post is shown and, if it has been repaired, would be quoted in just those words today. They're marked "Edited since" exactly when its version has changed. That a topic puts each quote on the right reply, and leaves it off a reply that the reader can't see, is only tested.
+
 About the hourly limits:
 
 - A fair topic, reply or report is refused exactly when it's from a member who has 30 of its kind on record in the last hour. Each one of a member's that's saved goes on that record, which keeps the rest of the hour's. That nothing else changes the record, and the wait that a member is told, are only tested.
@@ -66,8 +76,8 @@ About mail:
 About privacy:
 
 - Only a post's author and the moderators can look inside its *case*, which holds the hidden words, the marks and the repairs. The store's rules and indexes read it too.
-- What a member who isn't a moderator is sent doesn't depend on what's in someone else's case, or on any report, or on the records behind the "work waiting" mail. That covers each of the forum's queries, refusals included: the topic list, a topic, a search, a case, the counts, their own repairs, the queues, the reports, both marking screens, their name and their mail switch.
-- Hiding a post copies its words to no table but its case. A repair that goes to review, a decline and a change of marks alter nothing but the case and the tables of times that say when mail is due. The queue of mail isn't covered, but the code that sends it can't look inside a case.
+- What a member who isn't a moderator is sent doesn't depend on what's in someone else's case, or on the words in a quote of a hidden or deleted post, or on any report, or on the records behind the "work waiting" mail. That covers each of the forum's queries, refusals included: the topic list, a topic, the quote above the reply box, a search, a case, the counts, their own repairs, the queues, the reports, both marking screens, their name and their mail switch.
+- Hiding a post copies its words to no table but its case. Quotes that were made earlier stay in the store, as they do after a deletion, but aren't sent. A repair that goes to review, a decline and a change of marks alter nothing but the case and the tables of times that say when mail is due. The queue of mail isn't covered, but the code that sends it can't look inside a case.
 - A moderator's list of reports has none about their own posts.
 
 ## Where the proofs stop
@@ -84,6 +94,7 @@ About privacy:
 - That no reply to a write gives away a hidden word, a report or an email address, and that a moderator can't tell from a count or a refusal that their own post was reported. src/access.tests plays scenes with and without each secret, and compares the replies.
 - That the lists, counts and searches show all that they should, and that editing a post or deleting a hidden one from an out-of-date screen is refused. src/model.tests compares the server with a plain model.
 - What a mail says, who gets it and when, including the limit of one "work waiting" mail an hour. src/mail_model.tests compares the mail with a plain model, and src/delivery.tests tries outages, crashes, a slow relay and bad addresses.
+- That a search ignores quotes, and that quoting and removing send no mail.
 - Races, in which every two requests on a post, and drawn sets of four, have to get what some order of them would. Also lost replies, crashes and restarts.
 - Accounts and roles, the forecast that an author sees as they type, "Delete them for me", and the rest of the page.
 
@@ -93,6 +104,7 @@ One rule is checked at run time, on every change, and isn't proved: only whoever
 
 - share/ is used by both sides. Start with verdict.stet, which judges a repair.
 - src/ is the server. state.stet and case.stet are what it saves, rules.stet is what every change has to follow, access.stet says who may see and do what, and allowances.stet has the hourly limits.
+- For quotes, quote.stet is what's saved and when its words may be read, and quotes.stet chooses, shows and removes one.
 - For mail about moderation, letters.stet has the wording, notices.stet the mail about one case, and alerts.stet the "work waiting" mail. delivery.stet hands each to the relay.
 - site/src/ is the page, with a file for each screen. The house rules are in house_rules.stet.
 
