@@ -26,68 +26,80 @@ To check it, run `stet prove` and `stet test`. The tests and `--watch` need Node
 
 ## What's proved
 
+A *case* is the private record of a hidden post: its words, the marks and the repairs. A *clean* repair is one that returns with no review.
+
 For every change that the server can make:
 
 - A hidden post returns only by its author's clean repair, or because another moderator approved the waiting repair or unhid the original.
 - Only a moderator hides a post or marks its phrases, and never their own. Each marked phrase is in the post, and the saved original never changes.
 - Only its author writes, repairs, edits or deletes a post. One that has been repaired can't be edited.
 - A post keeps its topic, number, date and author.
-- A quote is only saved with a new reply. It's the first 300 characters of what a post that's shown in that topic says at that moment, with "…" just if there's more. It never changes, and only the reply's author or a moderator removes it.
+- A quote is only saved with a new reply. It's the first 300 characters of a post that's shown in that topic, as it stands then, with "…" only if there's more. The saved quote never changes, and only the reply's author or a moderator removes it.
 - Nobody uses up someone else's hourly allowance, or changes their mail switch.
 
 About words and phrases:
 
-- Splitting a text leaves out nothing but spaces, keeps the rest in order, and never cuts between two letters or digits of a script that's written with spaces.
-- A marked phrase is found at every place where it is, and nowhere else. Each place begins with the phrase's first word or sign, and ends as soon as it has them all, with any final 's.
-- The pieces that the page cuts a post into spell out the whole post, and just those places are highlighted.
+- A post is split into words and signs. That drops nothing but spaces, keeps the rest in order, and never cuts between two letters or digits of a script that's written with spaces.
+- A marked phrase is found wherever the post has the same words in a row, and nowhere else. **Where a word ends, and which words are the same, is only tested,** so a phrase that a reader can see may still be missed. REVIEWS.md has examples.
+- The page works out highlights for just the places that were found, and leaves out none of the post.
 
 About repairs:
 
-- A repair is clean exactly when its words and signs are what's left by deleting some of the original's, every highlighted one is among those deleted, each marked phrase is in the original but not in the repair, even if the repair's words end at each character that may be drawn as a box, and the original has no direction override that could draw its letters backwards. All that it can add is spaces, and one period or comma straight after a word. A word may differ only in its first letter's case, the style of its apostrophes and how its accents are encoded.
+- A repair is clean exactly when all of these hold:
+  - It only deletes. It may also change spaces and line breaks, put one period or comma straight after a word, and change a word's first letter's case, its style of apostrophe or how its accents are encoded.
+  - Every highlighted word and sign is among those deleted.
+  - Each marked phrase is found in the original, and not in the repair, even beside a character that may be drawn as a box.
+  - The original has no hidden character that could draw its letters backwards.
 - The post as it was hidden is never a clean repair of itself.
-- The server never refuses an author's clean repair, if it's within the limits on length and keeps any title. The hourly limits don't come into it. It shows the post in the same change.
-- Nor does it refuse such a repair that needs a review, which it saves just as it was written.
+- The server never refuses an author's clean repair, unless it's blank, too long or without its title. The post is shown at once, whatever the hourly limits.
+- On the same terms, it never refuses a repair that needs a review, and saves it just as it was written.
+
+**These cover a reply's own words, and not its quote.** A marked phrase that's also in the quote returns with the reply.
 
 About moderators:
 
-- A request to hide a post succeeds exactly when it's from a moderator who isn't the author, the post still says just what their page says it showed, and each phrase is in it. It hides no other post.
-- An approval publishes the very repair that the moderator's page says it showed, and unhiding publishes the original. A decline hands the case back to its author, and a change of marks saves those that were sent.
-- Approving, declining, unhiding and changing the marks are refused unless the marks and any waiting repair are still as the page says it showed them. A fair request for one of the first three is never refused.
-- A request to reset a name succeeds exactly when the person has a lower role or is a fellow admin, and still has the name that the page says it showed. It makes that name "Member", and changes no other. That these are just the people whom they could disable is only tested.
+- Hiding a post succeeds exactly when a moderator who isn't its author asks, the post still says what they were shown, and each phrase is in it. No other post is hidden.
+- An approval publishes the very repair that the moderator was shown, and unhiding publishes the original. A decline hands the case back to its author, and a change of marks saves those that were sent.
+- Those four are refused if the marks or the waiting repair aren't as the moderator was shown them. Otherwise any moderator but the author can unhide the post, or approve or decline a waiting repair.
+- Resetting a name succeeds exactly when the person has a lower role or is a fellow admin, and still has the name that was shown. It makes that name "Member", and changes no other. That these are just the people whom the moderator could disable is only tested.
 
 About quotes:
 
-- A reply that's otherwise fair is refused exactly when the post that it quotes is missing, in another topic, hidden, deleted or at another version than the one chosen. Every edit that changes a post raises its version. That a repair does too is only tested.
+- A reply is refused for its quote exactly when the quoted post is missing, in another topic, hidden, deleted, or changed since it was chosen.
 - Replying adds one post, with just its writer's words and the quote that they chose. It changes no other post, quote or case. An edit changes no quote.
-- A request to remove a quote succeeds exactly when it's from the reply's author or a moderator, and changes nothing but that quote.
-- A quote is shown with its post's number and its author's current name. It has its saved words exactly when that post is shown and, if it has been repaired, would be quoted in just those words today. They're marked "Edited since" exactly when its version has changed. That a topic puts each quote on the right reply, and leaves it off a reply that the reader can't see, is only tested.
+- Removing a quote succeeds exactly when the reply's author or a moderator asks, and changes nothing but that quote.
+- A quote has the quoted post's number, and that author's current name. It has its words whenever that post is shown, and at no other time. The exception is after a repair, when it only has them if quoting the post now would give the same ones. It says "Edited since" beside them exactly when the post has changed.
+- Every edit counts as such a change. That a repair does, and nothing else, is only tested. So is that a topic puts each quote on the right reply, and leaves it off a reply that the reader can't see.
 
 About the hourly limits:
 
-- A fair topic, reply or report is refused exactly when it's from a member who has 30 of its kind on record in the last hour. Each one of a member's that's saved goes on that record, which keeps the rest of the hour's. That nothing else changes the record, and the wait that a member is told, are only tested.
+- The limit refuses a topic, a reply or a report exactly when it's from a member who has 30 of its kind on record in the last hour. Each that a member gets saved is added to that record. That nothing else changes the record, and the wait that a member is told, are only tested.
 
-About mail:
+About mail, only these parts are proved. What a mail says, who really gets it and when are only tested.
 
-- The test of who may be mailed passes just those who have the switch on, aren't disabled and have accepted their invitation, and for a moderators' mail, still have that role. That every mail is put to that test as it goes is only tested.
-- A moderator's own post is never saved as work to mail them about, and a report of it is in neither their count nor the record of their hour. Reporting a post that's already listed saves no such work for anyone.
-- Hiding and declining start the time to a reminder, and a change of marks leaves it alone. A case that stops waiting for its author loses its reminder in the same change.
-- The test for a second look passes exactly when a repair's words aren't just the original's unhighlighted ones. That it's run when a post returns is only tested.
+- The check before sending passes just those who have the switch on, aren't disabled and have accepted their invitation. A moderators' mail also needs that role.
+- A moderator's own post is never saved as work to mail them about, and a report of it doesn't start or move their hour between mails. Reporting a post that's already listed saves no such work for anyone.
+- Hiding and declining start the time to a reminder, and a change of marks leaves it alone. That time is cleared when the case stops waiting for its author.
+- The check for a second look passes exactly when a repair's words aren't just the original's unhighlighted ones.
 
 About privacy:
 
-- Only a post's author and the moderators can look inside its *case*, which holds the hidden words, the marks and the repairs. The store's rules and indexes read it too.
-- What a member who isn't a moderator is sent doesn't depend on what's in someone else's case, or on the words in a quote of a hidden or deleted post, or on any report, or on the records behind the "work waiting" mail. That covers each of the forum's queries, refusals included: the topic list, a topic, the quote above the reply box, a search, a case, the counts, their own repairs, the queues, the reports, both marking screens, their name and their mail switch.
-- Hiding a post copies its words to no table but its case. Quotes that were made earlier stay in the store, as they do after a deletion, but aren't sent. A repair that goes to review, a decline and a change of marks alter nothing but the case and the tables of times that say when mail is due. The queue of mail isn't covered, but the code that sends it can't look inside a case.
-- A moderator's list of reports has none about their own posts.
+- Only a post's author and the moderators can look inside its case. The store's own rules and indexes read it too.
+- Nothing that a member who isn't a moderator can look up depends on someone else's case, the words in a quote of a hidden or deleted post, any report, or the records behind the "work waiting" mail. That covers every screen's queries about the forum, and their refusals.
+- Hiding a post copies its words to no table but its case. Earlier quotes of it stay in the store, as they do after a deletion, but their words aren't sent.
+- A repair that goes to review, a decline and a change of marks alter no table but the case and those that say when mail is due. The queue of mail isn't covered, so that no mail has hidden words is only tested.
+- A moderator's list of reports has none about their own posts. That their counts leave those out too is only tested.
 
 ## Where the proofs stop
 
 - They take Stet's store, sign-in and Unicode tables on trust, and say nothing of timing or of a call that panics. The rules about changes don't cover rows that an earlier release saved.
-- The claims share a few definitions with the code, so those are only tested: which characters are spaces, letters or invisible, or may be drawn as a box, which words count as the same in a search for a phrase, which posts could be drawn backwards, and where a phrase may have a space or a further `* $ @ # % &` in it.
-- Where a word ends, as in "can't", "1.5" or a row of emoji, is only tested. So is that an invisible character never splits a word or hides a phrase, and that a pasted line break ends a word. A test measures in Chromium which characters are drawn.
-- That a word is the same with or without a final 's, and is highlighted with it, is only tested, on drawn phrases and posts.
+- The claims use the code's own idea of a word, so all of this is only tested:
+  - Where a word ends, as in "can't", "1.5", Japanese or a row of emoji, and beside an invisible character or a pasted line break.
+  - Which words are the same, whatever their case or their final 's, and that the 's is highlighted with its word.
+  - Where a phrase may have a space or a further `* $ @ # % &` in it.
+  - Which characters are spaces, letters or invisible, or may be drawn as a box or backwards. A test measures in Chromium which characters are drawn.
 - The claims about moderators, limits and privacy are on today's routes. A new query needs its own function in src/secrecy.stet, and a new way to write or hide a post needs its own claim.
-- The server can't know what a moderator's screen showed. That the page sends what it showed, and draws the highlights that it worked out, is only tested.
+- "What a moderator was shown" is what their page tells the server. That the page tells the truth, and draws the highlights that it worked out, is only tested.
 
 ## What's only tested
 
