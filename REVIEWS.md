@@ -50,3 +50,56 @@ Smaller things:
 - A reply of just a zero-width space counts as words of its own.
 - A search keeps punctuation and matches parts of words. "zug?" doesn't find "Zug", and "art" finds "restart".
 - A hidden post with 2,500 highlighted emoji froze its topic for about 14 seconds for a moderator, and its repair screen for 18. Thirty posts of "Buy now!" 550 times took about 3 seconds more than usual. Other members' pages weren't slowed.
+
+## 2027-01-08, second review, at f710093
+
+The code is the same as above, so that review's two bugs still stand. I read the server and the page, and tried what it hadn't:
+
+- **Mail,** with a real relay on the built server: an outage, a kill, and one address put off with 25 mails waiting. In scenes: quiet hours, reminders across restarts and declines, four days' downtime, and a clock that's set back.
+- **Upgrades** from the data of four earlier releases, each alone and all in turn, with a case at every stage. Going back is refused, and loses nothing.
+- **Accounts:** invitations, ranks, odd addresses, ADMIN_EMAIL for someone who already exists, a demotion or disabling under an open page, and a second person in the same tab.
+- **The page in Chromium:** selecting phrases with the mouse, "Delete them for me" on about 40 posts, a slow or lost connection, the list of topics and odd addresses.
+- **Size:** with 50,000 posts, a search that finds nothing took half a second. The hardest marks and repairs that I could build took the server under a second.
+
+I found no fault in the mail or the upgrades, no leak of a hidden post and no panic. I couldn't try a backup, since this copy of Stet can't run `stet deploy docker`.
+
+### Bugs
+
+**1. A marked phrase is missed straight after a number emoji such as 1️⃣, or after ℹ️, and returns with no review.** People use these as bullets.
+
+| Post | Mark | Repair |
+|-|-|-|
+| `John Smith is a thief. Avoid: 1️⃣John Smith 2️⃣the bridge` | `John Smith` | `Avoid: 1️⃣John Smith 2️⃣the bridge` |
+| `Ring 555-0134. Again: 1️⃣555-0134` | `555-0134` | `Ring. Again: 1️⃣555-0134` |
+| `John Smith is a thief. ℹ️John Smith lives here.` | `John Smith` | `Is a thief. ℹ️John Smith lives here.` |
+
+- **Right:** both places are highlighted, and each repair is refused. NOTES.md makes an emoji a word of its own, and SPEC.md lets no marked phrase survive. With 👉 for 1️⃣, the first repair is refused.
+- **Seen:** only the first place is highlighted, and each repair returns at once. "Delete them for me" leaves the second place too.
+- **Also seen:** `Avoid: 1️⃣John Smith 2️⃣the bridge` can't be hidden with the mark `John Smith`, which "isn't in the post". And for the first post, the repair `Avoid: 1️⃣ 2️⃣the bridge` goes to review, though it only deletes.
+
+**2. "Delete them for me" turns ".5%" into "5%".** Ann posts `You idiot. .5% of people ride.`, and Mo marks `You idiot`. Ann presses "Delete them for me", and then "Repost now".
+
+- **Right:** `.5% of people ride.` The number isn't marked, and NOTES.md has the button take out the phrase, its masks and emptied brackets.
+- **Seen:** the box has `5% of people ride.`, and the page says "You've only deleted words". It's published under Ann's name with a figure ten times too large, and she can't correct it, since a repaired post can't be edited.
+- **Also seen,** straight after a phrase that opens a sentence: `.08` becomes `08`, `.NET` becomes `NET`, `:)` becomes `)`, and the unit `mW` becomes `MW`.
+
+**3. Triple-clicking a post's last paragraph copies out only one word of it.** That's the whole text of a short reply. Ann replies `You are an utter fool.` In "Mark and hide", in Chromium, Mo triple-clicks on "You", picks a reason and presses "Hide post".
+
+- **Right:** the phrase is the sentence that's selected. The field says "Select it in the post", and a triple-click does that on a title or an earlier line.
+- **Seen:** the whole sentence is shown as selected, but "Phrase" has just `You`, and the post is hidden with that mark. "Delete them for me" gives `Are an utter fool.`, which returns at once. Mo can only catch it by reading the field.
+
+### For the owner to decide
+
+I saw each of these, and NOTES.md doesn't rule them out.
+
+1. **Disabling an admin leaves their invitations working.** An admin invites a second address as an admin, and is then disabled. The link still works, and that account is an admin. Should an invitation end with its sender's rights?
+2. **A moderator can't tell which account wrote a post, if two have its name.** Bo renames himself "Ann". His posts and hers then look alike, and People lists two Anns, with nothing to link either to a post. So "Disable" or "Reset name" may hit the wrong one.
+3. **In Korean, a marked name or number returns wherever a particle follows it,** which is how they're usually written. `김철수` leaves `김철수는`, and `010-1234-5678` leaves `010-1234-5678로`. This is README.md's gap for "other forms", but in Korean it's the common case.
+4. **More near forms return with no review.** `Acme Pills` leaves `Acme® Pills` and `Acme™ Pills`. `090-1234-5678` leaves the same number in the full-width digits of a Japanese keyboard.
+
+Smaller things:
+
+- "Delete them for me" leaves Chinese, Arabic and Spanish punctuation stranded, as in `，车道是空的。！` and `¡! ¿Qué tal?`. It also gives a capital to a link or an address that's left first, as in `Https://`.
+- If a mark overlaps earlier ones, part of it can come back into "Phrase" after "Mark phrase". "Hide post" then doesn't go through while it's there with no reason.
+- A name that ends in U+202E has its owner's address drawn backwards on the People screen.
+- Marking 🏴 also marks the flag of Scotland.
