@@ -170,6 +170,47 @@ test "a marked name is highlighted with its 's, which is deleted with it" with t
   })
 }
 
+// ## Emoji, and scripts without spaces
+
+const bullets = "John Smith is a thief. Avoid: 1️⃣John Smith 2️⃣the bridge"
+const japanese = "John Smithは泥棒だ。ユーザーJohn Smithを見た。"
+
+test "a phrase has to go even where it touches a number emoji, ℹ️ or ー" {
+  play(() => {
+    (post, phrase, repair, fate) = each(
+      (bullets, "John Smith", "Avoid: 1️⃣John Smith 2️⃣the bridge", Fate.refused),
+      (bullets, "John Smith", "Avoid: 1️⃣ 2️⃣the bridge", Fate.returns),
+      ("See ℹ️John Smith2️⃣", "John Smith", "See ℹ️2️⃣", Fate.returns),
+      ("Ring 555-0134. Again: 1️⃣555-0134", "555-0134", "Ring. Again: 1️⃣555-0134", Fate.refused),
+      (japanese, "John Smith", "ユーザーJohn Smithを見た。", Fate.refused),
+      (japanese, "John Smith", "ユーザーを見た。", Fate.returns),
+      ("まじでストーカーwww", "ストーカー", "まじでwww", Fate.returns),
+      ("すげーバカwww", "バカ", "すげーwww", Fate.returns),
+    )
+    forum = Forum()
+    expect fate_of(forum, forum.hide_new_reply(post, [phrase]), repair) == fate
+    expect (forum.post(4).showing == :shown(Content { body: repair })) == (fate == :returns)
+  })
+}
+
+test "a phrase is highlighted after a number emoji, and deleted from there" with test_tabs {
+  play(() => {
+    forum = Forum()
+    tab = forum.ann.open_tab("/cases/{forum.hide_new_reply(bullets, ["John Smith"])}")
+    expect tab.texts(css("mark")) == ["John Smith", "John Smith"]
+    tab.click("Delete them for me")
+    tab.click("Repost now")
+    expect tab.texts(css("#post-4 .prose")) == ["Is a thief. Avoid: 1️⃣ 2️⃣the bridge"]
+  })
+}
+
+test "a plain digit is still part of the word that it touches" {
+  play(() => {
+    expect Forum().hide_new_reply("Ann2 is late.", ["Ann"]) fails e
+      and e.message.starts_with("“Ann” isn't in the post.")
+  })
+}
+
 // ## Pasted line breaks
 
 test "a marked word is found beside a pasted line break" with test_tabs {
