@@ -46,6 +46,72 @@ test "only the characters that show as a gap are spaces" {
   }
 }
 
+// ## Words of one character
+// These come from Unicode's own lists, and not from the code's.
+
+fn chars_with(property: Str) -> List<Char> {
+  ranges = unicode.property_ranges(property) else panic("there's no such property")
+  var chars = List<Char>()
+  for at in 0..ranges.size by 2 {
+    // The long runs are rows of ideographs, which are all alike.
+    for code in ranges[at]..=ranges[at + 1] {
+      if code - ranges[at] < 1_100 or code == ranges[at + 1] { chars.push(Char(code)) }
+    }
+  }
+
+  chars
+}
+
+// Returns those that aren't a word of their own between some two neighbors.
+fn not_alone(candidates: [Text], neighbors: [(Str, Str)]) -> List<Text> {
+  candidates.filter(candidate => neighbors.any(((left, right)) => {
+    tokens = split("{left}{candidate}{right}")
+    tokens.map(token => token.text) != texts(left) + [Text(candidate)] + texts(right)
+      or tokens[texts(left).size].kind != :word
+  }))
+}
+
+const spaced_neighbors: [(Str, Str)] = [
+  ("John", "Smith"), ("5", "5"), ("5.", ",5"), ("John'", "'s"), ("да\u{200b}", "\u{200b}нет"),
+  (" ", " "), ("(", "*"),
+]
+
+test "every emoji is a word of its own, whatever touches it" {
+  // That includes the codes that are set aside for emoji to come.
+  emoji = (chars_with("Emoji") + chars_with("Extended_Pictographic")).flat_map(char => {
+    keycap = if Int(char) < 128 { "\u{20e3}" } else { "" }
+    [Text("{char}{keycap}"), Text("{char}\u{fe0f}{keycap}")]
+  })
+
+  expect not_alone(emoji, spaced_neighbors + [("笨", "ー"), ("ー", "ﾞ")]) == []
+}
+
+test "every character of a script without spaces is a word of its own, whatever touches it" {
+  latin = Set.of(chars_with("scx=Latin"))
+  for script in [
+    "Han", "Hiragana", "Katakana", "Bopomofo", "Yi", "Tangut", "Nushu", "Khitan_Small_Script",
+    "Thai", "Lao", "Khmer", "Myanmar", "Tibetan", "Tai_Le", "New_Tai_Lue", "Tai_Tham", "Tai_Viet",
+    "Ahom", "Javanese", "Balinese",
+  ] {
+    // These scripts borrow some accents and digits, which belong with their lender's words.
+    letters = chars_with("scx={script}").filter(char => {
+      unicode.is_word_char(char)
+        and not unicode.is_default_ignorable(char)
+        and not latin.has(char)
+        and (unicode.script(char) is :common | :inherited
+          or unicode.script(char).name == unicode.lower(script))
+    })
+
+    expect not letters.is_empty()
+    expect not_alone(letters.map(char => "{char}"), spaced_neighbors + [("1️⃣", "🏽")]) == []
+  }
+}
+
+test "an emoji or a character that's written with several codes stays whole" {
+  whole = each("👍🏽", "🙂‍↔️", "👩🏽‍🚒", "🇹🇷", "ｶﾞ", "か\u{3099}", "น้ำ", "Vie\u{323}\u{302}t", "пʼять")
+  expect texts("({whole})") == ["(", whole, ")"]
+}
+
 // ## A slow model
 
 type Sort = letter | digit | apostrophe | stop | lone_word | mask | other | invisible | space
@@ -59,7 +125,10 @@ table Glyph | text: Str  | sort: Sort {
   period    | "."        | :stop
   comma     | ","        | :stop
   emoji     | "👍🏽"       | :lone_word
+  keycap    | "7️⃣"       | :lone_word
+  info      | "ℹ️"       | :lone_word
   chinese   | "笨"       | :lone_word
+  long      | "ー"       | :lone_word
   star      | "*"        | :mask
   dash      | "-"        | :other
   separator | "\u{2028}" | :other
