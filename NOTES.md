@@ -77,8 +77,11 @@ Mail about moderation:
 
 ## Other rules
 
-- A word is a run of letters and digits. "Can't" and "1.5" are one word each, and so is an emoji, or
-  a character of a script without spaces, such as Chinese.
+- A word is a run of letters and digits. "Can't" and "1.5" are one word each.
+- Every emoji is a word of its own, whatever touches it. That includes 1️⃣, #️⃣, ℹ️ and ‼️, even when
+  they're drawn as plain text, and a skin tone that follows no emoji.
+- So is every character of a script without spaces, such as Chinese, Japanese with its "ー", Thai or
+  Tibetan. Korean is written with spaces.
 - A marked phrase is matched by whole words, everywhere in the post, in any case and across any
   punctuation. A phrase of nothing but punctuation is matched sign by sign.
 - In that search a word is the same with or without a final 's, in either case and with either

@@ -29,25 +29,38 @@ pub fn split(text: Str) -> List<Token> {
   claim keeps_words_whole(result)
   claim every token in result { token.has_right_kind() }
 
-  var tokens = List<Token>(), end = 0, is_in_word = false
+  var tokens = List<Token>(), end = 0, grapheme_end = 0, is_in_word = false
   while end < text.size {
     invariant is_spacing(text, end_before(tokens, tokens.size), end)
-    invariant is_in_word
-      == (tokens.last() is some(last) and last.end == end and last.starts_with_letter())
+    invariant if is_in_word {
+      tokens.last() is some(last)
+        and last.end == end
+        and last.kind == :word
+        and unicode.is_word_char(first_char(last.text))
+        and not ends_in_word(tokens[..tokens.size - 1], last.start)
+    } else {
+      not ends_in_word(tokens, end)
+    }
+
+    invariant grapheme_end <= text.size
     invariant pauses_follow_words(tokens)
     invariant keeps_words_whole(tokens)
 
     start = end
     joiner = if is_in_word { joiner_size(text, start) } else { 0 }
+    if grapheme_end <= start {
+      grapheme_end = start + unicode.first_graphemes(text[start..], 1).size
+    }
+
     piece = if joiner > 0 {
       text[start..start + joiner]
     } else {
-      unicode.first_graphemes(text[start..], 1)
+      first_piece(text[start..grapheme_end])
     }
 
     end += piece.size
     prove start < end <= text.size and piece.bytes == text.bytes[start..end]
-    is_letter = is_spaced_letter(first_char(piece))
+    is_letter = first_class(piece) == :letter
     if is_in_word and (is_letter or joiner > 0) {
       edit word = tokens[tokens.size - 1]
       proof utf8_chars_join(word.text, piece)
@@ -105,14 +118,18 @@ spec fn keeps_words_whole(tokens: [Token]) -> Bool {
   }
 }
 
+spec fn ends_in_word(tokens: [Token], at: Int) -> Bool {
+  tokens.last() is some(last) and last.end == at and last.starts_with_letter()
+}
+
 // A search for a phrase passes over punctuation, so neither of these may be taken for that.
 spec fn Token.has_right_kind(self) -> Bool {
   first = first_char(@text)
   (if unicode.is_word_char(first) and not is_invisible(first) { @kind == :word })
-    and (@kind == :mask) == (first is '*' | '$' | '@' | '#' | '%' | '&')
+    and (@kind == :mask) == (first is '*' | '$' | '@' | '#' | '%' | '&' and not is_keycap(@text))
 }
 
-spec fn Token.starts_with_letter(self) -> Bool { is_spaced_letter(first_char(@text)) }
+spec fn Token.starts_with_letter(self) -> Bool { first_class(@text) == :letter }
 
 // A word is still the original's if only its first letter has changed case, since a deletion can
 // move it to the start of a sentence.
@@ -189,19 +206,64 @@ fn is_invisible(char: Char) -> Bool {
 // adding one needs a review.
 fn is_pasted_line_break(char: Char) -> Bool { char is '\u{2028}' | '\u{2029}' | '\u{b}' | '\u{85}' }
 
-fn kind_of(grapheme: Str, follows_word: Bool) -> Kind {
-  first = first_char(grapheme)
-  if is_invisible(first) { return :sign }
-  if unicode.is_word_char(first) or unicode.category(first) == :other_symbol { return :word }
-  if first is '*' | '$' | '@' | '#' | '%' | '&' { return :mask }
-  if follows_word and grapheme is "." | "," { :pause } else { :sign }
+fn kind_of(piece: Str, follows_word: Bool) -> Kind {
+  if first_class(piece) != :other { return :word }
+  if first_char(piece) is '*' | '$' | '@' | '#' | '%' | '&' { return :mask }
+  if follows_word and piece is "." | "," { :pause } else { :sign }
 }
 
-// In a script that's written without spaces, each character counts as a word of its own.
-fn is_spaced_letter(char: Char) -> Bool {
-  unicode.is_word_char(char)
-    and not is_invisible(char)
-    and unicode.script(char) is not :han | :hiragana | :katakana | :thai | :lao | :khmer | :myanmar
+// Letters, which include digits, run together into words. An emoji is a word of its own, and so is
+// a character of a script that's written without spaces.
+type Class = letter | emoji | unspaced | other
+
+// The class of the text's first character.
+fn first_class(text: Str) -> Class {
+  first = first_char(text)
+  if is_invisible(first) { return :other }
+  if is_keycap(text) or is_emoji(first) { return :emoji }
+  if not unicode.is_word_char(first) { return :other }
+  if is_unspaced(first) { :unspaced } else { :letter }
+}
+
+// Whether the text starts with an emoji such as 1️⃣, which is a plain digit or sign in a frame.
+fn is_keycap(text: Str) -> Bool {
+  first_char(text) is '0'..='9' | '#' | '*'
+    and unicode.first_graphemes(text, 1).contains("\u{20e3}")
+}
+
+// Unicode files most emoji under other symbols, and so those count too. The rest are ‼️, ⁉️, ℹ️, a
+// few arrows and squares, 〰️, 〽️, the skin tones and any that are newer than its tables.
+fn is_emoji(char: Char) -> Bool {
+  unicode.category(char) == :other_symbol
+    or Int(char) is 0x203c | 0x2049 | 0x2139 | 0x2194 | 0x25fb..=0x25fe | 0x2934 | 0x2935 | 0x3030
+      | 0x303d | 0x1f3fb..=0x1f3ff
+    or (Int(char) is 0x1f000..=0x1fffd and unicode.category(char) == :unassigned)
+}
+
+// The codes are those that Unicode gives no script because several of these share them, such as ー.
+fn is_unspaced(char: Char) -> Bool {
+  unicode.script(char) is :han | :hiragana | :katakana | :bopomofo | :yi | :tangut | :nushu
+      | :khitan_small_script | :thai | :lao | :khmer | :myanmar | :tibetan | :tai_le | :new_tai_lue
+      | :tai_tham | :tai_viet | :ahom | :javanese | :balinese
+    or Int(char) is 0x3006 | 0x302a..=0x302d | 0x3031..=0x3035 | 0x303c | 0x3099 | 0x309a | 0x30fc
+      | 0xa9cf | 0xff70 | 0xff9e | 0xff9f
+}
+
+// This is nearly always the whole grapheme. But Unicode attaches a skin tone or a Thai vowel to
+// whatever comes before it, and after a character of another class that's a word of its own.
+fn first_piece(grapheme: Str) -> Str {
+  from grapheme
+
+  claim grapheme.starts_with(result) and result.is_empty() == grapheme.is_empty()
+
+  if grapheme.size == 1 { return grapheme }
+  base = first_class(grapheme)
+  for (at, _) in unicode.char_indices(grapheme) {
+    class = first_class(grapheme[at..])
+    if at > 0 and class is :emoji | :unspaced and class != base { return grapheme[..at] }
+  }
+
+  grapheme
 }
 
 // How many bytes from `start` hold a word together, as the signs do in "can't" and "1.5", and as
@@ -211,10 +273,10 @@ fn joiner_size(text: Str, start: Size) -> Size {
     text[start..],
     char => char is '\'' | '’' | '.' | ',' or is_invisible(char),
   )
-  next = first_char(rest)
-  is_joined = match visible(between) {
-    "" | "'" | "’" => is_spaced_letter(next)
-    "." | "," => text[unicode.grapheme_start(text, start - 1)].is_digit() and next.is_digit()
+  is_joined = first_class(rest) == :letter and match visible(between) {
+    "" | "'" | "’" => true
+    "." | "," =>
+      text[unicode.grapheme_start(text, start - 1)].is_digit() and first_char(rest).is_digit()
     else => false
   }
 
