@@ -204,3 +204,54 @@ test "selecting words in the post copies them out" with test_tabs {
     expect tab.value("Phrase") == "utter"
   })
 }
+
+const insult = "You are an utter fool."
+const post_text = ".marked-text p"
+
+// Has Ann reply with `insult`, and opens Mo's screen for hiding that.
+fn desk_for_insult() -> BrowserTab {
+  forum = Forum()
+  _ = forum.ann.send(Server.posts.reply(forum.topic_id, insult))
+  forum.mo.open_tab("/posts/{forum.post(4).id}/hide")
+}
+
+// `x` and `y` are in pixels from the corner of what the selector matches.
+data Point { selector: Text, x: F64, y: F64 }
+
+fn select(tab: BrowserTab, from: Point, to: Point) {
+  tab.point_at(css(from.selector), from.x, from.y)
+  tab.pointer_down()
+  tab.point_at(css(to.selector), to.x, to.y)
+  tab.pointer_up()
+}
+
+const post_start = Point { selector: post_text, x: 1.0, y: 12.0 }
+const post_end = Point { selector: post_text, x: 400.0, y: 12.0 }
+const page_heading = Point { selector: "h1", x: 30.0, y: 12.0 }
+const beside_post = Point { selector: "label:has([name=reason])", x: 20.0, y: 8.0 }
+
+test "a selection that runs past the post's edge is copied out as far as that" with test_tabs {
+  play(() => {
+    tab = desk_for_insult()
+    (from, to) = each(
+      (post_start, beside_post),
+      (post_start, Point { selector: "[name=reason]", x: 20.0, y: 12.0 }),
+      (post_end, page_heading),
+      (post_end, Point { ..page_heading, selector: ".desk h2" }),
+    )
+
+    select(tab, from, to)
+    expect tab.value("Phrase") == insult
+  })
+}
+
+test "a selection that has none of the post leaves the phrase alone" with test_tabs {
+  play(() => {
+    tab = desk_for_insult()
+    tab.point_at(css(post_text), 100.0, 12.0)
+    tab.double_click(css(post_text))
+    expect tab.value("Phrase") == "utter"
+    select(tab, page_heading, each(Point { ..page_heading, x: 150.0 }, post_start))
+    expect tab.value("Phrase") == "utter"
+  })
+}
