@@ -1,5 +1,6 @@
 import calls { Edit }
 import test_tabs { BrowserTab, css }
+import unicode
 import server/scenarios { becomes_true, wait }
 import ../share/marks { marks_of }
 import ./main { play }
@@ -253,5 +254,46 @@ test "a selection that has none of the post leaves the phrase alone" with test_t
     expect tab.value("Phrase") == "utter"
     select(tab, page_heading, each(Point { ..page_heading, x: 150.0 }, post_start))
     expect tab.value("Phrase") == "utter"
+  })
+}
+
+// A point to drag from or to, and how many of the post's words come before it.
+data Stop { point: Point, words_before: Int }
+
+test "wherever a drag starts and ends, the phrase is just the post's words between" with test_tabs {
+  set_time_limit(2m)
+  play(() => {
+    (forum, said) = (Forum(), ["Bike", "lanes", "Are", "they", "working"])
+    topic_id = forum.ann.send(Server.posts.start_topic("Bike lanes", "Are they\nworking"))
+    seen = Forum { ..forum, topic_id }.seen_post(1)
+
+    // The highlights say where each word is.
+    id = forum.mo.send(Server.hiding.hide(seen, marks_of(said)))
+    tab = forum.mo.open_tab("/cases/{id}/marks")
+    var stops: List<Stop> = [
+      Stop { point: page_heading, words_before: 0 },
+      Stop { point: beside_post, words_before: said.size },
+      Stop {
+        point: Point { selector: ".marks li:last-child q", x: 20.0, y: 8.0 },
+        words_before: said.size,
+      },
+    ]
+
+    for at in 0..said.size {
+      point = Point { selector: "mark[data-label='{at + 1}']", x: 1.0, y: 10.0 }
+      stops.push(Stop { point, words_before: at })
+    }
+
+    for from in stops {
+      for to in stops {
+        tab.click(css("h1"))
+        tab.type("Phrase", "-")
+        select(tab, from.point, to.point)
+        between =
+          said[min(from.words_before, to.words_before)..max(from.words_before, to.words_before)]
+        expect unicode.words(tab.value("Phrase")).join(" ")
+          == if between.is_empty() { "-" } else { between.join(" ") }
+      }
+    }
   })
 }
