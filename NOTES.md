@@ -33,6 +33,7 @@ Hiding:
   title, the marked phrases, the reasons and every repair that hasn't been accepted.
 - What was removed from a post stays that private after the post returns.
 - Only a moderator hides a post. They mark at least one phrase that's in it, with a reason for each.
+- What a moderator selects in a post is what "Phrase" gets.
 - Nobody moderates their own post.
 
 Repairing:
@@ -129,6 +130,8 @@ Mail about moderation:
 - Declining a repair takes a note to the author, who can then try again, any number of times.
 - A moderator can change a hidden post's marks, or unhide the original, which counts as a review.
   A repair that's waiting still waits after a change of marks, even if it would now be clean.
+- "Phrase" gets all of a selection that's inside the post, with a space for each line break, and
+  nothing from outside it. A selection that has none of the post leaves the field alone.
 - Marks that aren't saved yet are lost if another moderator hides the post or changes its marks first.
 - The moderators' list of settled cases has the latest 500.
 - A deleted post leaves a gap. If it was ever hidden, its author and the moderators can still read

@@ -209,10 +209,10 @@ test "selecting words in the post copies them out" with test_tabs {
 const insult = "You are an utter fool."
 const post_text = ".marked-text p"
 
-// Has Ann reply with `insult`, and opens Mo's screen for hiding that.
-fn desk_for_insult() -> BrowserTab {
+// Has Ann reply, and opens Mo's screen for hiding that.
+fn desk_for(reply: Str) -> BrowserTab {
   forum = Forum()
-  _ = forum.ann.send(Server.posts.reply(forum.topic_id, insult))
+  _ = forum.ann.send(Server.posts.reply(forum.topic_id, reply))
   forum.mo.open_tab("/posts/{forum.post(4).id}/hide")
 }
 
@@ -233,7 +233,7 @@ const beside_post = Point { selector: "label:has([name=reason])", x: 20.0, y: 8.
 
 test "a selection that runs past the post's edge is copied out as far as that" with test_tabs {
   play(() => {
-    tab = desk_for_insult()
+    tab = desk_for(insult)
     (from, to) = each(
       (post_start, beside_post),
       (post_start, Point { selector: "[name=reason]", x: 20.0, y: 12.0 }),
@@ -248,7 +248,7 @@ test "a selection that runs past the post's edge is copied out as far as that" w
 
 test "a selection that has none of the post leaves the phrase alone" with test_tabs {
   play(() => {
-    tab = desk_for_insult()
+    tab = desk_for(insult)
     tab.point_at(css(post_text), 100.0, 12.0)
     tab.double_click(css(post_text))
     expect tab.value("Phrase") == "utter"
@@ -295,5 +295,29 @@ test "wherever a drag starts and ends, the phrase is just the post's words betwe
           == if between.is_empty() { "-" } else { between.join(" ") }
       }
     }
+  })
+}
+
+test "a selection isn't copied out again when the highlights change" with test_tabs {
+  play(() => {
+    tab = desk_for("You clown.\nGet lost.")
+    second_line = Point { ..post_start, y: 40.0 }
+    for (from, to) in [
+      (second_line, beside_post),
+      (second_line, page_heading),
+      (page_heading, beside_post),
+    ] {
+      tab.click(css("h1"))
+      select(tab, from, to)
+      tab.click("Name-calling")
+      tab.click("Mark phrase")
+      expect tab.value("Phrase") == ""
+    }
+
+    expect tab.texts(css(".marks q")) == ["Get lost.", "You clown.", "You clown. Get lost."]
+    select(tab, second_line, beside_post)
+    tab.click("Unmark You clown. Get lost.")
+    tab.click("Unmark You clown.")
+    expect tab.value("Phrase") == "Get lost."
   })
 }

@@ -34,6 +34,7 @@ pub view MarkingDesk(
       fail calls.invalid("You can mark up to {max_marks} phrases.")
     }
 
+    deselect()
     @marked.push(mark)
     (@phrase, @reason) = ("", "")
   }
@@ -104,7 +105,7 @@ view MarkList(edit marked: List<Mark>) {
         <button
           class="ghost small"
           aria-label="Unmark {mark.phrase}"
-          on.click={@marked.retain(other => other != mark)}
+          on.click={deselect(); @marked.retain(other => other != mark)}
         >
           "Unmark"
         </button>
@@ -128,10 +129,31 @@ fn read_mark(phrase: Str, reason: Str, content: Content) -> Mark {
   mark
 }
 
-// A field of one line would drop a line break, and so run two words together.
+// The part of the selection that's inside the post. A field of one line would drop a line break,
+// and so run two words together.
 fn selected_in(post: HTMLElement) -> Text? {
   selection = try document.get_selection()
-  text = selection.to_string()
-  is_inside = post.contains(selection.anchor_node) and post.contains(selection.focus_node)
-  if is_inside and not text.is_blank() { text.trim().replace("\n", " ") } else { none }
+  var parts = List<Text>()
+  for paragraph in post.query_selector_all("p") {
+    for index in 0..selection.range_count {
+      parts.push(part_inside(selection.get_range_at(index), paragraph))
+    }
+  }
+
+  text = parts.filter(part => not part.is_empty()).join(" ")
+  if text.is_blank() { none } else { text.trim().replace("\n", " ") }
+}
+
+fn part_inside(selected: Range, paragraph: Node) -> Text {
+  if not selected.intersects_node(paragraph) { return "" }
+  part = selected.clone_range()
+  if not paragraph.contains(part.start_container) { part.set_start_before(paragraph) }
+  if not paragraph.contains(part.end_container) { part.set_end_after(paragraph) }
+  part.to_string()
+}
+
+// New highlights shift a selection in the post, which would then be copied out again.
+fn deselect() {
+  selection = document.get_selection() else return
+  if not selection.is_collapsed { selection.remove_all_ranges() }
 }
