@@ -233,6 +233,61 @@ test "a reply's quote is hidden with it, can't be marked, returns with it and go
   })
 }
 
+// ## When a quote has a phrase that's marked in its reply
+
+const libel = "John Smith is a thief."
+
+// Ann writes `libel` as post 4, says it again in post 5 under a quote of it, and edits post 4. Mo
+// hides post 5. Returns the case's id.
+fn hide_repeated_libel(forum: Forum, phrase: Str) -> Text {
+  _ = forum.ann.send(Server.posts.reply(forum.topic_id, libel))
+  _ = forum.quote(forum.ann, 4, body: "{libel} Read this.")
+  forum.reword(forum.ann, 4, "Nice day.")
+  forum.mo.send(Server.hiding.hide(forum.seen_post(5), marks_of([phrase])))
+}
+
+test "a repaired reply returns without a quote that has its marked phrase, for good" {
+  play(() => {
+    forum = Forum()
+    id = hide_repeated_libel(forum, "john smith is a thief")
+    (repair, is_clean) = each(("Read this.", true), ("Please read this.", false))
+    expect forum.repair(id, repair) == is_clean
+    if not is_clean { forum.mo.send(Server.reviews.approve(forum.seen_case(id))) }
+    expect forum.post(5).showing == :shown(Content { body: repair }) and forum.post(5).quote is none
+    kill()
+    start([])
+    expect forum.post(5).quote is none
+  })
+}
+
+test "a reply keeps its quote if it's unhidden, or if the quote has no marked phrase" {
+  play(() => {
+    forum = Forum()
+    if each(true, false) {
+      id = hide_repeated_libel(forum, "john smith is a thief")
+      expect not forum.repair(id, "Please read this.")
+      forum.mo.send(Server.reviews.lift(forum.seen_case(id)))
+    } else {
+      expect forum.repair(hide_repeated_libel(forum, "Read this"), libel)
+    }
+
+    expect forum.saying(5) == :edited_since(libel)
+  })
+}
+
+test "a quote goes for a marked phrase even while it has a notice in place of its words" {
+  play(() => {
+    forum = Forum()
+    _ = forum.bo.send(Server.posts.reply(forum.topic_id, libel))
+    _ = forum.quote(forum.ann, 4, body: "Yes, a thief. I saw it.")
+    bos = forum.mo.send(Server.hiding.hide(forum.seen_post(4), marks_of(["thief"])))
+    anns = forum.mo.send(Server.hiding.hide(forum.seen_post(5), marks_of(["thief"])))
+    expect forum.repair(anns, "I saw it.")
+    forum.mo.send(Server.reviews.lift(forum.seen_case(bos)))
+    expect forum.post(4).showing == :shown(Content { body: libel }) and forum.post(5).quote is none
+  })
+}
+
 // ## On the page
 
 test "a reader sees a quote above its reply, and what has become of its post" with test_tabs {
