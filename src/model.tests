@@ -60,7 +60,11 @@ pub data Model {
   stage: Stage = :closed(:lifted),
   times_changed: Int = 0,
   replies: List<QuotingReply> = [],
+  has_quote: Bool = true,
 }
+
+// The post quotes this, which has some of the words that may be marked.
+const question = "Is an ant or a cat an animal"
 
 fn Model.first_word(self) -> Text { @text.cut(' ').0 }
 fn Model.last_word(self) -> Text { @text.cut_last(' ').1 else @text }
@@ -128,6 +132,10 @@ pub fn Model.apply(edit self, request: Request) -> Bool {
     for edit reply in @replies { reply.is_stale = true }
   }
 
+  if request.action is :cut_phrase | :approve and question.split(' ').list().has(@phrase) {
+    @has_quote = false
+  }
+
   true
 }
 
@@ -152,9 +160,9 @@ pub fn Model.fair_requests(self) -> List<Request> {
 pub data RealPost { forum: Forum, id: Text, number: Int, case_ids: List<Text> = [] }
 
 pub fn RealPost.new(forum: Forum) -> RealPost {
-  topic_id = forum.bo.send(Server.posts.start_topic("Animals", "Name some."))
-  number = forum.ann.send(Server.posts.reply(topic_id, Model {}.text))
+  topic_id = forum.bo.send(Server.posts.start_topic("Animals", question))
   its_forum = Forum { ..forum, topic_id }
+  number = its_forum.quote(forum.ann, 1, body: Model {}.text)
   RealPost { id: its_forum.post(number).id, forum: its_forum, number }
 }
 
@@ -224,6 +232,7 @@ pub data Sight {
   by_other: Showing,
   revision: Revision,
   is_reported: Bool,
+  own_quote: Saying?,
   quotes: List<Saying?>,
 }
 
@@ -242,6 +251,8 @@ pub fn RealPost.sight(self) -> Sight {
     by_other: public.showing,
     revision: public.revision,
     is_reported: @forum.mo.send(Server.reports.list()).any(it => it.post.id == @id),
+    own_quote: @forum.ann.send(Server.topics.thread(@forum.topic_id, 1)).posts[@number
+      - 1].quote?.saying,
     quotes: @forum.bo.send(Server.topics.thread(@forum.topic_id, 1)).posts[@number..]
       .map(it => it.quote?.saying),
   }
@@ -268,6 +279,7 @@ pub fn Model.sight(self) -> Sight {
     by_other: public,
     revision: @revision,
     is_reported: @is_reported,
+    own_quote: if @has_quote and @status != :deleted { :current(question) } else { none },
     quotes: @replies.map(it => @saying(it)),
   }
 }

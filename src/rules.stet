@@ -149,6 +149,17 @@ fn removes_quotes_properly(before: State, after: State, tx: Tx) -> Bool {
   })
 }
 
+// This reads a quote's saved words, since those that are withheld now may be shown later.
+fn returned_quotes_are_clean(before: State, after: State) -> Bool {
+  after.posts.all_changes(before.posts, (id, old_post, new_post) => {
+    (some(was), some(post)) = (old_post, new_post) else return true
+    (:hidden(case_id), :shown(content)) = (was.status, post.status) else return true
+    case = unsealed(before.cases.get(case_id)) else return false
+    quote = after.quotes.get(id) else return true
+    content == case.original or surviving(case.marks, quote.words).is_empty()
+  })
+}
+
 // ## Mail
 
 fn waits_properly(before: State, after: State) -> Bool {

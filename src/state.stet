@@ -8,7 +8,7 @@ import server/private_rows
 import server/saved_state { Tx }
 import server/store
 import ../share/content { Content, is_filled }
-import ../share/marks { first_missing }
+import ../share/marks { first_missing, surviving }
 import ../share/verdict { judge }
 import ./case { Case, CaseIndexes, PrivateCase }
 import ./roles { Role }
@@ -201,6 +201,12 @@ pub State is saved_state.Stored {
       removes_quotes_properly(before, after, tx),
     )
     proved require kept_removals
+
+    kept_clean_quotes = tx.keeps_rule(
+      "a repaired reply never returns with a marked phrase in its quote",
+      returned_quotes_are_clean(before, after),
+    )
+    proved require kept_clean_quotes
 
     kept_waits = tx.keeps_rule(
       "a reminder is only due while a case waits for its author",

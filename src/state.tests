@@ -204,6 +204,27 @@ test "only a reply's author or a moderator removes its quote" {
   expect not is_allowed(:bo, db => db.quotes.remove("repaired"))
 }
 
+// Returns whether Ann's post may come back with this body, when a repair is waiting for review.
+fn may_return_quoting(actor: Actor, body: Str, words: Str, is_removed: Bool = false) -> Bool {
+  var before = State {}, tx = saved_state.fake_tx(actor.id, Moment.epoch(), actor.role.rank())
+  before.posts.insert("reply", anns_post(:hidden("case")))
+  before.cases.insert("case", Private("ann", Case { ..rude_case(), stage: :in_review(polite) }))
+  before.quotes.insert("reply", Quote { ..rude_quote, words })
+  var after = copy before
+  after.posts.put("reply", Post { ..anns_post(:shown(Content { body })), revision: :repaired })
+  if is_removed { after.quotes.remove("reply") }
+  saved_state.run_rules(before, after, edit tx)
+  tx.broken_rule is none
+}
+
+test "only the original returns with a marked phrase in its quote" {
+  (actor, repair) = each((Actor.ann, "It's late"), (Actor.mo, "Sorry, it's late"))
+  expect not may_return_quoting(actor, repair, "A FOOL's errand")
+  expect may_return_quoting(actor, repair, "A FOOL's errand", is_removed: true)
+  expect may_return_quoting(actor, repair, "A foolish errand")
+  expect may_return_quoting(:mo, rude.body, "A FOOL's errand")
+}
+
 test "nobody reports a post in someone else's name" {
   report = Report { at: Moment.epoch(), complaint: "Rude" }
   expect is_allowed(:bo, db => db.reports.put(("shown", "bo"), report))
