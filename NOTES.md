@@ -2,11 +2,7 @@
 
 ## Open questions
 
-- What should a quote show once its post has been hidden or repaired? The ticket says that a quote
-  keeps its words, but hidden and removed words have to stay private, and that rule comes first. For
-  now it has a notice in place of the words while the post is hidden. After a repair, the words only
-  come back if quoting the post now would give just the same ones. It could show the repaired words
-  instead, but those aren't what the reply answered.
+None.
 
 ## Rules that must always hold
 
@@ -40,7 +36,8 @@ Repairing:
 
 - A post returns without review only when its remaining words are all from the original, in their
   original order, and no marked phrase survives.
-- A post never returns without review while it has a marked phrase, with or without a final 's.
+- A post never returns without review while it or its quote has a marked phrase, with or without a
+  final 's.
 - A post never returns without review while any highlighted word or sign is left in it.
 - A repair that only deletes words, and gets rid of every marked phrase, returns at once. The
   exceptions are below: a blank title or body, a direction override, a mark that's not found and
@@ -168,7 +165,11 @@ Mail about moderation:
 - A reply is refused, and its writer keeps their typing, if the post that they chose to quote has
   since been edited, repaired or deleted, or is hidden. The choice lasts from one of the topic's
   pages to another, but not through a reload.
-- A hidden reply's quote is hidden with it, and returns with it. A deleted reply shows none.
+- A hidden reply's quote is hidden with it. A deleted reply shows none.
+- When a repaired reply returns, at once or by approval, it loses its quote for good if the quote's
+  words have a phrase that's marked then. They're searched as a post is, even while a notice stands
+  in for them, and a phrase beside a box counts. That doesn't affect the verdict or send a mail.
+  Otherwise the quote returns with the reply, as it always does when the original is unhidden.
 - "Remove quote" asks first and changes nothing else, so it also works on a repaired reply. A
   moderator may remove a quote of their own post. Removing one that has already gone does nothing.
 - An author is mailed when their post is hidden, its marks are changed, their repair is declined or

@@ -68,6 +68,8 @@ pub fn first_missing(marks: [Mark], text: Str) -> Mark? {
 
 // The marks whose phrases are in the text.
 pub fn surviving(marks: [Mark], text: Str) -> List<Mark> {
+  claim result.is_empty() == every mark in marks { not mark.appears_in(words.split(text)) }
+
   tokens = words.split(text)
   marks.filter(mark => mark.is_in(tokens))
 }

@@ -72,6 +72,16 @@ fn spelled_words(tokens: [Token]) -> List<Text> {
   spellings(tokens.filter(token => token.kind == :word))
 }
 
+// Whether a marked phrase is in the text, or could be read there beside a box.
+pub fn may_have_phrase(text: Str, marks: [Mark]) -> Bool {
+  claim result == any mark in marks {
+    mark.appears_in(words.split(text)) or mark.appears_in(words.split(words.broken_at_boxes(text)))
+  }
+
+  tokens = words.split(text)
+  marks.any(mark => mark.is_in(tokens)) or may_show_phrase(text, marks)
+}
+
 // Whether a phrase that isn't found in the repair could still be read there, beside a box.
 fn may_show_phrase(repair: Str, marks: [Mark]) -> Bool {
   broken = words.broken_at_boxes(repair)

@@ -7,13 +7,15 @@ import ./state { Post, State }
 
 pub data OpenCase { id: Text, case: Case, post: Post }
 
-pub fn OpenCase.bring_back(edit self, tx: Tx, content: Content, outcome: Outcome) {
+pub fn OpenCase.bring_back(edit self, edit db: State, tx: Tx, content: Content, outcome: Outcome) {
   @case.record(tx, :closed(outcome))
   @post.status = :shown(content)
   if content != @case.original {
     @post.revision = :repaired
     @post.version += 1
   }
+
+  if outcome != :lifted { db.remove_quote_if_marked(@case.post_id, @case.marks) }
 }
 
 pub fn OpenCase.save(self, edit db: State) {

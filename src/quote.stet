@@ -39,3 +39,23 @@ pub fn State.quoted_words(self, quote: Quote) -> Text? {
   if post.revision == :repaired and quote.words != opening_of(content.body) { return none }
   quote.words
 }
+
+// For a repaired reply that's returning. It gives no answer, since the words may be private.
+pub fn State.remove_quote_if_marked(edit self, reply_id: Str, marks: [Mark]) {
+  if @quotes.get(reply_id) is some(quote) and may_have_phrase(quote.words, marks) {
+    @quotes.remove(reply_id)
+  }
+}
+
+// Whether the reply has lost its quote just if that had a marked phrase, and no other has changed.
+pub spec fn State.lost_only_marked_quote(
+  self,
+  before: State,
+  reply_id: Text,
+  marks: [Mark],
+) -> Bool {
+  was = before.quotes.row(reply_id)
+  is_marked = was is some(quote) and may_have_phrase(quote.words, marks)
+  @quotes.row(reply_id) == (if is_marked { none } else { was })
+    and @quotes.differs_only_at(before.quotes, reply_id)
+}

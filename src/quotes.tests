@@ -288,6 +288,38 @@ test "a quote goes for a marked phrase even while it has a notice in place of it
   })
 }
 
+test "a phrase is found in a quote as it is in a post" {
+  play(() => {
+    long = "Lanes ".repeat(50)
+    (quoted, is_kept) = each(
+      ("JOHN, *Smith's* van", false),
+      ("1️⃣John Smi\u{ad}th", false),
+      ("John Smith\u{1}did it", false),
+      ("John Smithson did it", true),
+      ("Smith, John", true),
+      ("{long}John Smith", true),
+    )
+    forum = Forum()
+    _ = forum.bo.send(Server.posts.reply(forum.topic_id, quoted))
+    _ = forum.quote(forum.ann, 4, body: "Fool. John Smith? No.")
+    id = forum.mo.send(Server.hiding.hide(forum.seen_post(5), marks_of(["fool", "John Smith"])))
+    expect forum.repair(id, "No.") and (forum.post(5).quote is not none) == is_kept
+  })
+}
+
+test "a quote goes by the marks as they are when its reply returns, and sends no more mail" {
+  play(() => {
+    forum = Forum()
+    (first, last) = each(("Read this", "thief"), ("thief", "Read this"))
+    id = hide_repeated_libel(forum, first)
+    forum.mo.send(Server.reviews.change_marks(forum.seen_case(id), marks_of([last])))
+    var inbox = Inbox()
+    _ = inbox.collect()
+    expect forum.repair(id, "{libel} Read this.".replace(last, "")) and inbox.collect() == []
+    expect (forum.post(5).quote is none) == (last == "thief")
+  })
+}
+
 // ## On the page
 
 test "a reader sees a quote above its reply, and what has become of its post" with test_tabs {

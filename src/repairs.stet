@@ -41,6 +41,13 @@ export mutation submit(user: User, edit db: State, edit tx: Tx, id: Text, repair
       and now.original == was.original
   }
 
+  // A reply that returns loses its quote exactly when that has a marked phrase.
+  claim if succeeds and result {
+    (old db).cases.row(id) is some(stored)
+      and access.read_case(user, stored) is some(case)
+      and db.lost_only_marked_quote(old db, case.post_id, case.marks)
+  }
+
   // The two tables that are left out hold only times, under ids.
   claim if fails or not result {
     db.differs_only_in_case(
@@ -62,7 +69,7 @@ export mutation submit(user: User, edit db: State, edit tx: Tx, id: Text, repair
   }
 
   open.case.record(tx, :repaired(repair))
-  if verdict == :clean { open.bring_back(tx, repair, :returned) }
+  if verdict == :clean { open.bring_back(edit db, tx, repair, :returned) }
   open.save(edit db)
   if verdict == :clean
       and cuts_unmarked_word(open.case.original.text(), open.case.marks, repair.text()) {

@@ -19,13 +19,14 @@ export mutation approve(user: User, edit db: State, edit tx: Tx, seen: Seen<Stan
     seen.value.stage is :in_review(shown)
       and saved_case(old db, user, seen.value.id) is some(case)
       and db.posts.row(case.post_id)?.status == some(:shown(shown))
+      and db.lost_only_marked_quote(old db, case.post_id, case.marks)
   }
 
   claim succeeds == (may_decide(old db, user, seen.value) and seen.value.stage is :in_review(_))
 
   var open = case_as_seen(db, user, seen)
   :in_review(repair) = copy open.case.stage else fail calls.invalid(no_repair)
-  open.bring_back(tx, repair, :approved)
+  open.bring_back(edit db, tx, repair, :approved)
   open.save(edit db)
   notices.add(edit tx, open.post.author_id, :approved, open.id)
 }
@@ -58,8 +59,10 @@ export mutation lift(user: User, edit db: State, edit tx: Tx, seen: Seen<Standin
       and db.posts.row(case.post_id)?.status == some(:shown(case.original))
   }
 
+  claim identical(db.quotes, old db.quotes)
+
   var open = case_as_seen(db, user, seen)
-  open.bring_back(tx, copy open.case.original, :lifted)
+  open.bring_back(edit db, tx, copy open.case.original, :lifted)
   open.save(edit db)
   notices.add(edit tx, open.post.author_id, :unhidden, open.id)
 }

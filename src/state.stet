@@ -8,8 +8,8 @@ import server/private_rows
 import server/saved_state { Tx }
 import server/store
 import ../share/content { Content, is_filled }
-import ../share/marks { first_missing, surviving }
-import ../share/verdict { judge }
+import ../share/marks { Mark, first_missing, surviving }
+import ../share/verdict { judge, may_have_phrase }
 import ./case { Case, CaseIndexes, PrivateCase }
 import ./roles { Role }
 

@@ -105,7 +105,10 @@ view MarkList(edit marked: List<Mark>) {
         <button
           class="ghost small"
           aria-label="Unmark {mark.phrase}"
-          on.click={deselect(); @marked.retain(other => other != mark)}
+          on.click={
+            deselect()
+            @marked.retain(other => other != mark)
+          }
         >
           "Unmark"
         </button>
