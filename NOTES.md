@@ -170,6 +170,7 @@ Mail about moderation:
   words have a phrase that's marked then. They're searched as a post is, even while a notice stands
   in for them, and a phrase beside a box counts. That doesn't affect the verdict or send a mail.
   Otherwise the quote returns with the reply, as it always does when the original is unhidden.
+- The repair screen of any reply that has a quote warns that it may go, whatever the quote says.
 - "Remove quote" asks first and changes nothing else, so it also works on a repaired reply. A
   moderator may remove a quote of their own post. Removing one that has already gone does nothing.
 - An author is mailed when their post is hidden, its marks are changed, their repair is declined or

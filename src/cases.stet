@@ -20,6 +20,7 @@ pub data NamedEvent { by: Text, at: Moment, step: Step }
 pub data CaseFile {
   standing: Standing,
   original: Content,
+  has_quote: Bool,
   history: List<NamedEvent>,
   author: Text,
   is_mine: Bool,
@@ -35,6 +36,7 @@ export query file(user: User, db: State, id: Text) -> CaseFile {
   CaseFile {
     standing: Standing(id, case),
     original: case.original,
+    has_quote: db.quotes.has(case.post_id),
     history: case.history.map(it => NamedEvent {
       by: name_of(db, it.by_id),
       at: it.at,

@@ -357,6 +357,28 @@ test "an open page loses a quote's words when their post is hidden" with test_ta
   })
 }
 
+test "the repair screen warns about any quote, and only if there is one" with test_tabs {
+  play(() => {
+    forum = Forum()
+    (phrase, left) = each(("john smith is a thief", "Read this."), ("Read this", libel))
+    id = hide_repeated_libel(forum, phrase)
+    tab = forum.ann.open_tab("/cases/{forum.hide_reply()}")
+    expect tab.is_visible("Repost now") and tab.count(css(".quote-warning")) == 0
+
+    tab.visit("/cases/{id}")
+    expect tab.has_text(css(".quote-warning"), "the quote will be removed for good")
+    tab.type("Your repair", "Sorry.")
+    tab.click("Send for review")
+    expect tab.is_visible("Change my repair") and tab.count(css(".quote-warning")) == 1
+    tab.click("Change my repair")
+    tab.click("Start over")
+    tab.click("Delete them for me")
+    tab.click("Repost now")
+    expect tab.texts(css("#post-5 .prose")).last() == left
+    expect tab.count(css("#post-5 .quote")) == Int(phrase == "Read this")
+  })
+}
+
 // The topic then has 40 posts.
 fn fill_topic(forum: Forum) {
   for number in 3..=40 {

@@ -57,14 +57,26 @@ view NextStep(file: CaseFile) {
   } else if not file.is_mine {
     <ReviewPanel file={file}/>
   } else if file.standing.stage is :in_review(repair) {
+    <QuoteWarning file={file}/>
     <SentRepair file={file} repair={repair}/>
     <GiveUp standing={file.standing}/>
   } else {
     if file.history.last() is some(event) and event.step is :declined(note) {
       <p class="alert danger">"{event.by} declined your last repair: {note}"</p>
     }
+    <QuoteWarning file={file}/>
     <RepairForm file={file} start={latest_repair(file) else file.original}/>
     <GiveUp standing={file.standing}/>
+  }
+}
+
+// It's the same whatever the quote says, since its words may be hidden.
+view QuoteWarning(file: CaseFile) {
+  if file.has_quote {
+    <p class="quote-warning alert warning">
+      "Your reply has a quote. If a marked phrase is in that too, "
+      "the quote will be removed for good when your repair is posted."
+    </p>
   }
 }
 
