@@ -211,6 +211,26 @@ test "a plain digit is still part of the word that it touches" {
   })
 }
 
+// ## Delete them for me
+
+test "the suggested repair leaves what follows a phrase as it was written" with test_tabs {
+  play(() => {
+    rest = each(
+      ".5% of people ride.",
+      ".NET is fine.",
+      ":) See you.",
+      "mW is the unit.",
+      "https://example.com/a has it.",
+      "bob@example.com has it.",
+    )
+    forum = Forum()
+    tab = forum.ann.open_tab("/cases/{forum.hide_new_reply("You idiot. {rest}", ["You idiot"])}")
+    tab.click("Delete them for me")
+    tab.click("Repost now")
+    expect tab.texts(css("#post-4 .prose")) == [rest]
+  })
+}
+
 // ## Pasted line breaks
 
 test "a marked word is found beside a pasted line break" with test_tabs {

@@ -13,6 +13,15 @@ test "the sentences around a deleted phrase are mended" {
   expect struck("First.\n\nYou fool, second.") == "First.\n\nSecond."
 }
 
+test "punctuation that a deletion strands goes, with or without a space before it" {
+  text = each(
+    "You idiot, the bus is late.",
+    "You idiot ! the bus is late.",
+    "You idiot,the bus is late.",
+  )
+  expect without_phrases(text, marks_of(["You idiot"])) == "The bus is late."
+}
+
 test "a phrase that a deletion brings together goes too" {
   expect struck("So get you fool lost today") == "So today"
 }
