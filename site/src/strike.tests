@@ -160,3 +160,61 @@ test "the suggestion is clean however words, masks and brackets are jammed toget
     expect judge(text, marks, without_phrases(text, marks)) == best_verdict(text, marks)
   }
 }
+
+// ## What wasn't marked
+
+table Scribble | text: Str | bars_capital: Bool {
+  small        | "m"       | false
+  accented     | "é"       | false
+  capital      | "W"       | true
+  greek        | "Ω"       | true
+  digit        | "5"       | false
+  slash        | "/"       | true
+  at_sign      | "@"       | true
+  smile        | ")"       | false
+  period       | "."       | false
+  comma        | ","       | false
+  semicolon    | ";"       | false
+  colon        | ":"       | false
+  bang         | "!"       | false
+  question     | "?"       | false
+}
+
+table Lead | text: Str {
+  nothing  | ""
+  sentence | "Hi. "
+  jammed   | "Hi."
+  line     | "Hi\n"
+  clause   | "Hi, "
+  phrase   | "Get lost! "
+}
+
+test "what stands between spaces after a phrase is kept, and at most gets a safe capital" (
+  drawn: [Scribble; 4],
+) {
+  for size in 1..=drawn.size {
+    written = drawn[..size].map(it => it.text).join("")
+    if written.bytes.all(byte => byte is '.' | ',' | ';' | ':' | '!' | '?') { continue }
+    first = unicode.first_graphemes(written, 1)
+    opening = if drawn[..size].any(it => it.bars_capital) {
+      copy written
+    } else {
+      "{unicode.upper(first)}{written[first.size..]}"
+    }
+
+    for lead in Lead.all {
+      for stop in ["", ".", " !", "?! ,"] {
+        left = struck("{lead.text}you fool{stop} {written} Z")
+        expected = if lead == :clause { written } else { opening }
+
+        // With no space on either side, the phrase leaves none before a word.
+        is_jammed = lead == :jammed and not ".,;:!?".contains(first)
+        expect if is_jammed {
+          left == "Hi.{expected} Z"
+        } else {
+          unicode.words(left).reversed()[1] == expected
+        }
+      }
+    }
+  }
+}
