@@ -120,6 +120,8 @@ Mail about moderation:
 - "Delete them for me" takes out each phrase with its masks, and any pair of brackets or quotation
   marks that this leaves with nothing but spaces and `. , ; : ! ?`. A sentence that ended inside the
   pair keeps its ending. A pair that was already empty stays.
+- It also drops the `. , ; : ! ?` that a deletion strands, and gives the next word of a sentence its
+  capital, within the two rules in README.md. There a tab or a new line counts as a space too.
 - A hidden post leaves a gap with its author's name. If it opens a topic, the title is hidden too,
   and the replies can still be read and added to.
 - An author can replace a repair that's waiting for review. Each is compared with the original.

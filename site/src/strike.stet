@@ -34,10 +34,13 @@ fn without(text: Str, phrases: [Span]) -> Text {
   stops =
     tokens.filter(it => it.text is "." | "!" | "?" and not phrases.any(span => span.has(it.start)))
   var kept = Text(text[..(spans.first()?.start else text.size)])
-  for index, span in spans {
+  pieces = List.filled_by(spans.size, index => {
+    span = spans[index]
     next_start = spans.get(index + 1)?.start else text.size
-    kept = join(kept, lost_stop(stops, span, text[span.end..]) + text[span.end..next_start])
-  }
+    lost_stop(stops, span, text[span.end..]) + text[span.end..next_start]
+  })
+
+  for index, piece in pieces { kept = join(kept, piece, later: pieces[index + 1..]) }
 
   kept
 }
@@ -71,18 +74,44 @@ fn lost_stop(stops: [Token], deleted: Span, after: Str) -> Text {
 const spaces = ascii_set(" ")
 const punctuation = " .,;:!?"
 
-// Joins what came before a deleted phrase to what came after it.
-fn join(before: Str, after: Str) -> Text {
-  if is_between_sentences(before) {
-    return kept_apart(before, capitalized(without_first(after, punctuation)))
-  }
-
+// Joins what came before a deleted phrase to what came after it, as far as the next one. `later`
+// has what's kept beyond that.
+fn join(before: Str, after: Str, later: [Text]) -> Text {
+  if is_between_sentences(before) { return start_sentence(before, after, later) }
   if after.starts_with(" ") { return "{without_last(before, " ")}{after}" }
   if after.is_empty() or punctuation.bytes.has(after[0]) {
     return kept_apart(without_last(before, " ,;:"), after)
   }
 
   kept_apart(before, after)
+}
+
+// Drops the punctuation that the deletion has stranded, and gives a capital where that's safe.
+fn start_sentence(before: Str, after: Str, later: [Text]) -> Text {
+  rest = without_first(after, punctuation)
+  run = after[..after.size - rest.size].cut_last(' ').1 else ""
+
+  // Such a run belongs to what it touches, as in ".5%" and ":)".
+  if not run.is_empty() and not words.first_char(rest).is_space() {
+    gap = if before.bytes.last() is none | some(' ' | '\n') { "" } else { " " }
+    return "{before}{gap}{run}{rest}"
+  }
+
+  kept_apart(before, if keeps_its_case(rest, later) { rest } else { capitalized(rest) })
+}
+
+// Whether the text up to the next space may be a unit such as "mW", a link or an address.
+fn keeps_its_case(text: Str, later: [Text]) -> Bool {
+  for at in 0..=later.size {
+    for char in (if at == 0 { text } else { later[at - 1][..] }).chars {
+      if char.is_space() { return false }
+      if char is '/' | '@' or unicode.category(char) is :uppercase_letter | :titlecase_letter {
+        return true
+      }
+    }
+  }
+
+  false
 }
 
 // Puts a space between the two if they'd run into one word. Two visible characters on each side are

@@ -22,6 +22,18 @@ test "punctuation that a deletion strands goes, with or without a space before i
   expect without_phrases(text, marks_of(["You idiot"])) == "The bus is late."
 }
 
+test "a run of punctuation goes if it only touches a gap or another phrase" {
+  expect struck("You fool !\nthe bus") == "the bus"
+  expect struck("Hi. You fool ...get lost. the bus") == "Hi. The bus"
+  expect struck("Hi. You fool :") == "Hi."
+}
+
+test "only the text up to the next space decides on a capital, even across another phrase" {
+  expect struck("You fool, ask bob@example.com or Al") == "Ask bob@example.com or Al"
+  expect struck("You fool, ask\nAl") == "Ask\nAl"
+  expect struck("You fool, bob(get lost)@example.com") == "bob@example.com"
+}
+
 test "a phrase that a deletion brings together goes too" {
   expect struck("So get you fool lost today") == "So today"
 }
