@@ -211,6 +211,33 @@ test "a plain digit is still part of the word that it touches" {
   })
 }
 
+// ## The Turkish i
+
+const racist = "Sen ırkçı birisin. Irkçı herif, yol kapalı."
+
+test "a Turkish word is marked in either case, but changing its ı still needs a review" {
+  play(() => {
+    (post, phrase, repair, fate) = each(
+      (racist, "ırkçı", "Irkçı herif, yol kapalı.", Fate.refused),
+      (racist, "ırkçı", "Yol kapalı.", Fate.returns),
+      (racist, "ırkçı", "Yol kapali.", Fate.reviewed),
+      ("Sen hırsız birisin. HIRSIZ! Yol kapalı.", "hırsız", "HIRSIZ! Yol kapalı.", Fate.refused),
+      ("Hırsız İbrahim. ibrahim çaldı.", "İbrahim", "ibrahim çaldı.", Fate.refused),
+      ("You idiot. IDIOT! It's late.", "idiot", "IDIOT! It's late.", Fate.refused),
+    )
+    forum = Forum()
+    expect fate_of(forum, forum.hide_new_reply(post, [phrase]), repair) == fate
+  })
+}
+
+test "a Turkish word is highlighted in both its cases" with test_tabs {
+  play(() => {
+    forum = Forum()
+    tab = forum.ann.open_tab("/cases/{forum.hide_new_reply(racist, ["ırkçı"])}")
+    expect tab.texts(css("mark")) == ["ırkçı", "Irkçı"]
+  })
+}
+
 // ## Delete them for me
 
 test "the suggested repair leaves what follows a phrase as it was written" with test_tabs {
