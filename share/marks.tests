@@ -1,3 +1,5 @@
+import unicode
+
 pub fn marks_of(phrases: [Str]) -> List<Mark> {
   phrases.map(phrase => Mark { phrase, reason: "Personal attack" })
 }
@@ -46,6 +48,48 @@ test "a post has up to 20 marks, whose phrases and reasons have up to 300 charac
   mark = Mark { phrase: "é".repeat(300), reason: "é".repeat(300) }
   expect Marks.of(List.filled(20, mark)) is not none and Marks.of(List.filled(21, mark)) is none
   expect Phrase.of("é".repeat(301)) is none and Reason.of("é".repeat(301)) is none
+}
+
+// ## Case
+
+test "a word is found in its other case, whichever letter it has" {
+  var missed = List<Char>()
+  for code in 0..0x20000 {
+    letter = Char.of(code) else continue
+    if not unicode.is_letter(letter) { continue }
+    word = "a{letter}a"
+    for other in [unicode.upper(word), unicode.lower(word), "a{unicode.lower_char(letter)}a"] {
+      if other != word and found(word, other) != [other] { missed.push(letter) }
+    }
+  }
+
+  expect missed == []
+}
+
+// Letters are the same if they have the same `family`.
+table Letter   | text: Str         | family: Str {
+  small        | "i"               | "i"
+  capital      | "I"               | "i"
+  dotless      | "ı"               | "i"
+  dotted       | "İ"               | "i"
+  decomposed   | "I\u{307}"        | "i"
+  lowered      | "i\u{307}"        | "i"
+  acute        | "í"               | "í"
+  acute_on_dot | "İ\u{301}"        | "í"
+  underdot     | "ị"               | "ị"
+  both_dots    | "I\u{323}\u{307}" | "ị"
+  plain_z      | "Z"               | "z"
+  dotted_z     | "ż"               | "ż"
+}
+
+test "i, ı, I and İ are one letter in a marked word, and other letters stay apart" {
+  for marked in Letter.all {
+    for written in Letter.all {
+      is_found =
+        not found("{marked.text}s{marked.text}", "{written.text}s{written.text}").is_empty()
+      expect is_found == (marked.family == written.family)
+    }
+  }
 }
 
 // ## A final 's
