@@ -86,6 +86,7 @@ Mail about moderation:
   apostrophe, in the phrase and in the post. That goes for a masked word, an emoji and a name that
   ends in `.`, `!` or `+` too. The 's is highlighted with its word, and has to go. Other endings
   count, so "can" doesn't mark "can't".
+- In finding a marked phrase, i, ı, I and İ are one letter, whatever the post's language.
 - A repair that turns "Smith's" into "Smith" has a new word.
 - A post that's hidden is judged by today's rules, whenever it was marked. One that has returned
   stays up.

@@ -6,6 +6,8 @@ People mask their swearing, so the six signs `* $ @ # % &` are part of a marked 
 
 A mark covers its words with or without a final 's, so marking "John Smith" also marks "John Smith's". **It doesn't cover plurals, other forms such as "l'idiot", look-alike letters or a word written in pieces,** such as "id iot". A moderator has to mark each of those too, or it can come back with no review.
 
+A post doesn't say what language it's in, so a mark counts i, ı, I and İ as one letter. **Marking the Turkish `sık` therefore marks `sik` too.**
+
 "Delete them for me" takes the phrases out, drops stranded punctuation and gives a new first word its capital. Two rules protect what wasn't marked. A run of `. , ; : ! ?` stays if it has a space before it and touches something that's kept after it, as in `.5%` and `:)`. And no capital is given where the text up to the next space already has a capital, a `/` or an `@`, as in `mW` or a link. **Their limit is that they don't know what the text means.** `mm` still becomes `Mm`, and `example.com` becomes `Example.com`. The point is lost from `idiot.5%`, and a stray comma stays in `idiot ,the`. So an author should read the suggestion before reposting it.
 
 "Quote", in a post's menu, puts its first 300 characters above a reply. The quote keeps those words through later edits. **It has a notice in their place while the post is hidden, once it's deleted, and if a repair has changed them.** The reply's author or a moderator can remove it.

@@ -159,9 +159,23 @@ pub fn Token.spelling(self) -> Text {
 // A marked word is found in any case, whatever invisible characters it has, and with or without a
 // final 's.
 pub fn Token.search_key(self) -> Text {
-  var key = unicode.name_key(visible(@text)).replace("’", "'")
+  var key = unicode.name_key(with_plain_i(visible(@text))).replace("’", "'")
   while key.ends_with("'s") { key.truncate(key.size - 2) }
   key
+}
+
+// The capital of i is İ in Turkish, where I belongs to ı. A post doesn't say what language it's in,
+// so all four are one letter. In NFD, İ is an I with a dot among its accents.
+fn with_plain_i(text: Str) -> Text {
+  if not (text.contains("ı") or text.contains("İ") or text.contains("\u{307}")) { return text }
+  var plain = "", is_on_i = false
+  for char in unicode.nfd(text).chars {
+    if unicode.mark_category(char) is none { is_on_i = char is 'i' | 'ı' | 'I' }
+    if is_on_i and char == '\u{307}' { continue }
+    plain.push_char(if char == 'ı' { 'i' } else { char })
+  }
+
+  plain
 }
 
 // Where the word or mask at this position ends, with any final 's. That's in the same token in
