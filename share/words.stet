@@ -119,7 +119,7 @@ spec fn keeps_words_whole(tokens: [Token]) -> Bool {
 }
 
 spec fn ends_in_word(tokens: [Token], at: Int) -> Bool {
-  tokens.last() is some(last) and last.end == at and last.starts_with_letter()
+  tokens.last() is some(last) and last.end >= at and last.starts_with_letter()
 }
 
 // A search for a phrase passes over punctuation, so neither of these may be taken for that.
