@@ -1,5 +1,7 @@
 # Reviews
 
+The five bugs below have since been fixed, and a repaired reply now loses a quote that has a marked phrase. The owner has left the other questions as built.
+
 ## 2027-01-08, at 9411dc0
 
 I read all the code, and ran the built server by its calls and in Chromium. I tried quotes (across pages, by keyboard, after a reload, and of edited, hidden, repaired and deleted posts), about 40 marks and repairs in several scripts, the moderator's view of the differences, a post or repair that changes under an open form, invitations, a visitor, and posts of 5,000 characters with 20 marks. I also raced a quoting reply and its repeat against an edit, a deletion or a hiding 60 times, and killed and restarted the server. I saw no leak of a hidden post, no lost data and no panic. Mail was only read in the log, so I didn't try its timing or an outage.
