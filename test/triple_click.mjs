@@ -63,18 +63,32 @@ async function call(route, body, cookie = "") {
 
 const cookiesOf = reply => reply.headers.getSetCookie().map(line => line.split(";")[0])
 
+// The server draws the screen, and its buttons only work once the page's script has come.
+const isScriptRunning = () => evaluate(`{
+  const rule = document.querySelector("[aria-label='House rules'] button")
+  rule.click()
+  rule.ariaPressed === "true"
+}`)
+
 // Triple-clicks the first word of one of the post's lines, and checks what "Phrase" gets.
-async function expectLine(postId, lines, index) {
-  const address = `${URL}/posts/${postId}/hide?line=${index}`
+async function expectLine(postId, lines, index, { isBeforeScript = false } = {}) {
+  const address = `${URL}/posts/${postId}/hide?visit=${lastId}`
+  if (isBeforeScript) await command("Fetch.enable", { patterns: [{ resourceType: "Script" }] })
   await command("Page.navigate", { url: address })
   const { x, y } = await waitFor(() => evaluate(`{
     const box = document.querySelector(".marked-text p:not(.title)").getBoundingClientRect()
     location.href === "${address}" && { x: box.x + 10, y: box.y + box.height * ${(index + 0.5) / lines.length} }
   }`))
+  if (!isBeforeScript) assert(await waitFor(isScriptRunning))
   for (const clickCount of [1, 2, 3]) {
     for (const type of ["mousePressed", "mouseReleased"]) {
       await command("Input.dispatchMouseEvent", { type, x, y, button: "left", clickCount })
     }
+  }
+
+  if (isBeforeScript) {
+    assert(!await isScriptRunning() && !await isScriptRunning())
+    await command("Fetch.disable")
   }
 
   const phrase = () => evaluate(`document.querySelector("[name=phrase]").value`)
@@ -92,6 +106,8 @@ try {
 
   const { targetId } = await command("Target.createTarget", { url: "about:blank" })
   sessionId = (await command("Target.attachToTarget", { targetId, flatten: true })).sessionId
+  await command("Network.enable")
+  await command("Network.setCacheDisabled", { cacheDisabled: true })
   for (const cookie of cookiesOf(await call("account/sign_in", { email: "mo@example.com", password }))) {
     const [name, value] = cookie.split("=")
     await command("Network.setCookie", { name, value, url: URL })
@@ -101,6 +117,7 @@ try {
     await call("posts/reply", { topic_id, body: lines.join("\n"), quote: null }, ann)
     const { posts } = await (await call("topics/thread", { id: topic_id, page: 1 }, ann)).json()
     for (const index of lines.keys()) await expectLine(posts.at(-1).id, lines, index)
+    await expectLine(posts.at(-1).id, lines, 0, { isBeforeScript: true })
   }
 } finally {
   server.kill()
