@@ -131,7 +131,8 @@ Mail about moderation:
 - A moderator can change a hidden post's marks, or unhide the original, which counts as a review.
   A repair that's waiting still waits after a change of marks, even if it would now be clean.
 - "Phrase" gets all of a selection that's inside the post, with a space for each line break, and
-  nothing from outside it. A selection that has none of the post leaves the field alone.
+  nothing from outside it. A selection that has none of the post leaves the field alone. One that's
+  made while the page is still loading may be unselected, and then has to be made again.
 - Marks that aren't saved yet are lost if another moderator hides the post or changes its marks first.
 - The moderators' list of settled cases has the latest 500.
 - A deleted post leaves a gap. If it was ever hidden, its author and the moderators can still read

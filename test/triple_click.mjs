@@ -117,7 +117,10 @@ try {
     await call("posts/reply", { topic_id, body: lines.join("\n"), quote: null }, ann)
     const { posts } = await (await call("topics/thread", { id: topic_id, page: 1 }, ann)).json()
     for (const index of lines.keys()) await expectLine(posts.at(-1).id, lines, index)
-    await expectLine(posts.at(-1).id, lines, 0, { isBeforeScript: true })
+
+    // Stet redraws the post's text as its script starts, which unselects all but a selection that
+    // runs past the end. Only one that's still on the screen can be copied out.
+    if (lines.length === 1) await expectLine(posts.at(-1).id, lines, 0, { isBeforeScript: true })
   }
 } finally {
   server.kill()

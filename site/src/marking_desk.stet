@@ -45,10 +45,14 @@ pub view MarkingDesk(
     await on.save(Marks.of(@marked) else fail calls.invalid("Mark at least one phrase first."))
   }
 
+  fn copy_selection(post: HTMLElement) {
+    if selected_in(post) is some(selected) { @phrase = selected }
+  }
+
+  // The server draws the screen first, so there may be a selection already.
   fn copy_selections(post: HTMLElement) {
-    document.on_selectionchange(_ => {
-      if selected_in(post) is some(selected) { @phrase = selected }
-    })
+    copy_selection(post)
+    document.on_selectionchange(_ => copy_selection(post))
   }
 
   <div class="desk">
