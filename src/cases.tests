@@ -1,7 +1,5 @@
 import test_tabs { css }
 import server/scenarios
-import ../share/marks { marks_of }
-import ./hiding
 import ./main { play }
 import ./reviews
 import ./scene { Forum, clean_repair, reworded_repair, rude_reply }
@@ -42,7 +40,7 @@ test "an author sees each phrase and its reason, deletes them, and is back in th
 test "an author whose whole title has to go is told that they need another" {
   play(() => {
     forum = Forum()
-    id = forum.mo.send(Server.hiding.hide(forum.seen_post(1), marks_of(["bike lanes"])))
+    id = forum.hide(1, ["bike lanes"])
     tab = forum.bo.open_tab("/cases/{id}")
     tab.click("Delete them for me")
     expect tab.texts(css(".forecast")) == ["Your topic needs a title, of up to 120 characters."]
@@ -53,7 +51,7 @@ test "the forecast promises just what then happens" {
   set_time_limit(2m)
   play(() => {
     forum = Forum()
-    id = forum.mo.send(Server.hiding.hide(forum.seen_post(1), marks_of(["bike"])))
+    id = forum.hide(1, ["bike"])
     tab = forum.bo.open_tab("/cases/{id}")
     tab.type("Title", each("Lanes", "Bike", "Roads", " ", "Lanes{" ".repeat(120)}"))
     tab.type("Your repair", "")
@@ -121,7 +119,7 @@ test "an author is warned that a repair needs a review, and can change it while 
 test "an author repairs a title, but can't leave it or the post blank" {
   play(() => {
     forum = Forum()
-    id = forum.mo.send(Server.hiding.hide(forum.seen_post(1), marks_of(["bike"])))
+    id = forum.hide(1, ["bike"])
     tab = forum.bo.open_tab("/cases/{id}")
     expect tab.texts(css(".title mark")) == ["Bike"]
       and tab.is_visible("Post #1 by bo in Bike lanes")
@@ -141,7 +139,7 @@ test "an author repairs a title, but can't leave it or the post blank" {
 test "an author has a phrase deleted that runs from the title into the body" {
   play(() => {
     forum = Forum()
-    id = forum.mo.send(Server.hiding.hide(forum.seen_post(1), marks_of(["lanes are they"])))
+    id = forum.hide(1, ["lanes are they"])
     tab = forum.bo.open_tab("/cases/{id}")
     tab.click("Delete them for me")
     expect (tab.value("Title"), tab.value("Your repair")) == ("Bike", "Working?")

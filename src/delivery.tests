@@ -1,6 +1,5 @@
 // What becomes of mail when the relay, the server or the settings fail.
 import server/scenarios { kill, listen_at, set_peer, start, stored_rows, wait, write }
-import ../share/marks { marks_of }
 import ./account
 import ./hiding
 import ./inbox { Inbox, Mail }
@@ -55,7 +54,7 @@ test "a new mail goes within a minute once the relay is back" {
     wait(5h)
     set_peer("smtp", :ok)
     var inbox = Inbox()
-    _ = forum.mo.send(Server.hiding.hide(forum.seen_post(3), marks_of(["ride"])))
+    _ = forum.hide(3, ["ride"])
     expect inbox.subjects().has("bo: Your post has been hidden")
   })
 }
@@ -232,7 +231,7 @@ test "an address that's refused, put off or never answered holds up nobody else'
     take_over_relay()
     _ = forum.hide_reply()
     expect converse("first", welcome[..3] + refusal).contains("RCPT TO:<ann@example.com>")
-    _ = forum.mo.send(Server.hiding.hide(forum.seen_post(3), marks_of(["ride"])))
+    _ = forum.hide(3, ["ride"])
     expect is_mail_to("bo", converse("second", welcome))
   })
 }

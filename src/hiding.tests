@@ -2,7 +2,6 @@ import calls { Edit }
 import test_tabs { BrowserTab, css }
 import unicode
 import server/scenarios { becomes_true, wait }
-import ../share/marks { marks_of }
 import ./main { play }
 import ./scene { Forum, rude_marks, rude_reply }
 import ./topics
@@ -44,7 +43,7 @@ test "a post leaves a reader's open screen when it's hidden" with test_tabs {
 test "a topic's title is hidden with its first post" with test_tabs {
   play(() => {
     forum = Forum()
-    _ = forum.mo.send(Server.hiding.hide(forum.seen_post(1), marks_of(["bike"])))
+    _ = forum.hide(1, ["bike"])
     tab = forum.ann.open_tab("/")
     tab.click("Hidden for repair")
     expect tab.is_visible("I ride all year.") and tab.title() == "Hidden for repair"
@@ -55,18 +54,18 @@ test "a topic's title is hidden with its first post" with test_tabs {
 test "a topic can still be replied to while its first post is hidden" {
   play(() => {
     forum = Forum()
-    _ = forum.mo.send(Server.hiding.hide(forum.seen_post(1), marks_of(["bike"])))
-    expect forum.ann.send(Server.posts.reply(forum.topic_id, "Still here.")) == 4
+    _ = forum.hide(1, ["bike"])
+    expect forum.reply(forum.ann, "Still here.") == 4
   })
 }
 
 test "a member can't hide a post, and a moderator can't hide their own" {
   play(() => {
     forum = Forum()
-    expect forum.bo.send(Server.hiding.hide(forum.seen_post(2), rude_marks)) fails e
+    expect forum.hide_as(forum.bo, 2, rude_marks) fails e
       and e.message == "Only moderators can do that."
-    _ = forum.mo.send(Server.posts.reply(forum.topic_id, rude_reply))
-    expect forum.mo.send(Server.hiding.hide(forum.seen_post(4), rude_marks)) fails e
+    _ = forum.reply(forum.mo, rude_reply)
+    expect forum.hide_as(forum.mo, 4, rude_marks) fails e
       and e.message == "You can't moderate your own post. Another moderator has to."
   })
 }
@@ -74,7 +73,7 @@ test "a member can't hide a post, and a moderator can't hide their own" {
 test "each marked phrase has to be in the post" {
   play(() => {
     forum = Forum()
-    expect forum.mo.send(Server.hiding.hide(forum.seen_post(2), marks_of(["fool", "win"]))) fails e
+    expect forum.hide(2, ["fool", "win"]) fails e
       and e.message.starts_with("“win” isn't in the post.")
     expect forum.anns_words() == rude_reply
   })
@@ -212,7 +211,7 @@ const post_text = ".marked-text p"
 // Has Ann reply, and opens Mo's screen for hiding that.
 fn desk_for(reply: Str) -> BrowserTab {
   forum = Forum()
-  _ = forum.ann.send(Server.posts.reply(forum.topic_id, reply))
+  _ = forum.reply(forum.ann, reply)
   forum.mo.open_tab("/posts/{forum.post(4).id}/hide")
 }
 
@@ -265,10 +264,9 @@ test "wherever a drag starts and ends, the phrase is just the post's words betwe
   play(() => {
     (forum, said) = (Forum(), ["Bike", "lanes", "Are", "they", "working"])
     topic_id = forum.ann.send(Server.posts.start_topic("Bike lanes", "Are they\nworking"))
-    seen = Forum { ..forum, topic_id }.seen_post(1)
 
     // The highlights say where each word is.
-    id = forum.mo.send(Server.hiding.hide(seen, marks_of(said)))
+    id = Forum { ..forum, topic_id }.hide(1, said)
     tab = forum.mo.open_tab("/cases/{id}/marks")
     var stops: List<Stop> = [
       Stop { point: page_heading, words_before: 0 },

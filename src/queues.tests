@@ -2,9 +2,7 @@ import test_tabs { css }
 import server/scenarios { becomes_true, wait }
 import ../share/content { Content }
 import ./account { signed_in }
-import ./hiding
 import ./main { play }
-import ./posts
 import ./repairs
 import ./reviews
 import ./scene { Forum, clean_repair, reworded_repair, rude_marks }
@@ -18,9 +16,8 @@ const to_review = `nav a[href="/moderation"] .count`
 fn hide_four(forum: Forum) -> List<Text> {
   ["A", "B", "C", "D"].map(letter => {
     wait(1m)
-    number =
-      forum.ann.send(Server.posts.reply(forum.topic_id, "{letter}. You utter fool, get lost"))
-    forum.mo.send(Server.hiding.hide(forum.seen_post(number), rude_marks))
+    number = forum.reply(forum.ann, "{letter}. You utter fool, get lost")
+    forum.hide_as(forum.mo, number, rude_marks)
   })
 }
 
@@ -67,8 +64,8 @@ test "each case is in the right list, and the repair that has waited longest com
 test "a member has no queues, and a moderator's own repair isn't in theirs" {
   play(() => {
     (forum, admin) = (Forum(), signed_in("admin"))
-    _ = admin.send(Server.posts.reply(forum.topic_id, "You utter fool, get lost"))
-    id = forum.mo.send(Server.hiding.hide(forum.seen_post(4), rude_marks))
+    _ = forum.reply(admin, "You utter fool, get lost")
+    id = forum.hide_as(forum.mo, 4, rude_marks)
     _ = admin.send(Server.repairs.submit(id, Content { body: reworded_repair }))
     tab = admin.open_tab("/moderation")
     expect tab.is_visible("No repairs are waiting for you.") and tab.count(css(to_review)) == 0

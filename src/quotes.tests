@@ -4,10 +4,9 @@ import server/scenarios { TestClient, becomes_true, kill, start, wait }
 import ../share/content { Content }
 import ../share/marks { marks_of }
 import ./account { joined }
-import ./hiding
 import ./inbox { Inbox }
 import ./main { play }
-import ./people { ShownName, invited }
+import ./people { ShownName }
 import ./posts
 import ./repairs
 import ./reviews
@@ -17,22 +16,17 @@ import ./topics { ThreadPost }
 
 with scenarios
 
-pub const winter = "The lanes are empty all winter."
-pub const january = "The lanes are quiet in January."
+const winter = "The lanes are empty all winter."
+const january = "The lanes are quiet in January."
 
-// Bo has started a topic, and Ann has replied with `winter`. The client is Cy's, who is a member.
-pub fn bike_lanes() -> (Forum, TestClient) {
-  (ann, bo, (mo, _)) = (joined("ann"), joined("bo"), invited("mo", :moderator))
-  topic_id = bo.send(Server.posts.start_topic("Bike lanes", "Are they working?"))
-  _ = ann.send(Server.posts.reply(topic_id, winter))
-  (Forum { ann, bo, mo, topic_id }, joined("cy"))
-}
+// Ann's reply is `winter`, and Cy is a third member.
+fn forum_and_cy() -> (Forum, TestClient) { (Forum.with_reply(winter), joined("cy")) }
 
 fn of_ann(saying: Saying) -> ShownQuote { ShownQuote { author: "ann", number: 2, saying } }
 
 test "a reply has the quoted name, number and words, even after a restart, and nobody is mailed" {
   play(() => {
-    (forum, cy) = bike_lanes()
+    (forum, cy) = forum_and_cy()
     var inbox = Inbox()
     expect forum.quote(cy, 2) == 3
     expect inbox.collect() == []
@@ -46,7 +40,7 @@ test "a reply has the quoted name, number and words, even after a restart, and n
 
 test "a quote never has the title, or the post's own quote" {
   play(() => {
-    (forum, cy) = bike_lanes()
+    (forum, cy) = forum_and_cy()
     expect forum.post(forum.quote(cy, 1)).quote
       == ShownQuote { author: "bo", number: 1, saying: :current("Are they working?") }
     expect forum.saying(forum.quote(forum.ann, forum.quote(cy, 2))) == :current("That's not true")
@@ -55,11 +49,11 @@ test "a quote never has the title, or the post's own quote" {
 
 test "a quote is cut after 300 characters, however many bytes they take" {
   play(() => {
-    (forum, cy) = bike_lanes()
+    (forum, cy) = forum_and_cy()
     for letter in ["a", "é", "🚲"] {
       whole = letter.repeat(300)
-      exact = cy.send(Server.posts.reply(forum.topic_id, whole))
-      longer = cy.send(Server.posts.reply(forum.topic_id, "{whole}z"))
+      exact = forum.reply(cy, whole)
+      longer = forum.reply(cy, "{whole}z")
       expect forum.saying(forum.quote(cy, exact)) == :current(whole)
       expect forum.saying(forum.quote(cy, longer)) == :current("{whole}…")
     }
@@ -68,7 +62,7 @@ test "a quote is cut after 300 characters, however many bytes they take" {
 
 test "a quote keeps its words through an edit, and loses them at a deletion" {
   play(() => {
-    (forum, cy) = bike_lanes()
+    (forum, cy) = forum_and_cy()
     _ = forum.quote(cy, 2)
     forum.reword(forum.ann, 2, january)
     _ = forum.quote(forum.bo, 2)
@@ -80,9 +74,9 @@ test "a quote keeps its words through an edit, and loses them at a deletion" {
 
 test "an edit counts even if the quoted words are the same, but saving no change doesn't" {
   play(() => {
-    (forum, cy) = bike_lanes()
+    (forum, cy) = forum_and_cy()
     long = "a".repeat(300)
-    _ = cy.send(Server.posts.reply(forum.topic_id, "{long}b"))
+    _ = forum.reply(cy, "{long}b")
     for number in 1..=3 { _ = forum.quote(cy, number) }
     forum.reword(forum.ann, 2, winter)
     expect forum.saying(5) == :current(winter)
@@ -99,7 +93,7 @@ test "an edit counts even if the quoted words are the same, but saving no change
 
 test "a request can't quote another topic, a post that isn't there, or a version that isn't" {
   play(() => {
-    (forum, cy) = bike_lanes()
+    (forum, cy) = forum_and_cy()
     elsewhere = cy.send(Server.posts.start_topic("Lost cat", "She's gray."))
     (choice, reason) = each(
       (Choice { post_id: elsewhere, version: 0 }, "only quote a post of its own topic"),
@@ -115,7 +109,7 @@ test "a request can't quote another topic, a post that isn't there, or a version
 
 test "a request that supplies words or a name for its quote is refused" {
   play(() => {
-    (forum, cy) = bike_lanes()
+    (forum, cy) = forum_and_cy()
     var call = Server.posts.reply(forum.topic_id, "No", quote: forum.choice(2))
     call.body = call.body.replace(`"version"`, `"words":"I confess","author":"mo","version"`)
     expect cy.post_call(call).status() == 400
@@ -125,7 +119,7 @@ test "a request that supplies words or a name for its quote is refused" {
 
 test "a quote isn't among the reply's own words" {
   play(() => {
-    (forum, cy) = bike_lanes()
+    (forum, cy) = forum_and_cy()
     _ = forum.quote(cy, 2, body: "I ride daily.")
     expect cy.send(Server.search.find("winter")).newest.map(it => it.number) == [2]
     forum.reword(cy, 3, "I ride most days.")
@@ -136,7 +130,7 @@ test "a quote isn't among the reply's own words" {
 
 test "a reply with a quote counts toward the hourly limit, and is refused like any other" {
   play(() => {
-    (forum, cy) = bike_lanes()
+    (forum, cy) = forum_and_cy()
     stale = Choice { ..forum.choice(2), version: -1 }
     expect cy.send(Server.posts.reply(forum.topic_id, "No", quote: stale)) fails _
     for _ in 0..30 { _ = forum.quote(cy, 2) }
@@ -183,7 +177,7 @@ test "a repaired post can be quoted, and that quote goes at a second repair" {
     forum = Forum()
     expect forum.repair(forum.hide_reply(), clean_repair)
     expect forum.saying(forum.quote(forum.bo, 2)) == :current(clean_repair)
-    id = forum.mo.send(Server.hiding.hide(forum.seen_post(2), marks_of(["all winter"])))
+    id = forum.hide(2, ["all winter"])
     expect forum.repair(id, "The lanes are empty.") and forum.saying(4) == :repaired
   })
 }
@@ -192,8 +186,8 @@ test "a quote keeps its words if the repair took none of them" {
   play(() => {
     forum = Forum()
     long = "Lanes ".repeat(60)
-    _ = forum.quote(forum.bo, forum.ann.send(Server.posts.reply(forum.topic_id, "{long}fool")))
-    id = forum.mo.send(Server.hiding.hide(forum.seen_post(4), marks_of(["fool"])))
+    _ = forum.quote(forum.bo, forum.reply(forum.ann, "{long}fool"))
+    id = forum.hide(4, ["fool"])
     expect forum.repair(id, long) and forum.saying(5) == :edited_since("{"Lanes ".repeat(50)}…")
   })
 }
@@ -220,8 +214,8 @@ test "a reply's quote is hidden with it, can't be marked, returns with it and go
     forum = Forum()
     _ = forum.quote(forum.ann, 3, body: "No, you fool")
     quote = ShownQuote { author: "bo", number: 3, saying: :current("I ride all year.") }
-    expect forum.mo.send(Server.hiding.hide(forum.seen_post(4), marks_of(["ride"]))) fails _
-    id = forum.mo.send(Server.hiding.hide(forum.seen_post(4), marks_of(["you fool"])))
+    expect forum.hide(4, ["ride"]) fails _
+    id = forum.hide(4, ["you fool"])
     expect forum.post(4).quote is none
     for insider in [copy forum.ann, copy forum.mo] {
       expect insider.send(Server.topics.thread(forum.topic_id, 1)).posts[3].quote == quote
@@ -240,10 +234,10 @@ const libel = "John Smith is a thief."
 // Ann writes `libel` as post 4, says it again in post 5 under a quote of it, and edits post 4. Mo
 // hides post 5. Returns the case's id.
 fn hide_repeated_libel(forum: Forum, phrase: Str) -> Text {
-  _ = forum.ann.send(Server.posts.reply(forum.topic_id, libel))
+  _ = forum.reply(forum.ann, libel)
   _ = forum.quote(forum.ann, 4, body: "{libel} Read this.")
   forum.reword(forum.ann, 4, "Nice day.")
-  forum.mo.send(Server.hiding.hide(forum.seen_post(5), marks_of([phrase])))
+  forum.hide(5, [phrase])
 }
 
 test "a repaired reply returns without a quote that has its marked phrase, for good" {
@@ -278,10 +272,10 @@ test "a reply keeps its quote if it's unhidden, or if the quote has no marked ph
 test "a quote goes for a marked phrase even while it has a notice in place of its words" {
   play(() => {
     forum = Forum()
-    _ = forum.bo.send(Server.posts.reply(forum.topic_id, libel))
+    _ = forum.reply(forum.bo, libel)
     _ = forum.quote(forum.ann, 4, body: "Yes, a thief. I saw it.")
-    bos = forum.mo.send(Server.hiding.hide(forum.seen_post(4), marks_of(["thief"])))
-    anns = forum.mo.send(Server.hiding.hide(forum.seen_post(5), marks_of(["thief"])))
+    bos = forum.hide(4, ["thief"])
+    anns = forum.hide(5, ["thief"])
     expect forum.repair(anns, "I saw it.")
     forum.mo.send(Server.reviews.lift(forum.seen_case(bos)))
     expect forum.post(4).showing == :shown(Content { body: libel }) and forum.post(5).quote is none
@@ -300,9 +294,9 @@ test "a phrase is found in a quote as it is in a post" {
       ("{long}John Smith", true),
     )
     forum = Forum()
-    _ = forum.bo.send(Server.posts.reply(forum.topic_id, quoted))
+    _ = forum.reply(forum.bo, quoted)
     _ = forum.quote(forum.ann, 4, body: "Fool. John Smith? No.")
-    id = forum.mo.send(Server.hiding.hide(forum.seen_post(5), marks_of(["fool", "John Smith"])))
+    id = forum.hide(5, ["fool", "John Smith"])
     expect forum.repair(id, "No.") and (forum.post(5).quote is not none) == is_kept
   })
 }
@@ -324,7 +318,7 @@ test "a quote goes by the marks as they are when its reply returns, and sends no
 
 test "a reader sees a quote above its reply, and what has become of its post" with test_tabs {
   play(() => {
-    (forum, cy) = bike_lanes()
+    (forum, cy) = forum_and_cy()
     _ = forum.quote(cy, 2)
     tab = forum.bo.open_tab(forum.address())
     expect tab.texts(css("#post-3 .prose")) == [winter, "That's not true"]
@@ -383,13 +377,13 @@ test "the repair screen warns about any quote, and only if there is one" with te
 fn fill_topic(forum: Forum) {
   for number in 3..=40 {
     if number == 20 { renew_allowances() }
-    _ = forum.bo.send(Server.posts.reply(forum.topic_id, "Post {number}"))
+    _ = forum.reply(forum.bo, "Post {number}")
   }
 }
 
 test "a quote links to its post on another page, under the current name" with test_tabs {
   play(() => {
-    (forum, cy) = bike_lanes()
+    (forum, cy) = forum_and_cy()
     fill_topic(forum)
     expect forum.quote(cy, 2) == 41
     ann = forum.mo.send(Server.people.list()).first_where(it => it.name == "ann")
@@ -411,7 +405,7 @@ fn choose(tab: BrowserTab, number: Int) {
 
 test "choosing a quote keeps the typing, replaces the last, and can be undone" with test_tabs {
   play(() => {
-    (forum, cy) = bike_lanes()
+    (forum, cy) = forum_and_cy()
     tab = cy.open_tab(forum.address())
     tab.type("Your reply", "That's not true")
     choose(tab, 1)
@@ -432,7 +426,7 @@ test "choosing a quote keeps the typing, replaces the last, and can be undone" w
 
 test "on a phone, the reply box is in view under a long quote" with test_tabs {
   play(() => {
-    (forum, cy) = bike_lanes()
+    (forum, cy) = forum_and_cy()
     forum.reword(forum.ann, 2, "Nobody rides there. ".repeat(100))
     tab = cy.open_tab(forum.address())
     tab.resize(390, 800)
@@ -446,7 +440,7 @@ test "on a phone, the reply box is in view under a long quote" with test_tabs {
 
 test "an author quotes their own post, but needs words of their own" with test_tabs {
   play(() => {
-    (forum, _) = bike_lanes()
+    forum = Forum.with_reply(winter)
     tab = forum.ann.open_tab(forum.address())
     choose(tab, 2)
     tab.type("Your reply", " ")
@@ -460,7 +454,7 @@ test "an author quotes their own post, but needs words of their own" with test_t
 
 test "a writer is told that the post has changed, and quotes it again" with test_tabs {
   play(() => {
-    (forum, cy) = bike_lanes()
+    (forum, cy) = forum_and_cy()
     tab = cy.open_tab(forum.address())
     choose(tab, 2)
     tab.type("Your reply", "That's not true")
@@ -481,7 +475,7 @@ test "a writer is told that the post has changed, and quotes it again" with test
 
 test "a chosen quote lasts to another page, and loses its words if they're hidden" with test_tabs {
   play(() => {
-    (forum, cy) = bike_lanes()
+    (forum, cy) = forum_and_cy()
     fill_topic(forum)
     tab = cy.open_tab(forum.address())
     choose(tab, 2)
@@ -489,7 +483,7 @@ test "a chosen quote lasts to another page, and loses its words if they're hidde
     tab.click("Next page")
     expect tab.count(css(".post")) == 10 and tab.texts(css("form .quote p")) == [winter]
 
-    id = forum.mo.send(Server.hiding.hide(forum.seen_post(2), marks_of(["winter"])))
+    id = forum.hide(2, ["winter"])
     expect becomes_true(15s, () => not tab.screen().contains("winter"))
     tab.click("Post reply")
     expect tab.has_text(css(".form-error"), "has been hidden")
@@ -501,7 +495,7 @@ test "a chosen quote lasts to another page, and loses its words if they're hidde
 
 test "a reply that the page has to send again is posted once, with its quote" with test_tabs {
   play(() => {
-    (forum, cy) = bike_lanes()
+    (forum, cy) = forum_and_cy()
     tab = cy.open_tab(forum.address())
     choose(tab, 2)
     tab.type("Your reply", "That's not true")
@@ -516,7 +510,7 @@ test "a reply that the page has to send again is posted once, with its quote" wi
 
 test "other members can't remove a quote, not even the one who is quoted" with test_tabs {
   play(() => {
-    (forum, cy) = bike_lanes()
+    (forum, cy) = forum_and_cy()
     _ = forum.quote(cy, 2)
     for other in [copy forum.ann, copy forum.bo] {
       tab = other.open_tab(forum.address())
@@ -532,7 +526,7 @@ test "other members can't remove a quote, not even the one who is quoted" with t
 test "its author or a moderator removes a quote once asked, and nothing else changes"
     with test_tabs {
   play(() => {
-    (forum, cy) = bike_lanes()
+    (forum, cy) = forum_and_cy()
     _ = (forum.quote(cy, 2), forum.quote(cy, 2))
     var inbox = Inbox(), expected = forum.bo.send(Server.topics.thread(forum.topic_id, 1))
     listed = forum.bo.send(Server.topics.list(none))
@@ -560,7 +554,7 @@ test "a repaired reply can lose its quote, though it can't be edited" {
   play(() => {
     forum = Forum()
     _ = forum.quote(forum.ann, 3, body: "No, you fool")
-    id = forum.mo.send(Server.hiding.hide(forum.seen_post(4), marks_of(["you fool"])))
+    id = forum.hide(4, ["you fool"])
     expect forum.repair(id, "No")
     before = forum.post(4)
     forum.ann.send(Server.quotes.remove(before.id))

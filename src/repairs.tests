@@ -2,7 +2,6 @@ import test_tabs { css }
 import unicode
 import server/scenarios { becomes_true, kill, start, wait }
 import ../share/marks { marks_of }
-import ./hiding
 import ./main { play }
 import ./posts
 import ./reviews
@@ -69,7 +68,7 @@ test "an old case can't bring back a post that has been hidden again" {
     forum = Forum()
     first = forum.hide_reply()
     expect forum.repair(first, clean_repair)
-    second = forum.mo.send(Server.hiding.hide(forum.seen_post(2), marks_of(["all winter"])))
+    second = forum.hide(2, ["all winter"])
     expect forum.repair(first, clean_repair) fails _
     expect not forum.repair(second, "You utter fool, the lanes are empty.")
     expect forum.repair(second, "The lanes are empty.")
@@ -79,7 +78,7 @@ test "an old case can't bring back a post that has been hidden again" {
 test "a title is repaired along with its post, and the topic stays where it was in the list" {
   play(() => {
     forum = Forum()
-    id = forum.mo.send(Server.hiding.hide(forum.seen_post(1), marks_of(["bike"])))
+    id = forum.hide(1, ["bike"])
     _ = forum.ann.send(Server.posts.start_topic("Lost cat", "She's gray."))
     wait(1m)
     body = "Are they working?"
@@ -370,8 +369,8 @@ test "if a repair races with a new mark, either the post is back or the mark hol
 test "the longest post can be repaired, with a phrase in it a thousand times" with test_tabs {
   play(() => {
     forum = Forum()
-    _ = forum.ann.send(Server.posts.reply(forum.topic_id, "so 💩 ".repeat(1_000)))
-    id = forum.mo.send(Server.hiding.hide(forum.seen_post(4), marks_of(["💩"])))
+    _ = forum.reply(forum.ann, "so 💩 ".repeat(1_000))
+    id = forum.hide(4, ["💩"])
     tab = forum.ann.open_tab("/cases/{id}")
     tab.click("Delete them for me")
     tab.click("Repost now")

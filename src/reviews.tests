@@ -3,10 +3,8 @@ import server/scenarios { becomes_true, wait }
 import ../share/content { Content }
 import ../share/marks { Mark, marks_of }
 import ./account { signed_in }
-import ./hiding
 import ./main { play }
 import ./people { invited }
-import ./posts
 import ./repairs
 import ./scene { Forum, Lateness, clean_repair, race, reworded_repair, rude_marks, rude_reply }
 
@@ -113,8 +111,8 @@ test "there has to be a repair to approve or decline" {
 test "a member can't approve a repair, and a moderator can't approve their own" with test_tabs {
   play(() => {
     (forum, (kim, _)) = (Forum(), invited("kim", :moderator))
-    _ = kim.send(Server.posts.reply(forum.topic_id, rude_reply))
-    id = forum.mo.send(Server.hiding.hide(forum.seen_post(4), rude_marks))
+    _ = forum.reply(kim, rude_reply)
+    id = forum.hide_as(forum.mo, 4, rude_marks)
     expect not kim.send(Server.repairs.submit(id, Content { body: reworded_repair }))
     approving = Server.reviews.approve(forum.seen_case(id))
     expect forum.bo.send(approving) fails e and e.message == "Only moderators can do that."
@@ -217,7 +215,7 @@ test "of two moderators who decide at once, only one is heard" (lateness: [Laten
 test "a moderator who is demoted can no longer read or decide" {
   play(() => {
     (forum, (kim, kim_id)) = (Forum(), invited("kim", :moderator))
-    id = kim.send(Server.hiding.hide(forum.seen_post(2), rude_marks))
+    id = forum.hide_as(kim, 2, rude_marks)
     signed_in("admin").send(Server.people.set_role(kim_id, :member))
     expect kim.send(Server.cases.file(id)) fails e and e.kind is :not_found
     expect kim.send(Server.reviews.lift(forum.seen_case(id))) fails e and e.kind is :forbidden

@@ -3,7 +3,7 @@ import calls { Edit, Seen }
 import tasks
 import server/scenarios { Reply, TestClient, move_clock, wait }
 import ../share/content { Body, Content }
-import ../share/marks { Mark, marks_of }
+import ../share/marks { Mark, Marks, marks_of }
 import ./account { joined }
 import ./cases { Standing }
 import ./hiding
@@ -22,14 +22,21 @@ pub const rude_marks: List<Mark> = [
   Mark { phrase: "Get lost", reason: "Telling someone to leave" },
 ]
 
-// Bo has started a topic, Ann has given `rude_reply`, and Bo has answered. Mo is a moderator.
+// Ann and Bo are members, and Mo is a moderator.
 pub data Forum { ann: TestClient, bo: TestClient, mo: TestClient, topic_id: Text }
 
+// Bo has started a topic, Ann has given `rude_reply`, and Bo has answered.
 pub fn Forum.new() -> Forum {
+  forum = Forum.with_reply(rude_reply)
+  _ = forum.reply(forum.bo, "I ride all year.")
+  forum
+}
+
+// Bo has started a topic, and Ann has given this reply.
+pub fn Forum.with_reply(body: Str) -> Forum {
   (ann, bo, (mo, _)) = (joined("ann"), joined("bo"), invited("mo", :moderator))
   topic_id = bo.send(Server.posts.start_topic("Bike lanes", "Are they working?"))
-  _ = ann.send(Server.posts.reply(topic_id, rude_reply))
-  _ = bo.send(Server.posts.reply(topic_id, "I ride all year."))
+  _ = ann.send(Server.posts.reply(topic_id, body))
   Forum { ann, bo, mo, topic_id }
 }
 
@@ -51,6 +58,11 @@ pub fn Forum.seen_post(self, number: Int) -> Seen<ShownPost> {
   Seen.of(ShownPost { id: post.id, content })
 }
 
+// Sends a reply, and returns its number.
+pub fn Forum.reply(self, writer: TestClient, body: Str) -> Int {
+  writer.send(Server.posts.reply(@topic_id, body))
+}
+
 // Has its author edit the post.
 pub fn Forum.reword(self, author: TestClient, number: Int, body: Body) {
   ShownPost { id, content } = copy @seen_post(number).value
@@ -70,13 +82,22 @@ pub fn Forum.quote(self, writer: TestClient, number: Int, body: Body = "That's n
 // What Bo can read of the quote in this reply.
 pub fn Forum.saying(self, number: Int) -> Saying? { @post(number).quote?.saying }
 
-// Has Mo hide Ann's reply, and returns the case's id.
-pub fn Forum.hide_reply(self) -> Text { @mo.send(Server.hiding.hide(@seen_post(2), rude_marks)) }
+// Has someone hide the post with this number. Like the three below, it returns the case's id.
+pub fn Forum.hide_as(self, moderator: TestClient, number: Int, marks: Marks) -> Text {
+  moderator.send(Server.hiding.hide(@seen_post(number), marks))
+}
 
-// Has Ann write post 4 and Mo hide it, and returns the case's id.
+// Has Mo hide it.
+pub fn Forum.hide(self, number: Int, phrases: [Str]) -> Text {
+  @hide_as(@mo, number, marks_of(phrases))
+}
+
+// Has Mo hide `rude_reply`.
+pub fn Forum.hide_reply(self) -> Text { @hide_as(@mo, 2, rude_marks) }
+
+// Has Ann write another reply, and Mo hide it.
 pub fn Forum.hide_new_reply(self, body: Str, phrases: [Str]) -> Text {
-  _ = @ann.send(Server.posts.reply(@topic_id, body))
-  @mo.send(Server.hiding.hide(@seen_post(4), marks_of(phrases)))
+  @hide(@reply(@ann, body), phrases)
 }
 
 // Has Ann submit a repair, and returns whether her post is back.
