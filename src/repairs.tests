@@ -91,27 +91,15 @@ test "a title is repaired along with its post, and the topic stays where it was 
   })
 }
 
-// ## Masked words
+// ## What becomes of a repair
+// cases.tests has what the page highlights and suggests.
 
 type Fate = returns | reviewed | refused
 
-test "a masked word has to go with all its signs, and its letters may stay elsewhere" {
+// Ann writes the post, Mo hides it for the phrase, and Ann submits the repair.
+fn expect_fate(row: (Str, Str, Str, Fate)) {
+  (post, phrase, repair, fate) = row
   play(() => {
-    plan = "You are an a$$ and this is a bad plan for a town."
-    maths = "What the f*** is this? I got an F in maths."
-    late = "You *idiot*, it is late. Idiot!"
-    (post, phrase, repair, fate) = each(
-      (plan, "a$$", "This is a bad plan for a town.", Fate.returns),
-      (plan, "a$$", "You are an a$$.", Fate.refused),
-      (plan, "a$$", "You are an a$ and this is a bad plan.", Fate.reviewed),
-      (plan, "a$$", "You are an $$ and this is a bad plan.", Fate.reviewed),
-      (maths, "F***", "What is this? I got an F in maths.", Fate.returns),
-      (maths, "F***", "What the *** is this?", Fate.reviewed),
-      ("Ask @will, he will know.", "@will", "He will know.", Fate.returns),
-      ("That a**hole left a hole in the road.", "a**hole", "A hole in the road.", Fate.returns),
-      (late, "Idiot!", "You *idiot*, it is late.", Fate.refused),
-      (late, "Idiot!", "It is late.", Fate.returns),
-    )
     forum = Forum()
     id = forum.hide_new_reply(post, [phrase])
     if fate == :refused {
@@ -125,23 +113,31 @@ test "a masked word has to go with all its signs, and its letters may stay elsew
   })
 }
 
-// ## A final 's
-
-const dumping = "John Smith dumped it. John Smith's van was there. The lane is blocked."
-
-fn fate_of(forum: Forum, case_id: Str, repair: Str) -> Fate {
-  is_back = forum.repair(case_id, repair) catch e {
-    expect e.message.starts_with("Your repair still says")
-    return :refused
-  }
-
-  if is_back { :returns } else { :reviewed }
+test "a masked word has to go with all its signs, and its letters may stay elsewhere" {
+  plan = "You are an a$$ and this is a bad plan for a town."
+  maths = "What the f*** is this? I got an F in maths."
+  late = "You *idiot*, it is late. Idiot!"
+  expect_fate(
+    each(
+      (plan, "a$$", "This is a bad plan for a town.", Fate.returns),
+      (plan, "a$$", "You are an a$$.", Fate.refused),
+      (plan, "a$$", "You are an a$ and this is a bad plan.", Fate.reviewed),
+      (plan, "a$$", "You are an $$ and this is a bad plan.", Fate.reviewed),
+      (maths, "F***", "What is this? I got an F in maths.", Fate.returns),
+      (maths, "F***", "What the *** is this?", Fate.reviewed),
+      ("Ask @will, he will know.", "@will", "He will know.", Fate.returns),
+      ("That a**hole left a hole in the road.", "a**hole", "A hole in the road.", Fate.returns),
+      (late, "Idiot!", "You *idiot*, it is late.", Fate.refused),
+      (late, "Idiot!", "It is late.", Fate.returns),
+    )
+  )
 }
 
 test "a marked word is the same with or without a final 's, but not with another ending" {
-  play(() => {
-    (plan, noise) = ("That idiot's plan is bad.", "Can it, I can't hear.")
-    (post, phrase, repair, fate) = each(
+  dumping = "John Smith dumped it. John Smith's van was there. The lane is blocked."
+  (plan, noise) = ("That idiot's plan is bad.", "Can it, I can't hear.")
+  expect_fate(
+    each(
       (dumping, "John Smith", "John Smith's van was there. The lane is blocked.", Fate.refused),
       (dumping, "John Smith", "John Smith's van was there.", Fate.refused),
       (dumping, "John Smith", "Smith's van was there.", Fate.reviewed),
@@ -151,32 +147,14 @@ test "a marked word is the same with or without a final 's, but not with another
       (plan, "idiot", "That plan is bad.", Fate.returns),
       (noise, "can", "I can't hear.", Fate.returns),
     )
-    forum = Forum()
-    expect fate_of(forum, forum.hide_new_reply(post, [phrase]), repair) == fate
-    expect (forum.post(4).showing == :shown(Content { body: repair })) == (fate == :returns)
-  })
+  )
 }
-
-test "a marked name is highlighted with its 's, which is deleted with it" with test_tabs {
-  play(() => {
-    forum = Forum()
-    id = forum.hide_new_reply(dumping, [each("John Smith", "JOHN SMITH’S")])
-    tab = forum.ann.open_tab("/cases/{id}")
-    expect tab.texts(css("mark")) == ["John Smith", "John Smith's"]
-    tab.click("Delete them for me")
-    tab.click("Repost now")
-    expect tab.texts(css("#post-4 .prose")) == ["Dumped it. Van was there. The lane is blocked."]
-  })
-}
-
-// ## Emoji, and scripts without spaces
-
-const bullets = "John Smith is a thief. Avoid: 1️⃣John Smith 2️⃣the bridge"
-const japanese = "John Smithは泥棒だ。ユーザーJohn Smithを見た。"
 
 test "a phrase has to go even where it touches a number emoji, ℹ️ or ー" {
-  play(() => {
-    (post, phrase, repair, fate) = each(
+  bullets = "John Smith is a thief. Avoid: 1️⃣John Smith 2️⃣the bridge"
+  japanese = "John Smithは泥棒だ。ユーザーJohn Smithを見た。"
+  expect_fate(
+    each(
       (bullets, "John Smith", "Avoid: 1️⃣John Smith 2️⃣the bridge", Fate.refused),
       (bullets, "John Smith", "Avoid: 1️⃣ 2️⃣the bridge", Fate.returns),
       ("See ℹ️John Smith2️⃣", "John Smith", "See ℹ️2️⃣", Fate.returns),
@@ -186,21 +164,7 @@ test "a phrase has to go even where it touches a number emoji, ℹ️ or ー" {
       ("まじでストーカーwww", "ストーカー", "まじでwww", Fate.returns),
       ("すげーバカwww", "バカ", "すげーwww", Fate.returns),
     )
-    forum = Forum()
-    expect fate_of(forum, forum.hide_new_reply(post, [phrase]), repair) == fate
-    expect (forum.post(4).showing == :shown(Content { body: repair })) == (fate == :returns)
-  })
-}
-
-test "a phrase is highlighted after a number emoji, and deleted from there" with test_tabs {
-  play(() => {
-    forum = Forum()
-    tab = forum.ann.open_tab("/cases/{forum.hide_new_reply(bullets, ["John Smith"])}")
-    expect tab.texts(css("mark")) == ["John Smith", "John Smith"]
-    tab.click("Delete them for me")
-    tab.click("Repost now")
-    expect tab.texts(css("#post-4 .prose")) == ["Is a thief. Avoid: 1️⃣ 2️⃣the bridge"]
-  })
+  )
 }
 
 test "a plain digit is still part of the word that it touches" {
@@ -210,13 +174,10 @@ test "a plain digit is still part of the word that it touches" {
   })
 }
 
-// ## The Turkish i
-
-const racist = "Sen ırkçı birisin. Irkçı herif, yol kapalı."
-
 test "a Turkish word is marked in either case, but changing its ı still needs a review" {
-  play(() => {
-    (post, phrase, repair, fate) = each(
+  racist = "Sen ırkçı birisin. Irkçı herif, yol kapalı."
+  expect_fate(
+    each(
       (racist, "ırkçı", "Irkçı herif, yol kapalı.", Fate.refused),
       (racist, "ırkçı", "Yol kapalı.", Fate.returns),
       (racist, "ırkçı", "Yol kapali.", Fate.reviewed),
@@ -224,83 +185,13 @@ test "a Turkish word is marked in either case, but changing its ı still needs a
       ("Hırsız İbrahim. ibrahim çaldı.", "İbrahim", "ibrahim çaldı.", Fate.refused),
       ("You idiot. IDIOT! It's late.", "idiot", "IDIOT! It's late.", Fate.refused),
     )
-    forum = Forum()
-    expect fate_of(forum, forum.hide_new_reply(post, [phrase]), repair) == fate
-  })
+  )
 }
 
-test "a Turkish word is highlighted in both its cases" with test_tabs {
-  play(() => {
-    forum = Forum()
-    tab = forum.ann.open_tab("/cases/{forum.hide_new_reply(racist, ["ırkçı"])}")
-    expect tab.texts(css("mark")) == ["ırkçı", "Irkçı"]
-  })
-}
-
-// ## Delete them for me
-
-test "the suggested repair leaves what follows a phrase as it was written" with test_tabs {
-  play(() => {
-    rest = each(
-      ".5% of people ride.",
-      ".NET is fine.",
-      ":) See you.",
-      "mW is the unit.",
-      "https://example.com/a has it.",
-      "bob@example.com has it.",
-    )
-    forum = Forum()
-    tab = forum.ann.open_tab("/cases/{forum.hide_new_reply("You idiot. {rest}", ["You idiot"])}")
-    tab.click("Delete them for me")
-    tab.click("Repost now")
-    expect tab.texts(css("#post-4 .prose")) == [rest]
-  })
-}
-
-// ## Pasted line breaks
-
-test "a marked word is found beside a pasted line break" with test_tabs {
-  play(() => {
-    kept = "You fool{each("\u{2028}", "\u{2029}", "\u{b}", "\u{85}")}The bus is late."
-    forum = Forum()
-    id = forum.hide_new_reply("{kept} Fool.", ["fool"])
-    expect fate_of(forum, id, kept) == :refused
-    expect forum.ann.open_tab("/cases/{id}").texts(css("mark")) == ["fool", "Fool"]
-    expect fate_of(forum, id, "The bus is late.") == :returns
-  })
-}
-
-// Unicode's controls, spaces and ignorable characters, apart from those that move to another line
-// or column.
-fn odd_characters() -> List<Char> {
-  List.filled_by(0x20000, code => Char.of(code)).filter_map(char => char).filter(char => {
-    (unicode.category(char) == :control or char.is_space() or unicode.is_default_ignorable(char))
-      and char is not '\n' | '\t'
-  })
-}
-
-test "a marked word never returns at once if the page draws it apart from the next" with test_tabs {
-  set_time_limit(2m)
-  play(() => {
-    (forum, chars) = (Forum(), odd_characters())
-
-    // Each line is highlighted whether it's one word or two, and so can be measured.
-    lines = chars.map(char => "fool{char}The\n").join("")
-    id = forum.hide_new_reply("foolThe\n{lines}", ["foolThe", "fool The"])
-    widths = forum.mo.open_tab("/cases/{id}").bounding_boxes(css("mark")).map(box => box.width)
-    expect widths.size == chars.size + 1
-
-    var missed = List<Text>()
-    for at, char in chars {
-      kept = "You fool{char}The bus is late."
-      is_drawn = widths[at + 1] - widths[0] > 2.0
-      if is_drawn and judge("{kept} Fool.", marks_of(["fool"]), kept) == :clean {
-        missed.push(Int(char).hex(4))
-      }
-    }
-
-    expect missed == []
-  })
+test "a marked word is found beside a pasted line break" {
+  kept = "You fool{each("\u{2028}", "\u{2029}", "\u{b}", "\u{85}")}The bus is late."
+  expect_fate(("{kept} Fool.", "fool", kept, :refused))
+  expect_fate(("{kept} Fool.", "fool", "The bus is late.", :returns))
 }
 
 // ## When things go wrong
@@ -363,17 +254,5 @@ test "if a repair races with a new mark, either the post is back or the mark hol
 
     (is_marked, is_repaired) = (replies[0].status() == 200, replies[1].status() == 200)
     expect is_marked != is_repaired and (forum.anns_words() is none) == is_marked
-  })
-}
-
-test "the longest post can be repaired, with a phrase in it a thousand times" with test_tabs {
-  play(() => {
-    forum = Forum()
-    _ = forum.reply(forum.ann, "so 💩 ".repeat(1_000))
-    id = forum.hide(4, ["💩"])
-    tab = forum.ann.open_tab("/cases/{id}")
-    tab.click("Delete them for me")
-    tab.click("Repost now")
-    expect forum.post(4).showing == :shown(Content { body: "so ".repeat(1_000).trim() })
   })
 }
