@@ -113,6 +113,7 @@ test "a post isn't hidden twice" {
 
 // ## The marking screen
 
+// Opens Mo's screen for hiding Ann's reply.
 fn open_desk(forum: Forum) -> BrowserTab {
   tab = forum.mo.open_tab(forum.address())
   tab.click("Actions for post 2")
@@ -196,24 +197,10 @@ test "a moderator's mistakes are explained" with test_tabs {
   })
 }
 
-test "selecting words in the post copies them out" with test_tabs {
-  play(() => {
-    tab = open_desk(Forum())
-    tab.point_at(css(".marked-text p"), 45.0, 12.0)
-    tab.double_click(css(".marked-text p"))
-    expect tab.value("Phrase") == "utter"
-  })
-}
+// ## Selecting a phrase
 
 const insult = "You are an utter fool."
 const post_text = ".marked-text p"
-
-// Has Ann reply, and opens Mo's screen for hiding that.
-fn desk_for(reply: Str) -> BrowserTab {
-  forum = Forum()
-  _ = forum.reply(forum.ann, reply)
-  forum.mo.open_tab("/posts/{forum.post(4).id}/hide")
-}
 
 // `x` and `y` are in pixels from the corner of what the selector matches.
 data Point { selector: Text, x: F64, y: F64 }
@@ -232,7 +219,7 @@ const beside_post = Point { selector: "label:has([name=reason])", x: 20.0, y: 8.
 
 test "a selection that runs past the post's edge is copied out as far as that" with test_tabs {
   play(() => {
-    tab = desk_for(insult)
+    tab = open_desk(Forum.with_reply(insult))
     (from, to) = each(
       (post_start, beside_post),
       (post_start, Point { selector: "[name=reason]", x: 20.0, y: 12.0 }),
@@ -245,9 +232,9 @@ test "a selection that runs past the post's edge is copied out as far as that" w
   })
 }
 
-test "a selection that has none of the post leaves the phrase alone" with test_tabs {
+test "a double-click copies out a word, and a selection outside the post leaves it" with test_tabs {
   play(() => {
-    tab = desk_for(insult)
+    tab = open_desk(Forum.with_reply(insult))
     tab.point_at(css(post_text), 100.0, 12.0)
     tab.double_click(css(post_text))
     expect tab.value("Phrase") == "utter"
@@ -298,7 +285,7 @@ test "wherever a drag starts and ends, the phrase is just the post's words betwe
 
 test "a selection isn't copied out again when the highlights change" with test_tabs {
   play(() => {
-    tab = desk_for("You clown.\nGet lost.")
+    tab = open_desk(Forum.with_reply("You clown.\nGet lost."))
     second_line = Point { ..post_start, y: 40.0 }
     for (from, to) in [
       (second_line, beside_post),

@@ -15,7 +15,15 @@ table Actor        | id: Str | role: Role {
   mo               | "mo"    | :moderator
 }
 
-// Returns whether the rules allow this edit, when Ann has a post in each condition.
+// Returns whether the rules allow this edit of `before`.
+fn is_allowed_from(before: State, actor: Actor, make_edit: fn(edit State)) -> Bool {
+  var after = copy before, tx = saved_state.fake_tx(actor.id, Moment.epoch(), actor.role.rank())
+  make_edit(edit after)
+  saved_state.run_rules(before, after, edit tx)
+  tx.broken_rule is none
+}
+
+// The same, when Ann has a post in each condition.
 fn is_allowed(actor: Actor, make_edit: fn(edit State)) -> Bool {
   var before = State {}
   before.posts.insert("shown", anns_post(:shown(rude)))
@@ -27,10 +35,7 @@ fn is_allowed(actor: Actor, make_edit: fn(edit State)) -> Bool {
   before.posts.insert("deleted", anns_post(:deleted))
   before.quotes.insert("repaired", rude_quote)
   before.posts.insert("long", anns_post(:shown(Content { body: "é".repeat(301) })))
-  var after = copy before, tx = saved_state.fake_tx(actor.id, Moment.epoch(), actor.role.rank())
-  make_edit(edit after)
-  saved_state.run_rules(before, after, edit tx)
-  tx.broken_rule is none
+  is_allowed_from(before, actor, make_edit)
 }
 
 fn anns_post(status: Status) -> Post {
@@ -206,15 +211,14 @@ test "only a reply's author or a moderator removes its quote" {
 
 // Returns whether Ann's post may come back with this body, when a repair is waiting for review.
 fn may_return_quoting(actor: Actor, body: Str, words: Str, is_removed: Bool = false) -> Bool {
-  var before = State {}, tx = saved_state.fake_tx(actor.id, Moment.epoch(), actor.role.rank())
+  var before = State {}
   before.posts.insert("reply", anns_post(:hidden("case")))
   before.cases.insert("case", Private("ann", Case { ..rude_case(), stage: :in_review(polite) }))
   before.quotes.insert("reply", Quote { ..rude_quote, words })
-  var after = copy before
-  after.posts.put("reply", Post { ..anns_post(:shown(Content { body })), revision: :repaired })
-  if is_removed { after.quotes.remove("reply") }
-  saved_state.run_rules(before, after, edit tx)
-  tx.broken_rule is none
+  is_allowed_from(before, actor, db => {
+    db.posts.put("reply", Post { ..anns_post(:shown(Content { body })), revision: :repaired })
+    if is_removed { db.quotes.remove("reply") }
+  })
 }
 
 test "only the original returns with a marked phrase in its quote" {
@@ -246,13 +250,11 @@ test "a reminder is only due while a case waits for its author" {
   expect is_allowed(:mo, db => db.waits.put("case", wait))
   expect not is_allowed(:mo, db => db.waits.put(each("review", "no case"), wait))
 
-  var before = State {}, tx = saved_state.fake_tx("ann", Moment.epoch(), 0)
+  var before = State {}
   before.cases.insert("case", Private("ann", rude_case()))
   before.waits.insert("case", wait)
-  var after = copy before
-  after.cases.put("case", Private("ann", Case { ..rude_case(), stage: :in_review(polite) }))
-  saved_state.run_rules(before, after, edit tx)
-  expect tx.broken_rule is not none
+  repaired = Private("ann", Case { ..rude_case(), stage: :in_review(polite) })
+  expect not is_allowed_from(before, :ann, db => db.cases.put("case", repaired))
 }
 
 test "a moderator's own post never leads to a mail about work" {
