@@ -4,6 +4,7 @@ import server/scenarios { TestClient, kill, move_clock, start, wait }
 import ../share/content { Content }
 import ./account { joined, signed_in }
 import ./main { play }
+import ./people { id_of }
 import ./posts
 import ./queues
 import ./reports
@@ -93,6 +94,16 @@ test "moderators and admins have no limit" {
     forum = Forum()
     write_replies(each(forum.mo, signed_in("admin")), forum.topic_id, 40)
     expect forum.bo.send(Server.topics.list(none)).topics[0].reply_count == 42
+  })
+}
+
+test "what someone wrote as a moderator doesn't count once they're a member" {
+  play(() => {
+    (forum, admin) = (Forum(), signed_in("admin"))
+    write_replies(forum.mo, forum.topic_id, 30)
+    admin.send(Server.people.set_role(id_of(admin, "mo"), :member))
+    write_replies(forum.mo, forum.topic_id, 30)
+    expect write_replies(forum.mo, forum.topic_id, 1) fails e and e.message == too_many_posts
   })
 }
 

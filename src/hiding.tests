@@ -197,6 +197,20 @@ test "a moderator's mistakes are explained" with test_tabs {
   })
 }
 
+test "a 21st phrase is refused, but one of the 20 can be given a new reason" with test_tabs {
+  play(() => {
+    said = List.filled_by(21, at => Text("w{at + 1}"))
+    tab = open_desk(Forum.with_reply(said.join(" ")))
+    for word in said { mark(tab, word, "Rude") }
+    expect tab.is_visible("You can mark up to 20 phrases.")
+    expect tab.texts(css(".marks q")) == said[..20]
+
+    mark(tab, "w1", "Untrue")
+    expect tab.texts(css(".marks q")) == said[1..20] + said[..1]
+    expect tab.texts(css(".reason")) == List.filled(19, Text("Rude")) + ["Untrue"]
+  })
+}
+
 // ## Selecting a phrase
 
 const insult = "You are an utter fool."

@@ -13,6 +13,7 @@ import ./reviews
 import ./scene { Forum, clean_repair, renew_allowances, reworded_repair, rude_reply }
 import ./search
 import ./topics { ThreadPost }
+import ./cases
 
 with scenarios
 
@@ -279,6 +280,27 @@ test "a quote goes for a marked phrase even while it has a notice in place of it
     expect forum.repair(anns, "I saw it.")
     forum.mo.send(Server.reviews.lift(forum.seen_case(bos)))
     expect forum.post(4).showing == :shown(Content { body: libel }) and forum.post(5).quote is none
+  })
+}
+
+test "a quote of a deleted post goes too, and the reply's case outlasts the reply" {
+  play(() => {
+    var forum = Forum()
+    forum.topic_id = forum.bo.send(Server.posts.start_topic("Beware", libel))
+    said = "Yes, a thief. I saw it."
+    _ = forum.quote(forum.ann, 1, body: said)
+    forum.bo.send(Server.posts.delete(forum.seen_post(1)))
+    expect forum.saying(2) == :deleted
+    id = forum.hide(2, ["thief"])
+    expect forum.repair(id, "I saw it.") and forum.post(2).quote is none
+
+    forum.ann.send(Server.posts.delete(forum.seen_post(2)))
+    for insider in [copy forum.ann, copy forum.mo] {
+      expect insider.send(Server.cases.file(id)).original == Content { body: said }
+    }
+
+    expect forum.bo.send(Server.cases.file(id)) fails e
+      and e.message == "There's nothing here that you can see."
   })
 }
 

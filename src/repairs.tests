@@ -1,5 +1,4 @@
 import test_tabs { css }
-import unicode
 import server/scenarios { becomes_true, kill, start, wait }
 import ../share/marks { marks_of }
 import ./main { play }
@@ -88,6 +87,19 @@ test "a title is repaired along with its post, and the topic stays where it was 
     expect forum.bo.send(Server.repairs.submit(id, Content { title: "Lanes", body }))
     expect forum.ann.send(Server.topics.list(none)).topics.map(it => it.title)
       == ["Lost cat", "Lanes"]
+  })
+}
+
+test "words may cross between the title and the body, but only in order" {
+  play(() => {
+    forum = Forum()
+    topic_id = forum.ann.send(Server.posts.start_topic("Fool, bike lanes", "are empty."))
+    id = Forum { ..forum, topic_id }.hide(1, ["fool"])
+    swapped = Content { title: "Are empty", body: "Bike lanes." }
+    expect not forum.ann.send(Server.repairs.submit(id, swapped))
+    expect forum.seen_case(id).value.stage == :in_review(swapped)
+    in_order = Content { title: "Bike", body: "Lanes are empty." }
+    expect forum.ann.send(Server.repairs.submit(id, in_order))
   })
 }
 
@@ -192,6 +204,16 @@ test "a marked word is found beside a pasted line break" {
   kept = "You fool{each("\u{2028}", "\u{2029}", "\u{b}", "\u{85}")}The bus is late."
   expect_fate(("{kept} Fool.", "fool", kept, :refused))
   expect_fate(("{kept} Fool.", "fool", "The bus is late.", :returns))
+}
+
+// README.md warns moderators of both.
+test "a Korean particle, or a comma with more digits, makes a form that isn't marked" {
+  expect_fate(
+    each(
+      ("김철수 도둑. 김철수는 여기 산다.", "김철수", "김철수는 여기 산다.", Fate.returns),
+      ("Ring 555-0134. Try 555-0134,555-0135.", "555-0134", "Try 555-0134,555-0135.", Fate.returns),
+    )
+  )
 }
 
 // ## When things go wrong

@@ -124,6 +124,19 @@ fn report_new_topics(forum: Forum, count: Int) {
   }
 }
 
+test "a complaint has up to 500 characters" {
+  play(() => {
+    (forum, longest) = (Forum(), "é".repeat(500))
+    call = Server.reports.add(forum.post(2).id, longest)
+    var too_long = copy call
+    too_long.body = call.body.replace(longest, "{longest}é")
+    expect forum.bo.post_call(too_long).contains("Say what's wrong, in up to 500 characters.")
+    expect forum.mo.send(Server.reports.list()).is_empty()
+    forum.bo.send(call)
+    expect forum.mo.send(Server.reports.list())[0].reports.map(it => it.complaint) == [longest]
+  })
+}
+
 test "a member's second report of a post replaces their first" {
   play(() => {
     forum = Forum()

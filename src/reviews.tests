@@ -82,6 +82,21 @@ test "a moderator declines with a note, and the author tries again" with test_ta
   })
 }
 
+test "a decline's note has up to 500 characters" {
+  play(() => {
+    (forum, longest) = (Forum(), "é".repeat(500))
+    id = forum.hide_reply()
+    _ = forum.repair(id, reworded_repair)
+    call = Server.reviews.decline(forum.seen_case(id), longest)
+    var too_long = copy call
+    too_long.body = call.body.replace(longest, "{longest}é")
+    expect forum.mo.post_call(too_long).contains("Tell the author why, in up to 500 characters.")
+    expect forum.seen_case(id).value.stage is :in_review(_)
+    forum.mo.send(call)
+    expect forum.ann.send(Server.cases.file(id)).history.last()?.step == some(:declined(longest))
+  })
+}
+
 test "a repair that was swapped after the moderator read it isn't approved" with test_tabs {
   play(() => {
     forum = Forum()

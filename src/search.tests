@@ -1,5 +1,6 @@
 import test_tabs { css }
 import server/scenarios
+import ./account { joined }
 import ./main { play }
 import ./scene { Forum, clean_repair, renew_allowances }
 import ./posts
@@ -20,6 +21,20 @@ test "a search finds the posts that have every word, but nothing hidden or remov
     expect tab.texts(css(".entry")) == ["Bike lanes {clean_repair} Post #2 by ann"]
     tab.visit("/search?words=fool")
     expect tab.is_visible("No post has all of those words.")
+  })
+}
+
+test "a search matches parts of words, keeps punctuation, and uses only its first 200 bytes" {
+  play(() => {
+    ann = joined("ann")
+    _ = ann.send(Server.posts.start_topic("Trains", "Restart the train."))
+    (typed, found) = each(
+      ("art", 1),
+      ("train?", 0),
+      ("train{" ".repeat(195)}z", 1),
+      ("train{" ".repeat(194)}z", 0),
+    )
+    expect ann.send(Server.search.find(typed)).newest.size == found
   })
 }
 

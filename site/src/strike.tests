@@ -175,6 +175,17 @@ test "the suggestion is clean however words, masks and brackets are jammed toget
 
 // ## What wasn't marked
 
+// README.md warns authors of these.
+test "the two rules don't know what the text means" {
+  (text, suggestion) = each(
+    ("Idiot, mm is the unit.", "Mm is the unit."),
+    ("Idiot. example.com has it.", "Example.com has it."),
+    ("Idiot.5% ride.", "5% ride."),
+    ("Idiot ,the bus is late.", ",the bus is late."),
+  )
+  expect without_phrases(text, marks_of(["idiot"])) == suggestion
+}
+
 table Scribble | text: Str | bars_capital: Bool {
   small        | "m"       | false
   accented     | "é"       | false
