@@ -1,5 +1,6 @@
 // Decides what becomes of a repair. The server acts on this, and the page shows it as the author
 // types.
+import ./drawing
 import ./marks { Mark, find_all, is_highlighted }
 import ./words { Token }
 
@@ -22,10 +23,10 @@ pub fn judge(original: Str, marks: [Mark], repair: Str) -> Verdict {
   spec is_rid_of_phrases = every mark in marks { not mark.appears_in(after) }
   spec keeps_no_part = is_left_by_deleting(says, unhighlighted)
   spec seems_clean = only_deletes and is_rid_of_phrases and keeps_no_part
-  spec can_be_checked = not words.may_be_drawn_backwards(original)
+  spec can_be_checked = not drawing.may_be_drawn_backwards(original)
     and every mark in marks { mark.appears_in(before) }
     and every mark in marks {
-      not mark.appears_in(words.split(words.broken_at_boxes(repair)))
+      not mark.appears_in(words.split(drawing.broken_at_boxes(repair)))
     }
 
   claim (result == :clean) == (seems_clean and can_be_checked)
@@ -49,7 +50,7 @@ pub fn judge(original: Str, marks: [Mark], repair: Str) -> Verdict {
   allowed = spellings(unmarked(old_tokens, marks))
   prove allowed == unhighlighted and kept == says
   if not is_subsequence(kept, allowed) { return :trimmed }
-  if words.may_be_drawn_backwards(original) { return :doubtful }
+  if drawing.may_be_drawn_backwards(original) { return :doubtful }
 
   // An earlier release may have saved a mark that isn't found now, so nothing shows that it's gone.
   if not marks.all(mark => mark.is_in(old_tokens)) { return :doubtful }
@@ -75,7 +76,8 @@ fn spelled_words(tokens: [Token]) -> List<Text> {
 // Whether a marked phrase is in the text, or could be read there beside a box.
 pub fn may_have_phrase(text: Str, marks: [Mark]) -> Bool {
   claim result == any mark in marks {
-    mark.appears_in(words.split(text)) or mark.appears_in(words.split(words.broken_at_boxes(text)))
+    mark.appears_in(words.split(text))
+      or mark.appears_in(words.split(drawing.broken_at_boxes(text)))
   }
 
   tokens = words.split(text)
@@ -84,7 +86,7 @@ pub fn may_have_phrase(text: Str, marks: [Mark]) -> Bool {
 
 // Whether a phrase that isn't found in the repair could still be read there, beside a box.
 fn may_show_phrase(repair: Str, marks: [Mark]) -> Bool {
-  broken = words.broken_at_boxes(repair)
+  broken = drawing.broken_at_boxes(repair)
   if broken == repair { return false }
   tokens = words.split(broken)
   marks.any(mark => mark.is_in(tokens))

@@ -37,15 +37,6 @@ test "nothing but spaces is left out" (text: Text) {
   expect unicode.trim(text[done..]).is_empty()
 }
 
-// The claims on `split` use the same list as its code does.
-test "only the characters that show as a gap are spaces" {
-  for space in spaces {
-    is_wide = unicode.category(first_char(space)) == :space_separator
-      and space is not "\u{1680}" | "\u{200a}"
-    expect space is "\t" | "\n" | "\r\n" or (is_wide and space.char_count() == 1)
-  }
-}
-
 // ## Words of one character
 // These come from Unicode's own lists, and not from the code's.
 

@@ -3,9 +3,9 @@ import calls
 import icons { Icon }
 import widgets/dialog
 import ../../share/content { Content }
+import ../../share/drawing { may_be_drawn_backwards }
 import ../../share/marks { Mark, surviving }
 import ../../share/verdict { judge }
-import ../../share/words { may_be_drawn_backwards }
 import ../../src/cases { CaseFile, Standing }
 import ../../src/reviews
 import ./changes { Changes }

@@ -1,6 +1,7 @@
 // Suggests a repair, by deleting the marked phrases and mending the sentences around them. The
 // author reads the suggestion, and it's judged like any other repair.
 import unicode
+import ../../share/characters { first_char, visible }
 import ../../share/marks { Mark, Span, find_all }
 import ../../share/words { Token }
 import ./brackets { emptied_pairs }
@@ -63,7 +64,7 @@ fn merged(spans: [Span]) -> List<Span> {
 // returns what ended it.
 fn lost_stop(stops: [Token], deleted: Span, after: Str) -> Text {
   next = after[after.bytes.skip(0, spaces)..]
-  is_sentence_over = next.is_empty() or next[0] == '\n' or unicode.is_upper(words.first_char(next))
+  is_sentence_over = next.is_empty() or next[0] == '\n' or unicode.is_upper(first_char(next))
   if is_sentence_over {
     stops.last_where(stop => deleted.has(stop.start))?.text else ""
   } else {
@@ -92,7 +93,7 @@ fn start_sentence(before: Str, after: Str, later: [Text]) -> Text {
   run = after[..after.size - rest.size].cut_last(' ').1 else ""
 
   // Such a run belongs to what it touches, as in ".5%" and ":)".
-  if not run.is_empty() and not words.first_char(rest).is_space() {
+  if not run.is_empty() and not first_char(rest).is_space() {
     gap = if before.bytes.last() is none | some(' ' | '\n') { "" } else { " " }
     return "{before}{gap}{run}{rest}"
   }
@@ -117,7 +118,7 @@ fn keeps_its_case(text: Str, later: [Text]) -> Bool {
 // Puts a space between the two if they'd run into one word. Two visible characters on each side are
 // enough to tell, even for "can't" and "1.5".
 fn kept_apart(before: Str, after: Str) -> Text {
-  (end, start) = (last_two_visible(before), unicode.first_graphemes(words.visible(after), 2))
+  (end, start) = (last_two_visible(before), unicode.first_graphemes(visible(after), 2))
   would_run_together = words.split("{end}{start}").any(token => token.start < end.size < token.end)
   if would_run_together { "{before} {after}" } else { "{before}{after}" }
 }
@@ -126,7 +127,7 @@ fn last_two_visible(text: Str) -> Text {
   var end = text.size, found = ""
   while end > 0 and unicode.grapheme_count(found) < 2 {
     start = unicode.grapheme_start(text, end - 1)
-    found = words.visible(text[start..end]) + found
+    found = visible(text[start..end]) + found
     end = start
   }
 
