@@ -42,10 +42,15 @@ fn is_pasted_line_break(char: Char) -> Bool { char is '\u{2028}' | '\u{2029}' | 
 
 // Letters, which include digits, run together into words. An emoji is a word of its own, and so is
 // a character of a script that's written without spaces.
-pub type Class = letter | emoji | unspaced | other
+type CharClass = letter | emoji | unspaced | other
 
-// The class of the text's first character.
-pub fn first_class(text: Str) -> Class {
+pub fn starts_with_letter(text: Str) -> Bool { classify_start(text) == :letter }
+
+// Whether the text starts with a letter, or with a character that's a word of its own.
+pub fn starts_with_word(text: Str) -> Bool { classify_start(text) != :other }
+
+// This takes a text and not a Char, since only what follows a 1 tells it from 1️⃣.
+fn classify_start(text: Str) -> CharClass {
   first = first_char(text)
   if is_invisible(first) { return :other }
   if is_keycap(text) or is_emoji(first) { return :emoji }
@@ -79,15 +84,15 @@ fn is_unspaced(char: Char) -> Bool {
 
 // This is nearly always the whole grapheme. But Unicode attaches a skin tone or a Thai vowel to
 // whatever comes before it, and after a character of another class that's a word of its own.
-pub fn first_piece(grapheme: Str) -> Str {
+pub fn cut_before_lone_word(grapheme: Str) -> Str {
   from grapheme
 
   claim grapheme.starts_with(result) and result.is_empty() == grapheme.is_empty()
 
   if grapheme.size == 1 { return grapheme }
-  base = first_class(grapheme)
+  base = classify_start(grapheme)
   for (at, _) in unicode.char_indices(grapheme) {
-    class = first_class(grapheme[at..])
+    class = classify_start(grapheme[at..])
     if at > 0 and class is :emoji | :unspaced and class != base { return grapheme[..at] }
   }
 

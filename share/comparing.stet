@@ -68,5 +68,6 @@ pub fn end_with_ending(tokens: [Token], at: Int) -> Size {
   tokens[at].end
 }
 
-// A pasted line break has no search key either, so any phrase is found across one.
-pub fn Token.shows(self) -> Bool { not @search_key().is_empty() }
+// Something invisible has none. Nor has a pasted line break, though it shows, so any phrase is
+// found across either.
+pub fn Token.has_search_key(self) -> Bool { not @search_key().is_empty() }

@@ -113,15 +113,15 @@ data Term {
 }
 
 // What a phrase is matched by. One that has no words, such as "(((", has no word to mask, so all
-// its signs count alike. Invisible ones count only if it has no others, so that any post can be
-// marked.
+// its signs count alike. Those with no search key count only if it has no others, so that any post
+// can be marked.
 type Basis = words | signs | anything
 
 fn basis_of(phrase: [Token]) -> Basis {
   claim (result == :words) == any token in phrase { token.kind == :word }
 
   if phrase.any(token => token.kind == :word) { return :words }
-  if phrase.any(token => token.shows()) { :signs } else { :anything }
+  if phrase.any(token => token.has_search_key()) { :signs } else { :anything }
 }
 
 fn sought(phrase: [Token]) -> List<Term> {
@@ -156,7 +156,7 @@ fn compared(tokens: [Token], phrase: [Token]) -> List<Term> {
 
     if at > 0 and tokens[at - 1].end < token.start { gap = :space }
     if token.kind is :pause | :sign
-        and (matched_by == :words or (matched_by == :signs and not token.shows())) {
+        and (matched_by == :words or (matched_by == :signs and not token.has_search_key())) {
       prove not counts(tokens, at, basis)
       if gap == :nothing { gap = :punctuation }
       continue
@@ -187,7 +187,9 @@ spec fn counted_before(tokens: [Token], end: Int, basis: Basis) -> [Int] {
 
 spec fn counts(tokens: [Token], at: Int, basis: Basis) -> Bool {
   tokens.get(at) is some(token)
-    and (token.kind is :word | :mask or (basis == :signs and token.shows()) or basis == :anything)
+    and (token.kind is :word | :mask
+      or (basis == :signs and token.has_search_key())
+      or basis == :anything)
 }
 
 spec fn Term.stands_for(self, tokens: [Token], at: Int, basis: Basis) -> Bool {

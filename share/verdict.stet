@@ -54,7 +54,7 @@ pub fn judge(original: Str, marks: [Mark], repair: Str) -> Verdict {
 
   // An earlier release may have saved a mark that isn't found now, so nothing shows that it's gone.
   if not marks.all(mark => mark.is_in(old_tokens)) { return :doubtful }
-  if may_show_phrase(repair, marks) { return :doubtful }
+  if has_phrase_beside_box(repair, marks) { return :doubtful }
   :clean
 }
 
@@ -81,13 +81,13 @@ pub fn may_have_phrase(text: Str, marks: [Mark]) -> Bool {
   }
 
   tokens = words.split(text)
-  marks.any(mark => mark.is_in(tokens)) or may_show_phrase(text, marks)
+  marks.any(mark => mark.is_in(tokens)) or has_phrase_beside_box(text, marks)
 }
 
-// Whether a phrase that isn't found in the repair could still be read there, beside a box.
-fn may_show_phrase(repair: Str, marks: [Mark]) -> Bool {
-  broken = drawing.broken_at_boxes(repair)
-  if broken == repair { return false }
+// Whether a phrase that isn't found in the text could still be read there, beside a box.
+fn has_phrase_beside_box(text: Str, marks: [Mark]) -> Bool {
+  broken = drawing.broken_at_boxes(text)
+  if broken == text { return false }
   tokens = words.split(broken)
   marks.any(mark => mark.is_in(tokens))
 }

@@ -2,18 +2,16 @@
 part comparing
 
 import unicode
-import ./characters {
-  first_char, first_class, first_piece, is_invisible, is_keycap, spaces, visible,
-}
+import ./characters { first_char, is_invisible, is_keycap, spaces, visible }
 
-pub type Kind =
+pub type TokenKind =
   | word   // An emoji counts as one too.
   | pause  // A period or a comma that directly follows a word.
   | mask   // One of the signs that people mask a word with, as in "a$$" and "f***".
   | sign   // Any other punctuation, a pasted line break, or something invisible between words.
 
 // `start` and `end` are byte offsets into the text.
-pub data Token { kind: Kind, text: Text, start: Size, end: Size }
+pub data Token { kind: TokenKind, text: Text, start: Size, end: Size }
 
 // Returns everything in the text but its spaces, in order.
 pub fn split(text: Str) -> List<Token> {
@@ -46,6 +44,9 @@ pub fn split(text: Str) -> List<Token> {
 
     start = end
     joiner = if is_in_word { joiner_size(text, start) } else { 0 }
+
+    // One grapheme can be cut into thousands of pieces, so its end is kept from one to the next.
+    // Looking again from each would be slow, and could find another end than from its start.
     if grapheme_end <= start {
       grapheme_end = start + unicode.first_graphemes(text[start..], 1).size
     }
@@ -53,12 +54,12 @@ pub fn split(text: Str) -> List<Token> {
     piece = if joiner > 0 {
       text[start..start + joiner]
     } else {
-      first_piece(text[start..grapheme_end])
+      characters.cut_before_lone_word(text[start..grapheme_end])
     }
 
     end += piece.size
     prove start < end <= text.size and piece.bytes == text.bytes[start..end]
-    is_letter = first_class(piece) == :letter
+    is_letter = characters.starts_with_letter(piece)
     if is_in_word and (is_letter or joiner > 0) {
       edit word = tokens[tokens.size - 1]
       proof utf8_chars_join(word.text, piece)
@@ -127,10 +128,10 @@ spec fn Token.has_right_kind(self) -> Bool {
     and (@kind == :mask) == (first is '*' | '$' | '@' | '#' | '%' | '&' and not is_keycap(@text))
 }
 
-spec fn Token.starts_with_letter(self) -> Bool { first_class(@text) == :letter }
+spec fn Token.starts_with_letter(self) -> Bool { characters.starts_with_letter(@text) }
 
-fn kind_of(piece: Str, follows_word: Bool) -> Kind {
-  if first_class(piece) != :other { return :word }
+fn kind_of(piece: Str, follows_word: Bool) -> TokenKind {
+  if characters.starts_with_word(piece) { return :word }
   if first_char(piece) is '*' | '$' | '@' | '#' | '%' | '&' { return :mask }
   if follows_word and piece is "." | "," { :pause } else { :sign }
 }
@@ -142,7 +143,7 @@ fn joiner_size(text: Str, start: Size) -> Size {
     text[start..],
     char => char is '\'' | '’' | '.' | ',' or is_invisible(char),
   )
-  is_joined = first_class(rest) == :letter and match visible(between) {
+  is_joined = characters.starts_with_letter(rest) and match visible(between) {
     "" | "'" | "’" => true
     "." | "," =>
       text[unicode.grapheme_start(text, start - 1)].is_digit() and first_char(rest).is_digit()

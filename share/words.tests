@@ -142,8 +142,8 @@ fn is_in_word(glyphs: [Glyph], at: Int) -> Bool {
   }
 }
 
-fn slowly_split(glyphs: [Glyph]) -> List<(Text, Kind)> {
-  var found = List<(Text, Kind)>()
+fn slowly_split(glyphs: [Glyph]) -> List<(Text, TokenKind)> {
+  var found = List<(Text, TokenKind)>()
   for at, glyph in glyphs {
     follows_word = is_in_word(glyphs, at - 1) or glyphs.get(at - 1)?.sort == Sort.lone_word
     if is_in_word(glyphs, at - 1) and is_in_word(glyphs, at) {
