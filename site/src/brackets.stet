@@ -1,6 +1,7 @@
 // Finds the brackets and quotation marks that a deletion would empty.
 import ../../share/marks { Span }
 import ../../share/words { Token }
+import ./punctuation
 
 table Bracket     | open: Str | close: Str {
   round           | "("       | ")"
@@ -26,7 +27,7 @@ pub fn emptied_pairs(tokens: [Token], deleted: [Span]) -> List<Span> {
   var emptied = List<Span>()
   for (open, close) in pairs(tokens) {
     var at = open + 1
-    while at < close and (is_gone[at] or is_sentence_punctuation(tokens[at])) { at += 1 }
+    while at < close and (is_gone[at] or punctuation.is_any(tokens[at].text)) { at += 1 }
 
     if at == close and is_gone[open + 1..close].has(true) {
       (is_gone[open], is_gone[close]) = (true, true)
@@ -66,9 +67,7 @@ fn is_at_start(tokens: [Token], at: Int) -> Bool {
 
 fn is_at_end(tokens: [Token], at: Int) -> Bool {
   next = tokens.get(at + 1) else return true
-  tokens[at].end < next.start or is_closer(next) or is_sentence_punctuation(next)
+  tokens[at].end < next.start or is_closer(next) or punctuation.is_any(next.text)
 }
 
 fn is_closer(token: Token) -> Bool { Bracket.all.any(it => it.close == token.text) }
-
-fn is_sentence_punctuation(token: Token) -> Bool { token.text is "." | "," | ";" | ":" | "!" | "?" }
