@@ -120,8 +120,8 @@ One rule is checked at run time, on every change, and isn't proved: only whoever
 ## Reading the code
 
 - share/ is used by both sides. Start with verdict.stet, which judges a repair.
-- src/ is the server. state.stet and case.stet are what it saves, rules.stet is what every change has to follow, access.stet says who may see and do what, and allowances.stet has the hourly limits.
-- For quotes, quote.stet is what's saved, when its words may be read and when a repair removes it, and quotes.stet chooses, shows and removes one.
+- src/ is the server. state.stet and saved_case.stet are what it saves, rules.stet is what every change has to follow, access.stet says who may see and do what, and allowances.stet has the hourly limits.
+- For quotes, saved_quote.stet is what's saved, when its words may be read and when a repair removes it, and quotes.stet chooses, shows and removes one.
 - For mail about moderation, letters.stet has the wording, notices.stet the mail about one case, and alerts.stet the "work waiting" mail. delivery.stet hands each to the relay.
 - site/src/ is the page, with a file for each screen. The house rules are in house_rules.stet.
 

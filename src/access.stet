@@ -4,10 +4,10 @@ import server/backend { Staff, User }
 import server/members { Member, Members }
 import server/private_rows
 import ./account { wants_mail }
-import ./case { Case, PrivateCase, Queue }
+import ./case_changes { OpenCase }
 import ./letters { Letter }
-import ./open_case { OpenCase }
 import ./roles { Role }
+import ./saved_case { Case, PrivateCase, Queue }
 import ./state { Post, State }
 
 pub fn is_moderator(user: User) -> Bool { user.role >= Role.moderator.rank() }

@@ -1,10 +1,11 @@
-// Reading cases, which only a post's author and the moderators can.
+// The query behind a case's screen, which only a post's author and the moderators can read.
+// saved_case.stet has the record itself, and case_changes.stet changes it.
 import server/backend { User }
 import ../share/content { Content }
 import ../share/marks { Mark }
 import ./access
 import ./account { name_of }
-import ./case { Case, Stage, Step }
+import ./saved_case { Case, Stage, Step }
 import ./state { Post, State }
 import ./topics
 

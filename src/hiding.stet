@@ -6,11 +6,11 @@ import ../share/content { Content }
 import ../share/marks { Mark, Marks, first_missing }
 import ./access
 import ./account { name_of }
-import ./case { Case }
 import ./notices
 import ./posts { ShownPost }
 import ./reports
 import ./roles { Role }
+import ./saved_case { Case }
 import ./state { Post, State, Wait }
 
 pub data PostToHide { post: ShownPost, author: Text, topic_id: Text, number: Int }

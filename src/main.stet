@@ -13,15 +13,15 @@ import server/http
 import server/private_rows
 import server/saved_state
 import ./access
-import ./case
 import ./people
 import ./routes
+import ./saved_case
 import ./secrecy  // so that a release proves it
 import ./state { database }
 
 // Nothing else can look inside a case, which is where a hidden post's words are.
 claim never uses private_rows.read_as except [access.read_case, state.State.rules]
-claim never uses private_rows.Private.read_for_index except [case.CaseIndexes.add_keys]
+claim never uses private_rows.Private.read_for_index except [saved_case.CaseIndexes.add_keys]
 
 fn main() {
   system.private_file_modes()  // so that this machine's other users can't read what it saves

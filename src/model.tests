@@ -3,7 +3,6 @@ import calls { Edit, Seen }
 import server/scenarios { Reply, kill, start }
 import ../share/content { Content }
 import ../share/marks { marks_of }
-import ./case { Stage }
 import ./cases { Standing }
 import ./hiding
 import ./main { play }
@@ -13,6 +12,7 @@ import ./quotes { Choice, Saying }
 import ./repairs
 import ./reports
 import ./reviews
+import ./saved_case { Stage }
 import ./scene { Forum }
 import ./search
 import ./state { Revision }

@@ -3,8 +3,8 @@ import server/backend { User }
 import ../share/content { excerpt }
 import ./access
 import ./account { name_of }
-import ./case { Outcome, Queue }
 import ./cases { topic_title }
+import ./saved_case { Outcome, Queue }
 import ./state { State }
 
 // `changed` is when anything last happened to it.

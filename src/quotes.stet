@@ -1,4 +1,4 @@
-// Quoting a post in a reply.
+// Choosing, showing and removing a reply's quote. saved_quote.stet has the record itself.
 import calls
 import server/backend { User }
 import ./access

@@ -5,12 +5,12 @@ import server/backend { Tx, User }
 import ../share/content { Content }
 import ../share/marks { Marks, first_missing }
 import ./access
-import ./case { Case, Note }
+import ./case_changes { OpenCase }
 import ./cases { Standing }
 import ./hiding
 import ./notices
-import ./open_case { OpenCase }
 import ./roles { Role }
+import ./saved_case { Case, Note }
 import ./state { State, Wait }
 
 export mutation approve(user: User, edit db: State, edit tx: Tx, seen: Seen<Standing>) {

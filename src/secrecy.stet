@@ -2,7 +2,6 @@
 // functions. There's one for each query that takes the State, so add one for each new query.
 import server/backend { User }
 import ./account
-import ./case { PrivateCase, Queue }
 import ./cases
 import ./hiding
 import ./queues
@@ -10,6 +9,7 @@ import ./quotes { Choice }
 import ./reports
 import ./reviews
 import ./roles { Role }
+import ./saved_case { PrivateCase, Queue }
 import ./search
 import ./state { QuietHour, Quote, Report, State }
 import ./topics

@@ -1,7 +1,7 @@
 // What the server saves. Rows are held in memory, and each change is
 // synced to a log on disk before the reply is sent.
-part quote
 part rules
+part saved_quote
 
 import server/members
 import server/private_rows
@@ -10,8 +10,8 @@ import server/store
 import ../share/content { Content, is_filled }
 import ../share/marks { Mark, first_missing, surviving }
 import ../share/verdict { judge, may_have_phrase }
-import ./case { Case, CaseIndexes, PrivateCase }
 import ./roles { Role }
+import ./saved_case { Case, CaseIndexes, PrivateCase }
 
 // A form shows the message that follows each `where`.
 pub type UserName = Text

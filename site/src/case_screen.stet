@@ -2,8 +2,8 @@
 import icons { Icon }
 import ../../share/content { Content }
 import ../../share/paging { post_address }
-import ../../src/case { Outcome, Stage }
 import ../../src/cases { CaseFile }
+import ../../src/saved_case { Outcome, Stage }
 import ./changes { Changes }
 import ./marked_text { MarkRow, MarkedText }
 import ./repair_form { GiveUp, RepairForm }

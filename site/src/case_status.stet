@@ -1,6 +1,6 @@
 // Where a case stands, in a word or two.
-import ../../src/case { Outcome, Queue }
 import ../../src/queues { ListedCase }
+import ../../src/saved_case { Outcome, Queue }
 
 pub view CaseStatus(case: ListedCase) {
   <span class="badge {tone(case.queue)}">{status_label(case.queue, case.outcome)}</span>

@@ -3,9 +3,9 @@ import router
 import extra/data_table/pagination { Pagination }
 import widgets/tabs
 import ../../share/paging { nearest_page, page_of }
-import ../../src/case { Queue }
 import ../../src/queues
 import ../../src/reports
+import ../../src/saved_case { Queue }
 import ./case_table { CaseTable }
 import ./report_views { ReportList }
 import ./shell { Shell }

@@ -1,7 +1,7 @@
 // What has happened to a hidden post so far.
 import widgets/relative_time { RelativeTime }
-import ../../src/case { Step }
 import ../../src/cases { CaseFile }
+import ../../src/saved_case { Step }
 
 pub view Timeline(file: CaseFile) {
   <section>

@@ -2,7 +2,7 @@
 import server/backend { Tx }
 import server/private_rows { Private }
 import ../share/content { Content }
-import ./case { Case, Outcome }
+import ./saved_case { Case, Outcome }
 import ./state { Post, State }
 
 pub data OpenCase { id: Text, case: Case, post: Post }

@@ -1,5 +1,5 @@
 // The record of one hiding of a post. A hidden post's words are saved here and nowhere else, apart
-// from earlier quotes of it, which quote.stet keeps from being read.
+// from earlier quotes of it, which saved_quote.stet keeps from being read.
 import server/private_rows { Private }
 import server/saved_state { Tx }
 import server/store
