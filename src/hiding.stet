@@ -1,11 +1,11 @@
 // How a moderator hides a post.
 import calls { Seen }
 import server/backend { Tx, User }
-import server/private_rows { Private }
 import ../share/content { Content }
 import ../share/marks { Mark, Marks, first_missing }
 import ./access
 import ./account { name_of }
+import ./case_changes
 import ./notices
 import ./posts { ShownPost }
 import ./reports
@@ -78,12 +78,9 @@ export mutation hide(
   seen.check_unchanged(shown)
   check_marks(marks, shown.content)
 
-  id = tx.new_id()
   case = Case { post_id, moderator_id: user.id, opened: tx.now, original: shown.content, marks }
-  db.cases.insert(id, Private(saved.author_id, case))
-  db.posts.put(post_id, Post { ..saved, status: :hidden(id) })
+  id = case_changes.open(edit db, edit tx, saved, case)
   reports.clear(edit db, post_id)
-  db.waits.put(id, Wait { since: tx.now })
   notices.add(edit tx, saved.author_id, :hidden, id)
   id
 }

@@ -58,25 +58,30 @@ export mutation submit(user: User, edit db: State, edit tx: Tx, id: Text, repair
 
   var open = access.case_to_repair(db, user, id)
   posts.check_title(open.case.original, repair)
-  verdict = judge(open.case.original.text(), open.case.marks, repair.text())
-  if verdict == :unrepaired {
-    left = surviving(open.case.marks, repair.text())
-    fail calls.invalid("Your repair still says {quoted(left)}.")
-  }
+  original = open.case.original.text()
+  match judge(original, open.case.marks, repair.text()) {
+    :clean => {
+      open.return_at_once(edit db, tx, repair)
+      if cuts_unmarked_word(original, open.case.marks, repair.text()) {
+        notices.add(edit tx, open.case.moderator_id, :second_look, id)
+      }
 
-  if verdict != :clean and open.case.stage == :with_author {
-    alerts.announce(edit db, edit tx, open.case.post_id, user.id)
-  }
+      true
+    }
+    :rewritten | :trimmed | :doubtful => {
+      // A repair that replaces a waiting one is on the moderators' list already.
+      if open.case.stage == :with_author {
+        alerts.announce(edit db, edit tx, open.case.post_id, user.id)
+      }
 
-  open.case.record(tx, :repaired(repair))
-  if verdict == :clean { open.bring_back(edit db, tx, repair, :returned) }
-  open.save(edit db)
-  if verdict == :clean
-      and cuts_unmarked_word(open.case.original.text(), open.case.marks, repair.text()) {
-    notices.add(edit tx, open.case.moderator_id, :second_look, id)
+      open.send_to_review(edit db, tx, repair)
+      false
+    }
+    :unrepaired => {
+      left = surviving(open.case.marks, repair.text())
+      fail calls.invalid("Your repair still says {quoted(left)}.")
+    }
   }
-
-  verdict == :clean
 }
 
 // The id of the user's hidden post, and the verdict on this repair of it.
@@ -94,7 +99,5 @@ spec fn post_and_verdict(db: State, user: User, id: Text, repair: Content) -> (T
 export mutation give_up(user: User, edit db: State, edit tx: Tx, seen: Seen<Standing>) {
   var open = access.case_to_repair(db, user, seen.value.id)
   seen.check_unchanged(Standing(open.id, open.case))
-  open.case.record(tx, :closed(:deleted))
-  open.post.status = :deleted
-  open.save(edit db)
+  open.delete_post(edit db, tx)
 }

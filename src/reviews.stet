@@ -26,8 +26,7 @@ export mutation approve(user: User, edit db: State, edit tx: Tx, seen: Seen<Stan
 
   var open = case_as_seen(db, user, seen)
   :in_review(repair) = copy open.case.stage else fail calls.invalid(no_repair)
-  open.bring_back(edit db, tx, repair, :approved)
-  open.save(edit db)
+  open.approve(edit db, tx, repair)
   notices.add(edit tx, open.post.author_id, :approved, open.id)
 }
 
@@ -43,9 +42,7 @@ export mutation decline(user: User, edit db: State, edit tx: Tx, seen: Seen<Stan
 
   var open = case_as_seen(db, user, seen)
   if open.case.stage is not :in_review(_) { fail calls.invalid(no_repair) }
-  open.case.record(tx, :declined(note))
-  open.save(edit db)
-  db.waits.put(open.id, Wait { since: tx.now })
+  open.decline(edit db, tx, note)
   notices.add(edit tx, open.post.author_id, :declined, open.id)
 }
 
@@ -62,8 +59,7 @@ export mutation lift(user: User, edit db: State, edit tx: Tx, seen: Seen<Standin
   claim identical(db.quotes, old db.quotes)
 
   var open = case_as_seen(db, user, seen)
-  open.bring_back(edit db, tx, copy open.case.original, :lifted)
-  open.save(edit db)
+  open.lift(edit db, tx)
   notices.add(edit tx, open.post.author_id, :unhidden, open.id)
 }
 
@@ -99,9 +95,7 @@ export mutation change_marks(
     notices.add(edit tx, open.post.author_id, :marks_changed, open.id)
   }
 
-  open.case.marks = marks
-  open.case.record(tx, :changed_marks)
-  open.save(edit db)
+  open.change_marks(edit db, tx, marks)
 }
 
 // Whether the user is a moderator, and this is how someone else's hidden post stands now.
