@@ -4,8 +4,8 @@ import smtp
 import server/jobs
 import server/mail
 import ./access
-import ./account_mail
 import ./letters { Letter }
+import ./mail_settings
 import ./state { database }
 
 // Each person is their jobs' owner, so one whose address hangs takes up only one connection.
@@ -20,7 +20,7 @@ pub fn try_send(
   confirm: fn() -> Bool fails error.Error,
 ) -> error.Verdict<Text>? {
   // `account_mail.send_links` logs what's wrong with the settings.
-  (mailer, site_url) = account_mail.read_settings() catch _ { return none }
+  (mailer, site_url) = mail_settings.load() catch _ { return none }
   address = smtp.Address.parse_international(try address_of(user_id, letter))
     else return :give_up(error.other("bad address"), none)
 
