@@ -5,7 +5,7 @@ import server/backend { Tx }
 import server/jobs
 import server/rules
 import ./access
-import ./delivery
+import ./delivery { Failure }
 import ./letters { Letter }
 import ./state { database, QuietHour, State }
 
@@ -32,25 +32,16 @@ pub fn announce(edit db: State, edit tx: Tx, post_id: Str, author_id: Str) {
 fn wake(edit db: State, edit tx: Tx, id: Str) {
   if db.quiet_hours.get(id) is some(hour) {
     // The clock has been put right, which mustn't stop their mail for good.
-    if hour.began > tx.now { db.quiet_hours.put(id, QuietHour { began: tx.now }) }
+    if hour.began > tx.now { begin_quiet_hour(edit db, tx, id) }
   } else if db.arrivals.count_under(id) > 0 and Alerts {}.count_for(tx, id) == 0 {
     Alerts {}.add(edit tx, id, id)
   }
 }
 
-// Runs until the server stops.
-pub fn end_quiet_hours() {
-  jobs.when_due(
-    database,
-    db => db.quiet_hours.times(it => it.end),
-    (db, tx, id) => {
-      db.quiet_hours.remove(id)
-      wake(edit db, edit tx, id)
-    },
-  )
-}
+// ## Sending
 
-// Runs until the server stops. A job takes on later arrivals, so `send` decides when to give up.
+// Runs until the server stops. A job takes on later arrivals, so its own age can't say when to
+// give up.
 pub fn send_all() {
   options = jobs.Options { ..delivery.job_options, give_up: :not_ever }
   Alerts {}.run(database, :one_peer, send, finish, options: options)
@@ -72,33 +63,26 @@ fn send(job: jobs.Job<Text>) -> Try {
   (arrivals, news) = read_news(database.state(), id)
   letter = news else return Try { settled: arrivals }
 
-  // The hour is saved before the relay can take the mail, so that no crash leads to a second.
-  var is_handed_over = false
-  verdict = delivery.try_send(id, letter, "", () => {
-    database.change(rules.no_caller(), (db, tx) => db.quiet_hours.put(id, QuietHour {
-      began: tx.now,
-    }))
+  // It has no key, since each try has the counts as they are then, and a mailbox could hide the
+  // newer.
+  match delivery.try_send(id, letter, () => reserve_quiet_hour(id)) {
+    :sent => Try { settled: arrivals, may_have_gone: true }
+    :dropped => Try { settled: arrivals }
+    :failed(failure) => give_up_or_retry(id, arrivals, failure)
+  }
+}
 
-    is_handed_over = true
-    true
-  }) else return Try { settled: arrivals }
-
-  jobs.require_sent(verdict) catch e {
-    now = Clock.now()
-    if verdict is :give_up(_, _) or arrivals.all(it => now - it.at > give_up_after) {
-      logging.error("gave up on a mail about waiting work: {e}")
-      return Try { settled: arrivals, may_have_gone: is_handed_over }
-    }
-
-    if not is_handed_over { fail e }
-    if verdict is :outcome_unknown(_) { return Try { settled: [], may_have_gone: true } }
-
-    // The relay has said that it didn't take the mail, so the next try needn't wait an hour.
-    database.change(rules.no_caller(), (db, _) => db.quiet_hours.remove(id))
-    fail e
+// Failing has the job tried again soon. Settling nothing leaves that until after the quiet hour.
+fn give_up_or_retry(id: Str, arrivals: [Arrival], failure: Failure) -> Try {
+  now = Clock.now()
+  if failure.is_permanent or arrivals.all(it => now - it.at > give_up_after) {
+    logging.error("gave up on a mail about waiting work: {failure.cause}")
+    return Try { settled: arrivals, may_have_gone: failure.handover != :unfinished }
   }
 
-  Try { settled: arrivals, may_have_gone: true }
+  if failure.handover == :unanswered { return Try { settled: [], may_have_gone: true } }
+  if failure.handover == :refused { release_quiet_hour(id) }
+  fail failure.cause
 }
 
 // Returns a moderator's arrivals, and their letter unless all of those have left their lists again.
@@ -121,6 +105,37 @@ fn finish(edit db: State, edit tx: Tx, id: Text, tried: Try) {
     if db.arrivals.get((id, post_id)) == at { db.arrivals.remove((id, post_id)) }
   }
 
-  if tried.may_have_gone { db.quiet_hours.put(id, QuietHour { began: tx.now }) }
+  if tried.may_have_gone { begin_quiet_hour(edit db, tx, id) }
   wake(edit db, edit tx, id)
+}
+
+// ## Quiet hours
+// One is reserved just before the relay can take a mail, so that no crash leads to a second. It's
+// released if the mail is to be tried again soon. Otherwise `finish` begins it afresh, so that it
+// runs from when the relay took the mail, or may have.
+
+fn begin_quiet_hour(edit db: State, tx: Tx, id: Str) {
+  db.quiet_hours.put(id, QuietHour { began: tx.now })
+}
+
+// Returns true, which lets the mail go.
+fn reserve_quiet_hour(id: Str) -> Bool {
+  database.change(rules.no_caller(), (db, tx) => begin_quiet_hour(edit db, tx, id))
+  true
+}
+
+fn release_quiet_hour(id: Str) {
+  database.change(rules.no_caller(), (db, _) => db.quiet_hours.remove(id))
+}
+
+// Runs until the server stops.
+pub fn end_quiet_hours() {
+  jobs.when_due(
+    database,
+    db => db.quiet_hours.times(it => it.end),
+    (db, tx, id) => {
+      db.quiet_hours.remove(id)
+      wake(edit db, edit tx, id)
+    },
+  )
 }

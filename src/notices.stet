@@ -41,8 +41,8 @@ fn send(job: jobs.Job<Notice>) {
   if is_stale(job) { return }
   Notice { user_id, occasion, case_id } = job.value
   letter = Letter.about_case(occasion, case_id)
-  verdict = delivery.try_send(user_id, letter, job.idempotency_key, () => not is_stale(job))
-  if verdict is some(tried) { jobs.require_sent(tried) }
+  outcome = delivery.try_send(user_id, letter, key: job.idempotency_key, () => not is_stale(job))
+  if outcome is :failed(failure) { fail failure.cause }
 }
 
 // A reminder ends with its wait. If a decline has begun another, that gets a reminder of its own.
