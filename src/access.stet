@@ -1,4 +1,6 @@
 // Who may see and do what. Queries and mutations ask here, and don't test the user themselves.
+// The accounts library makes two tests of its own: that `Staff` is a moderator, and whose account
+// they may change. Claims and the store's rules spell out ranks too, since they check this file.
 import calls
 import server/backend { Staff, User }
 import server/members { Member, Members }
@@ -11,6 +13,8 @@ import ./saved_case { Case, PrivateCase, Queue }
 import ./state { Post, State }
 
 pub fn is_moderator(user: User) -> Bool { user.role >= Role.moderator.rank() }
+
+pub fn is_admin(user: User) -> Bool { user.role >= Role.admin.rank() }
 
 pub fn may_moderate(user: User, author_id: Str) -> Bool {
   is_moderator(user) and user.id != author_id
@@ -29,6 +33,14 @@ fn check_may_moderate(user: User, author_id: Str) {
 }
 
 // ## People
+
+pub fn check_may_give_roles(staff: Staff) {
+  if staff.role < Role.admin.rank() { fail calls.forbidden("You aren't allowed to do that.") }
+}
+
+pub fn check_may_invite(staff: Staff, role: Role) {
+  if role is not :member { check_may_give_roles(staff) }
+}
 
 // The accounts library has the same rule, and applies it by itself when someone is disabled.
 pub fn may_disable(staff: Staff, member: Member) -> Bool {
@@ -125,11 +137,11 @@ pub fn reported_post_ids(db: State, user: User) -> List<Text> {
   }
 
   check_moderator(user)
-  reported_ids_for(db, user.id)
+  unchecked_reported_post_ids(db, user.id)
 }
 
-// The caller has to check that they're a moderator.
-pub fn reported_ids_for(db: State, moderator_id: Str) -> List<Text> {
+// This doesn't check that they're a moderator. It's for their mail, which `may_be_mailed` checks.
+pub fn unchecked_reported_post_ids(db: State, moderator_id: Str) -> List<Text> {
   claim every id in result {
     db.posts.row(id) is some(row) and row.author_id != moderator_id
   }
@@ -146,8 +158,14 @@ pub fn reported_ids_for(db: State, moderator_id: Str) -> List<Text> {
 
 // ## Cases
 
-// A moderator isn't asked to review their own repairs. The caller has to check that they're one.
-pub fn review_ids_for(db: State, moderator_id: Str) -> List<Text> {
+// A moderator isn't asked to review their own repairs.
+pub fn review_case_ids(db: State, user: User) -> List<Text> {
+  check_moderator(user)
+  unchecked_review_case_ids(db, user.id)
+}
+
+// This doesn't check that they're a moderator. It's for their mail, which `may_be_mailed` checks.
+pub fn unchecked_review_case_ids(db: State, moderator_id: Str) -> List<Text> {
   var ids = List<Text>()
   for row in db.cases.all_by(it => it.queue).under(Queue.in_review.name) {
     if row.value().owner != moderator_id { ids.push(row.key()) }

@@ -4,7 +4,6 @@ import server/backend { Password, Session, User }
 import ../share/joining { anyone_may_join }
 import ./access
 import ./account_mail
-import ./roles { Role }
 import ./state { database, State }
 
 pub type UserName = state.UserName
@@ -30,7 +29,7 @@ export mutation set_mail_switch(user: User, edit db: State, is_on: Bool) {
 }
 
 export query is_moderator(user: User) -> Bool { access.is_moderator(user) }
-export query is_admin(user: User) -> Bool { user.role >= Role.admin.rank() }
+export query is_admin(user: User) -> Bool { access.is_admin(user) }
 
 // The page calls this twice: the first call mails a code, and the second brings it. Without that, a
 // stranger could take someone's address, and be given their records by staff who go by it. The

@@ -89,7 +89,8 @@ fn give_up_or_retry(id: Str, arrivals: [Arrival], failure: Failure) -> Try {
 fn read_news(db: State, id: Str) -> (List<Arrival>, Letter?) {
   arrivals =
     db.arrivals.all().under(id).map(row => Arrival { post_id: row.key().1, at: row.value() })
-  (to_review, reported) = (access.review_ids_for(db, id), access.reported_ids_for(db, id))
+  to_review = access.unchecked_review_case_ids(db, id)
+  reported = access.unchecked_reported_post_ids(db, id)
   in_review = Set.of(to_review)
   has_news = arrivals.any(it => {
     db.reports.count_under(it.post_id) > 0

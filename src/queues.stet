@@ -27,7 +27,7 @@ export query workload(user: User, db: State) -> Workload {
   if not access.is_moderator(user) { return Workload { to_fix } }
   Workload {
     to_fix,
-    to_review: access.review_ids_for(db, user.id).size,
+    to_review: access.review_case_ids(db, user).size,
     reported: access.reported_post_ids(db, user).size,
   }
 }
@@ -53,7 +53,7 @@ export query list(user: User, db: State, queue: Queue) -> List<ListedCase> {
   access.check_moderator(user)
   in_queue = db.cases.all_by(it => it.queue).under(queue.name)
   ids = match queue {
-    :in_review => access.review_ids_for(db, user.id)
+    :in_review => access.review_case_ids(db, user)
     :with_author => in_queue.keys()
     :settled => in_queue.reversed().limit(max_settled).keys()
   }
