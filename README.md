@@ -1,129 +1,128 @@
 # Fix It and Repost
 
-A forum where a post that goes too far is repaired instead of removed. A moderator hides it and marks the exact phrases, with a reason for each. Its author sees them highlighted, and is told as they type what will become of their repair. One that only deletes, and gets rid of every phrase, is back in its place at once. One that adds or rearranges words goes to a moderator, who sees the differences and approves or declines it.
+This is a forum where a post that goes too far is repaired instead of removed. A moderator hides the post and marks the exact phrases that break the rules. If its author just deletes them, the post is back in its place at once. If they add or rearrange words, a moderator reads the repair first.
 
-People mask their swearing, so the six signs `* $ @ # % &` are part of a marked phrase: marking `a$$` marks all three characters, and no other "a". The limit is that they only count where the phrase has them, so "idiot" is still found in `*idiot*`. Other punctuation among a phrase's words is ignored, so marking `Idiot!` marks every "idiot".
-
-A mark covers its words with or without a final 's, so marking "John Smith" also marks "John Smith's". **It doesn't cover plurals, other forms such as "l'idiot", look-alike letters or a word written in pieces,** such as "id iot". **A Korean particle makes another form, and so does a comma with more digits:** `김철수` doesn't mark `김철수는`, and `555-0134` doesn't mark `555-0134,555-0135`. A moderator has to mark each of those too, or it can come back with no review.
-
-A post doesn't say what language it's in, so a mark counts i, ı, I and İ as one letter. **Marking the Turkish `sık` therefore marks `sik` too.**
-
-"Delete them for me" takes the phrases out, drops stranded punctuation and gives a new first word its capital. Two rules protect what wasn't marked. A run of `. , ; : ! ?` stays if it has a space before it and touches something that's kept after it, as in `.5%` and `:)`. And no capital is given where the text up to the next space already has a capital, a `/` or an `@`, as in `mW` or a link. **Their limit is that they don't know what the text means.** `mm` still becomes `Mm`, and `example.com` becomes `Example.com`. The point is lost from `idiot.5%`, and a stray comma stays in `idiot ,the`. So an author should read the suggestion before reposting it.
-
-"Quote", in a post's menu, puts its first 300 characters above a reply. The quote keeps those words through later edits. **It has a notice in their place while the post is hidden, once it's deleted, and if a repair has changed them.** The reply's author or a moderator can remove it. **A repaired reply also loses its quote for good as it returns, if the quote has one of its marked phrases,** even behind a notice. Unhiding the original keeps the quote.
-
-A member may write 30 posts in any hour, topics and replies together, and apart from those send 30 reports. Edits, deletions and repairs aren't counted, and deleting a post earns nothing back. Moderators and admins have no limit, and a restart begins the counts afresh.
-
-On the People screen, whoever may disable someone can also reset their name to "Member". **An invitation outlasts its sender's rights until it's withdrawn.** So when you demote or disable someone, withdraw any that they sent, above all one for a new admin.
-
-The forum emails people when it's their turn. An author hears when their post is hidden and at each decision on it, and gets one reminder after 72 hours. A moderator hears when there's work waiting, at most once an hour, and when a post that they hid returns without a word that they hadn't marked. These mails have only fixed wording, counts and links. "Your account" has a switch that turns them off.
-
-SPEC.md is the brief. NOTES.md has the rules, and any questions that are open.
+SPEC.md is the owner's brief, and NOTES.md has the rules in detail.
 
 ## Starting it
 
     ADMIN_EMAIL=you@example.com ADMIN_PASSWORD=choose-your-own stet run --watch
 
-Open http://127.0.0.1:8081 and sign in as that admin, who is also a moderator. Nobody moderates their own posts, so to try a repair, create a second account in a private window. The code to join is printed in the terminal, like all other mail. Admins appoint moderators on the People screen, and can demote or disable each other.
+Open http://127.0.0.1:8081. That email and password are the first admin's, who is also a moderator. All mail is printed in the terminal instead of being sent.
 
-To check it, run `stet prove` and `stet test --scripts`. The tests and `--watch` need Node 22.15 or later, and a few tests need Chromium.
+To check the program, run `stet prove` and then `stet test --scripts`. The tests and `--watch` need Node 22.15 or later, and a few tests need Chromium.
+
+## Taking a post from hidden to repaired
+
+Nobody moderates their own post, so this takes the admin and two members. Give each their own browser profile, or sign out and in again between the steps.
+
+1. Press "Create an account" to join as Ann, with the address ann@example.com. Her code to join is in the terminal. Do the same for Bo.
+2. As Ann, press "New topic", and post this with the title `Bike lanes`:
+
+       You utter fool, the lanes are empty all winter.
+
+3. As the admin, open the topic, and choose "Mark and hide" from the post's menu. Type `You utter fool` under "Phrase", or select it in the post. Press "Name-calling" for the reason, and then "Hide post".
+4. Each of the three now sees something different.
+   - Bo finds a topic called "Hidden for repair". In place of the post it says "This post is hidden while its author repairs it."
+   - The admin can still read the post, with `You utter fool` highlighted.
+   - Ann is mailed "Your post has been hidden". She sees the same highlight, and a button that says "Fix it and repost".
+5. As Ann, press that button. The reason is "Name-calling. Argue with the idea, not the person." Press "Delete them for me", which leaves:
+
+       The lanes are empty all winter.
+
+   The page says "You've only deleted words, so your post will be back at once." Press "Repost now".
+6. All three see `Bike lanes` again, with the shorter post and the badge "Repaired".
+
+Suppose that in step 5 Ann types `I think the lanes are empty all winter.` instead. She has added words, so the button says "Send for review", and the post stays hidden. The admin opens the topic and presses "Review the repair", sees what has changed, and presses "Approve" or "Decline".
+
+## What else it does
+
+Members can also edit, delete, search for and report posts. "Quote", in a post's menu, puts the start of that post above a reply. The forum mails an author about their hidden post, and a moderator when there's work waiting. "Your account" has a switch that turns that mail off. On the People screen, moderators invite and disable members and reset their names, and admins give out roles.
+
+## Warnings
+
+### For moderators
+
+A mark covers its words everywhere in the post, in any case and with or without a final 's. **It doesn't cover any other form of them, and a form that isn't marked can come back with no review.** So check the highlights, and mark each form that they've missed. Here are some examples.
+
+| Marking | Doesn't mark | Because it has |
+|-|-|-|
+| `idiot` | `idiots` or `l'idiot` | a plural or another form |
+| `idiot` | `id iot` or `1diot` | a word in pieces, or a look-alike letter |
+| `John Smith` | `John Smith'll` | an ending other than 's |
+| `Acme Pills` | `Acme® Pills` | a symbol between the words |
+| `555-0134` | `555-0134,555-0135` | a comma that joins more digits |
+| `김철수` | `김철수는` | a Korean particle |
+| `χαζός` | `ΧΑΖΟΣ` | Greek capitals, which drop their accents |
+
+- **A mark may also cover more than you meant.** Most punctuation is ignored, so marking `Idiot!` marks every "idiot". A post doesn't say what language it's in, so i, ı, I and İ count as one letter, and marking the Turkish `sık` marks `sik` too.
+- **The six signs `* $ @ # % &` are part of a phrase,** since people mask their swearing with them. Marking `a$$` marks all three characters, and no other "a". They only count where the phrase has them, so "idiot" is still found in `*idiot*`.
+- **A quote keeps its words when its post is edited.** The reply's author or a moderator can remove it. A repaired reply loses its quote for good if that has a marked phrase, but an unhidden one keeps it.
+
+### For admins
+
+- **An invitation outlasts its sender's rights until it's withdrawn.** So when you demote or disable someone, withdraw any that they sent, above all one for a new admin.
+- **Any admin can demote or disable the others.**
+
+### For authors
+
+**Read what "Delete them for me" suggests before you repost it,** since a repaired post can't be edited. It takes the phrases out, drops stranded punctuation and gives a new first word its capital. Two rules protect what wasn't marked.
+
+1. A run of `. , ; : ! ?` stays if it has a space before it and touches something that's kept after it, as in `.5%` and `:)`.
+2. No capital is given where the text up to the next space already has a capital, a `/` or an `@`, as in `mW` or a link.
+
+The rules don't know what the text means. So `mm` still becomes `Mm`, and `example.com` becomes `Example.com`. The point is lost from `idiot.5%`, and a stray comma stays in `idiot ,the`.
 
 ## What's proved
 
-A *case* is the private record of a hidden post: its words, the marks and the repairs. A *clean* repair is one that returns with no review.
+`stet prove` shows that these hold for every input. A *case* is the private record of a hidden post, with its words, marks and repairs. A *clean* repair is one that returns with no review.
 
-For every change that the server can make:
+**Hiding and returning**
 
-- A hidden post returns only by its author's clean repair, or because another moderator approved the waiting repair or unhid the original.
 - Only a moderator hides a post or marks its phrases, and never their own. Each marked phrase is in the post, and the saved original never changes.
-- Only its author writes, repairs, edits or deletes a post. One that has been repaired can't be edited.
-- A reply that returns in other words than its original's has no marked phrase in its quote.
-- A post keeps its topic, number, date and author.
-- A quote is only saved with a new reply. It's the first 300 characters of a post that's shown in that topic, as it stands then, with "…" only if there's more. The saved quote never changes, and only the reply's author or a moderator removes it.
-- Nobody uses up someone else's hourly allowance, or changes their mail switch.
+- A hidden post returns only by its author's clean repair, or because another moderator approved the waiting repair or unhid the original. It keeps its topic, number, date and author.
+- Only its author writes, repairs, edits or deletes a post, and one that has been repaired can't be edited.
+- Hiding, approving, declining, unhiding and changing the marks are refused if the post, its marks or its waiting repair aren't as the moderator was shown them. An approval publishes the very repair that they saw.
 
-About words and phrases:
+**Judging a repair**
 
-- A post is split into words and signs. That drops nothing but spaces, keeps the rest in order, and never cuts between two letters or digits of a script that's written with spaces. An emoji such as 1️⃣ isn't one of those.
-- A marked phrase is found wherever the post has the same words in a row, and nowhere else. **Where a word ends, and which words are the same, is only tested,** so a phrase that a reader can see may still be missed. REVIEWS.md has examples.
-- The page works out highlights for just the places that were found, and leaves out none of the post.
+- A clean repair only deletes, and leaves no marked phrase and no highlighted word or sign. It may also change the spacing, put one period or comma straight after a word, and change a word's first letter's case, its style of apostrophe or how its accents are encoded.
+- Every such repair is clean, with three exceptions: a mark isn't found in the original, the original could be drawn backwards, or a phrase could be read beside a character that may be drawn as a box.
+- If a repair isn't blank, too long or without its title, the server shows a clean one at once, and saves one that needs a review just as it was written.
+- A phrase is found wherever the post has the same words in a row, and nowhere else, though which words are the same is only tested. The page works out its highlights for just those places.
 
-About repairs:
+**Privacy**
 
-- A repair is clean exactly when all of these hold:
-  - It only deletes. It may also change spaces and line breaks, put one period or comma straight after a word, and change a word's first letter's case, its style of apostrophe or how its accents are encoded.
-  - Every highlighted word and sign is among those deleted.
-  - Each marked phrase is found in the original, and not in the repair, even beside a character that may be drawn as a box.
-  - The original has no hidden character that could draw its letters backwards.
-- The post as it was hidden is never a clean repair of itself.
-- The server never refuses an author's clean repair, unless it's blank, too long or without its title. The post is shown at once, whatever the hourly limits.
-- On the same terms, it never refuses a repair that needs a review, and saves it just as it was written.
+- Only a post's author and the moderators can look inside its case, and hiding a post copies its words to no other table. Earlier quotes of it stay in the store.
+- No query about the forum tells an ordinary member anything that depends on someone else's case, on a report, or on the words in a quote of a hidden or deleted post. This doesn't cover writes. A quote that goes as its reply returns does show that it had a marked phrase.
+- A moderator's list of reports has none about their own posts.
 
-About moderators:
+**Quotes, limits and mail**
 
-- Hiding a post succeeds exactly when a moderator who isn't its author asks, the post still says what they were shown, and each phrase is in it. No other post is hidden.
-- An approval publishes the very repair that the moderator was shown, and unhiding publishes the original. A decline hands the case back to its author, and a change of marks saves those that were sent.
-- Those four are refused if the marks or the waiting repair aren't as the moderator was shown them. Otherwise any moderator but the author can unhide the post, or approve or decline a waiting repair.
-- Resetting a name succeeds exactly when the person has a lower role or is a fellow admin, and still has the name that was shown. It makes that name "Member", and changes no other. That these are just the people whom the moderator could disable is only tested.
+- A quote is the first 300 characters of a post that was shown in its topic. It never changes, and only the reply's author or a moderator removes it.
+- A quote's words are withheld while its post is hidden or deleted. After a repair, they're only given if a new quote would have the same ones.
+- A reply that returns in new words has no marked phrase in its quote.
+- The hourly limit refuses a post or a report exactly when it's from a member who has 30 of that kind on record in the last hour. Nobody uses up someone else's allowance, or changes their mail switch.
+- The check before a mail about moderation passes just those who have the switch on, aren't disabled and have accepted their invitation. A moderators' mail also needs that role.
 
-About quotes:
+There are smaller claims too, each at the top of the function that it's about.
 
-- A reply is refused for its quote exactly when the quoted post is missing, in another topic, hidden, deleted, or changed since it was chosen.
-- Replying adds one post, with just its writer's words and the quote that they chose. It changes no other post, quote or case. An edit changes no quote.
-- A clean or approved repair removes its reply's quote exactly when a marked phrase is found in the quote's saved words, or would be if a character that may be drawn as a box ended a word. It changes no other quote, and unhiding changes none.
-- Removing a quote succeeds exactly when the reply's author or a moderator asks, and changes nothing but that quote.
-- A quote has the quoted post's number, and that author's current name. It has its words whenever that post is shown, and at no other time. The exception is after a repair, when it only has them if quoting the post now would give the same ones. It says "Edited since" beside them exactly when the post has changed.
-- Every edit counts as such a change. That a repair does, and nothing else, is only tested. So is that a topic puts each quote on the right reply, and leaves it off a reply that the reader can't see.
-
-About the hourly limits:
-
-- The limit refuses a topic, a reply or a report exactly when it's from a member who has 30 of its kind on record in the last hour. Each that a member gets saved is added to that record. That nothing else changes the record, and the wait that a member is told, are only tested.
-
-About mail, only these parts are proved. What a mail says, who really gets it and when are only tested.
-
-- The check before sending passes just those who have the switch on, aren't disabled and have accepted their invitation. A moderators' mail also needs that role.
-- A moderator's own post is never saved as work to mail them about, and a report of it doesn't start or move their hour between mails. Reporting a post that's already listed saves no such work for anyone.
-- Hiding and declining start the time to a reminder, and a change of marks leaves it alone. That time is cleared when the case stops waiting for its author.
-- The check for a second look passes exactly when a repair's words aren't just the original's unhighlighted ones.
-
-About privacy:
-
-- Only a post's author and the moderators can look inside its case. The store's own rules and indexes read it too.
-- Nothing that a member who isn't a moderator can look up depends on someone else's case, the words in a quote of a hidden or deleted post, any report, or the records behind the "work waiting" mail. That covers every screen's queries about the forum, and their refusals. It doesn't cover a repair's return, where a quote that goes shows that it had one of the reply's marked phrases.
-- Hiding a post copies its words to no table but its case. Earlier quotes of it stay in the store, as they do after a deletion, but their words aren't sent.
-- A repair that goes to review, a decline and a change of marks alter no table but the case and those that say when mail is due. The queue of mail isn't covered, so that no mail has hidden words is only tested.
-- A moderator's list of reports has none about their own posts. That their counts leave those out too is only tested.
-
-## Where the proofs stop
-
-- They take Stet's store, sign-in and Unicode tables on trust, and say nothing of timing or of a call that panics. The rules about changes don't cover rows that an earlier release saved.
-- The claims use the code's own idea of a word, so all of this is only tested:
-  - Where a word ends, as in "can't", "1.5", Japanese or a row of emoji, and beside an invisible character or a pasted line break. A test takes the emoji, and the letters of twenty scripts without spaces, from Unicode's own lists.
-  - Which words are the same, whatever their case, their kind of i or their final 's, and that the 's is highlighted with its word.
-  - Where a phrase may have a space or a further `* $ @ # % &` in it.
-  - Which characters are spaces, letters or invisible, or may be drawn as a box or backwards. A test measures in Chromium which characters are drawn.
-- The claims about moderators, limits and privacy are on today's routes. A new query needs its own function in src/secrecy.stet, and a new way to write or hide a post needs its own claim.
-- "What a moderator was shown" is what their page tells the server. That the page tells the truth, and draws the highlights that it worked out, is only tested.
+The proofs take Stet's store, sign-in and Unicode tables on trust. They say nothing of timing, of a call that panics, or of rows that an earlier release saved. The claims about moderators, limits and privacy are on today's routes, so a new route needs its own.
 
 ## What's only tested
 
-- That no reply to a write gives away a hidden word, a report or an email address, and that a moderator can't tell from a count or a refusal that their own post was reported. src/access.tests plays scenes with and without each secret, and compares the replies.
-- That the lists, counts and searches show all that they should, and that editing a post or deleting a hidden one from an out-of-date screen is refused. src/model.tests compares the server with a plain model.
-- What a mail says, who gets it and when, including the limit of one "work waiting" mail an hour. src/mail_model.tests compares the mail with a plain model, and src/delivery.tests tries outages, crashes, a slow relay and bad addresses.
-- That a search ignores quotes, and that quoting and removing send no mail.
-- Races, in which every two requests on a post, and drawn sets of four, have to get what some order of them would. Also lost replies, crashes and restarts.
-- That "Phrase" gets what a moderator selects. src/hiding.tests drags in Chromium, and test/triple_click.mjs triple-clicks there. No other browser is tried.
-- Accounts and roles, the forecast that an author sees as they type, "Delete them for me", and the rest of the page.
+- **Where a word ends, and which words are the same, are only tested.** The proofs use the code's own idea of a word, a space, an invisible character and a masked word. So they can't rule out a missed phrase, like those in the table above.
+- The page is only tested, apart from working out the highlights. That includes drawing them, the forecast that an author sees as they type, "Delete them for me", copying a selection into "Phrase", and telling the server the truth about what a moderator was shown. Chromium is the only real browser that's tried.
+- It's only tested that no reply to a write gives away a hidden word, a report or an email address, and that no count or refusal tells a moderator that their own post was reported.
+- What a mail says, who really gets it and when are only tested, against a plain model and through outages and crashes. That includes keeping hidden words out of mail.
+- The lists, counts and searches are compared with a plain model. Putting each quote on the right reply, and hiding it with that reply, are only tested too.
+- Accounts and roles, keeping the hourly record, races, lost replies and restarts are only tested.
 
-One rule is checked at run time, on every change, and isn't proved: only whoever may disable someone sets their name, and only to "Member" once they've joined.
+One rule is checked on every change as the server runs, and isn't proved: only whoever may disable someone sets their name, and only to "Member" once they've joined.
 
 ## Reading the code
 
-- share/ is used by both sides. Start with verdict.stet, which judges a repair.
-- src/ is the server. state.stet and saved_case.stet are what it saves, rules.stet is what every change has to follow, access.stet says who may see and do what, and allowances.stet has the hourly limits.
-- For quotes, saved_quote.stet is what's saved, when its words may be read and when a repair removes it, and quotes.stet chooses, shows and removes one.
-- For mail about moderation, letters.stet has the wording, notices.stet the mail about one case, and alerts.stet the "work waiting" mail. delivery.stet hands each to the relay.
-- site/src/ is the page, with a file for each screen. The house rules are in house_rules.stet.
+The server is in src/, the page is in site/src/, and both use share/. Start with share/verdict.stet, which judges a repair. AGENTS.md says where everything else is, and what to keep to when you change it.
 
 The page uses Stet's look, data_table, diff_view, dialog, menus, tabs, toasts, tooltips and icons. It leaves out combobox, since the four ready-made reasons fit as buttons that are always in view. Topics, search results, reports and a member's repairs are lists and not data tables, since they're read as prose in one fixed order. People is the starter's list.
 
